@@ -1,0 +1,7 @@
+import json { Json }
+
+pub type Code = bad_message | name_taken | full
+
+// Why the server won't do what a message asks. The code is for programs, and the message for
+// people.
+pub data Refusal is Json { code: Code, message: Text }
