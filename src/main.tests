@@ -2,6 +2,7 @@
 // race can be repeated.
 import tasks
 import server/scenarios { checkpoint, close, send_sigterm, wait, write_bytes }
+import ./samples { shop_json }
 
 fn with_server(scenario: fn()) {
   scenarios.run(main, settings: ["--listen", "127.0.0.1:8090"], scenario)
@@ -34,8 +35,9 @@ fn is_cut_off(connection: Str, line: Str, code: Str) -> Bool {
 
 const loaded = `{"type":"loaded"}`
 
-fn load(connection: Str, session: Str) -> List<Text> {
-  send(connection, `{"type":"load","session":"` + session + `"}`)
+fn load(connection: Str, session: Str, expectations: [Str] = []) -> List<Text> {
+  script = shop_json(expectations)
+  send(connection, `{"type":"load","session":"` + session + `","script":` + script + "}")
 }
 
 test "a session's name is taken until its test disconnects" with scenarios {
@@ -62,6 +64,16 @@ test "a first line that isn't a greeting is refused, and closes the connection" 
   with_server(() => {
     line = each("hello", "", `{"type":"load"}`, `{"type":"lode"}`, "[".repeat(100_000))
     expect is_cut_off("test", line, "bad_message")
+  })
+}
+
+test "a script that's refused doesn't take its session's name" with scenarios {
+  with_server(() => {
+    ill_typed = `{"name":"a","method":"price","reply":{"result":true}}`
+    expect is_refusal(load("first", "shop", [ill_typed]), "bad_script")
+    misspelled = `{"name":"a","method":"price","arg":{},"reply":"none"}`
+    expect is_refusal(load("second", "shop", [misspelled]), "bad_message")
+    expect load("third", "shop") == [loaded]
   })
 }
 

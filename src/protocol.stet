@@ -2,6 +2,7 @@
 import json { Json }
 import ./name { Name }
 import ./refusal { Refusal }
+import ./script
 
 pub const max_line_size = 1 << 20
 const max_depth = 32
@@ -10,7 +11,7 @@ const max_depth = 32
 pub type Greeting = load(Load)
 pub Greeting is Json { tag = :member("type") }
 
-pub data Load { session: Name }
+pub data Load { session: Name, script: script.Source }
 
 // What the server sends.
 pub type Output = loaded | refused(Refusal)

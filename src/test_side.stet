@@ -4,6 +4,7 @@ import server/config
 import server/listener
 import ./protocol { Load, Output }
 import ./refusal { Refusal }
+import ./script
 import ./state { SessionId, Shared }
 
 // However the connection ends, even in a panic, this is dropped and the session closes.
@@ -18,6 +19,7 @@ pub fn serve(edit connection: listener.Connection, load: Load) {
     fail Refusal { code: :full, message: "there's no room for another script" }
   }
 
+  _ = script.load(load.script)
   id = shared_state.change(Shared, (state, _) => state.open(load.session))
   _session = OpenSession { name: load.session, id }
   connection.send(Output.loaded.line())

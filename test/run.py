@@ -28,7 +28,8 @@ class Connection:
 def many_sessions():
     tests = [Connection() for _ in range(100)]
     for number, test in enumerate(tests):
-        assert test.ask("load", session=f"session-{number}") == {"type": "loaded"}
+        script = {"methods": {}, "expectations": []}
+        assert test.ask("load", session=f"session-{number}", script=script) == {"type": "loaded"}
 
 
 def main():

@@ -1,0 +1,21 @@
+// Helpers that the tests of several modules share.
+import json { Tree }
+import ./script { Script, Source }
+
+pub fn tree(text: Str) -> Tree { Tree.read_json(text) else panic("that isn't JSON") }
+
+const shop_methods = `
+  {
+    "price": {"params": {"sku": "string", "count": {"optional": "int"}}, "result": "int"},
+    "stock": {"params": {"sku": "string"}, "result": "int"}
+  }
+  `
+
+// The JSON of a script for a shop's service.
+pub fn shop_json(expectations: [Str]) -> Text {
+  `{"methods":` + shop_methods + `,"expectations":[` + expectations.join(",") + "]}"
+}
+
+pub fn shop_script(expectations: [Str]) -> Script {
+  script.load(json.try_decode<Source>(shop_json(expectations)) else panic("that isn't a script"))
+}
