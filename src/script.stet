@@ -1,6 +1,7 @@
 // A test's script: how it's written, and the checks that it has to pass to be loaded.
 import json { Json, Tree }
 import ./name { Name }
+import ./pattern
 import ./refusal { Refusal }
 import ./schema { Fields, Type }
 
@@ -24,7 +25,11 @@ pub Source is Json
 pub data ExpectationSource { name: Name, method: Name, args: Tree? = none, reply: Reply }
 
 // `args` is a pattern, which the arguments of a call have to match.
-pub data Expectation { name: Name, method: Name, args: Tree, reply: Reply }
+pub data Expectation { name: Name, method: Name, args: Tree, specificity: Int, reply: Reply }
+
+pub fn Expectation.accepts(self, method: Str, args: Tree) -> Bool {
+  @method == method and pattern.matches(@args, args)
+}
 
 // The rest of the program refers to an expectation by its index.
 pub type Script {
@@ -57,7 +62,13 @@ fn load_expectation(source: ExpectationSource, methods: Map<Name, Method>) -> Ex
     }
   }
 
-  Expectation { name: source.name, method: source.method, args, reply: source.reply }
+  Expectation {
+    name: source.name,
+    method: source.method,
+    args,
+    specificity: pattern.specificity(args, method.params),
+    reply: source.reply,
+  }
 }
 
 fn invalid(source: ExpectationSource, problem: Str) -> Refusal {

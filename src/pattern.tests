@@ -1,0 +1,83 @@
+import ./samples { tree }
+import ./schema
+
+fn is_match(pattern: Str, value: Str) -> Bool { matches(tree(pattern), tree(value)) }
+
+test "a field that's left out matches anything, at any depth" {
+  value = `{"user":{"id":1,"name":"Ann"},"lines":[{"sku":"fig","count":2}]}`
+  expect is_match(each(`{}`, `{"user":{"id":1}}`, `{"lines":[{"count":2}]}`), value)
+  expect not is_match(each(`{"user":{"id":2}}`, `{"lines":[{"count":3}]}`, `{"gift":true}`), value)
+}
+
+test "a list has to have the same length and order" {
+  expect is_match("[1,2]", "[1,2]")
+  expect not is_match("[1,2]", each("[2,1]", "[1]", "[1,2,3]", "null"))
+}
+
+test "null matches a field that's null or missing, and a record matches neither" {
+  expect is_match(`{"a":null}`, each(`{}`, `{"a":null}`))
+  expect not is_match(`{"a":null}`, each(`{"a":0}`, `{"a":""}`, `{"a":{}}`))
+  expect not is_match(`{"a":{}}`, each(`{}`, `{"a":null}`))
+}
+
+test "numbers and strings match by their exact value, however they're written" {
+  expect is_match("100", each("100.0", "1e2"))
+  expect is_match(`"é"`, `"\u00e9"`)
+  expect not is_match("9007199254740993", "9007199254740992")
+  expect not is_match("1", `"1"`)
+}
+
+const params = `
+  {
+    "flag": "bool",
+    "required": {"record": {"n": {"optional": "int"}}},
+    "optional": {"optional": {"record": {"n": "int"}}},
+    "items": {"list": {"record": {"n": "int"}}}
+  }
+  `
+
+fn rank(pattern: Tree) -> Int {
+  specificity(pattern, json.try_decode<Fields>(params) else panic("the fields aren't valid"))
+}
+
+test "specificity counts the values that are pinned" {
+  expect rank(tree(each(`{}`, `{"required":{}}`))) == 0
+  expect rank(tree(each(`{"flag":true}`, `{"optional":null}`, `{"optional":{}}`))) == 1
+  expect rank(tree(each(`{"optional":{"n":1}}`, `{"items":[{},{"n":1}]}`))) == 2
+}
+
+// Every object that takes at most one member from each group. "" leaves the member out.
+fn objects(groups: [List<Text>]) -> List<Tree> {
+  var member_lists: List<List<Text>> = [[]]
+  for group in groups {
+    member_lists = member_lists.flat_map(members => group.map(member => members + [member]))
+  }
+
+  member_lists.map(members => tree("\{" + members.filter(member => member != "").join(",") + "}"))
+}
+
+test "a pattern that matches only some of what another matches is more specific" {
+  patterns = objects([
+    ["", `"flag":true`, `"flag":false`],
+    ["", `"required":{}`, `"required":{"n":null}`, `"required":{"n":1}`],
+    ["", `"optional":null`, `"optional":{}`, `"optional":{"n":1}`],
+    ["", `"items":[]`, `"items":[{}]`, `"items":[{"n":1}]`],
+  ])
+  values = objects([
+    [`"flag":true`, `"flag":false`],
+    [`"required":{}`, `"required":{"n":1}`, `"required":{"n":2}`],
+    ["", `"optional":{"n":1}`, `"optional":{"n":2}`],
+    [`"items":[]`, `"items":[{"n":1}]`, `"items":[{"n":2}]`],
+  ])
+
+  ranks = patterns.map(pattern => rank(pattern))
+  matched = patterns.map(pattern => Set.of(values.filter_map(value => {
+    if matches(pattern, value) { value.json() } else { none }
+  })))
+
+  for i, wide in matched {
+    for j, narrow in matched {
+      if wide.has_all(narrow) and wide != narrow { expect ranks[j] > ranks[i] }
+    }
+  }
+}

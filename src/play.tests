@@ -1,0 +1,40 @@
+import ./samples { shop_script, tree }
+
+fn Play.call_price(edit self, args: Str) -> Int? {
+  @call(Caller { client: 1, id: 1 }, "price", tree(args))
+}
+
+test "the most specific match wins, and then the next, until all are used up" {
+  var play = Play.new(shop_script([
+    `{"name":"any","method":"price","reply":"none"}`,
+    `{"name":"two_figs","method":"price","args":{"sku":"fig","count":2},"reply":"none"}`,
+    `{"name":"figs","method":"price","args":{"sku":"fig"},"reply":"none"}`,
+  ]))
+
+  for expected in [1, 2, 0] {
+    expect play.call_price(`{"sku":"fig","count":2}`) == expected
+  }
+
+  expect play.call_price(`{"sku":"fig","count":2}`) is none
+}
+
+test "a tie goes to the first in the script" {
+  var play = Play.new(shop_script([
+    `{"name":"two","method":"price","args":{"count":2},"reply":"none"}`,
+    `{"name":"figs","method":"price","args":{"sku":"fig"},"reply":"none"}`,
+  ]))
+
+  for expected in [0, 1] {
+    expect play.call_price(`{"sku":"fig","count":2}`) == expected
+  }
+}
+
+test "a call doesn't match another method, or other arguments" {
+  var play = Play.new(shop_script([
+    `{"name":"stock","method":"stock","reply":"none"}`,
+    `{"name":"figs","method":"price","args":{"sku":"fig"},"reply":"none"}`,
+  ]))
+
+  expect play.call_price(`{"sku":"plum"}`) is none
+  expect play.callers.all(caller => caller is none)
+}
