@@ -1,8 +1,9 @@
 // These tests run the real main on a simulated network and clock, so a wait takes no time and a
 // race can be repeated.
+import json
 import tasks
 import server/scenarios { checkpoint, close, send_sigterm, wait, write_bytes }
-import ./samples { shop_json }
+import ./samples { shop_json, tree }
 
 fn with_server(scenario: fn()) {
   scenarios.run(main, settings: ["--listen", "127.0.0.1:8090"], scenario)
@@ -38,6 +39,39 @@ const loaded = `{"type":"loaded"}`
 fn load(connection: Str, session: Str, expectations: [Str] = []) -> List<Text> {
   script = shop_json(expectations)
   send(connection, `{"type":"load","session":"` + session + `","script":` + script + "}")
+}
+
+fn join(connection: Str, session: Str = "shop") {
+  expect send(connection, `{"type":"join","session":"` + session + `"}`) == [`{"type":"joined"}`]
+}
+
+// Loads a script on the connection "test", and joins it on "client".
+fn with_shop(expectations: [Str], scenario: fn()) {
+  with_server(() => {
+    expect load("test", "shop", expectations) == [loaded]
+    join("client")
+    scenario()
+  })
+}
+
+// Expects a call for the price of `name`, which is also what the expectation is called.
+fn priced(name: Str, price: Int) -> Text {
+  json.object()
+    .put("name", name)
+    .put("method", "price")
+    .put("args", tree(`{"sku":"` + name + `"}`))
+    .put("reply", tree("\{\"result\":{price}}"))
+    .finish()
+}
+
+fn call(id: Int, sku: Str) -> Text {
+  `{"type":"call","id":` + "{id}" + `,"method":"price","args":{"sku":"` + sku + `"}}`
+}
+
+fn answer(id: Int, price: Int) -> Text { `{"type":"result","id":` + "{id},\"value\":{price}}" }
+
+fn is_surprise(lines: [Text], reason: Str) -> Bool {
+  lines is [line] and tree(line).at("reason").as_text() == reason
 }
 
 test "a session's name is taken until its test disconnects" with scenarios {
@@ -77,10 +111,59 @@ test "a script that's refused doesn't take its session's name" with scenarios {
   })
 }
 
-test "a shutdown doesn't wait for an idle test" with scenarios {
-  with_server(() => {
-    expect load("test", "shop") == [loaded]
+test "a call gets its scripted result or error" with scenarios {
+  failing = `{"name":"b","method":"price","reply":{"error":{"code":"down","message":"later"}}}`
+  with_shop([priced("fig", 5), failing], () => {
+    expect send("client", call(1, "plum"))
+      == [`{"type":"error","id":1,"code":"down","message":"later"}`]
+    expect send("client", call(1, "fig")) == [answer(1, 5)]
+  })
+}
 
+test "a surprise is answered at once, and uses up nothing" with scenarios {
+  with_shop([`{"name":"a","method":"price","reply":{"result":5}}`], () => {
+    unknown = `{"type":"call","id":1,"method":"cost","args":{}}`
+    expect is_surprise(send("client", unknown), "unknown_method")
+    expect send("client", `{"type":"call","id":2,"method":"price","args":{"sku":1}}`) == [
+      `{"type":"surprise","id":2,"reason":"bad_arguments","message":"args.sku must be a string"}`,
+    ]
+    expect send("client", call(3, "fig")) == [answer(3, 5)]
+    expect is_surprise(send("client", call(4, "fig")), "no_match")
+  })
+}
+
+test "of the clients that make the same call at once, one gets its reply" with scenarios {
+  with_shop([priced("fig", 5)], () => {
+    for i in 0..3 { join("client-{i}") }
+    replies = simulate(only: [], () => tasks.map_index(3, i => send("client-{i}", call(1, "fig"))))
+    expect replies.count(lines => lines == [answer(1, 5)]) == 1
+    expect replies.count(lines => is_surprise(lines, "no_match")) == 2
+  })
+}
+
+test "an id can't be used again while its call is open" with scenarios {
+  with_shop([`{"name":"a","method":"price","reply":"none"}`], () => {
+    expect send("client", call(1, "fig")) == []
+    expect is_cut_off("client", call(1, "plum"), "bad_message")
+  })
+}
+
+test "a client only reaches the session that it joined, and ends with it" with scenarios {
+  with_shop([priced("fig", 5)], () => {
+    expect is_cut_off("lost", `{"type":"join","session":"other"}`, "no_such_session")
+    expect load("other-test", "other", [priced("fig", 7)]) == [loaded]
+    join("other-client", "other")
+    expect send("client", call(1, "fig")) == [answer(1, 5)]
+
+    close("test")
+    goodbye = write_bytes("client", "", 1s)
+    expect lines_of(goodbye) == [`{"type":"ended"}`] and goodbye.is_closed()
+    expect send("other-client", call(1, "fig")) == [answer(1, 7)]
+  })
+}
+
+test "a shutdown doesn't wait for an idle test or client" with scenarios {
+  with_shop([], () => {
     since = checkpoint()
     send_sigterm()
     expect since.exit_codes() == [0]

@@ -1,5 +1,6 @@
-// One run of a script: which calls have used which expectations.
+// One run of a script: which calls have used which expectations, and which replies are due.
 import json { Tree }
+import ./event { Event }
 import ./script { Script }
 
 // A client chooses its own ids, so a call is known by its connection too.
@@ -9,6 +10,8 @@ pub type Play {
   pub readonly script: Frozen<Script>,
   // For each expectation, the call that used it up.
   pub readonly callers: List<Caller?>,
+  // What has happened so far, in order.
+  pub readonly history: Set<Event> = Set(),
 }
   claim @callers.size == @script.expectations.size
 
@@ -36,6 +39,7 @@ pub fn Play.call(edit self, caller: Caller, method: Str, args: Tree) -> Int? {
 
   index = try @best_match(method, args)
   @callers[index] = caller
+  @history.add(:called(index))
   index
 }
 
@@ -71,3 +75,40 @@ spec fn Play.is_candidate(self, index: Int, method: Str, args: Tree) -> Bool {
 }
 
 fn Play.specificity(self, index: Int) -> Int { @script.expectations[index].specificity }
+
+// Whether the call that used this expectation still has its id in use.
+pub fn Play.is_open(self, index: Int) -> Bool { not @history.has(:replied(index)) }
+
+// Whether this expectation's reply should be sent now.
+fn Play.is_due(self, index: Int) -> Bool {
+  @history.has(:called(index))
+    and not @history.has(:replied(index))
+    and @script.expectations[index].reply is not :no_reply
+}
+
+// The first of a client's replies that's due, in the script's order.
+pub fn Play.next_due(self, client: Int) -> (Int, Caller)? {
+  for index, entry in @callers {
+    if entry is some(caller) and caller.client == client and @is_due(index) {
+      return (index, caller)
+    }
+  }
+
+  none
+}
+
+pub fn Play.clients_with_replies_due(self) -> Set<Int> {
+  var clients = Set<Int>()
+  for index, entry in @callers {
+    if entry is some(caller) and @is_due(index) { clients.add(caller.client) }
+  }
+
+  clients
+}
+
+// Call this after the reply has been written.
+pub fn Play.record_reply(edit self, index: Int) {
+  require @is_due(index)
+
+  @history.add(:replied(index))
+}

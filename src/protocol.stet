@@ -1,21 +1,41 @@
 // The messages on the wire. Each is one line of JSON, whose member "type" says what it is.
-import json { Json }
+import json { Json, Tree }
 import ./name { Name }
 import ./refusal { Refusal }
-import ./script
+import ./script { Reply }
+import ./surprise { Surprise }
 
 pub const max_line_size = 1 << 20
 const max_depth = 32
 
 // A connection's first message.
-pub type Greeting = load(Load)
+pub type Greeting = load(Load) | join(Join)
 pub Greeting is Json { tag = :member("type") }
 
 pub data Load { session: Name, script: script.Source }
+pub data Join { session: Name }
+
+// What a client sends once it has joined.
+pub type ClientMessage = call(Call)
+pub ClientMessage is Json { tag = :member("type") }
+
+pub data Call { id: Int, method: Name, args: Tree }
 
 // What the server sends.
-pub type Output = loaded | refused(Refusal)
+pub type Output =
+  | loaded
+  | joined
+  | result(ResultReply)
+  | error(ErrorReply)
+  | surprise(SurpriseReply)
+  | ended
+  | refused(Refusal)
+
 pub Output is Json { tag = :member("type") }
+
+pub data ResultReply { id: Int, value: Tree }
+pub data ErrorReply { id: Int, code: Text, message: Text }
+pub data SurpriseReply { id: Int, reason: surprise.Reason, message: Text }
 
 // Unknown members are refused, since a misspelled one would silently change a test.
 pub fn parse<T: Json + Owned>(line: [u8]) -> T fails Refusal {
@@ -28,3 +48,15 @@ pub fn parse<T: Json + Owned>(line: [u8]) -> T fails Refusal {
 }
 
 pub fn Output.line(self) -> Text { json.encode(self) + "\n" }
+
+pub fn reply_to(id: Int, reply: Reply) -> Output {
+  match reply {
+    :result(value) => :result(ResultReply { id, value })
+    :error(error) => :error(ErrorReply { id, code: error.code, message: error.message })
+    :no_reply => panic("only an expectation with a reply is ever due")
+  }
+}
+
+pub fn surprise_reply(id: Int, surprise: Surprise) -> Output {
+  :surprise(SurpriseReply { id, reason: surprise.reason, message: surprise.message })
+}

@@ -1,30 +1,81 @@
 // The sessions, which all connections share. A change runs on a draft, so if it fails or panics,
 // the state stays as it was and the other connections carry on.
-import shared_state { SharedState, Table, Visitor }
+import shared_state { SharedState, Table, Tx, Visitor }
+import tasks
+import ./play { Play }
 import ./refusal { Refusal }
+import ./script { Script }
 
 pub shared port Shared = SharedState<State>
 
-// An id is never used again, though a session's name may be.
-pub type SessionId = Int
+const news = tasks.Notify.new()
 
-pub type State { ids_by_name: Table<Text, SessionId> = Table(), last_id: Int = 0 }
+// Names a connection. An id is never used again, and a session has the id of its test.
+pub type Id = Int
 
-fn State.visit_tables(edit self, edit visitor: Visitor) { @ids_by_name.visit(edit visitor) }
+// Wakes a connection when there's something for it to send.
+pub fn news_for(id: Id) -> tasks.Notify { news.derive(id) }
+
+pub data Session { name: Text, play: Play }
+
+pub type State {
+  pub readonly sessions: Table<Id, Session> = Table(),
+  sessions_by_name: Table<Text, Id> = Table(),
+  sessions_by_client: Table<Id, Id> = Table(),
+  last_id: Id = 0,
+}
+
+fn State.visit_tables(edit self, edit visitor: Visitor) {
+  @sessions.visit(edit visitor)
+  @sessions_by_name.visit(edit visitor)
+  @sessions_by_client.visit(edit visitor)
+}
 
 pub fn new() -> SharedState<State> { shared_state.new(State {}, State.visit_tables) }
 
-pub fn State.open(edit self, name: Str) -> SessionId {
-  if @ids_by_name.has(name) {
+pub fn State.open(edit self, name: Str, script: Script) -> Id {
+  if @sessions_by_name.has(name) {
     fail Refusal { code: :name_taken, message: "another test has the session {name}" }
   }
 
   @last_id += 1
-  @ids_by_name.put(name, @last_id)
+  @sessions.put(@last_id, Session { name, play: Play.new(script) })
+  @sessions_by_name.put(name, @last_id)
   @last_id
 }
 
 // Closing a session twice does nothing, even if another has taken its name.
-pub fn State.close(edit self, name: Str, id: SessionId) {
-  if @ids_by_name.get(name) == id { @ids_by_name.remove(name) }
+pub fn State.close(edit self, edit tx: Tx, id: Id) {
+  session = @sessions.get(id) else return
+  @sessions_by_name.remove(session.name)
+  @sessions.remove(id)
+  for client in @sessions_by_client.keys_where((_, joined) => joined == id) {
+    tx.wake_all(news_for(client))
+  }
+}
+
+// Returns the new client's id, and its session's.
+pub fn State.join(edit self, name: Str) -> (Id, Id) {
+  session = @sessions_by_name.get(name)
+    else fail Refusal { code: :no_such_session, message: "no test has loaded the session {name}" }
+
+  @last_id += 1
+  @sessions_by_client.put(@last_id, session)
+  (@last_id, session)
+}
+
+pub fn State.leave(edit self, client: Id) { @sessions_by_client.remove(client) }
+
+// Every change to an open session goes through here, so that no reply is left waiting unnoticed.
+// Returns none if the session has closed.
+pub fn State.change_session<R: Owned>(
+  edit self,
+  edit tx: Tx,
+  id: Id,
+  change: fn(edit Session) -> R,
+) -> R? {
+  edit session = @sessions.get_to_edit(id) else return none
+  outcome = change(edit session)
+  for client in session.play.clients_with_replies_due() { tx.wake_all(news_for(client)) }
+  outcome
 }

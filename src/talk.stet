@@ -2,6 +2,7 @@
 import net
 import tasks
 import server/listener
+import ./client_side
 import ./protocol { Greeting, Output }
 import ./refusal { Refusal }
 import ./test_side
@@ -23,6 +24,7 @@ fn serve(edit connection: listener.Connection) {
   connection.mark_idle()
   match protocol.parse<Greeting>(connection.read_line(protocol.max_line_size)) {
     :load(load) => test_side.serve(edit connection, load)
+    :join(join) => client_side.serve(edit connection, join.session)
   }
 }
 

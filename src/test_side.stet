@@ -5,13 +5,13 @@ import server/listener
 import ./protocol { Load, Output }
 import ./refusal { Refusal }
 import ./script
-import ./state { SessionId, Shared }
+import ./state { Id, Shared }
 
 // However the connection ends, even in a panic, this is dropped and the session closes.
-unique type OpenSession { name: Text, id: SessionId } cleanup close(name, id)
+unique type OpenSession { id: Id } cleanup close(id)
 
-fn close(name: Str, id: SessionId) {
-  shared_state.change(Shared, (state, _) => state.close(name, id))
+fn close(id: Id) {
+  shared_state.change(Shared, (state, tx) => state.close(edit tx, id))
 }
 
 pub fn serve(edit connection: listener.Connection, load: Load) {
@@ -19,9 +19,9 @@ pub fn serve(edit connection: listener.Connection, load: Load) {
     fail Refusal { code: :full, message: "there's no room for another script" }
   }
 
-  _ = script.load(load.script)
-  id = shared_state.change(Shared, (state, _) => state.open(load.session))
-  _session = OpenSession { name: load.session, id }
+  checked = script.load(load.script)
+  id = shared_state.change(Shared, (state, _) => state.open(load.session, checked))
+  _session = OpenSession { id }
   connection.send(Output.loaded.line())
 
   connection.idle_timeout = forever  // A test is silent while its client runs.

@@ -1,0 +1,97 @@
+// Serves a connection from the client under test. Only this task writes to it, so each reply is
+// sent once, and a client that's slow to read delays nobody else.
+import shared_state
+import server/listener
+import ./play { Caller }
+import ./protocol { Call, ClientMessage, Output }
+import ./refusal { Refusal }
+import ./state { Id, Session, Shared }
+import ./surprise { Surprise }
+
+// How much a client may send ahead before it reads its replies.
+const max_unread_input = 16 << 20
+
+// However the connection ends, even in a panic, this is dropped and the client leaves.
+unique type Client { id: Id, session: Id } cleanup leave(id)
+
+fn leave(id: Id) { shared_state.change(Shared, (state, _) => state.leave(id)) }
+
+data SessionEnded {}
+
+pub fn serve(edit connection: listener.Connection, session_name: Str) {
+  (id, session) = shared_state.change(Shared, (state, _) => state.join(session_name))
+  client = Client { id, session }
+  send(edit connection, :joined)
+
+  connection.idle_timeout = forever  // A reply may be held for any time.
+  client.converse(edit connection) catch SessionEnded(_) { send(edit connection, :ended) }
+}
+
+fn Client.converse(self, edit connection: listener.Connection) {
+  // For each id whose latest call was expected, the expectation that it used.
+  var calls = Map<Int, Int>()
+  loop {
+    @send_due_replies(edit connection)
+    connection.mark_idle()
+    line = connection.read_line_or(protocol.max_line_size, state.news_for(@id), () => @has_news())
+      else continue
+
+    match protocol.parse<ClientMessage>(line) {
+      :call(call) => @take_call(edit connection, edit calls, call)
+    }
+  }
+}
+
+fn Client.has_news(self) -> Bool {
+  @read(session => session.play.next_due(@id) is not none) catch _ { true }
+}
+
+fn Client.send_due_replies(self, edit connection: listener.Connection) {
+  while @read(session => due_reply(session, @id)) is some((index, reply)) {
+    send(edit connection, reply)
+    @change(session => session.play.record_reply(index))
+  }
+}
+
+fn due_reply(session: Session, client: Id) -> (Int, Output)? {
+  (index, caller) = try session.play.next_due(client)
+  (index, protocol.reply_to(caller.id, session.play.script.expectations[index].reply))
+}
+
+fn Client.take_call(
+  self,
+  edit connection: listener.Connection,
+  edit calls: Map<Int, Int>,
+  call: Call,
+) {
+  // An answer to this call would look like the earlier one's reply.
+  if calls.swap_remove(call.id) is some(earlier)
+      and @read(session => session.play.is_open(earlier)) {
+    fail Refusal { code: :bad_message, message: "the call with id {call.id} is still open" }
+  }
+
+  calls[call.id] = @match_call(call) catch Surprise(surprise) {
+    return send(edit connection, protocol.surprise_reply(call.id, surprise))
+  }
+}
+
+fn Client.match_call(self, call: Call) -> Int {
+  script = @read(session => session.play.script)
+  surprise.check_call(script.value, call.method, call.args)
+  @change(session => session.play.call(Caller { client: @id, id: call.id }, call.method, call.args))
+    else fail surprise.no_match()
+}
+
+fn Client.read<R: Owned>(self, look: pure fn(Session) -> R) -> R fails SessionEnded {
+  shared_state.read(Shared, state => look(state.sessions.get(@session) else fail SessionEnded {}))
+}
+
+fn Client.change<R: Owned>(self, change: pure fn(edit Session) -> R) -> R fails SessionEnded {
+  shared_state.change(Shared, (state, tx) => state.change_session(edit tx, @session, change))
+    else fail SessionEnded {}
+}
+
+// Returns once the output has been written to the socket.
+fn send(edit connection: listener.Connection, output: Output) {
+  connection.send_while_reading(output.line(), max_unread_input)
+}
