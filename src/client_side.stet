@@ -5,7 +5,7 @@ import server/listener
 import ./play { Caller }
 import ./protocol { Call, ClientMessage, Output }
 import ./refusal { Refusal }
-import ./state { Id, Session, Shared }
+import ./state { Id, Session, SessionEnded, Shared }
 import ./surprise { Surprise }
 
 // How much a client may send ahead before it reads its replies.
@@ -14,9 +14,9 @@ const max_unread_input = 16 << 20
 // However the connection ends, even in a panic, this is dropped and the client leaves.
 unique type Client { id: Id, session: Id } cleanup leave(id)
 
-fn leave(id: Id) { shared_state.change(Shared, (state, _) => state.leave(id)) }
-
-data SessionEnded {}
+fn leave(id: Id) {
+  shared_state.change(Shared, (state, tx) => state.leave(edit tx, id))
+}
 
 pub fn serve(edit connection: listener.Connection, session_name: Str) {
   (id, session) = shared_state.change(Shared, (state, _) => state.join(session_name))
@@ -38,18 +38,22 @@ fn Client.converse(self, edit connection: listener.Connection) {
 
     match protocol.parse<ClientMessage>(line) {
       :call(call) => @take_call(edit connection, edit calls, call)
+      // The cancel of a surprise, or of a call that was never made, changes nothing.
+      :cancel(cancel) => if calls.get(cancel.id) is some(index) {
+        state.change(@session, session => session.play.cancel(index))
+      }
     }
   }
 }
 
 fn Client.has_news(self) -> Bool {
-  @read(session => session.play.next_due(@id) is not none) catch _ { true }
+  state.read(@session, session => session.play.next_due(@id) is not none) catch _ { true }
 }
 
 fn Client.send_due_replies(self, edit connection: listener.Connection) {
-  while @read(session => due_reply(session, @id)) is some((index, reply)) {
+  while state.read(@session, session => due_reply(session, @id)) is some((index, reply)) {
     send(edit connection, reply)
-    @change(session => session.play.record_reply(index))
+    state.change(@session, session => session.play.record_reply(index))
   }
 }
 
@@ -66,7 +70,7 @@ fn Client.take_call(
 ) {
   // An answer to this call would look like the earlier one's reply.
   if calls.swap_remove(call.id) is some(earlier)
-      and @read(session => session.play.is_open(earlier)) {
+      and state.read(@session, session => session.play.is_open(earlier)) {
     fail Refusal { code: :bad_message, message: "the call with id {call.id} is still open" }
   }
 
@@ -76,19 +80,12 @@ fn Client.take_call(
 }
 
 fn Client.match_call(self, call: Call) -> Int {
-  script = @read(session => session.play.script)
+  script = state.read(@session, session => session.play.script)
   surprise.check_call(script.value, call.method, call.args)
-  @change(session => session.play.call(Caller { client: @id, id: call.id }, call.method, call.args))
-    else fail surprise.no_match()
-}
-
-fn Client.read<R: Owned>(self, look: pure fn(Session) -> R) -> R fails SessionEnded {
-  shared_state.read(Shared, state => look(state.sessions.get(@session) else fail SessionEnded {}))
-}
-
-fn Client.change<R: Owned>(self, change: pure fn(edit Session) -> R) -> R fails SessionEnded {
-  shared_state.change(Shared, (state, tx) => state.change_session(edit tx, @session, change))
-    else fail SessionEnded {}
+  state.change(
+    @session,
+    session => session.play.call(Caller { client: @id, id: call.id }, call.method, call.args),
+  ) else fail surprise.no_match()
 }
 
 // Returns once the output has been written to the socket.

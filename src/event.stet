@@ -1,2 +1,54 @@
-// Something that happens in a run. It refers to an expectation by its index.
-pub type Event = called(Int) | replied(Int)
+// The things that happen in a run, which a reply can be held for. Each happens at most once and is
+// never undone, so a condition that's met stays met.
+import json { Json }
+import ./name { Name }
+
+// A signal is known by its index in the script, and the rest by their expectation's.
+pub type Event = called(Int) | replied(Int) | canceled(Int) | disconnected(Int) | signal(Int)
+
+// An event as it's written on the wire, such as {"canceled":"search"}.
+pub type NamedEvent =
+  | called(Name)
+  | replied(Name)
+  | canceled(Name)
+  | disconnected(Name)
+  | signal(Name)
+
+pub NamedEvent is Json
+
+// The names that a script gives to its expectations and its signals.
+pub type Names { expectations: Map<Text, Int>, signals: Map<Text, Int> }
+
+pub data NameError { problem: Text }
+
+pub fn Names.new(expectations: [Name], signals: [Name]) -> Names fails NameError {
+  Names { expectations: number(expectations), signals: number(signals) }
+}
+
+fn number(names: [Name]) -> Map<Text, Int> {
+  var indexes = Map<Text, Int>()
+  for index, name in names {
+    if indexes.has(name) { fail NameError { problem: "the name {name} is used twice" } }
+    indexes[name] = index
+  }
+
+  indexes
+}
+
+pub fn Names.resolve(self, event: NamedEvent) -> Event fails NameError {
+  match event {
+    :called(name) => :called(@expectation(name))
+    :replied(name) => :replied(@expectation(name))
+    :canceled(name) => :canceled(@expectation(name))
+    :disconnected(name) => :disconnected(@expectation(name))
+    :signal(name) => :signal(@signal(name))
+  }
+}
+
+fn Names.expectation(self, name: Str) -> Int {
+  @expectations.get(name) else fail NameError { problem: "no expectation is named {name}" }
+}
+
+pub fn Names.signal(self, name: Str) -> Int fails NameError {
+  @signals.get(name) else fail NameError { problem: "no signal is named {name}" }
+}

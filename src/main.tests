@@ -1,9 +1,8 @@
 // These tests run the real main on a simulated network and clock, so a wait takes no time and a
 // race can be repeated.
-import json
 import tasks
 import server/scenarios { checkpoint, close, send_sigterm, wait, write_bytes }
-import ./samples { shop_json, tree }
+import ./samples { held, priced, shop_json, tree, unanswered }
 
 fn with_server(scenario: fn()) {
   scenarios.run(main, settings: ["--listen", "127.0.0.1:8090"], scenario)
@@ -54,18 +53,14 @@ fn with_shop(expectations: [Str], scenario: fn()) {
   })
 }
 
-// Expects a call for the price of `name`, which is also what the expectation is called.
-fn priced(name: Str, price: Int) -> Text {
-  json.object()
-    .put("name", name)
-    .put("method", "price")
-    .put("args", tree(`{"sku":"` + name + `"}`))
-    .put("reply", tree("\{\"result\":{price}}"))
-    .finish()
-}
-
 fn call(id: Int, sku: Str) -> Text {
   `{"type":"call","id":` + "{id}" + `,"method":"price","args":{"sku":"` + sku + `"}}`
+}
+
+fn cancel(id: Int) -> Text { `{"type":"cancel","id":` + "{id}}" }
+
+fn signal_go() {
+  expect send("test", `{"type":"signal","name":"go"}`) == [`{"type":"signaled"}`]
 }
 
 fn answer(id: Int, price: Int) -> Text { `{"type":"result","id":` + "{id},\"value\":{price}}" }
@@ -159,6 +154,90 @@ test "a client only reaches the session that it joined, and ends with it" with s
     goodbye = write_bytes("client", "", 1s)
     expect lines_of(goodbye) == [`{"type":"ended"}`] and goodbye.is_closed()
     expect send("other-client", call(1, "fig")) == [answer(1, 7)]
+  })
+}
+
+test "replies come back in the order that the script forces" with scenarios {
+  with_shop([held("a", `{"replied":"b"}`), held("b", `{"replied":"c"}`), priced("c", 3)], () => {
+    expect send("client", call(1, "a")) == []
+    expect send("client", call(2, "b")) == []
+    expect send("client", call(3, "c")) == [answer(3, 3), answer(2, 0), answer(1, 0)]
+  })
+}
+
+test "a reply is held until all of its conditions are met" with scenarios {
+  with_shop([held("a", `{"canceled":"b"},{"signal":"go"}`), unanswered("b")], () => {
+    join("other")
+    expect send("client", call(1, "a")) == []
+    expect send("other", call(2, "b")) == []
+    signal_go()
+
+    // An id belongs to its connection, so neither of these cancels b.
+    expect send("client", cancel(2)) == []
+    expect send("other", cancel(1)) == []
+    wait(1h)
+    expect receive("client") == []
+
+    expect send("other", cancel(2)) == []
+    expect receive("client") == [answer(1, 0)]
+  })
+}
+
+test "a reply can be made to arrive after its own cancel" with scenarios {
+  with_shop([held("a", `{"canceled":"a"}`)], () => {
+    expect send("client", call(1, "a")) == []
+    expect send("client", cancel(1)) == [answer(1, 0)]
+    expect send("client", cancel(1)) == []
+  })
+}
+
+test "a cancel is about the latest call with its id" with scenarios {
+  with_shop([held("a", `{"canceled":"b"}`), priced("b", 2)], () => {
+    expect send("client", call(1, "a")) == []
+    expect send("client", call(2, "b")) == [answer(2, 2)]
+    expect is_surprise(send("client", call(2, "c")), "no_match")
+    expect send("client", cancel(2)) == []
+  })
+}
+
+test "a disconnect is neither a cancel nor a reply" with scenarios {
+  script = [
+    held("gone", `{"signal":"go"}`),
+    held("a", `{"canceled":"gone"}`),
+    held("b", `{"replied":"gone"}`),
+    held("c", `{"disconnected":"gone"}`),
+  ]
+  with_shop(script, () => {
+    join("other")
+    expect send("other", call(1, "gone")) == []
+    for id, sku in ["a", "b", "c"] { expect send("client", call(id, sku)) == [] }
+
+    close("other")
+    expect receive("client") == [answer(2, 0)]
+    signal_go()
+    expect receive("client") == []
+  })
+}
+
+test "a reply doesn't overtake one that's stuck on another connection" with scenarios {
+  large = `{"name":"b","method":"stock","reply":{"error":{"code":"x","message":"`
+    + "x".repeat(500_000)
+    + `"}},"hold_until":[{"signal":"go"}]}`
+  with_shop([held("a", `{"replied":"b"}`), large], () => {
+    join("slow")
+    expect send("client", call(1, "a")) == []
+    expect send("slow", `{"type":"call","id":1,"method":"stock","args":{"sku":"b"}}`) == []
+    signal_go()
+    expect receive("client") == []
+
+    expect receive("slow").size == 1
+    expect receive("client") == [answer(1, 0)]
+  })
+}
+
+test "a signal that the script doesn't have is refused" with scenarios {
+  with_shop([], () => {
+    expect is_cut_off("test", `{"type":"signal","name":"stop"}`, "bad_message")
   })
 }
 

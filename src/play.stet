@@ -21,6 +21,18 @@ pub type Play {
       and every index, caller in old @callers { caller is none or @callers[index] == caller }
   }
 
+  // What has happened is never forgotten, so a reply can't become due again.
+  claim every method {
+    every event in old @history { @history.has(event) }
+  }
+
+  // No reply has left unless all of its conditions are met.
+  claim every index, expectation in @script.expectations {
+    if @history.has(:replied(index)) {
+      every condition in expectation.hold_until { @history.has(condition) }
+    }
+  }
+
 pub fn Play.new(take script: Script) -> Play {
   claim every caller in result.callers { caller is none }
 
@@ -76,18 +88,62 @@ spec fn Play.is_candidate(self, index: Int, method: Str, args: Tree) -> Bool {
 
 fn Play.specificity(self, index: Int) -> Int { @script.expectations[index].specificity }
 
-// Whether the call that used this expectation still has its id in use.
-pub fn Play.is_open(self, index: Int) -> Bool { not @history.has(:replied(index)) }
+// A cancel doesn't stop the call's own reply, so that a script can send one that comes too late.
+pub fn Play.cancel(edit self, index: Int) {
+  require @history.has(:called(index))
+  claim every event in @history { (old @history).has(event) or event == :canceled(index) }
 
-// Whether this expectation's reply should be sent now.
+  @history.add(:canceled(index))
+}
+
+pub fn Play.signal(edit self, index: Int) {
+  claim every event in @history { (old @history).has(event) or event == :signal(index) }
+
+  @history.add(:signal(index))
+}
+
+pub fn Play.disconnect(edit self, client: Int) {
+  for index, caller in @callers {
+    if caller?.client == client { @history.add(:disconnected(index)) }
+  }
+}
+
+// Whether the call that used this expectation still has its id in use.
+pub fn Play.is_open(self, index: Int) -> Bool {
+  ending: Event = if @script.expectations[index].reply is :no_reply {
+    :canceled(index)
+  } else {
+    :replied(index)
+  }
+
+  not @history.has(ending)
+}
+
+// Whether the reply to the call that used this expectation should be sent now.
 fn Play.is_due(self, index: Int) -> Bool {
-  @history.has(:called(index))
+  expectation = @script.expectations[index]
+  expectation.reply is not :no_reply
     and not @history.has(:replied(index))
-    and @script.expectations[index].reply is not :no_reply
+    and not @history.has(:disconnected(index))
+    and expectation.hold_until.all(condition => @history.has(condition))
 }
 
 // The first of a client's replies that's due, in the script's order.
 pub fn Play.next_due(self, client: Int) -> (Int, Caller)? {
+  // A reply is never offered early, a second time, or to anyone but its caller.
+  claim if result is some((index, caller)) {
+    0 <= index < @callers.size
+      and @callers[index] == caller
+      and caller.client == client
+      and not @history.has(:replied(index))
+      and every condition in @script.expectations[index].hold_until { @history.has(condition) }
+  }
+
+  // Nor is one kept back once its conditions are met.
+  claim if result is none {
+    every index, caller in @callers { caller?.client != client or not @is_owed(index) }
+  }
+
   for index, entry in @callers {
     if entry is some(caller) and caller.client == client and @is_due(index) {
       return (index, caller)
@@ -95,6 +151,12 @@ pub fn Play.next_due(self, client: Int) -> (Int, Caller)? {
   }
 
   none
+}
+
+spec fn Play.is_owed(self, index: Int) -> Bool {
+  if @history.has(:replied(index)) or @history.has(:disconnected(index)) { return false }
+  if @script.expectations[index].reply is :no_reply { return false }
+  every condition in @script.expectations[index].hold_until { @history.has(condition) }
 }
 
 pub fn Play.clients_with_replies_due(self) -> Set<Int> {
@@ -106,9 +168,11 @@ pub fn Play.clients_with_replies_due(self) -> Set<Int> {
   clients
 }
 
-// Call this after the reply has been written.
+// Call this only after the reply has been written. It may release a reply on another connection,
+// which would otherwise be able to overtake this one.
 pub fn Play.record_reply(edit self, index: Int) {
-  require @is_due(index)
+  require @history.has(:called(index)), @is_due(index)
+  claim every event in @history { (old @history).has(event) or event == :replied(index) }
 
   @history.add(:replied(index))
 }

@@ -15,15 +15,23 @@ pub Greeting is Json { tag = :member("type") }
 pub data Load { session: Name, script: script.Source }
 pub data Join { session: Name }
 
+// What a test sends once it has loaded its script.
+pub type TestMessage = signal(Signal)
+pub TestMessage is Json { tag = :member("type") }
+
+pub data Signal { name: Name }
+
 // What a client sends once it has joined.
-pub type ClientMessage = call(Call)
+pub type ClientMessage = call(Call) | cancel(Cancel)
 pub ClientMessage is Json { tag = :member("type") }
 
 pub data Call { id: Int, method: Name, args: Tree }
+pub data Cancel { id: Int }
 
 // What the server sends.
 pub type Output =
   | loaded
+  | signaled
   | joined
   | result(ResultReply)
   | error(ErrorReply)

@@ -13,9 +13,27 @@ const shop_methods = `
 
 // The JSON of a script for a shop's service.
 pub fn shop_json(expectations: [Str]) -> Text {
-  `{"methods":` + shop_methods + `,"expectations":[` + expectations.join(",") + "]}"
+  `{"methods":`
+    + shop_methods
+    + `,"signals":["go"],"expectations":[`
+    + expectations.join(",")
+    + "]}"
 }
 
 pub fn shop_script(expectations: [Str]) -> Script {
   script.load(json.try_decode<Source>(shop_json(expectations)) else panic("that isn't a script"))
 }
+
+// Expects a call for the price of `name`, which is also what the expectation is called.
+fn price_call(name: Str, rest: Str) -> Text {
+  `{"name":"` + name + `","method":"price","args":{"sku":"` + name + `"},` + rest + "}"
+}
+
+pub fn priced(name: Str, price: Int) -> Text { price_call(name, `"reply":{"result":` + "{price}}") }
+
+// Its price is 0.
+pub fn held(name: Str, conditions: Str) -> Text {
+  price_call(name, `"reply":{"result":0},"hold_until":[` + conditions + "]")
+}
+
+pub fn unanswered(name: Str) -> Text { price_call(name, `"reply":"none"`) }

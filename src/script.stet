@@ -1,11 +1,13 @@
 // A test's script: how it's written, and the checks that it has to pass to be loaded.
 import json { Json, Tree }
+import ./event { Event, NamedEvent, Names }
 import ./name { Name }
 import ./pattern
 import ./refusal { Refusal }
 import ./schema { Fields, Type }
 
 const max_expectations = 1000
+const max_signals = 1000
 
 pub data Method { params: Fields, result: Type }
 
@@ -18,14 +20,27 @@ pub Reply is Json { no_reply as "none" }
 pub data Source {
   methods: Map<Name, Method>,
   expectations: List<ExpectationSource> where it.size <= max_expectations,
+  signals: List<Name> where it.size <= max_signals = [],
 }
 
 pub Source is Json
 
-pub data ExpectationSource { name: Name, method: Name, args: Tree? = none, reply: Reply }
+pub data ExpectationSource {
+  name: Name,
+  method: Name,
+  args: Tree? = none,
+  reply: Reply,
+  hold_until: List<NamedEvent> = [],
+}
 
-// `args` is a pattern, which the arguments of a call have to match.
-pub data Expectation { name: Name, method: Name, args: Tree, specificity: Int, reply: Reply }
+pub data Expectation {
+  name: Name,
+  method: Name,
+  args: Tree,  // a pattern, which the arguments of a call have to match
+  specificity: Int,
+  reply: Reply,
+  hold_until: List<Event>,  // All of these have to happen before the reply leaves.
+}
 
 pub fn Expectation.accepts(self, method: Str, args: Tree) -> Bool {
   @method == method and pattern.matches(@args, args)
@@ -35,20 +50,20 @@ pub fn Expectation.accepts(self, method: Str, args: Tree) -> Bool {
 pub type Script {
   pub readonly methods: Map<Name, Method>,
   pub readonly expectations: List<Expectation>,
+  pub readonly names: Names,
 }
 
 pub fn load(source: Source) -> Script fails Refusal {
-  var names = Set<Text>()
-  for expectation in source.expectations {
-    if not names.add(expectation.name) { fail invalid(expectation, "the name is used twice") }
+  names = Names.new(source.expectations.map(each => each.name), source.signals) catch e {
+    fail Refusal { code: :bad_script, message: e.problem }
   }
 
-  expectations = source.expectations.map(each => load_expectation(each, source.methods))
-  Script { methods: source.methods, expectations }
+  expectations = source.expectations.map(each => load_expectation(each, source, names))
+  Script { methods: source.methods, expectations, names }
 }
 
-fn load_expectation(source: ExpectationSource, methods: Map<Name, Method>) -> Expectation {
-  method = methods.get(source.method)
+fn load_expectation(source: ExpectationSource, script: Source, names: Names) -> Expectation {
+  method = script.methods.get(source.method)
     else fail invalid(source, "the method {source.method} isn't declared")
 
   args = source.args else json.from_members([])
@@ -68,7 +83,26 @@ fn load_expectation(source: ExpectationSource, methods: Map<Name, Method>) -> Ex
     args,
     specificity: pattern.specificity(args, method.params),
     reply: source.reply,
+    hold_until: load_conditions(source, script, names),
   }
+}
+
+fn load_conditions(source: ExpectationSource, script: Source, names: Names) -> List<Event> {
+  if source.reply is :no_reply and not source.hold_until.is_empty() {
+    fail invalid(source, "there's no reply to hold")
+  }
+
+  var conditions = Set<Event>()
+  for named in source.hold_until {
+    condition = names.resolve(named) catch e { fail invalid(source, e.problem) }
+    if condition is :replied(other) and script.expectations[other].reply is :no_reply {
+      fail invalid(source, "it waits for {script.expectations[other].name}, which has no reply")
+    }
+
+    conditions.add(condition)
+  }
+
+  conditions.keys()
 }
 
 fn invalid(source: ExpectationSource, problem: Str) -> Refusal {

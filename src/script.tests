@@ -1,4 +1,4 @@
-import ./samples { shop_script }
+import ./samples { held, shop_script, unanswered }
 
 fn problem(expectations: [Str]) -> Text {
   _ = shop_script(expectations) catch e { return "{e.code}: {e.message}" }
@@ -27,5 +27,17 @@ test "an expectation has to agree with its method" {
 
 test "two expectations can't share a name" {
   expectation = `{"name":"a","method":"price","reply":"none"}`
-  expect problem([expectation, expectation]) == "bad_script: expectation a: the name is used twice"
+  expect problem([expectation, expectation]) == "bad_script: the name a is used twice"
+}
+
+test "a condition has to be one that could be met" {
+  expect problem([held("a", `{"canceled":"a"},{"called":"b"},{"signal":"go"}`), held("b", "")])
+    == "ok"
+  expect problem([held("a", `{"canceled":"b"}`)])
+    == "bad_script: expectation a: no expectation is named b"
+  expect problem([held("a", `{"signal":"a"}`)]) == "bad_script: expectation a: no signal is named a"
+  expect problem([held("a", `{"replied":"b"}`), unanswered("b")])
+    == "bad_script: expectation a: it waits for b, which has no reply"
+  expect problem([`{"name":"a","method":"price","reply":"none","hold_until":[{"called":"a"}]}`])
+    == "bad_script: expectation a: there's no reply to hold"
 }

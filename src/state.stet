@@ -19,7 +19,7 @@ pub fn news_for(id: Id) -> tasks.Notify { news.derive(id) }
 pub data Session { name: Text, play: Play }
 
 pub type State {
-  pub readonly sessions: Table<Id, Session> = Table(),
+  sessions: Table<Id, Session> = Table(),
   sessions_by_name: Table<Text, Id> = Table(),
   sessions_by_client: Table<Id, Id> = Table(),
   last_id: Id = 0,
@@ -64,18 +64,34 @@ pub fn State.join(edit self, name: Str) -> (Id, Id) {
   (@last_id, session)
 }
 
-pub fn State.leave(edit self, client: Id) { @sessions_by_client.remove(client) }
+// Leaving twice does nothing.
+pub fn State.leave(edit self, edit tx: Tx, client: Id) {
+  joined = @sessions_by_client.get(client) else return
+  @sessions_by_client.remove(client)
+  _ = @change_session(edit tx, joined, session => session.play.disconnect(client))
+}
 
 // Every change to an open session goes through here, so that no reply is left waiting unnoticed.
 // Returns none if the session has closed.
-pub fn State.change_session<R: Owned>(
+fn State.change_session<R: Owned>(
   edit self,
   edit tx: Tx,
   id: Id,
-  change: fn(edit Session) -> R,
+  apply: fn(edit Session) -> R,
 ) -> R? {
   edit session = @sessions.get_to_edit(id) else return none
-  outcome = change(edit session)
+  outcome = apply(edit session)
   for client in session.play.clients_with_replies_due() { tx.wake_all(news_for(client)) }
   outcome
+}
+
+pub data SessionEnded {}
+
+pub fn read<R: Owned>(id: Id, look: pure fn(Session) -> R) -> R fails SessionEnded {
+  shared_state.read(Shared, state => look(state.sessions.get(id) else fail SessionEnded {}))
+}
+
+pub fn change<R: Owned>(id: Id, apply: pure fn(edit Session) -> R) -> R fails SessionEnded {
+  shared_state.change(Shared, (state, tx) => state.change_session(edit tx, id, apply))
+    else fail SessionEnded {}
 }

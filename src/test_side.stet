@@ -2,10 +2,10 @@
 import shared_state
 import server/config
 import server/listener
-import ./protocol { Load, Output }
+import ./protocol { Load, Output, TestMessage }
 import ./refusal { Refusal }
 import ./script
-import ./state { Id, Shared }
+import ./state { Id, SessionEnded, Shared }
 
 // However the connection ends, even in a panic, this is dropped and the session closes.
 unique type OpenSession { id: Id } cleanup close(id)
@@ -21,10 +21,32 @@ pub fn serve(edit connection: listener.Connection, load: Load) {
 
   checked = script.load(load.script)
   id = shared_state.change(Shared, (state, _) => state.open(load.session, checked))
-  _session = OpenSession { id }
+  session = OpenSession { id }
   connection.send(Output.loaded.line())
 
   connection.idle_timeout = forever  // A test is silent while its client runs.
-  connection.mark_idle()
-  _ = connection.read_line(protocol.max_line_size)
+  converse(edit connection, session.id) catch SessionEnded(_) {
+    panic("only its test closes a session")
+  }
+}
+
+fn converse(edit connection: listener.Connection, id: Id) {
+  loop {
+    connection.mark_idle()
+    match protocol.parse<TestMessage>(connection.read_line(protocol.max_line_size)) {
+      :signal(signal) => {
+        give_signal(id, signal.name)
+        connection.send(Output.signaled.line())
+      }
+    }
+  }
+}
+
+fn give_signal(id: Id, name: Str) {
+  script = state.read(id, session => session.play.script)
+  index = script.names.signal(name) catch e {
+    fail Refusal { code: :bad_message, message: e.problem }
+  }
+
+  state.change(id, session => session.play.signal(index))
 }
