@@ -102,7 +102,8 @@ test "a script that's refused doesn't take its session's name" with scenarios {
     expect is_refusal(load("first", "shop", [ill_typed]), "bad_script")
     misspelled = `{"name":"a","method":"price","arg":{},"reply":"none"}`
     expect is_refusal(load("second", "shop", [misspelled]), "bad_message")
-    expect load("third", "shop") == [loaded]
+    expect is_refusal(load("third", "shop", [held("a", `{"replied":"a"}`)]), "circle")
+    expect load("fourth", "shop") == [loaded]
   })
 }
 

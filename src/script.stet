@@ -1,5 +1,6 @@
 // A test's script: how it's written, and the checks that it has to pass to be loaded.
 import json { Json, Tree }
+import ./circle
 import ./event { Event, NamedEvent, Names }
 import ./name { Name }
 import ./pattern
@@ -52,6 +53,8 @@ pub type Script {
   pub readonly expectations: List<Expectation>,
   pub readonly names: Names,
 }
+  // No loaded script has replies that wait on each other in a circle.
+  claim every indexes: List<Int> { not circle.is_circle(@expectations, indexes) }
 
 pub fn load(source: Source) -> Script fails Refusal {
   names = Names.new(source.expectations.map(each => each.name), source.signals) catch e {
@@ -59,6 +62,11 @@ pub fn load(source: Source) -> Script fails Refusal {
   }
 
   expectations = source.expectations.map(each => load_expectation(each, source, names))
+  if circle.find(expectations) is some(indexes) {
+    steps = (indexes + [indexes[0]]).map(index => expectations[index].name)
+    fail Refusal { code: :circle, message: "replies wait in a circle: {steps.join(" -> ")}" }
+  }
+
   Script { methods: source.methods, expectations, names }
 }
 

@@ -41,3 +41,42 @@ test "a condition has to be one that could be met" {
   expect problem([`{"name":"a","method":"price","reply":"none","hold_until":[{"called":"a"}]}`])
     == "bad_script: expectation a: there's no reply to hold"
 }
+
+fn after(name: Str, others: [Str]) -> Text {
+  held(name, others.map(other => `{"replied":"` + other + `"}`).join(","))
+}
+
+test "a circle is refused, and named without what leads into it" {
+  expect problem([after("a", ["a"])]) == "circle: replies wait in a circle: a -> a"
+  expect problem([
+    after("a", ["b"]),
+    after("b", ["e", "c"]),
+    after("c", ["d"]),
+    after("d", ["b"]),
+    after("e", []),
+  ]) == "circle: replies wait in a circle: b -> c -> d -> b"
+}
+
+test "replies may wait for the same reply, or for each other's calls and cancels" {
+  expect problem([after("a", ["b", "c"]), after("b", ["d"]), after("c", ["d"]), after("d", [])])
+    == "ok"
+  expect problem([held("a", `{"called":"b"},{"canceled":"b"}`), after("b", ["a"])]) == "ok"
+}
+
+test "of all scripts with three replies, just those that could never finish are refused" {
+  names = ["a", "b", "c"]
+  for edges in 0..512 {
+    waits =
+      List.filled_by(3, i => List.filled_by(3, j => j).filter(j => (edges >> (3 * i + j)) & 1 == 1))
+    var sent = Set<Int>()
+    for _round in 0..3 {
+      for i in 0..3 {
+        if waits[i].all(j => sent.has(j)) { sent.add(i) }
+      }
+    }
+
+    script = List.filled_by(3, i => after(names[i], waits[i].map(j => names[j])))
+    verdict = problem(script.map(expectation => expectation[..]))
+    expect if sent.size == 3 { verdict == "ok" } else { verdict.starts_with("circle:") }
+  }
+}
