@@ -1,33 +1,62 @@
 // Serves a connection from the client under test. Only this task writes to it, so each reply is
 // sent once, and a client that's slow to read delays nobody else.
 import shared_state
+import server/config
 import server/listener
 import ./play { Caller }
 import ./protocol { Call, ClientMessage, Output }
 import ./refusal { Refusal }
-import ./state { Id, Session, SessionEnded, Shared }
-import ./surprise { Surprise }
+import ./session { Session }
+import ./state { Id, SessionEnded, Shared }
 
 // How much a client may send ahead before it reads its replies.
 const max_unread_input = 16 << 20
 
-// However the connection ends, even in a panic, this is dropped and the client leaves.
-unique type Client { id: Id, session: Id } cleanup leave(id)
+// If a panic or a limit ends the connection, a call may have been lost, so the run mustn't pass.
+unique type Client { id: Id, session: Id } cleanup abandon(id)
 
-fn leave(id: Id) {
-  shared_state.change(Shared, (state, tx) => state.leave(edit tx, id))
+fn abandon(id: Id) { leave(id, "the server had to drop a connection") }
+
+fn leave(id: Id, fault: Str?) {
+  shared_state.change(Shared, (state, tx) => state.leave(edit tx, id, fault))
 }
 
 pub fn serve(edit connection: listener.Connection, session_name: Str) {
   (id, session) = shared_state.change(Shared, (state, _) => state.join(session_name))
   client = Client { id, session }
-  send(edit connection, :joined)
-
   connection.idle_timeout = forever  // A reply may be held for any time.
-  client.converse(edit connection) catch SessionEnded(_) { send(edit connection, :ended) }
+  client.converse(edit connection) catch e {
+    match e {
+      SessionEnded(_) => send(edit connection, :ended)
+      Refusal(refusal) => {
+        leave(id, refusal.message)
+        fail refusal
+      }
+      listener.EndReason(reason) => {
+        leave(id, fault_of(reason, has_unread_input: connection.buffered_size() > 0))
+        fail reason
+      }
+    }
+  }
+}
+
+// A client may hang up whenever it likes, as long as all that it sent has been taken.
+fn fault_of(reason: listener.EndReason, has_unread_input: Bool) -> Str? {
+  match reason {
+    :closed | :aborted | :draining => if has_unread_input {
+      "a connection ended before its last message was read"
+    } else {
+      none
+    }
+    :too_long => "the line is too long"
+    :idle => "a connection stalled in the middle of a line"
+    :full | :stopped(_) => "the server had to drop a connection"
+  }
 }
 
 fn Client.converse(self, edit connection: listener.Connection) {
+  send(edit connection, :joined)
+
   // For each id whose latest call was expected, the expectation that it used.
   var calls = Map<Int, Int>()
   loop {
@@ -74,18 +103,15 @@ fn Client.take_call(
     fail Refusal { code: :bad_message, message: "the call with id {call.id} is still open" }
   }
 
-  calls[call.id] = @match_call(call) catch Surprise(surprise) {
-    return send(edit connection, protocol.surprise_reply(call.id, surprise))
-  }
-}
-
-fn Client.match_call(self, call: Call) -> Int {
-  script = state.read(@session, session => session.play.script)
-  surprise.check_call(script.value, call.method, call.args)
-  state.change(
+  caller = Caller { client: @id, id: call.id }
+  has_room = config.has_memory_for_growth()
+  match state.change(
     @session,
-    session => session.play.call(Caller { client: @id, id: call.id }, call.method, call.args),
-  ) else fail surprise.no_match()
+    session => session.take_call(caller, call.method, call.args, has_room),
+  ) {
+    :expected(index) => calls[call.id] = index
+    :surprising(surprise) => send(edit connection, protocol.surprise_reply(call.id, surprise))
+  }
 }
 
 // Returns once the output has been written to the socket.

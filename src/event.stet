@@ -52,3 +52,13 @@ fn Names.expectation(self, name: Str) -> Int {
 pub fn Names.signal(self, name: Str) -> Int fails NameError {
   @signals.get(name) else fail NameError { problem: "no signal is named {name}" }
 }
+
+pub fn Names.name(self, event: Event) -> NamedEvent {
+  match event {
+    :called(index) => :called(@expectations.key_at(index))
+    :replied(index) => :replied(@expectations.key_at(index))
+    :canceled(index) => :canceled(@expectations.key_at(index))
+    :disconnected(index) => :disconnected(@expectations.key_at(index))
+    :signal(index) => :signal(@signals.key_at(index))
+  }
+}

@@ -1,5 +1,6 @@
 // These tests run the real main on a simulated network and clock, so a wait takes no time and a
 // race can be repeated.
+import json
 import tasks
 import server/scenarios { checkpoint, close, send_sigterm, wait, write_bytes }
 import ./samples { held, priced, shop_json, tree, unanswered }
@@ -61,6 +62,11 @@ fn cancel(id: Int) -> Text { `{"type":"cancel","id":` + "{id}}" }
 
 fn signal_go() {
   expect send("test", `{"type":"signal","name":"go"}`) == [`{"type":"signaled"}`]
+}
+
+fn finish() -> json.Tree {
+  [line] = lines_of(write_bytes("test", `{"type":"finish"}` + "\n", 5s)) else panic("no report")
+  tree(line)
 }
 
 fn answer(id: Int, price: Int) -> Text { `{"type":"result","id":` + "{id},\"value\":{price}}" }
@@ -239,6 +245,63 @@ test "a reply doesn't overtake one that's stuck on another connection" with scen
 test "a signal that the script doesn't have is refused" with scenarios {
   with_shop([], () => {
     expect is_cut_off("test", `{"type":"signal","name":"stop"}`, "bad_message")
+  })
+}
+
+test "a run that follows its script passes, and its session ends" with scenarios {
+  with_shop([held("a", `{"canceled":"b"}`), unanswered("b")], () => {
+    expect send("client", call(1, "a")) == []
+    expect send("client", call(2, "b")) == []
+    expect send("client", cancel(2)) == [answer(1, 0)]
+    expect finish() == tree(`
+      {
+        "type": "report", "passed": true, "missing": [], "unsent": [],
+        "surprise_count": 0, "surprises": [], "fault_count": 0, "faults": [],
+        "timeline": [{"called": "a"}, {"called": "b"}, {"canceled": "b"}, {"replied": "a"}]
+      }
+      `)
+    expect receive("client") == [`{"type":"ended"}`]
+    expect load("next", "shop") == [loaded]
+  })
+}
+
+test "a report lists missing calls, unsent replies and surprises" with scenarios {
+  with_shop([held("a", `{"called":"a"},{"replied":"b"},{"signal":"go"}`), priced("b", 2)], () => {
+    expect send("client", call(1, "a")) == []
+    expect is_surprise(send("client", call(2, "c")), "no_match")
+    close("client")
+    wait(1s)
+
+    report = finish()
+    expect report.at("passed").json() == "false"
+    expect report.at("missing").json() == `[{"name":"b","method":"price","args":{"sku":"b"}}]`
+    expect report.at("unsent").json()
+      == `[{"name":"a","waiting_for":[{"replied":"b"},{"signal":"go"}],"disconnected":true}]`
+    expect report.at("surprises").item(0).at("args").json() == `{"sku":"c"}`
+    expect report.at("faults").json() == "[]"
+  })
+}
+
+test "a client that breaks the protocol fails the run" with scenarios {
+  with_shop([], () => {
+    _ = exchange(
+      "client",
+      each("hello\n", `{"type":"finish"}` + "\n", `{"type":"call"`, "x".repeat(2 << 20)),
+    )
+    if each(true, false) { close("client") }
+    wait(2m)
+
+    report = finish()
+    expect report.at("passed").json() == "false" and report.at("faults").items().count() == 1
+  })
+}
+
+test "a reply that a client has seen is in the report, whatever the timing" with scenarios {
+  with_shop([priced("a", 1)], () => {
+    simulate(only: [], () => {
+      (replies, report) = tasks.all(() => send("client", call(1, "a")), finish)
+      expect report.at("passed").bool() == replies.has(answer(1, 1))
+    })
   })
 }
 

@@ -1,6 +1,6 @@
 // One run of a script: which calls have used which expectations, and which replies are due.
 import json { Tree }
-import ./event { Event }
+import ./event { Event, NamedEvent }
 import ./script { Script }
 
 // A client chooses its own ids, so a call is known by its connection too.
@@ -175,4 +175,8 @@ pub fn Play.record_reply(edit self, index: Int) {
   claim every event in @history { (old @history).has(event) or event == :replied(index) }
 
   @history.add(:replied(index))
+}
+
+pub fn Play.still_to_happen(self, events: [Event]) -> List<NamedEvent> {
+  events.filter(event => not @history.has(event)).map(event => @script.names.name(event))
 }

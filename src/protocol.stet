@@ -2,6 +2,7 @@
 import json { Json, Tree }
 import ./name { Name }
 import ./refusal { Refusal }
+import ./report { Report }
 import ./script { Reply }
 import ./surprise { Surprise }
 
@@ -16,7 +17,7 @@ pub data Load { session: Name, script: script.Source }
 pub data Join { session: Name }
 
 // What a test sends once it has loaded its script.
-pub type TestMessage = signal(Signal)
+pub type TestMessage = signal(Signal) | finish
 pub TestMessage is Json { tag = :member("type") }
 
 pub data Signal { name: Name }
@@ -32,6 +33,7 @@ pub data Cancel { id: Int }
 pub type Output =
   | loaded
   | signaled
+  | report(Report)
   | joined
   | result(ResultReply)
   | error(ErrorReply)

@@ -2,9 +2,9 @@
 // the state stays as it was and the other connections carry on.
 import shared_state { SharedState, Table, Tx, Visitor }
 import tasks
-import ./play { Play }
 import ./refusal { Refusal }
 import ./script { Script }
+import ./session { Session }
 
 pub shared port Shared = SharedState<State>
 
@@ -13,10 +13,8 @@ const news = tasks.Notify.new()
 // Names a connection. An id is never used again, and a session has the id of its test.
 pub type Id = Int
 
-// Wakes a connection when there's something for it to send.
+// Wakes a connection when something that it waits for may have happened.
 pub fn news_for(id: Id) -> tasks.Notify { news.derive(id) }
-
-pub data Session { name: Text, play: Play }
 
 pub type State {
   sessions: Table<Id, Session> = Table(),
@@ -39,19 +37,21 @@ pub fn State.open(edit self, name: Str, script: Script) -> Id {
   }
 
   @last_id += 1
-  @sessions.put(@last_id, Session { name, play: Play.new(script) })
+  @sessions.put(@last_id, Session.new(name, script))
   @sessions_by_name.put(name, @last_id)
   @last_id
 }
 
-// Closing a session twice does nothing, even if another has taken its name.
-pub fn State.close(edit self, edit tx: Tx, id: Id) {
-  session = @sessions.get(id) else return
+// Returns the session as it ended. Closing it again does nothing, even if another has its name.
+pub fn State.close(edit self, edit tx: Tx, id: Id) -> Session? {
+  session = copy try @sessions.get(id)
   @sessions_by_name.remove(session.name)
   @sessions.remove(id)
   for client in @sessions_by_client.keys_where((_, joined) => joined == id) {
     tx.wake_all(news_for(client))
   }
+
+  session
 }
 
 // Returns the new client's id, and its session's.
@@ -65,10 +65,13 @@ pub fn State.join(edit self, name: Str) -> (Id, Id) {
 }
 
 // Leaving twice does nothing.
-pub fn State.leave(edit self, edit tx: Tx, client: Id) {
+pub fn State.leave(edit self, edit tx: Tx, client: Id, fault: Str?) {
   joined = @sessions_by_client.get(client) else return
   @sessions_by_client.remove(client)
-  _ = @change_session(edit tx, joined, session => session.play.disconnect(client))
+  _ = @change_session(edit tx, joined, session => {
+    session.play.disconnect(client)
+    if fault is some(message) { session.record_fault(message) }
+  })
 }
 
 // Every change to an open session goes through here, so that no reply is left waiting unnoticed.
@@ -82,6 +85,7 @@ fn State.change_session<R: Owned>(
   edit session = @sessions.get_to_edit(id) else return none
   outcome = apply(edit session)
   for client in session.play.clients_with_replies_due() { tx.wake_all(news_for(client)) }
+  tx.wake_all(news_for(id))
   outcome
 }
 

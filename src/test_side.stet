@@ -1,16 +1,22 @@
 // Serves a test's connection. Its session lasts as long as the connection does.
+import cores
 import shared_state
 import server/config
 import server/listener
 import ./protocol { Load, Output, TestMessage }
 import ./refusal { Refusal }
+import ./report
 import ./script
+import ./session { Session }
 import ./state { Id, SessionEnded, Shared }
+
+// How long a report waits for replies that are due to be written.
+const settle_timeout = 2s
 
 // However the connection ends, even in a panic, this is dropped and the session closes.
 unique type OpenSession { id: Id } cleanup close(id)
 
-fn close(id: Id) {
+fn close(id: Id) -> Session? {
   shared_state.change(Shared, (state, tx) => state.close(edit tx, id))
 }
 
@@ -38,6 +44,7 @@ fn converse(edit connection: listener.Connection, id: Id) {
         give_signal(id, signal.name)
         connection.send(Output.signaled.line())
       }
+      :finish => return finish(edit connection, id)
     }
   }
 }
@@ -49,4 +56,17 @@ fn give_signal(id: Id, name: Str) {
   }
 
   state.change(id, session => session.play.signal(index))
+}
+
+fn finish(edit connection: listener.Connection, id: Id) {
+  // A client may already have a reply that isn't recorded yet, which mustn't be called unsent.
+  connection.flush()
+  _ = state.news_for(id).wait_until(settle_timeout, () => {
+    state.read(id, session => session.play.clients_with_replies_due().is_empty())
+  })
+
+  session = close(id) else fail SessionEnded {}
+  line = cores.compute(() => Output.report(report.build(session)).line())
+    else fail listener.EndReason.full
+  connection.send(line)
 }

@@ -1,0 +1,90 @@
+// The final report, which says how a run departed from its script.
+import json { RawJson, Tree }
+import ./event { NamedEvent }
+import ./play { Play }
+import ./session { Session, SurpriseCall }
+import ./surprise { Reason }
+
+pub data Report {
+  passed: Bool,
+  missing: List<MissingCall>,
+  unsent: List<UnsentReply>,
+  surprise_count: Int,
+  surprises: List<ExplainedSurprise>,
+  fault_count: Int,
+  faults: List<Text>,
+  timeline: List<NamedEvent>,
+}
+
+pub data MissingCall { name: Text, method: Text, args: Tree }
+pub data UnsentReply { name: Text, waiting_for: List<NamedEvent>, disconnected: Bool }
+
+pub data ExplainedSurprise { id: Int, method: Text, args: RawJson, reason: Reason, message: Text }
+
+pub fn build(session: Session) -> Report {
+  // A run passes exactly when all of its script was played, and nothing else came.
+  claim result.passed
+    == (session.surprise_count == 0 and session.fault_count == 0 and is_played_out(session.play))
+
+  play = session.play
+  missing = missing_calls(play)
+  unsent = unsent_replies(play)
+  Report {
+    passed: missing.is_empty()
+      and unsent.is_empty()
+      and session.surprise_count == 0
+      and session.fault_count == 0,
+    missing: missing.map(index => describe_missing(play, index)),
+    unsent: unsent.map(index => describe_unsent(play, index)),
+    surprise_count: session.surprise_count,
+    surprises: session.surprises.map(call => explain(call.value)),
+    fault_count: session.fault_count,
+    faults: session.faults,
+    timeline: play.history.map(event => play.script.names.name(event)),
+  }
+}
+
+spec fn is_played_out(play: Play) -> Bool {
+  every index, expectation in play.script.expectations {
+    play.callers[index] is not none
+      and (expectation.reply is :no_reply or play.history.has(:replied(index)))
+  }
+}
+
+fn missing_calls(play: Play) -> List<Int> {
+  indexes(play).filter(index => play.callers[index] is none)
+}
+
+fn unsent_replies(play: Play) -> List<Int> {
+  indexes(play).filter(
+    index => play.callers[index] is not none
+      and play.script.expectations[index].reply is not :no_reply
+      and not play.history.has(:replied(index))
+  )
+}
+
+fn indexes(play: Play) -> List<Int> { List.filled_by(play.callers.size, index => index) }
+
+fn describe_missing(play: Play, index: Int) -> MissingCall {
+  expectation = play.script.expectations[index]
+  MissingCall { name: expectation.name, method: expectation.method, args: expectation.args }
+}
+
+fn describe_unsent(play: Play, index: Int) -> UnsentReply {
+  expectation = play.script.expectations[index]
+  UnsentReply {
+    name: expectation.name,
+    waiting_for: play.still_to_happen(expectation.hold_until),
+    disconnected: play.history.has(:disconnected(index)),
+  }
+}
+
+fn explain(call: SurpriseCall) -> ExplainedSurprise {
+  ExplainedSurprise {
+    id: call.id,
+    method: call.method,
+    args: call.args,
+    reason: call.surprise.reason,
+    message: call.surprise.message,
+  }
+}

@@ -1,0 +1,80 @@
+// A test's session: the run of its script, and a record of where its clients departed from it.
+import json { RawJson, Tree }
+import ./play { Caller, Play }
+import ./script { Script }
+import ./surprise { Surprise }
+
+// Beyond these, surprises and faults are still counted, but their details aren't kept.
+const max_surprises = 1000
+const max_surprise_bytes = 8 << 20
+const max_faults = 100
+const max_fault_size = 500
+
+// The arguments are kept as text, which is many times smaller than a Tree.
+pub data SurpriseCall { id: Int, method: Text, args: RawJson, surprise: Surprise }
+
+pub type Session {
+  pub readonly name: Text,
+  pub play: Play,
+  pub readonly surprises: List<Frozen<SurpriseCall>> = [],
+  pub readonly surprise_count: Int = 0,
+  surprise_bytes: Int = 0,
+  // Why connections were cut off, such as for a line that wasn't a message.
+  pub readonly faults: List<Text> = [],
+  pub readonly fault_count: Int = 0,
+}
+
+pub fn Session.new(name: Str, take script: Script) -> Session {
+  Session { name, play: Play.new(script) }
+}
+
+pub type Outcome = expected(index: Int) | surprising(Surprise)
+
+// `has_room` says whether the process has the memory to keep another surprise.
+pub fn Session.take_call(
+  edit self,
+  caller: Caller,
+  method: Str,
+  args: Tree,
+  has_room: Bool,
+) -> Outcome {
+  // Every call either uses up one expectation, or uses none and is counted as a surprise.
+  claim match result {
+    :expected(used) => @surprise_count == old @surprise_count
+      and every index, now in @play.callers {
+        now == if index == used { caller } else { (old @play.callers)[index] }
+      }
+    :surprising(_) =>
+      @surprise_count == old @surprise_count + 1 and @play.callers == old @play.callers
+  }
+
+  type_error = surprise.type_error(@play.script.value, method, args)
+  if type_error is none and @play.call(caller, method, args) is some(index) {
+    return :expected(index)
+  }
+
+  found = type_error else surprise.no_match()
+  @surprise_count += 1
+  if has_room {
+    @keep_surprise(SurpriseCall {
+      id: caller.id,
+      method,
+      args: json.encode_raw(args),
+      surprise: found,
+    })
+  }
+
+  :surprising(found)
+}
+
+fn Session.keep_surprise(edit self, take call: SurpriseCall) {
+  size = call.args.text().size + call.surprise.message.size
+  if @surprises.size >= max_surprises or @surprise_bytes + size > max_surprise_bytes { return }
+  @surprise_bytes += size
+  @surprises.push(Frozen.of(call))
+}
+
+pub fn Session.record_fault(edit self, message: Str) {
+  @fault_count += 1
+  if @faults.size < max_faults { @faults.push(message.first_bytes(max_fault_size)) }
+}
