@@ -277,7 +277,16 @@ test "a report lists missing calls, unsent replies and surprises" with scenarios
     expect report.at("missing").json() == `[{"name":"b","method":"price","args":{"sku":"b"}}]`
     expect report.at("unsent").json()
       == `[{"name":"a","waiting_for":[{"replied":"b"},{"signal":"go"}],"disconnected":true}]`
-    expect report.at("surprises").item(0).at("args").json() == `{"sku":"c"}`
+    expect report.at("surprises").tree() == tree(`
+      [{
+        "id": 2, "method": "price", "args": {"sku": "c"},
+        "reason": "no_match", "message": "no unused expectation matches the call",
+        "closest": {
+          "name": "b", "method": "price", "used": false, "difference_count": 1,
+          "differences": [{"path": "args.sku", "expected": "\"b\"", "actual": "\"c\""}]
+        }
+      }]
+      `)
     expect report.at("faults").json() == "[]"
   })
 }

@@ -3,6 +3,9 @@
 import json { Tree }
 import ./schema { Fields, Type }
 
+const max_listed_differences = 10
+const max_shown_size = 100
+
 // A field that's missing from a call counts as null.
 const absent = Tree.null
 
@@ -44,5 +47,70 @@ fn count_pins(pattern: Tree, declared: Type) -> Int {
     :optional(_) if pattern is :null => 1
     :optional(:record(fields)) => 1 + specificity(pattern, fields)
     :optional(inner) => count_pins(pattern, inner)
+  }
+}
+
+// Returns 0 exactly when the pattern matches. The value needn't be well typed.
+pub fn count_differences(pattern: Tree, value: Tree) -> Int {
+  var count = 0
+  if pattern is :object(members) and value is :object(_) {
+    for index, name in members.names {
+      count += count_differences(members.values[index], value.get(name) else absent)
+    }
+  } else if pattern is :list(patterns) and value is :list(items) {
+    if items.size != patterns.size { count += 1 }
+    for index, item in items.first_items(patterns.size) {
+      count += count_differences(patterns[index], item)
+    }
+  } else if not matches(pattern, value) {
+    count += 1
+  }
+
+  count
+}
+
+// `expected` and `actual` are for people, and may be cut short.
+pub data Difference { path: Text, expected: Text, actual: Text }
+
+// Lists the first few of what `count_differences` counts.
+pub fn first_differences(pattern: Tree, value: Tree) -> List<Difference> {
+  var found = List<Difference>()
+  add_differences(edit found, "args", pattern, value)
+  found
+}
+
+fn add_differences(edit found: List<Difference>, path: Str, pattern: Tree, value: Tree) {
+  if found.size >= max_listed_differences or matches(pattern, value) { return }
+  if pattern is :object(members) and value is :object(_) {
+    for index, name in members.names {
+      add_differences(
+        edit found,
+        "{path}.{name}",
+        members.values[index],
+        value.get(name) else absent,
+      )
+    }
+  } else if pattern is :list(patterns) and value is :list(items) {
+    if items.size != patterns.size { found.push(difference(path, pattern, value)) }
+    for index, item in items.first_items(patterns.size) {
+      add_differences(edit found, "{path}[{index}]", patterns[index], item)
+    }
+  } else {
+    found.push(difference(path, pattern, value))
+  }
+}
+
+fn difference(path: Str, pattern: Tree, value: Tree) -> Difference {
+  Difference { path, expected: show(pattern), actual: show(value) }
+}
+
+fn show(value: Tree) -> Text {
+  match value {
+    :object(_) => "a record"
+    :list(items) => "a list of {items.size}"
+    :null | :bool(_) | :number(_) | :text(_) => {
+      text = value.json()
+      if text.size <= max_shown_size { text } else { "{text.first_bytes(max_shown_size)}..." }
+    }
   }
 }

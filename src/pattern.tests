@@ -81,3 +81,47 @@ test "a pattern that matches only some of what another matches is more specific"
     }
   }
 }
+
+fn explained(pattern: Str, value: Str) -> List<Text> {
+  first_differences(tree(pattern), tree(value))
+    .map(each => "{each.path}: {each.expected}, not {each.actual}")
+}
+
+test "a difference says where it is, what was expected and what came" {
+  expect explained(`{"a":{"b":1,"c":"x"},"d":{},"e":true}`, `{"a":{"b":"1","c":"x"},"d":[]}`)
+    == [`args.a.b: 1, not "1"`, "args.d: a record, not a list of 0", "args.e: true, not null"]
+  expect explained(`{"a":[{"n":1},{"n":2}]}`, `{"a":[{"n":1},{"n":3},{"n":4}]}`)
+    == ["args.a: a list of 2, not a list of 3", "args.a[1].n: 2, not 3"]
+}
+
+test "long values are cut short, and many differences are only counted" {
+  expect explained("1", json.quote("é".repeat(60))) == [`args: 1, not "` + "é".repeat(49) + "..."]
+  (ones, twos) = (tree("[" + "1,".repeat(11) + "1]"), tree("[" + "2,".repeat(11) + "2]"))
+  expect first_differences(ones, twos).size == 10 and count_differences(ones, twos) == 12
+}
+
+// There are so few of these that two generated ones often agree in part.
+type Shape = null | one | two | list(List<Shape>) | record(a: Shape?, b: Shape?)
+
+fn Shape.tree(self) -> Tree {
+  match self {
+    :null => :null
+    :one => tree("1")
+    :two => tree("2")
+    :list(items) => :list(items.map(item => item.tree()))
+    :record(a, b) => {
+      var record = json.from_members([])
+      if a is some(field) { _ = record.put("a", field.tree()) }
+      if b is some(field) { _ = record.put("b", field.tree()) }
+      record
+    }
+  }
+}
+
+test "there's a difference exactly when there's no match" (first: Shape, second: Shape) {
+  (pattern, value) = (first.tree(), second.tree())
+  count = count_differences(pattern, value)
+  expect matches(pattern, value) == (count == 0)
+  expect first_differences(pattern, value).size == min(count, 10)
+  expect matches(value, value)
+}

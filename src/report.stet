@@ -1,5 +1,6 @@
 // The final report, which says how a run departed from its script.
 import json { RawJson, Tree }
+import ./closest { Closest }
 import ./event { NamedEvent }
 import ./play { Play }
 import ./session { Session, SurpriseCall }
@@ -19,7 +20,14 @@ pub data Report {
 pub data MissingCall { name: Text, method: Text, args: Tree }
 pub data UnsentReply { name: Text, waiting_for: List<NamedEvent>, disconnected: Bool }
 
-pub data ExplainedSurprise { id: Int, method: Text, args: RawJson, reason: Reason, message: Text }
+pub data ExplainedSurprise {
+  id: Int,
+  method: Text,
+  args: RawJson,
+  reason: Reason,
+  message: Text,
+  closest: Closest?,
+}
 
 pub fn build(session: Session) -> Report {
   // A run passes exactly when all of its script was played, and nothing else came.
@@ -37,7 +45,7 @@ pub fn build(session: Session) -> Report {
     missing: missing.map(index => describe_missing(play, index)),
     unsent: unsent.map(index => describe_unsent(play, index)),
     surprise_count: session.surprise_count,
-    surprises: session.surprises.map(call => explain(call.value)),
+    surprises: session.surprises.map(call => explain(play, call.value)),
     fault_count: session.fault_count,
     faults: session.faults,
     timeline: play.history.map(event => play.script.names.name(event)),
@@ -79,12 +87,14 @@ fn describe_unsent(play: Play, index: Int) -> UnsentReply {
   }
 }
 
-fn explain(call: SurpriseCall) -> ExplainedSurprise {
+fn explain(play: Play, call: SurpriseCall) -> ExplainedSurprise {
+  args = Tree.read_json(call.args.text()) else panic("the arguments were written from a Tree")
   ExplainedSurprise {
     id: call.id,
     method: call.method,
     args: call.args,
     reason: call.surprise.reason,
     message: call.surprise.message,
+    closest: closest.find(play, call.method, args),
   }
 }

@@ -1,0 +1,44 @@
+// Finds the expectation that a surprise was most likely meant for.
+import json { Tree }
+import spelling
+import ./pattern { Difference }
+import ./play { Play }
+
+// Method names that are more edits apart than this are all equally unrelated.
+const max_typos = 3
+
+pub data Closest {
+  name: Text,
+  method: Text,
+  used: Bool,  // whether another call used it up
+  difference_count: Int,
+  differences: List<Difference>,
+}
+
+// Returns none if the script has no expectations.
+pub fn find(play: Play, method: Str, args: Tree) -> Closest? {
+  claim (result is none) == play.script.expectations.is_empty()
+
+  distances = List.filled_by(play.callers.size, index => distance(play, index, method, args))
+  index = try distances.find_min_by(each => each)
+  expectation = play.script.expectations[index]
+  Closest {
+    name: expectation.name,
+    method: expectation.method,
+    used: play.callers[index] is not none,
+    difference_count: pattern.count_differences(expectation.args, args),
+    differences: pattern.first_differences(expectation.args, args),
+  }
+}
+
+// The method counts most, and then the arguments. In a tie, a call that never came is the likelier
+// one to have been meant, and so is one that agrees on more.
+fn distance(play: Play, index: Int, method: Str, args: Tree) -> (Int, Int, Bool, Int) {
+  expectation = play.script.expectations[index]
+  (
+    spelling.distance(method, expectation.method, max_typos) else (max_typos + 1),
+    pattern.count_differences(expectation.args, args),
+    play.callers[index] is not none,
+    -expectation.specificity,
+  )
+}

@@ -1,0 +1,42 @@
+import ./play { Caller }
+import ./samples { priced, shop_script, tree }
+
+fn closest_name(play: Play, method: Str, args: Str) -> Text? {
+  find(play, method, tree(args))?.name
+}
+
+const two_figs =
+  `{"name":"two_figs","method":"price","args":{"sku":"fig","count":2},"reply":"none"}`
+
+const six_plums =
+  `{"name":"six_plums","method":"price","args":{"sku":"plum","count":6},"reply":"none"}`
+
+const stock = `{"name":"stock","method":"stock","args":{"sku":"pear"},"reply":"none"}`
+
+test "the closest has the same method and the fewest differences" {
+  play = Play.new(shop_script([stock, two_figs, six_plums]))
+  expect closest_name(play, "price", `{"sku":"plum","count":7}`) == "six_plums"
+  expect closest_name(play, "price", `{"sku":"pear"}`) == "two_figs"
+}
+
+test "an unknown method goes by its spelling, or else by its arguments" {
+  play = Play.new(shop_script([two_figs, six_plums, stock]))
+  expect closest_name(play, "Stocks", `{"sku":"fig","count":2}`) == "stock"
+  expect closest_name(play, "get_quotation", `{"sku":"plum","count":6}`) == "six_plums"
+}
+
+test "a tie goes to a call that never came, and then to the more specific" {
+  var play = Play.new(shop_script([priced("a", 1), priced("b", 2), two_figs]))
+  expect closest_name(play, "price", `{"sku":"c","count":2}`) == "two_figs"
+  expect closest_name(play, "price", `{"sku":"c"}`) == "a"
+  _ = play.call(Caller { client: 1, id: 1 }, "price", tree(`{"sku":"a"}`))
+  expect closest_name(play, "price", `{"sku":"c"}`) == "b"
+
+  // A call that's repeated has no differences, and is explained by `used`.
+  expect find(play, "price", tree(`{"sku":"a"}`))
+    == Closest { name: "a", method: "price", used: true, difference_count: 0, differences: [] }
+}
+
+test "an empty script has nothing close" {
+  expect closest_name(Play.new(shop_script([])), "price", `{}`) is none
+}
