@@ -248,6 +248,30 @@ test "a signal that the script doesn't have is refused" with scenarios {
   })
 }
 
+fn wait_until(events: Str, timeout_ms: Int) -> List<Text> {
+  send("test", `{"type":"wait","until":[` + events + `],"timeout_ms":` + "{timeout_ms}}")
+}
+
+test "a test can wait for events, and is told which didn't come in time" with scenarios {
+  with_shop([unanswered("a")], () => {
+    expect wait_until(`{"called":"a"}`, Int.max_value()) == []
+    expect send("client", call(1, "a")) == []
+    expect receive("test") == [`{"type":"waited","waiting_for":[]}`]
+
+    expect wait_until(`{"called":"a"},{"canceled":"a"}`, each(0, 500))
+      == [`{"type":"waited","waiting_for":[{"canceled":"a"}]}`]
+    expect is_refusal(wait_until(`{"called":"b"}`, 0), "bad_message")
+  })
+}
+
+test "a test that hangs up while it waits ends its session" with scenarios {
+  with_shop([unanswered("a")], () => {
+    expect wait_until(`{"called":"a"}`, 600_000) == []
+    close("test")
+    expect receive("client") == [`{"type":"ended"}`]
+  })
+}
+
 test "a run that follows its script passes, and its session ends" with scenarios {
   with_shop([held("a", `{"canceled":"b"}`), unanswered("b")], () => {
     expect send("client", call(1, "a")) == []
@@ -320,5 +344,16 @@ test "a shutdown doesn't wait for an idle test or client" with scenarios {
     send_sigterm()
     expect since.exit_codes() == [0]
     expect checkpoint().at - since.at < 1000
+  })
+}
+
+test "a shutdown gives a test that's waiting only a few seconds" with scenarios {
+  with_shop([unanswered("a")], () => {
+    expect wait_until(`{"called":"a"}`, 600_000) == []
+
+    since = checkpoint()
+    send_sigterm()
+    expect since.exit_codes() == [0]
+    expect checkpoint().at - since.at <= 4000
   })
 }

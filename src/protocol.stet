@@ -1,5 +1,6 @@
 // The messages on the wire. Each is one line of JSON, whose member "type" says what it is.
 import json { Json, Tree }
+import ./event { NamedEvent }
 import ./name { Name }
 import ./refusal { Refusal }
 import ./report { Report }
@@ -17,10 +18,11 @@ pub data Load { session: Name, script: script.Source }
 pub data Join { session: Name }
 
 // What a test sends once it has loaded its script.
-pub type TestMessage = signal(Signal) | finish
+pub type TestMessage = signal(Signal) | wait(Wait) | finish
 pub TestMessage is Json { tag = :member("type") }
 
 pub data Signal { name: Name }
+pub data Wait { until: List<NamedEvent>, timeout_ms: Int where it >= 0 }
 
 // What a client sends once it has joined.
 pub type ClientMessage = call(Call) | cancel(Cancel)
@@ -33,6 +35,7 @@ pub data Cancel { id: Int }
 pub type Output =
   | loaded
   | signaled
+  | waited(Waited)
   | report(Report)
   | joined
   | result(ResultReply)
@@ -43,6 +46,7 @@ pub type Output =
 
 pub Output is Json { tag = :member("type") }
 
+pub data Waited { waiting_for: List<NamedEvent> }
 pub data ResultReply { id: Int, value: Tree }
 pub data ErrorReply { id: Int, code: Text, message: Text }
 pub data SurpriseReply { id: Int, reason: surprise.Reason, message: Text }

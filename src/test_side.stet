@@ -3,7 +3,8 @@ import cores
 import shared_state
 import server/config
 import server/listener
-import ./protocol { Load, Output, TestMessage }
+import ./event { NameError }
+import ./protocol { Load, Output, TestMessage, Wait, Waited }
 import ./refusal { Refusal }
 import ./report
 import ./script
@@ -31,31 +32,48 @@ pub fn serve(edit connection: listener.Connection, load: Load) {
   connection.send(Output.loaded.line())
 
   connection.idle_timeout = forever  // A test is silent while its client runs.
-  converse(edit connection, session.id) catch SessionEnded(_) {
-    panic("only its test closes a session")
+  converse(edit connection, session.id) catch e {
+    match e {
+      NameError(error) => fail Refusal { code: :bad_message, message: error.problem }
+      Refusal(refusal) => fail refusal
+      listener.EndReason(reason) => fail reason
+      SessionEnded(_) => panic("only its test closes a session")
+    }
   }
 }
 
 fn converse(edit connection: listener.Connection, id: Id) {
   loop {
     connection.mark_idle()
-    match protocol.parse<TestMessage>(connection.read_line(protocol.max_line_size)) {
-      :signal(signal) => {
-        give_signal(id, signal.name)
-        connection.send(Output.signaled.line())
-      }
+    output = match protocol.parse<TestMessage>(connection.read_line(protocol.max_line_size)) {
+      :signal(signal) => give_signal(id, signal.name)
+      :wait(request) => wait(edit connection, id, request)
       :finish => return finish(edit connection, id)
     }
+
+    connection.send(output.line())
   }
 }
 
-fn give_signal(id: Id, name: Str) {
-  script = state.read(id, session => session.play.script)
-  index = script.names.signal(name) catch e {
-    fail Refusal { code: :bad_message, message: e.problem }
-  }
-
+fn give_signal(id: Id, name: Str) -> Output {
+  index = state.read(id, session => session.play.script).names.signal(name)
   state.change(id, session => session.play.signal(index))
+  :signaled
+}
+
+// A test needs this to know that the server has seen what its client sent on another connection.
+fn wait(edit connection: listener.Connection, id: Id, request: Wait) -> Output {
+  script = state.read(id, session => session.play.script)
+  events = Set.of(request.until.map(event => script.names.resolve(event))).keys()
+
+  connection.flush()
+  ending = connection.wait_for(state.news_for(id), Duration.from_ms(request.timeout_ms), () => {
+    state.read(id, session => events.all(event => session.play.history.has(event))) catch _ { true }
+  })
+
+  if ending is :peer_closed { fail listener.EndReason.closed }
+
+  :waited(Waited { waiting_for: state.read(id, session => session.play.still_to_happen(events)) })
 }
 
 fn finish(edit connection: listener.Connection, id: Id) {
