@@ -3,6 +3,7 @@
 import json
 import tasks
 import server/scenarios { checkpoint, close, send_sigterm, wait, write_bytes }
+import ./model { Answer, Model, Rule, Step }
 import ./samples { held, priced, shop_json, tree, unanswered }
 
 fn with_server(scenario: fn()) {
@@ -355,5 +356,73 @@ test "a shutdown gives a test that's waiting only a few seconds" with scenarios 
     send_sigterm()
     expect since.exit_codes() == [0]
     expect checkpoint().at - since.at <= 4000
+  })
+}
+
+// An expectation's name and its result are both its slot.
+fn rule_json(rules: [Rule], slot: Int) -> Text {
+  rule = rules[slot]
+  args = [rule.sku.map(sku => "\"sku\":\"{sku}\""), rule.count.map(count => "\"count\":{count}")]
+  conditions = model.conditions(rules, slot).map(fact => match fact {
+    :about(kind, other) => "\{\"{kind}\":\"{other}\"}"
+    :signaled => `{"signal":"go"}`
+  })
+
+  json.object()
+    .put("name", "{slot}")
+    .put("method", "price")
+    .put("args", tree("\{" + args.filter_map(member => member).join(",") + "}"))
+    .put("reply", tree(if rule.is_silent { `"none"` } else { "\{\"result\":{slot}}" }))
+    .put("hold_until", tree("[" + conditions.join(",") + "]"))
+    .finish()
+}
+
+// Returns what the two clients are sent as a result.
+fn take_step(step: Step, world: Model) -> List<Answer> {
+  var lines = [List<Text>(), List<Text>()]
+  match step {
+    :call(client, sku, count) => {
+      message = call(world.next_id(), "{sku}").replace(`"args":{`, `"args":{"count":` + "{count},")
+      lines[client] = send("client-{client}", message)
+    }
+    :cancel(client, age) => lines[client] = send("client-{client}", cancel(world.recent_id(age)))
+    :signal => signal_go()
+    :reconnect(client) => {
+      close("client-{client}")
+      join("client-{client}")
+    }
+  }
+
+  [0, 1].flat_map(client => (lines[client] + receive("client-{client}")).map(line => {
+    reply = tree(line)
+    Answer { client, id: reply.at("id").int(), slot: reply.at("value").opt_int() }
+  }))
+}
+
+fn slots_in(list: json.Node) -> List<Int> {
+  list.items().map(item => item.at("name").text().to_int() else panic("a name is a slot"))
+}
+
+test "any script and any calls play out as in the model" (rules: [Rule; 4], steps: List<Step>)
+    with scenarios {
+  with_server(() => {
+    script = List.filled_by(4, slot => rule_json(rules, slot))
+    reply = load("test", "shop", script.map(expectation => expectation[..]))
+    expect (reply == [loaded]) == model.can_finish(rules)
+    if reply != [loaded] { return }
+
+    for client in 0..2 { join("client-{client}") }
+    var world = Model.new(rules)
+    for step in steps {
+      answers = take_step(step, world)
+      expect answers.sorted_by(each => each.id) == world.apply(step).sorted_by(each => each.id)
+    }
+
+    report = finish()
+    expect slots_in(report.at("missing")) == world.missing()
+    expect slots_in(report.at("unsent")) == world.unsent()
+    expect report.at("surprise_count").int() == world.surprise_count()
+    expect report.at("passed").bool()
+      == (world.missing().is_empty() and world.unsent().is_empty() and world.surprise_count() == 0)
   })
 }
