@@ -17,9 +17,16 @@ pub fn matches(pattern: Tree, value: Tree) -> Bool {
     :list(patterns) => value is :list(items)
       and items.size == patterns.size
       and every index, item in items { matches(patterns[index], item) }
-    :number(number) => value is :number(other) and number.compare(other) == 0
+    :number(number) => value is :number(other) and is_same_number(number, other)
     :null | :bool(_) | :text(_) => pattern == value
   }
+}
+
+// An exact comparison is slow, and a report may make hundreds of millions.
+fn is_same_number(a: json.Number, b: json.Number) -> Bool {
+  if a.source == b.source { return true }
+  if a.int() is some(first) and b.int() is some(second) { return first == second }
+  a.compare(b) == 0
 }
 
 // Counts what a well-typed pattern pins: each scalar, each null, each list's length, and that an

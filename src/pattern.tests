@@ -22,6 +22,7 @@ test "null matches a field that's null or missing, and a record matches neither"
 
 test "numbers and strings match by their exact value, however they're written" {
   expect is_match("100", each("100.0", "1e2"))
+  expect is_match("0", "-0")
   expect is_match(`"é"`, `"\u00e9"`)
   expect not is_match("9007199254740993", "9007199254740992")
   expect not is_match("1", `"1"`)

@@ -4,13 +4,16 @@ import json
 import os
 import socket
 import subprocess
+import time
 
 PORT = int(os.environ["PORT"])
+MAX_LINE = 1 << 20
+MAX_EXPECTATIONS = 1000
 
 
 class Connection:
     def __init__(self):
-        self.socket = socket.create_connection(("127.0.0.1", PORT), timeout=60)
+        self.socket = socket.create_connection(("127.0.0.1", PORT), timeout=120)
         self.lines = self.socket.makefile("rb")
 
     def send(self, kind, **members):
@@ -25,11 +28,98 @@ class Connection:
         return self.receive()
 
 
+def load(session, methods, expectations):
+    test = Connection()
+    reply = test.ask("load", session=session, script={"methods": methods, "expectations": expectations})
+    assert reply == {"type": "loaded"}, reply
+    return test
+
+
+def join(session):
+    client = Connection()
+    assert client.ask("join", session=session) == {"type": "joined"}
+    return client
+
+
+ECHO = {"echo": {"params": {"n": "int"}, "result": "int"}}
+
+
+def echo(n, waits_for=()):
+    return {
+        "name": str(n),
+        "method": "echo",
+        "args": {"n": n},
+        "reply": {"result": n},
+        "hold_until": [{"replied": str(other)} for other in waits_for],
+    }
+
+
 def many_sessions():
-    tests = [Connection() for _ in range(100)]
-    for number, test in enumerate(tests):
-        script = {"methods": {}, "expectations": []}
-        assert test.ask("load", session=f"session-{number}", script=script) == {"type": "loaded"}
+    tests = [load(f"session-{n}", ECHO, [echo(n)]) for n in range(100)]
+    clients = [join(f"session-{n}") for n in range(100)]
+    for n, client in enumerate(clients):
+        client.send("call", id=1, method="echo", args={"n": n})
+    for n, client in enumerate(clients):
+        assert client.receive() == {"type": "result", "id": 1, "value": n}
+        assert tests[n].ask("finish")["passed"]
+
+
+def longest_chain():
+    """Each reply waits for the next 50, and the calls are spread over 100 connections."""
+    numbers = range(MAX_EXPECTATIONS)
+    test = load("chain", ECHO, [echo(n, numbers[n + 1 : n + 51]) for n in numbers])
+    clients = [join("chain") for _ in range(100)]
+    for n in numbers:
+        clients[n % 100].send("call", id=n, method="echo", args={"n": n})
+    for n in reversed(numbers):
+        assert clients[n % 100].receive() == {"type": "result", "id": n, "value": n}
+
+    report = test.ask("finish")
+    assert report["passed"]
+    assert [int(event["replied"]) for event in report["timeline"][len(numbers) :]] == list(reversed(numbers))
+
+
+def largest_circle():
+    expectations = [echo(n, [(n + 1) % MAX_EXPECTATIONS]) for n in range(MAX_EXPECTATIONS)]
+    script = {"methods": ECHO, "expectations": expectations}
+    reply = Connection().ask("load", session="circle", script=script)
+    assert reply["code"] == "circle" and reply["message"].count("->") == MAX_EXPECTATIONS
+
+
+def largest_messages():
+    methods = {"sum": {"params": {"terms": {"list": "int"}}, "result": "int"}}
+    terms = [1] * (MAX_LINE // 2 - 200)
+    expectation = {"name": "all", "method": "sum", "args": {"terms": terms}, "reply": {"result": 0}}
+    test = load("large", methods, [expectation])
+    client = join("large")
+    for n in range(9):
+        reply = client.ask("call", id=n, method="sum", args={"terms": terms[1:] + [2]})
+        assert reply["reason"] == "no_match"
+    assert client.ask("call", id=9, method="sum", args={"terms": terms})["type"] == "result"
+
+    report = test.ask("finish")
+    assert report["surprise_count"] == 9 and len(report["surprises"]) == 8
+    [difference] = report["surprises"][0]["closest"]["differences"]
+    assert difference["path"] == f"args.terms[{len(terms) - 1}]"
+
+
+def most_surprises():
+    """The client sends every call before it reads, and each is compared with a full script."""
+    methods = {"sum": {"params": {"terms": {"list": "int"}}, "result": "int"}}
+    expectations = [
+        {"name": str(n), "method": "sum", "args": {"terms": [1] * 450 + [n]}, "reply": "none"}
+        for n in range(MAX_EXPECTATIONS)
+    ]
+    test = load("surprises", methods, expectations)
+    client = join("surprises")
+    for n in range(1001):
+        client.send("call", id=n, method="sum", args={"terms": [2] + [1] * 449 + [n]})
+    for n in range(1001):
+        assert client.receive()["id"] == n
+
+    report = test.ask("finish")
+    assert report["surprise_count"] == 1001 and len(report["missing"]) == MAX_EXPECTATIONS
+    assert [each["closest"]["name"] for each in report["surprises"]] == [str(n) for n in range(1000)]
 
 
 def main():
@@ -37,7 +127,10 @@ def main():
     with subprocess.Popen(command, stdout=subprocess.PIPE) as server:
         try:
             assert server.stdout.readline().startswith(b"listening on")
-            many_sessions()
+            for check in [many_sessions, longest_chain, largest_circle, largest_messages, most_surprises]:
+                start = time.monotonic()
+                check()
+                print(f"{check.__name__}: {time.monotonic() - start:.2f} s")
         finally:
             server.terminate()
     assert server.returncode == 0
