@@ -3,6 +3,7 @@ import json { Json, Tree }
 import ./name { Name }
 
 const max_fields = 256
+const max_number_size = 400  // enough to write any 64-bit float without an exponent
 
 pub type Type = bool | int | number | string | list(Type) | record(Fields) | optional(Type)
 pub Type is Json
@@ -55,5 +56,8 @@ pub fn check_record(value: Tree, fields: Fields, role: Role) fails TypeError {
   }
 }
 
-// A number with a huge exponent can't be compared with any other, so nothing could match it.
-fn is_comparable(number: json.Number) -> Bool { number.compare(number) == 0 }
+// A number with a huge exponent can't be compared with any other. One with a million digits would
+// hold up every connection while it was compared with each expectation.
+fn is_comparable(number: json.Number) -> Bool {
+  number.source.size <= max_number_size and number.compare(number) == 0
+}

@@ -14,6 +14,8 @@ test "a scalar has to be of its declared type" {
   expect problem("null", `"string"`) == "x must be a string"
   expect problem(each("1", "-2.5", "1e400"), `"number"`) == "ok"
   expect problem(each(`"1"`, "1e9999999999999999"), `"number"`) == "x must be a number"
+  expect problem("1".repeat(400), `"number"`) == "ok"
+  expect problem("1".repeat(401), `"number"`) == "x must be a number"
 }
 
 test "an int is written without a fraction, and fits in 64 bits" {
