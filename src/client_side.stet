@@ -82,6 +82,8 @@ fn Client.has_news(self) -> Bool {
 fn Client.send_due_replies(self, edit connection: listener.Connection) {
   while state.read(@session, session => due_reply(session, @id)) is some((index, reply)) {
     send(edit connection, reply)
+
+    // allow(slow-guard): it checks once more that the reply was due, at the cost of one pass.
     state.change(@session, session => session.play.record_reply(index))
   }
 }

@@ -22,7 +22,8 @@ pub fn handle_connection(edit connection: listener.Connection) {
 
 fn serve(edit connection: listener.Connection) {
   connection.mark_idle()
-  match protocol.parse<Greeting>(connection.read_line(protocol.max_line_size)) {
+  greeting = protocol.parse<Greeting>(connection.read_line(protocol.max_line_size))
+  match take greeting {
     :load(load) => test_side.serve(edit connection, load)
     :join(join) => client_side.serve(edit connection, join.session)
   }

@@ -21,14 +21,18 @@ fn close(id: Id) -> Session? {
   shared_state.change(Shared, (state, tx) => state.close(edit tx, id))
 }
 
-pub fn serve(edit connection: listener.Connection, load: Load) {
+// This takes the message, so that the connection doesn't keep a second copy of a large script.
+fn open(take load: Load) -> OpenSession {
   if not config.has_memory_for_growth() {
     fail Refusal { code: :full, message: "there's no room for another script" }
   }
 
   checked = script.load(load.script)
-  id = shared_state.change(Shared, (state, _) => state.open(load.session, checked))
-  session = OpenSession { id }
+  OpenSession { id: shared_state.change(Shared, (state, _) => state.open(load.session, checked)) }
+}
+
+pub fn serve(edit connection: listener.Connection, take load: Load) {
+  session = open(load)
   connection.send(Output.loaded.line())
 
   connection.idle_timeout = forever  // A test is silent while its client runs.
