@@ -49,13 +49,19 @@ pub fn Play.call(edit self, caller: Caller, method: Str, args: Tree) -> Int? {
     now == if result == index { caller } else { (old @callers)[index] }
   }
 
+  claim if result is some(used) {
+    adds_only(old @history, @history, :called(used))
+  } else {
+    @history == old @history
+  }
+
   index = try @best_match(method, args)
   @callers[index] = caller
   @history.add(:called(index))
   index
 }
 
-fn Play.best_match(self, method: Str, args: Tree) -> Int? {
+pub fn Play.best_match(self, method: Str, args: Tree) -> Int? {
   // A call goes unmatched only if no unused expectation accepts it.
   claim if result is none {
     every index in 0..@callers.size { not @is_candidate(index, method, args) }
@@ -88,21 +94,33 @@ spec fn Play.is_candidate(self, index: Int, method: Str, args: Tree) -> Bool {
 
 fn Play.specificity(self, index: Int) -> Int { @script.expectations[index].specificity }
 
+spec fn adds_only(before: Set<Event>, after: Set<Event>, added: Event) -> Bool {
+  after.has(added) and every event in after { before.has(event) or event == added }
+}
+
 // A cancel doesn't stop the call's own reply, so that a script can send one that comes too late.
 pub fn Play.cancel(edit self, index: Int) {
   require @history.has(:called(index))
-  claim every event in @history { (old @history).has(event) or event == :canceled(index) }
+  claim adds_only(old @history, @history, :canceled(index))
 
   @history.add(:canceled(index))
 }
 
 pub fn Play.signal(edit self, index: Int) {
-  claim every event in @history { (old @history).has(event) or event == :signal(index) }
+  claim adds_only(old @history, @history, :signal(index))
 
   @history.add(:signal(index))
 }
 
 pub fn Play.disconnect(edit self, client: Int) {
+  // A disconnect never passes for a cancel or a reply, or for another client's.
+  claim every event in @history {
+    (old @history).has(event)
+      or (event is :disconnected(index)
+        and 0 <= index < @callers.size
+        and @callers[index]?.client == client)
+  }
+
   for index, caller in @callers {
     if caller?.client == client { @history.add(:disconnected(index)) }
   }
@@ -172,7 +190,7 @@ pub fn Play.clients_with_replies_due(self) -> Set<Int> {
 // which would otherwise be able to overtake this one.
 pub fn Play.record_reply(edit self, index: Int) {
   require @history.has(:called(index)), @is_due(index)
-  claim every event in @history { (old @history).has(event) or event == :replied(index) }
+  claim adds_only(old @history, @history, :replied(index))
 
   @history.add(:replied(index))
 }

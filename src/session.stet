@@ -48,6 +48,16 @@ pub fn Session.take_call(
       @surprise_count == old @surprise_count + 1 and @play.callers == old @play.callers
   }
 
+  // A well-typed call is a surprise only if there's no match for it.
+  claim if surprise.type_error(@play.script.value, method, args) is none {
+    match result {
+      :expected(used) => (old @play).best_match(method, args) == used
+      :surprising(_) => (old @play).best_match(method, args) is none
+    }
+  } else {
+    result is :surprising(_)
+  }
+
   type_error = surprise.type_error(@play.script.value, method, args)
   if type_error is none and @play.call(caller, method, args) is some(index) {
     return :expected(index)
