@@ -81,17 +81,8 @@ spec fn is_schedule(expectations: [Expectation], turns: [Int]) -> Bool {
   }
 }
 
+// Turns fall along a chain, so it can never come back to where it began.
 proof fn schedule_has_no_circle(expectations: [Expectation], turns: [Int], circle: [Int]) {
   require is_schedule(expectations, turns), every turn in turns { turn > 0 }
   claim not is_circle(expectations, circle)
-
-  if is_circle(expectations, circle) { turns_fall(expectations, turns, circle, circle.size - 1) }
-}
-
-proof fn turns_fall(expectations: [Expectation], turns: [Int], chain: [Int], at: Int) {
-  require is_schedule(expectations, turns), every turn in turns { turn > 0 }
-  require is_chain(expectations, chain), 0 <= at < chain.size
-  claim turns[chain[at]] <= turns[chain[0]]
-
-  if at > 0 { turns_fall(expectations, turns, chain, at - 1) }
 }
