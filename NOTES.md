@@ -15,3 +15,15 @@ SPEC.md is a short brief. These are the readings that the program takes, and the
 4. A script whose replies wait on each other in a circle is rejected when it's loaded, and no other script is said to have a circle.
 5. A report never passes a run that had a missing call, a surprise or a reply that didn't leave.
 6. One test's calls never touch another test's script.
+
+## Other rules that a user would notice
+- A member that the protocol doesn't have is refused, so that a misspelling can't silently change a test.
+- A script is refused if a name is used twice, if a pattern or a result is of the wrong type, or if a condition names nothing or waits for a reply of `"none"`. So is one that holds a reply of `"none"`.
+- An `int` fits in 64 bits and has no fraction or exponent. Numbers match by exact value, so 100 matches 1e2.
+- Replies that are due together on one connection leave in the script's order.
+- A call's id belongs to its connection. It's free again once the call is answered, or is canceled if it has no reply. Using it sooner is a fault.
+- A cancel is about the latest call with its id, and counts even after the reply. One for a surprise or an unknown id is ignored. A cancel that the script doesn't mention only shows in the timeline.
+- A reply whose client has disconnected is never sent, so it fails the run and releases no other reply. Closing just the sending side is a disconnect too.
+- A client that hangs up partway through a line, or stalls in one for 60 seconds, is a fault. Between lines, a test or a client may be silent for any time.
+- `finish` gives replies that are already due up to two seconds to be written.
+- Method names more than three edits apart count as equally far from each other. If two expectations are equally close to a surprise, an unused one wins, then the more specific, and then the first.

@@ -1,5 +1,84 @@
 # Scripted stand-in service
-A stand-in server for testing clients of typed remote calls. It speaks lines of JSON over TCP.
+A stand-in server for testing clients of typed remote calls. A test loads a script of methods, expected calls and conditions on their replies. The client under test then makes its calls, the server plays out the script, and a final report explains how the calls departed from it.
 
     stet build
     tmp/main --listen 127.0.0.1:9000
+
+There's no sign-in, so listen only where your tests run. Nothing is saved.
+
+## An example
+Each message is one line of JSON over TCP. This test makes the results of an old search arrive after those of a new one, and after its own cancel. `test>` and `client>` are sent on two connections, and `<` marks what comes back.
+
+```
+test>   {"type":"load","session":"demo","script":{"methods":{"search":{"params":{"query":"string"},"result":{"list":"string"}}},"expectations":[{"name":"old","method":"search","args":{"query":"p"},"reply":{"result":["pear","plum"]},"hold_until":[{"canceled":"old"},{"replied":"new"}]},{"name":"new","method":"search","args":{"query":"pl"},"reply":{"result":["plum"]}},{"name":"last","method":"search","args":{"query":"plum"},"reply":"none"}]}}
+test<   {"type":"loaded"}
+client> {"type":"join","session":"demo"}
+client< {"type":"joined"}
+client> {"type":"call","id":1,"method":"search","args":{"query":"p"}}
+client> {"type":"cancel","id":1}
+client> {"type":"call","id":2,"method":"search","args":{"query":"pl"}}
+client< {"type":"result","id":2,"value":["plum"]}
+client< {"type":"result","id":1,"value":["pear","plum"]}
+client> {"type":"call","id":3,"method":"search","args":{"query":"plum "}}
+client< {"type":"surprise","id":3,"reason":"no_match","message":"no unused expectation matches the call"}
+test>   {"type":"finish"}
+test<   {"type":"report","passed":false,"missing":[{"name":"last","method":"search","args":{"query":"plum"}}],"unsent":[],"surprise_count":1,"surprises":[{"id":3,"method":"search","args":{"query":"plum "},"reason":"no_match","message":"no unused expectation matches the call","closest":{"name":"last","method":"search","used":false,"difference_count":1,"differences":[{"path":"args.query","expected":"\"plum\"","actual":"\"plum \""}]}}],"fault_count":0,"faults":[],"timeline":[{"called":"old"},{"canceled":"old"},{"called":"new"},{"replied":"new"},{"replied":"old"}]}
+client< {"type":"ended"}
+```
+
+## Messages
+A connection begins with `load`, which makes it a test's, or `join`, which makes it a client's. A session lasts until its test finishes or disconnects, and then its clients get `ended`. Many sessions can run at once, and each can have many clients.
+
+| From | `type` and members | Answer |
+|-|-|-|
+| test | `load`: `session`, `script` | `loaded` |
+| test | `signal`: `name` | `signaled` |
+| test | `wait`: `until` (a list of conditions), `timeout_ms` | `waited`, whose `waiting_for` lists those that weren't met in time |
+| test | `finish` | `report` |
+| client | `join`: `session` | `joined` |
+| client | `call`: `id` (an integer), `method`, `args` | `result` with `value`, `error` with `code` and `message`, or `surprise` with `reason` and `message`. Each has the call's `id` |
+| client | `cancel`: `id` | none |
+
+Anything that the server won't do gets `refused`, with a `code` and a `message`, and closes the connection. The codes are `bad_message`, `bad_script`, `circle`, `name_taken`, `no_such_session` and `full`.
+
+A client's messages may still be on their way when the test sends `finish`. If the last one has no answer, as a cancel doesn't, `wait` for it first.
+
+## Scripts
+A script has `methods`, `expectations` and, if it needs any, a list of names in `signals`.
+
+**A method** has `params` and a `result`. A type is `"bool"`, `"int"`, `"number"`, `"string"`, `{"list":T}`, `{"record":{"field":T}}` or `{"optional":T}`. An optional field may be null or missing.
+
+**An expectation** stands for one call. It has a `name`, a `method`, a `reply`, and optionally `args` and `hold_until`. The reply is `{"result":value}`, `{"error":{"code":"…","message":"…"}}` or `"none"`.
+
+**`args`** is written like the call's arguments, but a field that's left out, at any depth, matches anything. A list has to have the same length and order. Of the unused expectations that match a call, it gets the one that pins the most values, or the first if there's a tie. Each scalar, null, list length and optional record counts as one.
+
+**`hold_until`** lists conditions, all of which have to be met before the reply leaves. A script whose `replied` conditions form a circle is refused, with the circle's names.
+
+| Condition | Met once |
+|-|-|
+| `{"called":"x"}` | a call has used the expectation x |
+| `{"replied":"x"}` | x's reply has been written to its connection |
+| `{"canceled":"x"}` | the client has canceled that call. This doesn't stop its reply |
+| `{"disconnected":"x"}` | the connection that made that call has closed |
+| `{"signal":"x"}` | the test has given the signal x |
+
+## The report
+`passed` is true if there's nothing of these four kinds. `timeline` lists the conditions that became true, in order.
+
+- `missing`: expectations that no call used.
+- `unsent`: replies that never left, with what they were `waiting_for`, and whether their client `disconnected`.
+- `surprises`: calls that no expectation took. The `reason` is `unknown_method`, `bad_arguments` or `no_match`. `closest` is the expectation with the nearest method name and then the fewest `differences`, and `used` says whether another call took it. It's left out if the script has no expectations.
+- `faults`: why clients were cut off, such as for a line that wasn't a message.
+
+## Limits
+A line has at most 1 MiB and 32 levels of nesting, a name 128 bytes, a number 400 characters, and a record 256 fields. A script has at most 1,000 expectations and 1,000 signals. A report counts everything, but lists at most 1,000 surprises (8 MiB in all, and fewer if memory is short), 10 differences for each, and 100 faults.
+
+## What's proved and what's tested
+These are proved of the rules that decide a run:
+- A call uses up one expectation, or uses none and is counted as a surprise. No expectation is used twice.
+- A well-typed call gets the most specific unused expectation that matches it, and is a surprise only if there's none. Checking types, comparing arguments and counting what an expectation pins are only tested.
+- A reply is chosen for sending only for its own caller, only when all of its conditions are met, and never once it's recorded as sent. When a connection asks for its next reply, none that's due is passed over.
+- No loaded script has replies that wait in a circle, and a circle that's found is a real one.
+- A report passes exactly when every expectation was used, every reply was recorded as sent, and no surprise or fault was counted.
+
+That a reply was due is also checked at run time, as it's recorded. The rest is only tested: reading messages and the names in a script, waking connections and writing to them, keeping sessions apart, and what a report lists, including the closest expectation. The tests include races between clients, generated runs that are compared with a plain model, and the largest sizes on real sockets.
