@@ -1,6 +1,5 @@
 // Finds the expectation that a surprise was most likely meant for.
 import json { Tree }
-import spelling
 import ./pattern { Difference }
 import ./play { Play }
 
@@ -36,9 +35,24 @@ pub fn find(play: Play, method: Str, args: Tree) -> Closest? {
 fn distance(play: Play, index: Int, method: Str, args: Tree) -> (Int, Int, Bool, Int) {
   expectation = play.script.expectations[index]
   (
-    spelling.distance(method, expectation.method, max_typos) else (max_typos + 1),
+    edits(method, expectation.method, max_typos + 1),
     pattern.count_differences(expectation.args, args),
     play.callers[index] is not none,
     -expectation.specificity,
   )
+}
+
+// How many bytes have to be inserted, removed or replaced to turn `a` into `b`, or `limit` if
+// that's less. The work triples with each step of the limit.
+fn edits(a: [u8], b: [u8], limit: Size) -> Int {
+  if limit == 0 { return 0 }
+
+  var same = 0
+  while same < a.size and same < b.size and a[same] == b[same] { same += 1 }
+  if same == a.size or same == b.size { return min(max(a.size, b.size) - same, limit) }
+
+  inserted = edits(a[same..], b[same + 1..], limit - 1)
+  removed = edits(a[same + 1..], b[same..], limit - 1)
+  replaced = edits(a[same + 1..], b[same + 1..], limit - 1)
+  1 + min(min(inserted, removed), replaced)
 }

@@ -40,3 +40,10 @@ test "a tie goes to a call that never came, and then to the more specific" {
 test "an empty script has nothing close" {
   expect closest_name(Play.new(shop_script([])), "price", `{}`) is none
 }
+
+test "edits are counted up to a limit" {
+  expect edits("price", "price", 4) == 0
+  expect edits("price", each("prices", "rice", "prize"), 4) == 1
+  expect edits("kitten", "sitting", 4) == 3
+  expect edits(each("", "price"), "get_quotation", 4) == 4
+}
