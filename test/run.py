@@ -76,7 +76,13 @@ def longest_chain():
 
     report = test.ask("finish")
     assert report["passed"]
-    assert [int(event["replied"]) for event in report["timeline"][len(numbers) :]] == list(reversed(numbers))
+
+    # Calls on different connections may be read in any order, so replies can come among them.
+    timeline = [(kind, int(name)) for event in report["timeline"] for kind, name in event.items()]
+    position = {event: at for at, event in enumerate(timeline)}
+    assert len(timeline) == 2 * len(numbers)
+    assert [n for kind, n in timeline if kind == "replied"] == list(reversed(numbers))
+    assert all(position["called", n] < position["replied", n] for n in numbers)
 
 
 def largest_circle():
