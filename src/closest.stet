@@ -45,6 +45,10 @@ fn distance(play: Play, index: Int, method: Str, args: Tree) -> (Int, Int, Bool,
 // How many bytes have to be inserted, removed or replaced to turn `a` into `b`, or `limit` if
 // that's less. The work triples with each step of the limit.
 fn edits(a: [u8], b: [u8], limit: Size) -> Int {
+  // allow(deep-input): it goes no deeper than `limit`.
+  decreases limit
+  claim terminates
+
   if limit == 0 { return 0 }
 
   var same = 0
