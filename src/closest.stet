@@ -45,7 +45,6 @@ fn distance(play: Play, index: Int, method: Str, args: Tree) -> (Int, Int, Bool,
 // How many bytes have to be inserted, removed or replaced to turn `a` into `b`, or `limit` if
 // that's less. The work triples with each step of the limit.
 fn edits(a: [u8], b: [u8], limit: Size) -> Int {
-  // allow(deep-input): it goes no deeper than `limit`.
   decreases limit
   claim terminates
 
@@ -55,6 +54,7 @@ fn edits(a: [u8], b: [u8], limit: Size) -> Int {
   while same < a.size and same < b.size and a[same] == b[same] { same += 1 }
   if same == a.size or same == b.size { return min(max(a.size, b.size) - same, limit) }
 
+  // allow(deep-input): it goes no deeper than `limit`.
   inserted = edits(a[same..], b[same + 1..], limit - 1)
   removed = edits(a[same + 1..], b[same..], limit - 1)
   replaced = edits(a[same + 1..], b[same + 1..], limit - 1)
