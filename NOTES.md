@@ -13,7 +13,7 @@ SPEC.md is a short brief. These are the readings that the program takes, and the
 2. A call gets the most specific unused expectation that matches it, and is a surprise if there's none.
 3. A held reply never leaves before its conditions are met, even when they're about another connection. Once they're met it leaves once, to the client that made the call.
 4. A script whose replies wait on each other in a circle is rejected when it's loaded, and no other script is said to have a circle.
-5. A report never passes a run that had a missing call, a surprise or a reply that didn't leave.
+5. A report never passes a run that had a missing call, a surprise or a reply that didn't leave. That includes a call that's still unread at `finish`, if its client has been sent `joined` and the call has reached the server.
 6. One test's calls never touch another test's script.
 
 ## Other rules that a user would notice
@@ -25,5 +25,5 @@ SPEC.md is a short brief. These are the readings that the program takes, and the
 - A cancel is about the latest call with its id, and counts even after the reply. One for a surprise or an unknown id is ignored. A cancel that the script doesn't mention only shows in the timeline.
 - A reply whose client has disconnected is never sent, so it fails the run and releases no other reply. Closing just the sending side is a disconnect too.
 - A client that hangs up partway through a line, or stalls in one for 60 seconds, is a fault. Between lines, a test or a client may be silent for any time.
-- `finish` gives replies that are already due up to two seconds to be written.
+- A reply that's due but can't be written within two seconds of `finish` is unsent. A message that comes while `finish` is waiting still counts, so a client that never pauses is a fault.
 - Method names more than three edits apart count as equally far from each other. If two expectations are equally close to a surprise, an unused one wins, then the more specific, and then the first.

@@ -41,7 +41,9 @@ A connection begins with `load`, which makes it a test's, or `join`, which makes
 
 Anything that the server won't do gets `refused`, with a `code` and a `message`, and closes the connection. The codes are `bad_message`, `bad_script`, `circle`, `name_taken`, `no_such_session` and `full`.
 
-A client's messages may still be on their way when the test sends `finish`. If the last one has no answer, as a cancel doesn't, `wait` for it first.
+`finish` first reads all that the session's clients have sent, and writes the replies that are due. If a client's last message had no answer, as a cancel doesn't, it also waits until that client has been silent for 100 ms, since TCP may be keeping its next one back. A client that isn't read to its end in two seconds is a fault.
+
+The server can't count what hasn't reached it. So before `finish`, let each client get its `joined`, and on a slow network `wait` for the last event that you expect.
 
 ## Scripts
 A script has `methods`, `expectations` and, if it needs any, a list of names in `signals`.
@@ -68,7 +70,7 @@ A script has `methods`, `expectations` and, if it needs any, a list of names in 
 - `missing`: expectations that no call used.
 - `unsent`: replies that never left, with what they were `waiting_for`, and whether their client `disconnected`.
 - `surprises`: calls that no expectation took. The `reason` is `unknown_method`, `bad_arguments` or `no_match`. `closest` is the expectation with the nearest method name and then the fewest `differences`, and `used` says whether another call took it. It's left out if the script has no expectations.
-- `faults`: why clients were cut off, such as for a line that wasn't a message.
+- `faults`: why clients were cut off, such as for a line that wasn't a message, or for not being read to their end.
 
 ## Limits
 A line has at most 1 MiB and 32 levels of nesting, a name 128 bytes, a number 400 characters, and a record 256 fields. A script has at most 1,000 expectations and 1,000 signals. A report counts everything, but lists at most 1,000 surprises (8 MiB in all, and fewer if memory is short), 10 differences for each, and 100 faults.
@@ -79,6 +81,6 @@ These are proved of the rules that decide a run:
 - A well-typed call gets the most specific unused expectation that matches it, and is a surprise only if there's none. Checking types, comparing arguments and counting what an expectation pins are only tested.
 - A reply is chosen for sending only for its own caller, only when all of its conditions are met, and never once it's recorded as sent. When a connection asks for its next reply, none that's due is passed over.
 - No loaded script has replies that wait in a circle, and a circle that's found is a real one.
-- A report passes exactly when every expectation was used, every reply was recorded as sent, and no surprise or fault was counted.
+- A report passes exactly when every expectation was used, every reply was recorded as sent, every client has left or was recorded as read to its end, and no surprise or fault was counted.
 
 That a reply was due is also checked at run time, as it's recorded. The rest is only tested: reading messages and the names in a script, waking connections and writing to them, keeping sessions apart, and what a report lists, including the closest expectation. The tests include races between clients, generated runs that are compared with a plain model, and the largest sizes on real sockets.

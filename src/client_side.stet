@@ -1,5 +1,6 @@
 // Serves a connection from the client under test. Only this task writes to it, so each reply is
 // sent once, and a client that's slow to read delays nobody else.
+import net
 import shared_state
 import server/config
 import server/listener
@@ -12,8 +13,19 @@ import ./state { Id, SessionEnded, Shared }
 // How much a client may send ahead before it reads its replies.
 const max_unread_input = 16 << 20
 
+// TCP can keep a client's small write back until its last one is acknowledged. If that one had no
+// answer, Linux only acknowledges it after about 40 ms.
+const max_ack_delay = 100ms
+
 // If a panic or a limit ends the connection, a call may have been lost, so the run mustn't pass.
-unique type Client { id: Id, session: Id } cleanup abandon(id)
+unique type Client {
+  id: Id,
+  session: Id,
+  // For each id whose latest call was expected, the expectation that it used.
+  calls: Map<Int, Int> = Map(),
+  // When the latest message was read, if nothing has been written since.
+  unanswered_since: MonotonicTime? = none,
+} cleanup abandon(id)
 
 fn abandon(id: Id) { leave(id, "the server had to drop a connection") }
 
@@ -22,12 +34,12 @@ fn leave(id: Id, fault: Str?) {
 }
 
 pub fn serve(edit connection: listener.Connection, session_name: Str) {
-  (id, session) = shared_state.change(Shared, (state, _) => state.join(session_name))
-  client = Client { id, session }
+  (id, session) = shared_state.change(Shared, (state, tx) => state.join(edit tx, session_name))
+  var client = Client { id, session }
   connection.idle_timeout = forever  // A reply may be held for any time.
   client.converse(edit connection) catch e {
     match e {
-      SessionEnded(_) => send(edit connection, :ended)
+      SessionEnded(_) => client.send(edit connection, :ended)
       Refusal(refusal) => {
         leave(id, refusal.message)
         fail refusal
@@ -54,34 +66,58 @@ fn fault_of(reason: listener.EndReason, has_unread_input: Bool) -> Str? {
   }
 }
 
-fn Client.converse(self, edit connection: listener.Connection) {
-  send(edit connection, :joined)
-
-  // For each id whose latest call was expected, the expectation that it used.
-  var calls = Map<Int, Int>()
+fn Client.converse(edit self, edit connection: listener.Connection) {
+  @send(edit connection, :joined)
   loop {
     @send_due_replies(edit connection)
     connection.mark_idle()
-    line = connection.read_line_or(protocol.max_line_size, state.news_for(@id), () => @has_news())
-      else continue
-
+    line = @next_line(edit connection) else continue
+    @unanswered_since = Clock.monotonic()
     match protocol.parse<ClientMessage>(line) {
-      :call(call) => @take_call(edit connection, edit calls, call)
+      :call(call) => @take_call(edit connection, call)
       // The cancel of a surprise, or of a call that was never made, changes nothing.
-      :cancel(cancel) => if calls.get(cancel.id) is some(index) {
+      :cancel(cancel) => if @calls.get(cancel.id) is some(index) {
         state.change(@session, session => session.play.cancel(index))
       }
     }
   }
 }
 
+// Returns none if there may be something else to do first.
+fn Client.next_line(self, edit connection: listener.Connection) -> List<u8>? {
+  is_awaited = @is_awaited()
+  if is_awaited and @is_read_to_its_end(edit connection) {
+    state.change(@session, session => session.mark_read(@id))
+    return none
+  }
+
+  connection.read_line_or(protocol.max_line_size, state.news_for(@id), () => {
+    @has_news() or @is_awaited() != is_awaited
+  })
+}
+
 fn Client.has_news(self) -> Bool {
   state.read(@session, session => session.play.next_due(@id) is not none) catch _ { true }
 }
 
-fn Client.send_due_replies(self, edit connection: listener.Connection) {
+fn Client.is_awaited(self) -> Bool {
+  state.read(@session, session => session.awaits(@id)) catch _ { false }
+}
+
+// Whether all that the client has written so far has been taken.
+fn Client.is_read_to_its_end(self, edit connection: listener.Connection) -> Bool {
+  if @unanswered_since is some(since) {
+    timeout = max(max_ack_delay - (Clock.monotonic() - since), 0s)
+    ending = connection.wait_for_input_or(state.news_for(@id), timeout, () => @has_news())
+    if ending is not :timed_out { return false }
+  }
+
+  connection.buffered_size() == 0 and net.read_would_block(connection.socket)
+}
+
+fn Client.send_due_replies(edit self, edit connection: listener.Connection) {
   while state.read(@session, session => due_reply(session, @id)) is some((index, reply)) {
-    send(edit connection, reply)
+    @send(edit connection, reply)
 
     // allow(slow-guard): it checks once more that the reply was due, at the cost of one pass.
     state.change(@session, session => session.play.record_reply(index))
@@ -93,14 +129,9 @@ fn due_reply(session: Session, client: Id) -> (Int, Output)? {
   (index, protocol.reply_to(caller.id, session.play.script.expectations[index].reply))
 }
 
-fn Client.take_call(
-  self,
-  edit connection: listener.Connection,
-  edit calls: Map<Int, Int>,
-  call: Call,
-) {
+fn Client.take_call(edit self, edit connection: listener.Connection, call: Call) {
   // An answer to this call would look like the earlier one's reply.
-  if calls.swap_remove(call.id) is some(earlier)
+  if @calls.swap_remove(call.id) is some(earlier)
       and state.read(@session, session => session.play.is_open(earlier)) {
     fail Refusal { code: :bad_message, message: "the call with id {call.id} is still open" }
   }
@@ -111,12 +142,13 @@ fn Client.take_call(
     @session,
     session => session.take_call(caller, call.method, call.args, has_room),
   ) {
-    :expected(index) => calls[call.id] = index
-    :surprising(surprise) => send(edit connection, protocol.surprise_reply(call.id, surprise))
+    :expected(index) => @calls[call.id] = index
+    :surprising(surprise) => @send(edit connection, protocol.surprise_reply(call.id, surprise))
   }
 }
 
 // Returns once the output has been written to the socket.
-fn send(edit connection: listener.Connection, output: Output) {
+fn Client.send(edit self, edit connection: listener.Connection, output: Output) {
   connection.send_while_reading(output.line(), max_unread_input)
+  @unanswered_since = none
 }

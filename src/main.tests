@@ -339,6 +339,74 @@ test "a reply that a client has seen is in the report, whatever the timing" with
   })
 }
 
+// Unlike `exchange`, this lets no time pass.
+fn write_only(connection: Str, text: Str) {
+  _ = scenarios.write_bytes_until(connection, text, 0s, _ => true)
+}
+
+// Finishes the run, and has the client write `text` that long after the test's `finish`.
+fn finish_before(text: Str, delay: Duration) -> json.Tree {
+  tasks.all(finish, () => {
+    _ = tasks.sleep(delay)
+    write_only("client", text)
+  }).0
+}
+
+test "a surprise that was written before `finish` fails the run, whatever the timing"
+    with scenarios {
+  with_shop([priced("a", 1)], () => {
+    expect send("client", call(1, "a")) == [answer(1, 1)]
+    simulate(only: [], () => {
+      write_only("client", (cancel(1) + "\n").repeat(10) + call(2, "b") + "\n")
+      report = finish()
+      expect not report.at("passed").bool() and report.at("surprise_count").int() == 1
+    })
+  })
+}
+
+test "`finish` waits for a call that TCP kept back behind an unanswered message" with scenarios {
+  with_shop([priced("a", 1)], () => {
+    expect send("client", call(1, "a")) == [answer(1, 1)]
+    write_only("client", cancel(1) + "\n")
+    report = finish_before(call(2, "b") + "\n", 60ms)
+    expect not report.at("passed").bool() and report.at("surprise_count").int() == 1
+  })
+}
+
+test "`finish` waits for the rest of a line, and sends what that releases" with scenarios {
+  with_shop([held("a", `{"canceled":"b"}`), unanswered("b")], () => {
+    join("other")
+    expect send("other", call(1, "a")) == []
+    expect exchange("client", call(2, "b") + "\n" + `{"type":"cancel",`) == []
+    expect finish_before(`"id":2}` + "\n", 1500ms).at("passed").bool()
+    expect receive("other") == [answer(1, 0), `{"type":"ended"}`]
+  })
+}
+
+test "a client that can't be read to its end in two seconds fails the run" with scenarios {
+  with_shop([], () => {
+    expect exchange("client", `{"type":"call"`) == []
+    since = checkpoint()
+    report = finish()
+    expect 2000 <= checkpoint().at - since.at < 2200
+    expect not report.at("passed").bool() and report.at("fault_count").int() == 1
+    expect report.at("faults").json()
+      == `["a connection still had messages to read when the test finished"]`
+  })
+}
+
+test "`finish` doesn't wait for a client that's quiet, or has left" with scenarios {
+  with_shop([priced("a", 1)], () => {
+    join("gone")
+    close("gone")
+    write_only("client", call(1, "a") + "\n")
+    since = checkpoint()
+    reply = scenarios.write_bytes_until("test", `{"type":"finish"}` + "\n", 5s, _ => true)
+    expect checkpoint().at - since.at < 100  // The scene's own write takes about 50 ms.
+    expect tree(lines_of(reply)[0]).at("passed").bool()
+  })
+}
+
 test "a shutdown doesn't wait for an idle test or client" with scenarios {
   with_shop([], () => {
     since = checkpoint()

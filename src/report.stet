@@ -30,24 +30,29 @@ pub data ExplainedSurprise {
 }
 
 pub fn build(session: Session) -> Report {
-  // A run passes exactly when all of its script was played, and nothing else came.
+  // A run passes exactly when all of its script was played, every client was read to its end, and
+  // nothing else came.
   claim result.passed
-    == (session.surprise_count == 0 and session.fault_count == 0 and is_played_out(session.play))
+    == (is_played_out(session.play)
+      and session.unread_clients.is_empty()
+      and session.surprise_count == 0
+      and session.fault_count == 0)
 
   play = session.play
   missing = missing_calls(play)
   unsent = unsent_replies(play)
+  fault_count = session.fault_count + session.unread_clients.size
   Report {
     passed: missing.is_empty()
       and unsent.is_empty()
       and session.surprise_count == 0
-      and session.fault_count == 0,
+      and fault_count == 0,
     missing: missing.map(index => describe_missing(play, index)),
     unsent: unsent.map(index => describe_unsent(play, index)),
     surprise_count: session.surprise_count,
     surprises: session.surprises.map(call => explain(play, call.value)),
-    fault_count: session.fault_count,
-    faults: session.faults,
+    fault_count,
+    faults: session.final_faults(),
     timeline: play.history.map(event => play.script.names.name(event)),
   }
 }

@@ -21,7 +21,11 @@ pub type Session {
   surprise_bytes: Int = 0,
   // Why connections were cut off, such as for a line that wasn't a message.
   pub readonly faults: List<Text> = [],
-  pub readonly fault_count: Int = 0,
+  pub readonly fault_count: Int where it >= 0 = 0,
+  pub readonly is_finishing: Bool = false,
+  // The clients that may have sent something that hasn't been read. That's each one from when it
+  // joins, until it leaves or is read to its end after the test's `finish`.
+  pub readonly unread_clients: Set<Int> = Set(),
 }
 
 pub fn Session.new(name: Str, take script: Script) -> Session {
@@ -84,7 +88,37 @@ fn Session.keep_surprise(edit self, take call: SurpriseCall) {
   @surprises.push(Frozen.of(call))
 }
 
-pub fn Session.record_fault(edit self, message: Str) {
+fn Session.record_fault(edit self, message: Str) {
   @fault_count += 1
   if @faults.size < max_faults { @faults.push(message.first_bytes(max_fault_size)) }
+}
+
+// The faults that a report lists, where a client that's still unread is one too.
+pub fn Session.final_faults(self) -> List<Text> {
+  unread: Text = "a connection still had messages to read when the test finished"
+  @faults + List.filled(min(@unread_clients.size, max_faults - @faults.size), unread)
+}
+
+pub fn Session.join(edit self, client: Int) { @unread_clients.add(client) }
+
+pub fn Session.leave(edit self, client: Int, fault: Str?) {
+  @play.disconnect(client)
+  @unread_clients.swap_remove(client)
+  if fault is some(message) { @record_fault(message) }
+}
+
+pub fn Session.begin_finish(edit self) { @is_finishing = true }
+
+// Whether the report is waiting for this client's connection to be read to its end.
+pub fn Session.awaits(self, client: Int) -> Bool { @is_finishing and @unread_clients.has(client) }
+
+pub fn Session.mark_read(edit self, client: Int) {
+  require @is_finishing
+
+  @unread_clients.swap_remove(client)
+}
+
+// Whether nothing is left to read or to write.
+pub fn Session.is_settled(self) -> Bool {
+  @unread_clients.is_empty() and @play.clients_with_replies_due().is_empty()
 }

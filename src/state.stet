@@ -55,23 +55,28 @@ pub fn State.close(edit self, edit tx: Tx, id: Id) -> Session? {
 }
 
 // Returns the new client's id, and its session's.
-pub fn State.join(edit self, name: Str) -> (Id, Id) {
-  session = @sessions_by_name.get(name)
+pub fn State.join(edit self, edit tx: Tx, name: Str) -> (Id, Id) {
+  joined = @sessions_by_name.get(name)
     else fail Refusal { code: :no_such_session, message: "no test has loaded the session {name}" }
 
   @last_id += 1
-  @sessions_by_client.put(@last_id, session)
-  (@last_id, session)
+  client = @last_id
+  @sessions_by_client.put(client, joined)
+  _ = @change_session(edit tx, joined, session => session.join(client))
+  (client, joined)
 }
 
 // Leaving twice does nothing.
 pub fn State.leave(edit self, edit tx: Tx, client: Id, fault: Str?) {
   joined = @sessions_by_client.get(client) else return
   @sessions_by_client.remove(client)
-  _ = @change_session(edit tx, joined, session => {
-    session.play.disconnect(client)
-    if fault is some(message) { session.record_fault(message) }
-  })
+  _ = @change_session(edit tx, joined, session => session.leave(client, fault))
+}
+
+// Asks each of a session's clients to read all that has arrived.
+pub fn State.begin_finish(edit self, edit tx: Tx, id: Id) {
+  _ = @change_session(edit tx, id, session => session.begin_finish())
+  for client in @sessions.at(id).unread_clients { tx.wake_all(news_for(client)) }
 }
 
 // Every change to an open session goes through here, so that no reply is left waiting unnoticed.

@@ -11,7 +11,7 @@ import ./script
 import ./session { Session }
 import ./state { Id, SessionEnded, Shared }
 
-// How long a report waits for replies that are due to be written.
+// How long a report waits for what clients have sent to be read, and for due replies to be written.
 const settle_timeout = 2s
 
 // However the connection ends, even in a panic, this is dropped and the session closes.
@@ -81,11 +81,11 @@ fn wait(edit connection: listener.Connection, id: Id, request: Wait) -> Output {
 }
 
 fn finish(edit connection: listener.Connection, id: Id) {
-  // A client may already have a reply that isn't recorded yet, which mustn't be called unsent.
+  // A surprise may still be unread, and a reply that a client already has may not be recorded yet.
   connection.flush()
-  _ = state.news_for(id).wait_until(settle_timeout, () => {
-    state.read(id, session => session.play.clients_with_replies_due().is_empty())
-  })
+  shared_state.change(Shared, (state, tx) => state.begin_finish(edit tx, id))
+  _ = state.news_for(id)
+    .wait_until(settle_timeout, () => state.read(id, session => session.is_settled()))
 
   session = close(id) else fail SessionEnded {}
   line = cores.compute(() => Output.report(report.build(session)).line())

@@ -1,5 +1,5 @@
 #!/usr/bin/env python3
-"""Runs the built server on real sockets, for what a simulation can't show: sizes and speed."""
+"""Runs the built server on real sockets, for what a simulation can't show: sizes, speed and TCP."""
 import json
 import os
 import socket
@@ -11,14 +11,17 @@ MAX_LINE = 1 << 20
 MAX_EXPECTATIONS = 1000
 
 
+def line(kind, **members):
+    return json.dumps({"type": kind, **members}, separators=(",", ":")).encode() + b"\n"
+
+
 class Connection:
     def __init__(self):
         self.socket = socket.create_connection(("127.0.0.1", PORT), timeout=120)
         self.lines = self.socket.makefile("rb")
 
     def send(self, kind, **members):
-        line = json.dumps({"type": kind, **members}, separators=(",", ":"))
-        self.socket.sendall(line.encode() + b"\n")
+        self.socket.sendall(line(kind, **members))
 
     def receive(self):
         return json.loads(self.lines.readline())
@@ -128,12 +131,38 @@ def most_surprises():
     assert [each["closest"]["name"] for each in report["surprises"]] == [str(n) for n in range(1000)]
 
 
+def surprise_just_before_finish():
+    """It's still behind a burst of cancels, or TCP has kept it back behind a single one."""
+    cancel = line("cancel", id=1)
+    surprise = line("call", id=2, method="echo", args={"n": 2})
+    for writes in [[cancel * 100 + surprise], [cancel * 1000 + surprise], [cancel, surprise]]:
+        for _ in range(50):
+            test = load("late", ECHO, [echo(1)])
+            client = join("late")
+            assert client.ask("call", id=1, method="echo", args={"n": 1})["type"] == "result"
+            for piece in writes:
+                client.socket.sendall(piece)
+
+            report = test.ask("finish")
+            assert not report["passed"] and report["surprise_count"] == 1, report
+
+
+CHECKS = [
+    many_sessions,
+    longest_chain,
+    largest_circle,
+    largest_messages,
+    most_surprises,
+    surprise_just_before_finish,
+]
+
+
 def main():
     command = [os.environ["PROGRAM"], "--listen", f"127.0.0.1:{PORT}"]
     with subprocess.Popen(command, stdout=subprocess.PIPE) as server:
         try:
             assert server.stdout.readline().startswith(b"listening on")
-            for check in [many_sessions, longest_chain, largest_circle, largest_messages, most_surprises]:
+            for check in CHECKS:
                 start = time.monotonic()
                 check()
                 print(f"{check.__name__}: {time.monotonic() - start:.2f} s")
