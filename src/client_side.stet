@@ -25,6 +25,8 @@ unique type Client {
   calls: Map<Int, Int> = Map(),
   // When the latest message was read, if nothing has been written since.
   unanswered_since: MonotonicTime? = none,
+  // Once this is set, the messages that are left still count, but no reply is sent.
+  has_hung_up: Bool = false,
 } cleanup abandon(id)
 
 fn abandon(id: Id) { leave(id, "the server had to drop a connection") }
@@ -85,6 +87,8 @@ fn Client.converse(edit self, edit connection: listener.Connection) {
 
 // Returns none if there may be something else to do first.
 fn Client.next_line(self, edit connection: listener.Connection) -> List<u8>? {
+  if @has_hung_up { return connection.read_line(protocol.max_line_size) }
+
   is_awaited = @is_awaited()
   if is_awaited and @is_read_to_its_end(edit connection) {
     state.change(@session, session => session.mark_read(@id))
@@ -117,11 +121,21 @@ fn Client.is_read_to_its_end(self, edit connection: listener.Connection) -> Bool
 
 fn Client.send_due_replies(edit self, edit connection: listener.Connection) {
   while state.read(@session, session => due_reply(session, @id)) is some((index, reply)) {
+    if @notices_hang_up(edit connection) { return }
     @send(edit connection, reply)
 
     // allow(slow-guard): it checks once more that the reply was due, at the cost of one pass.
     state.change(@session, session => session.play.record_reply(index))
   }
+}
+
+// A write to a closed connection can succeed, and the close may be behind unread messages.
+fn Client.notices_hang_up(edit self, edit connection: listener.Connection) -> Bool {
+  if not @has_hung_up {
+    @has_hung_up = connection.wait_for(state.news_for(@id), 0s, () => false) is :peer_closed
+  }
+
+  @has_hung_up
 }
 
 fn due_reply(session: Session, client: Id) -> (Int, Output)? {

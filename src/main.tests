@@ -227,6 +227,31 @@ test "a disconnect is neither a cancel nor a reply" with scenarios {
   })
 }
 
+test "a client that hangs up behind its messages is sent no reply, and they still count"
+    with scenarios {
+  with_shop([held("a", `{"canceled":"a"}`), held("b", `{"replied":"a"}`), unanswered("c")], () => {
+    expect send("client", call(1, "b")) == []
+
+    // Its own socket lets the test close without any time passing.
+    :ok(socket) = Net.connect("127.0.0.1", 8090) else panic("the server isn't listening")
+    _ = Net.write(socket, `{"type":"join","session":"shop"}` + "\n")
+    wait(1s)
+    _ = Net.write(socket, [call(1, "a"), cancel(1), call(2, "c"), ""].join("\n"))
+    Net.shutdown(socket)
+    expect receive("client") == []
+
+    report = finish()
+    expect not report.at("passed").bool() and report.at("fault_count").int() == 0
+    expect report.at("missing").json() == "[]"
+    expect report.at("unsent").tree() == tree(`
+      [
+        {"name": "a", "waiting_for": [], "disconnected": true},
+        {"name": "b", "waiting_for": [{"replied": "a"}], "disconnected": false}
+      ]
+      `)
+  })
+}
+
 test "a reply doesn't overtake one that's stuck on another connection" with scenarios {
   large = `{"name":"b","method":"stock","reply":{"error":{"code":"x","message":"`
     + "x".repeat(500_000)

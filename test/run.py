@@ -26,6 +26,10 @@ class Connection:
     def receive(self):
         return json.loads(self.lines.readline())
 
+    def close(self):
+        self.lines.close()
+        self.socket.close()
+
     def ask(self, kind, **members):
         self.send(kind, **members)
         return self.receive()
@@ -147,6 +151,34 @@ def surprise_just_before_finish():
             assert not report["passed"] and report["surprise_count"] == 1, report
 
 
+def surprise_just_before_a_reset():
+    """Closing with a reply unread resets the connection, which mustn't hide the last call."""
+    for _ in range(50):
+        test = load("reset", ECHO, [echo(1)])
+        client = join("reset")
+        client.send("call", id=1, method="echo", args={"n": 1})
+        client.socket.recv(1, socket.MSG_PEEK)
+        client.send("call", id=2, method="echo", args={"n": 2})
+        client.close()
+
+        report = test.ask("finish")
+        assert not report["passed"] and report["surprise_count"] == 1, report
+
+
+def close_behind_a_cancel():
+    """MSG_MORE keeps the lines back until the close, so the server can't reply between them."""
+    messages = line("call", id=1, method="echo", args={"n": 1}) + line("cancel", id=1)
+    for _ in range(200):
+        test = load("closed", ECHO, [{**echo(1), "hold_until": [{"canceled": "1"}]}])
+        client = join("closed")
+        client.socket.sendall(messages, socket.MSG_MORE)
+        client.close()
+
+        report = test.ask("finish")
+        assert not report["passed"] and report["faults"] == [], report
+        assert report["unsent"] == [{"name": "1", "waiting_for": [], "disconnected": True}]
+
+
 CHECKS = [
     many_sessions,
     longest_chain,
@@ -154,6 +186,8 @@ CHECKS = [
     largest_messages,
     most_surprises,
     surprise_just_before_finish,
+    surprise_just_before_a_reset,
+    close_behind_a_cancel,
 ]
 
 
