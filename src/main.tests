@@ -4,6 +4,7 @@ import json
 import tasks
 import server/scenarios { checkpoint, close, send_sigterm, wait, write_bytes }
 import ./model { Answer, Model, Rule, Step }
+import ./model_calls
 import ./samples { held, priced, shop_json, tree, unanswered }
 
 fn with_server(scenario: fn()) {
@@ -452,10 +453,8 @@ test "a shutdown gives a test that's waiting only a few seconds" with scenarios 
   })
 }
 
-// An expectation's name and its result are both its slot.
 fn rule_json(rules: [Rule], slot: Int) -> Text {
   rule = rules[slot]
-  args = [rule.sku.map(sku => "\"sku\":\"{sku}\""), rule.count.map(count => "\"count\":{count}")]
   conditions = model.conditions(rules, slot).map(fact => match fact {
     :about(kind, other) => "\{\"{kind}\":\"{other}\"}"
     :signaled => `{"signal":"go"}`
@@ -463,19 +462,35 @@ fn rule_json(rules: [Rule], slot: Int) -> Text {
 
   json.object()
     .put("name", "{slot}")
-    .put("method", "price")
-    .put("args", tree("\{" + args.filter_map(member => member).join(",") + "}"))
+    .put("method", rule.method_name())
+    .put("args", tree(rule.args.json()))
     .put("reply", tree(if rule.is_silent { `"none"` } else { "\{\"result\":{slot}}" }))
     .put("hold_until", tree("[" + conditions.join(",") + "]"))
     .finish()
+}
+
+fn load_rules(connection: Str, session: Str, rules: [Rule]) -> List<Text> {
+  expectations = List.filled_by(rules.size, slot => tree(rule_json(rules, slot)))
+  script = json.object()
+    .put("methods", tree(model_calls.methods_json()))
+    .put("signals", ["go"])
+    .put("expectations", expectations)
+    .finish()
+  send(connection, `{"type":"load","session":"` + session + `","script":` + script + "}")
 }
 
 // Returns what the two clients are sent as a result.
 fn take_step(step: Step, world: Model) -> List<Answer> {
   var lines = [List<Text>(), List<Text>()]
   match step {
-    :call(client, sku, count) => {
-      message = call(world.next_id(), "{sku}").replace(`"args":{`, `"args":{"count":` + "{count},")
+    :call(client, request) => {
+      (method, args) = world.spell_out(request)
+      message = json.object()
+        .put("type", "call")
+        .put("id", world.next_id())
+        .put("method", method.name)
+        .put("args", tree(args.json()))
+        .finish()
       lines[client] = send("client-{client}", message)
     }
     :cancel(client, age) => lines[client] = send("client-{client}", cancel(world.recent_id(age)))
@@ -499,8 +514,7 @@ fn slots_in(list: json.Node) -> List<Int> {
 test "any script and any calls play out as in the model" (rules: [Rule; 4], steps: List<Step>)
     with scenarios {
   with_server(() => {
-    script = List.filled_by(4, slot => rule_json(rules, slot))
-    reply = load("test", "shop", script.map(expectation => expectation[..]))
+    reply = load_rules("test", "shop", rules)
     expect (reply == [loaded]) == model.can_finish(rules)
     if reply != [loaded] { return }
 
@@ -514,8 +528,9 @@ test "any script and any calls play out as in the model" (rules: [Rule; 4], step
     report = finish()
     expect slots_in(report.at("missing")) == world.missing()
     expect slots_in(report.at("unsent")) == world.unsent()
-    expect report.at("surprise_count").int() == world.surprise_count()
+    expect report.at("surprise_count").int() == world.surprises().size
+    expect json.decode<List<model.Surprise>>(report.at("surprises").json()) == world.surprises()
     expect report.at("passed").bool()
-      == (world.missing().is_empty() and world.unsent().is_empty() and world.surprise_count() == 0)
+      == (world.missing().is_empty() and world.unsent().is_empty() and world.surprises().is_empty())
   })
 }

@@ -1,16 +1,23 @@
 // A plain model of the rules, which shares no code with the server. Its worlds are small, so that
 // generated calls and conditions often meet.
+import json { Json }
+import ./model_calls { Args, Bit, Difference, Method, differences }
+
 pub type Slot = Int where 0 <= it <= 3
-pub type Bit = Int where 0 <= it <= 1
 
 pub type Kind = called | replied | canceled | disconnected
 pub type Fact = about(Kind, Slot) | signaled
 
-// An expectation, which may pin each of the two arguments.
-pub data Rule { sku: Bit?, count: Bit?, is_silent: Bool, hold_until: Fact?, and_until: Fact? }
+// An expectation. Its name and its result are both its slot.
+pub data Rule { method: Bit, args: Args, is_silent: Bool, hold_until: Fact?, and_until: Fact? }
+
+pub fn Rule.method_name(self) -> Text { Method.all[@method].name }
+
+// A call is either made to fit a rule, or is anything at all.
+pub type Request = fitting(Slot, rest: Args) | stray(Method, Args)
 
 pub type Step =
-  | call(client: Bit, sku: Bit, count: Bit)
+  | call(client: Bit, request: Request)
   | cancel(client: Bit, age: Bit)
   | signal
   | reconnect(client: Bit)
@@ -34,7 +41,7 @@ pub fn can_finish(rules: [Rule]) -> Bool {
   every slot, rule in rules { rule.is_silent or sent.has(slot) }
 }
 
-data Call { client: Int, slot: Slot?, is_connected: Bool = true }
+data Call { client: Int, method: Method, args: Args, slot: Slot?, is_connected: Bool = true }
 
 // A call's id is its index in `calls`.
 pub type Model { rules: List<Rule>, calls: List<Call> = [], facts: Set<Fact> = Set() }
@@ -46,14 +53,22 @@ pub fn Model.next_id(self) -> Int { @calls.size }
 // The id of the latest call by any client, or of the one before.
 pub fn Model.recent_id(self, age: Int) -> Int { @calls.size - 1 - age }
 
+pub fn Model.spell_out(self, request: Request) -> (Method, Args) {
+  match request {
+    :fitting(slot, rest) => (Method.all[@rules[slot].method], @rules[slot].args.completed(rest))
+    :stray(method, args) => (method, args)
+  }
+}
+
 // An answer with no slot is a surprise.
 pub data Answer { client: Int, id: Int, slot: Int? }
 
 pub fn Model.apply(edit self, step: Step) -> List<Answer> {
   match step {
-    :call(client, sku, count) => {
-      slot = @choose(sku, count)
-      @calls.push(Call { client, slot })
+    :call(client, request) => {
+      (method, args) = @spell_out(request)
+      slot = @choose(method, args)
+      @calls.push(Call { client, method, args, slot })
       @facts.add(:about(:called, slot
         else return [Answer { client, id: @calls.size - 1, slot: none }]))
     }
@@ -74,15 +89,12 @@ pub fn Model.apply(edit self, step: Step) -> List<Answer> {
   @release()
 }
 
-fn Model.choose(self, sku: Bit, count: Bit) -> Slot? {
-  for pins in [2, 1, 0] {
+fn Model.choose(self, method: Method, args: Args) -> Slot? {
+  if args.sku is none { return none }
+  for pins in reverse 0..=6 {
     for slot, rule in @rules {
-      fits = (rule.sku is none or rule.sku == sku) and (rule.count is none or rule.count == count)
-      if fits
-          and [rule.sku, rule.count].count(pin => pin is not none) == pins
-          and not @has(:called, slot) {
-        return Slot.of(slot)
-      }
+      fits = rule.method == Int(method) and differences(rule.args, args).is_empty()
+      if fits and rule.args.pins().size == pins and not @has(:called, slot) { return Slot.of(slot) }
     }
   }
 
@@ -115,4 +127,54 @@ pub fn Model.unsent(self) -> List<Int> {
   )
 }
 
-pub fn Model.surprise_count(self) -> Int { @calls.count(call => call.slot is none) }
+// The parts of a report's surprise that the model knows.
+pub data Surprise { id: Int, method: Text, reason: Text, closest: Closest }
+pub Surprise is Json
+
+pub data Closest {
+  name: Text,
+  method: Text,
+  used: Bool,
+  difference_count: Int,
+  differences: List<Difference>,
+}
+
+pub fn Model.surprises(self) -> List<Surprise> {
+  var surprises = List<Surprise>()
+  for id, call in @calls {
+    if call.slot is not none { continue }
+    reason = if not call.method.is_declared {
+      "unknown_method"
+    } else if call.args.sku is none {
+      "bad_arguments"
+    } else {
+      "no_match"
+    }
+
+    surprises.push(Surprise { id, method: call.method.name, reason, closest: @closest(call) })
+  }
+
+  surprises
+}
+
+fn Model.closest(self, call: Call) -> Closest {
+  // Each rule in turn narrows the field.
+  var slots: List<Int> = [0, 1, 2, 3]
+  slots = with_least(slots, slot => call.method.edits[@rules[slot].method])
+  slots = with_least(slots, slot => differences(@rules[slot].args, call.args).size)
+  slots = with_least(slots, slot => if @has(:called, slot) { 1 } else { 0 })
+  slots = with_least(slots, slot => -@rules[slot].args.pins().size)
+
+  found = differences(@rules[slots[0]].args, call.args)
+  Closest {
+    name: "{slots[0]}",
+    method: @rules[slots[0]].method_name(),
+    used: @has(:called, slots[0]),
+    difference_count: found.size,
+    differences: found,
+  }
+}
+
+fn with_least(slots: [Int], score: fn(Int) -> Int) -> List<Int> {
+  slots.filter(slot => slots.all(other => score(slot) <= score(other)))
+}
