@@ -4,7 +4,7 @@ import json
 import tasks
 import server/scenarios { checkpoint, close, send_sigterm, wait, write_bytes }
 import ./model { Answer, Model, Rule, Step }
-import ./model_calls
+import ./model_calls { Args, Bit }
 import ./samples { held, priced, shop_json, tree, unanswered }
 
 fn with_server(scenario: fn()) {
@@ -62,8 +62,8 @@ fn call(id: Int, sku: Str) -> Text {
 
 fn cancel(id: Int) -> Text { `{"type":"cancel","id":` + "{id}}" }
 
-fn signal_go() {
-  expect send("test", `{"type":"signal","name":"go"}`) == [`{"type":"signaled"}`]
+fn give_signal(name: Str) {
+  expect send("test", `{"type":"signal","name":"` + name + `"}`) == [`{"type":"signaled"}`]
 }
 
 fn finish() -> json.Tree {
@@ -179,7 +179,7 @@ test "a reply is held until all of its conditions are met" with scenarios {
     join("other")
     expect send("client", call(1, "a")) == []
     expect send("other", call(2, "b")) == []
-    signal_go()
+    give_signal("go")
 
     // An id belongs to its connection, so neither of these cancels b.
     expect send("client", cancel(2)) == []
@@ -223,7 +223,7 @@ test "a disconnect is neither a cancel nor a reply" with scenarios {
 
     close("other")
     expect receive("client") == [answer(2, 0)]
-    signal_go()
+    give_signal("go")
     expect receive("client") == []
   })
 }
@@ -253,15 +253,30 @@ test "a client that hangs up behind its messages is sent no reply, and they stil
   })
 }
 
-test "a reply doesn't overtake one that's stuck on another connection" with scenarios {
-  large = `{"name":"b","method":"stock","reply":{"error":{"code":"x","message":"`
+// Its reply can't be written until its client reads.
+fn large_stock() -> Text {
+  `{"name":"b","method":"stock","reply":{"error":{"code":"x","message":"`
     + "x".repeat(500_000)
     + `"}},"hold_until":[{"signal":"go"}]}`
-  with_shop([held("a", `{"replied":"b"}`), large], () => {
+}
+
+test "a reply that's stuck delays no other that's due with it, and fails the run" with scenarios {
+  with_shop([large_stock(), held("a", `{"signal":"go"}`)], () => {
+    join("slow")
+    expect send("slow", `{"type":"call","id":1,"method":"stock","args":{"sku":"b"}}`) == []
+    expect send("client", call(1, "a")) == []
+    give_signal("go")
+    expect receive("client") == [answer(1, 0)]
+    expect finish().at("unsent").json() == `[{"name":"b","waiting_for":[],"disconnected":false}]`
+  })
+}
+
+test "a reply doesn't overtake one that's stuck on another connection" with scenarios {
+  with_shop([held("a", `{"replied":"b"}`), large_stock()], () => {
     join("slow")
     expect send("client", call(1, "a")) == []
     expect send("slow", `{"type":"call","id":1,"method":"stock","args":{"sku":"b"}}`) == []
-    signal_go()
+    give_signal("go")
     expect receive("client") == []
 
     expect receive("slow").size == 1
@@ -455,17 +470,12 @@ test "a shutdown gives a test that's waiting only a few seconds" with scenarios 
 
 fn rule_json(rules: [Rule], slot: Int) -> Text {
   rule = rules[slot]
-  conditions = model.conditions(rules, slot).map(fact => match fact {
-    :about(kind, other) => "\{\"{kind}\":\"{other}\"}"
-    :signaled => `{"signal":"go"}`
-  })
-
   json.object()
     .put("name", "{slot}")
     .put("method", rule.method_name())
     .put("args", tree(rule.args.json()))
     .put("reply", tree(if rule.is_silent { `"none"` } else { "\{\"result\":{slot}}" }))
-    .put("hold_until", tree("[" + conditions.join(",") + "]"))
+    .put("hold_until", tree(model.facts_json(model.conditions(rules, slot))))
     .finish()
 }
 
@@ -473,7 +483,7 @@ fn load_rules(connection: Str, session: Str, rules: [Rule]) -> List<Text> {
   expectations = List.filled_by(rules.size, slot => tree(rule_json(rules, slot)))
   script = json.object()
     .put("methods", tree(model_calls.methods_json()))
-    .put("signals", ["go"])
+    .put("signals", ["0", "1"])
     .put("expectations", expectations)
     .finish()
   send(connection, `{"type":"load","session":"` + session + `","script":` + script + "}")
@@ -483,54 +493,140 @@ fn load_rules(connection: Str, session: Str, rules: [Rule]) -> List<Text> {
 fn take_step(step: Step, world: Model) -> List<Answer> {
   var lines = [List<Text>(), List<Text>()]
   match step {
-    :call(client, request) => {
+    :call(client, id, request) => {
       (method, args) = world.spell_out(request)
       message = json.object()
         .put("type", "call")
-        .put("id", world.next_id())
+        .put("id", world.id(id))
         .put("method", method.name)
         .put("args", tree(args.json()))
         .finish()
       lines[client] = send("client-{client}", message)
     }
-    :cancel(client, age) => lines[client] = send("client-{client}", cancel(world.recent_id(age)))
-    :signal => signal_go()
+    :cancel(client, id) => lines[client] = send("client-{client}", cancel(world.id(id)))
+    :signal(signal) => give_signal("{signal}")
+    :wait(first, second) => {
+      waiting_for = model.facts_json(world.waiting_for([first, second]))
+      expect wait_until("{first.json()},{second.json()}", 0)
+        == [`{"type":"waited","waiting_for":` + waiting_for + "}"]
+    }
     :reconnect(client) => {
       close("client-{client}")
       join("client-{client}")
     }
   }
 
-  [0, 1].flat_map(client => (lines[client] + receive("client-{client}")).map(line => {
-    reply = tree(line)
-    Answer { client, id: reply.at("id").int(), slot: reply.at("value").opt_int() }
-  }))
+  answers = [0, 1].flat_map(client => {
+    (lines[client] + receive("client-{client}")).map(line => Answer {
+      client,
+      message: heard(line),
+    })
+  })
+
+  for answer in answers {
+    if answer.message is :refusal { join("client-{answer.client}") }
+  }
+
+  answers
 }
 
-fn slots_in(list: json.Node) -> List<Int> {
-  list.items().map(item => item.at("name").text().to_int() else panic("a name is a slot"))
+fn heard(line: Str) -> model.Message {
+  reply = tree(line)
+  match reply.at("type").text() {
+    "result" => :result(reply.at("id").int(), reply.at("value").int())
+    "surprise" => :surprise(reply.at("id").int())
+    else => {
+      expect is_refusal([line], "bad_message")
+      :refusal
+    }
+  }
+}
+
+fn items_of(list: json.Node) -> List<Text> { list.items().map(item => item.json()) }
+
+// `races` are the parts of the timeline in which several connections were sent replies. Those may
+// be in any order that keeps each reply behind its conditions.
+fn expect_timeline(timeline: [Text], rules: [Rule], world: Model, races: [(Int, Int)]) {
+  for at, fact in world.facts {
+    (from, to) = races.first_where(((from, to)) => from <= at < to) else (at, at + 1)
+    position = timeline.find(fact.json()) else panic("the timeline lacks {fact.json()}")
+    expect from <= position < to
+    if fact is :about(:replied, slot) {
+      conditions = model.conditions(rules, slot) + [:about(:called, slot)]
+      expect conditions.all(condition => timeline[..position].has(condition.json()))
+    }
+  }
+
+  expect timeline.size == world.facts.size
+}
+
+fn expect_report(report: json.Tree, world: Model) {
+  surprises = world.surprises()
+  expect items_of(report.at("missing")) == world.missing()
+  expect items_of(report.at("unsent")) == world.unsent()
+  expect json.decode<List<model.Surprise>>(report.at("surprises").json()) == surprises
+  expect report.at("surprise_count").int() == surprises.size
+  expect report.at("fault_count").int() == world.fault_count
+  expect report.at("passed").bool()
+    == (world.missing().is_empty()
+      and world.unsent().is_empty()
+      and surprises.is_empty()
+      and world.fault_count == 0)
+}
+
+fn expect_as_in_model(rules: [Rule], steps: [Step]) {
+  with_server(() => {
+    reply = load_rules("test", "shop", rules)
+    if not model.can_finish(rules) {
+      expect is_refusal(reply, if model.waits_for_silence(rules) { "bad_script" } else { "circle" })
+      return
+    }
+
+    expect reply == [loaded]
+    expect load_rules("bystander", "other", rules) == [loaded]
+    for client in 0..2 { join("client-{client}") }
+
+    var world = Model.new(rules), races = List<(Int, Int)>()
+    for step in steps {
+      answers = take_step(step, world)
+      start = world.facts.size
+      expected = world.apply(step)
+      if expected.all(each => each.client == expected[0].client) {
+        expect answers == expected
+      } else {
+        expect answers.map(each => "{each}").sorted() == expected.map(each => "{each}").sorted()
+        races.push((start, world.facts.size))
+      }
+    }
+
+    report = finish()
+    expect_report(report, world)
+    expect_timeline(items_of(report.at("timeline")), rules, world, races)
+
+    // Another session with the same script has seen none of it.
+    untouched = tree(send("bystander", `{"type":"finish"}`)[0])
+    expect_report(untouched, Model.new(rules))
+    expect untouched.at("timeline").json() == "[]"
+  })
 }
 
 test "any script and any calls play out as in the model" (rules: [Rule; 4], steps: List<Step>)
     with scenarios {
-  with_server(() => {
-    reply = load_rules("test", "shop", rules)
-    expect (reply == [loaded]) == model.can_finish(rules)
-    if reply != [loaded] { return }
+  expect_as_in_model(rules, steps)
+}
 
-    for client in 0..2 { join("client-{client}") }
-    var world = Model.new(rules)
-    for step in steps {
-      answers = take_step(step, world)
-      expect answers.sorted_by(each => each.id) == world.apply(step).sorted_by(each => each.id)
-    }
+// Steps that are drawn freely seldom pass, or release replies on two connections at once.
+test "a client that does all that its script asks fares as in the model" (
+  rules: [Rule; 4],
+  callers: [Bit; 4],
+  rest: Args,
+) with scenarios {
+  var steps = List<Step>()
+  for slot in model.slots {
+    steps.push(:call(callers[slot], :fresh, :fitting(slot, rest)))
+    steps.push(:cancel(callers[slot], :recent(0)))
+  }
 
-    report = finish()
-    expect slots_in(report.at("missing")) == world.missing()
-    expect slots_in(report.at("unsent")) == world.unsent()
-    expect report.at("surprise_count").int() == world.surprises().size
-    expect json.decode<List<model.Surprise>>(report.at("surprises").json()) == world.surprises()
-    expect report.at("passed").bool()
-      == (world.missing().is_empty() and world.unsent().is_empty() and world.surprises().is_empty())
-  })
+  steps.append([:signal(1), :signal(0), :reconnect(0)])
+  expect_as_in_model(rules.map(rule => Rule { ..rule, and_until: :signaled(0) }), steps)
 }

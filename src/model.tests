@@ -2,11 +2,23 @@
 // generated calls and conditions often meet.
 import json { Json }
 import ./model_calls { Args, Bit, Difference, Method, differences }
+import ./samples { tree }
 
 pub type Slot = Int where 0 <= it <= 3
 
+pub const slots: List<Slot> = [0, 1, 2, 3]
+
 pub type Kind = called | replied | canceled | disconnected
-pub type Fact = about(Kind, Slot) | signaled
+pub type Fact = about(Kind, Slot) | signaled(Bit)
+
+pub fn Fact.json(self) -> Text {
+  match self {
+    :about(kind, slot) => "\{\"{kind}\":\"{slot}\"}"
+    :signaled(signal) => "\{\"signal\":\"{signal}\"}"
+  }
+}
+
+pub fn facts_json(facts: [Fact]) -> Text { "[" + facts.map(fact => fact.json()).join(",") + "]" }
 
 // An expectation. Its name and its result are both its slot.
 pub data Rule { method: Bit, args: Args, is_silent: Bool, hold_until: Fact?, and_until: Fact? }
@@ -16,10 +28,14 @@ pub fn Rule.method_name(self) -> Text { Method.all[@method].name }
 // A call is either made to fit a rule, or is anything at all.
 pub type Request = fitting(Slot, rest: Args) | stray(Method, Args)
 
+// An id that's new, or that of the latest call by any client, or of the one before.
+pub type IdChoice = fresh | recent(age: Bit)
+
 pub type Step =
-  | call(client: Bit, request: Request)
-  | cancel(client: Bit, age: Bit)
-  | signal
+  | call(client: Bit, id: IdChoice, request: Request)
+  | cancel(client: Bit, id: IdChoice)
+  | signal(Bit)
+  | wait(Fact, Fact)
   | reconnect(client: Bit)
 
 pub fn conditions(rules: [Rule], slot: Int) -> List<Fact> {
@@ -41,17 +57,35 @@ pub fn can_finish(rules: [Rule]) -> Bool {
   every slot, rule in rules { rule.is_silent or sent.has(slot) }
 }
 
-data Call { client: Int, method: Method, args: Args, slot: Slot?, is_connected: Bool = true }
+// Whether a reply is held for one that the script never sends.
+pub fn waits_for_silence(rules: [Rule]) -> Bool {
+  any slot in 0..rules.size {
+    conditions(rules, slot).any(fact => fact is :about(:replied, other) and rules[other].is_silent)
+  }
+}
 
-// A call's id is its index in `calls`.
-pub type Model { rules: List<Rule>, calls: List<Call> = [], facts: Set<Fact> = Set() }
+data Call {
+  client: Int,
+  id: Int,
+  method: Method,
+  args: Args,
+  slot: Slot?,
+  is_connected: Bool = true,
+}
+
+pub type Model {
+  rules: List<Rule>,
+  calls: List<Call> = [],
+  pub readonly facts: List<Fact> = [],  // in the order that they became true
+  pub readonly fault_count: Int = 0,
+}
 
 pub fn Model.new(rules: [Rule]) -> Model { Model { rules } }
 
-pub fn Model.next_id(self) -> Int { @calls.size }
-
-// The id of the latest call by any client, or of the one before.
-pub fn Model.recent_id(self, age: Int) -> Int { @calls.size - 1 - age }
+pub fn Model.id(self, choice: IdChoice) -> Int {
+  if choice is :recent(age) and @calls.get(@calls.size - 1 - age) is some(call) { return call.id }
+  @calls.size
+}
 
 pub fn Model.spell_out(self, request: Request) -> (Method, Args) {
   match request {
@@ -60,70 +94,122 @@ pub fn Model.spell_out(self, request: Request) -> (Method, Args) {
   }
 }
 
-// An answer with no slot is a surprise.
-pub data Answer { client: Int, id: Int, slot: Int? }
+pub type Message = result(id: Int, slot: Int) | surprise(id: Int) | refusal
+pub data Answer { client: Int, message: Message }
 
 pub fn Model.apply(edit self, step: Step) -> List<Answer> {
+  var answers = List<Answer>()
   match step {
-    :call(client, request) => {
-      (method, args) = @spell_out(request)
-      slot = @choose(method, args)
-      @calls.push(Call { client, method, args, slot })
-      @facts.add(:about(:called, slot
-        else return [Answer { client, id: @calls.size - 1, slot: none }]))
+    :call(client, id, request) => if @call(client, @id(id), request) is some(message) {
+      answers.push(Answer { client, message })
     }
-    :cancel(client, age) => {
-      call = copy (@calls.get(@recent_id(age)) else return [])
-      if call.client == client and call.is_connected and call.slot is some(slot) {
-        @facts.add(:about(:canceled, slot))
-      }
+    :cancel(client, id) => if @latest_slot(client, @id(id)) is some(slot) {
+      @facts.push_unique(:about(:canceled, slot))
     }
-    :signal => @facts.add(:signaled)
-    :reconnect(client) => for edit call in @calls {
-      if call.client != client { continue }
-      call.is_connected = false
-      if call.slot is some(slot) { @facts.add(:about(:disconnected, slot)) }
-    }
+    :signal(signal) => @facts.push_unique(:signaled(signal))
+    :wait(_, _) => {}
+    :reconnect(client) => @disconnect(client)
   }
 
-  @release()
+  while @release_one() is some(answer) { answers.push(answer) }
+  answers
+}
+
+// Returns what the client is told at once, apart from a scripted reply.
+fn Model.call(edit self, client: Int, id: Int, request: Request) -> Message? {
+  if @latest_slot(client, id) is some(earlier)
+      and not @has(if @rules[earlier].is_silent { :canceled } else { :replied }, earlier) {
+    @fault_count += 1
+    @disconnect(client)
+    return :refusal
+  }
+
+  (method, args) = @spell_out(request)
+  slot = @choose(method, args)
+  @calls.push(Call { client, id, method, args, slot })
+  @facts.push(:about(:called, slot else return :surprise(id)))
+  none
+}
+
+fn Model.latest_slot(self, client: Int, id: Int) -> Slot? {
+  call =
+    try @calls.last_where(each => each.client == client and each.is_connected and each.id == id)
+  call.slot
+}
+
+fn Model.disconnect(edit self, client: Int) {
+  for edit call in @calls {
+    if call.client == client { call.is_connected = false }
+  }
+
+  for slot in slots {
+    if @caller(slot) is some(call) and call.client == client {
+      @facts.push_unique(:about(:disconnected, slot))
+    }
+  }
+}
+
+fn Model.caller(self, slot: Slot) -> Call? {
+  copy try @calls.first_where(call => call.slot == slot)
 }
 
 fn Model.choose(self, method: Method, args: Args) -> Slot? {
   if args.sku is none { return none }
   for pins in reverse 0..=6 {
-    for slot, rule in @rules {
+    for slot in slots {
+      rule = @rules[slot]
       fits = rule.method == Int(method) and differences(rule.args, args).is_empty()
-      if fits and rule.args.pins().size == pins and not @has(:called, slot) { return Slot.of(slot) }
+      if fits and rule.args.pins().size == pins and not @has(:called, slot) { return slot }
     }
   }
 
   none
 }
 
-fn Model.release(edit self) -> List<Answer> {
-  var answers = List<Answer>()
-  for _round in 0..@rules.size {
-    for id, call in @calls {
-      slot = call.slot else continue
-      if @rules[slot].is_silent or not call.is_connected or @has(:replied, slot) { continue }
-      if conditions(@rules, slot).all(fact => @facts.has(fact)) {
-        @facts.add(:about(:replied, slot))
-        answers.push(Answer { client: call.client, id, slot })
-      }
+// Sends the first reply in the script that's due.
+fn Model.release_one(edit self) -> Answer? {
+  for slot in slots {
+    call = @caller(slot) else continue
+    if @rules[slot].is_silent or not call.is_connected or @has(:replied, slot) { continue }
+    if @waiting_for(conditions(@rules, slot)).is_empty() {
+      @facts.push(:about(:replied, slot))
+      return Answer { client: call.client, message: :result(call.id, slot) }
     }
   }
 
-  answers
+  none
 }
 
-fn Model.has(self, kind: Kind, slot: Int) -> Bool { @facts.has(:about(kind, slot)) }
+fn Model.has(self, kind: Kind, slot: Slot) -> Bool { @facts.has(:about(kind, slot)) }
 
-pub fn Model.missing(self) -> List<Int> { [0, 1, 2, 3].filter(slot => not @has(:called, slot)) }
+pub fn Model.waiting_for(self, facts: [Fact]) -> List<Fact> {
+  Set.of(facts).keys().filter(fact => not @facts.has(fact))
+}
 
-pub fn Model.unsent(self) -> List<Int> {
-  [0, 1, 2, 3].filter(
+// The JSON of each entry in a report's `missing`.
+pub fn Model.missing(self) -> List<Text> {
+  slots
+    .filter(slot => not @has(:called, slot))
+    .map(
+      slot => json.object()
+        .put("name", "{slot}")
+        .put("method", @rules[slot].method_name())
+        .put("args", tree(@rules[slot].args.json()))
+        .finish()
+    )
+}
+
+// The JSON of each entry in a report's `unsent`.
+pub fn Model.unsent(self) -> List<Text> {
+  unsent = slots.filter(
     slot => @has(:called, slot) and not @rules[slot].is_silent and not @has(:replied, slot)
+  )
+  unsent.map(
+    slot => json.object()
+      .put("name", "{slot}")
+      .put("waiting_for", tree(facts_json(@waiting_for(conditions(@rules, slot)))))
+      .put("disconnected", @has(:disconnected, slot))
+      .finish()
   )
 }
 
@@ -141,7 +227,7 @@ pub data Closest {
 
 pub fn Model.surprises(self) -> List<Surprise> {
   var surprises = List<Surprise>()
-  for id, call in @calls {
+  for call in @calls {
     if call.slot is not none { continue }
     reason = if not call.method.is_declared {
       "unknown_method"
@@ -151,30 +237,34 @@ pub fn Model.surprises(self) -> List<Surprise> {
       "no_match"
     }
 
-    surprises.push(Surprise { id, method: call.method.name, reason, closest: @closest(call) })
+    surprises.push(Surprise {
+      id: call.id,
+      method: call.method.name,
+      reason,
+      closest: @closest(call),
+    })
   }
 
   surprises
 }
 
 fn Model.closest(self, call: Call) -> Closest {
-  // Each rule in turn narrows the field.
-  var slots: List<Int> = [0, 1, 2, 3]
-  slots = with_least(slots, slot => call.method.edits[@rules[slot].method])
-  slots = with_least(slots, slot => differences(@rules[slot].args, call.args).size)
-  slots = with_least(slots, slot => if @has(:called, slot) { 1 } else { 0 })
-  slots = with_least(slots, slot => -@rules[slot].args.pins().size)
+  // Each measure in turn narrows the field.
+  var best = with_least(slots, slot => call.method.edits[@rules[slot].method])
+  best = with_least(best, slot => differences(@rules[slot].args, call.args).size)
+  best = with_least(best, slot => if @has(:called, slot) { 1 } else { 0 })
+  best = with_least(best, slot => -@rules[slot].args.pins().size)
 
-  found = differences(@rules[slots[0]].args, call.args)
+  found = differences(@rules[best[0]].args, call.args)
   Closest {
-    name: "{slots[0]}",
-    method: @rules[slots[0]].method_name(),
-    used: @has(:called, slots[0]),
+    name: "{best[0]}",
+    method: @rules[best[0]].method_name(),
+    used: @has(:called, best[0]),
     difference_count: found.size,
     differences: found,
   }
 }
 
-fn with_least(slots: [Int], score: fn(Int) -> Int) -> List<Int> {
-  slots.filter(slot => slots.all(other => score(slot) <= score(other)))
+fn with_least(among: [Slot], score: fn(Slot) -> Int) -> List<Slot> {
+  among.filter(slot => among.all(other => score(slot) <= score(other)))
 }
