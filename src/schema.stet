@@ -18,7 +18,33 @@ pub data TypeError { path: Text = "", problem: Text }
 
 pub fn TypeError.describe(self, root: Str) -> Text { "{root}{@path} {@problem}" }
 
+pub spec fn has_type(value: Tree, expected: Type, role: Role) -> Bool {
+  match expected {
+    :bool => value is :bool(_)
+    :int => value is :number(number) and number.int() is not none
+    :number => value is :number(number) and is_comparable(number)
+    :string => value is :text(_)
+    :list(item_type) => value is :list(items)
+      and every item in items { has_type(item, item_type, role) }
+    :record(fields) => has_fields(value, fields, role)
+    :optional(inner) => value is :null or has_type(value, inner, role)
+  }
+}
+
+pub spec fn has_fields(value: Tree, fields: Map<Name, Type>, role: Role) -> Bool {
+  :object(members) = value else return false
+  are_declared = every index, name in members.names {
+    fields.get(name) is some(field) and has_type(members.values[index], field, role)
+  }
+
+  are_declared and every name, field in fields {
+    role is :pattern or field is :optional(_) or value.member_named(name) is not none
+  }
+}
+
 pub fn check(value: Tree, expected: Type, role: Role) fails TypeError {
+  claim succeeds == has_type(value, expected, role)
+
   match expected {
     :bool => if value is not :bool(_) { fail TypeError { problem: "must be a bool" } }
     :int => if not (value is :number(number) and number.int() is not none) {
@@ -40,6 +66,8 @@ pub fn check(value: Tree, expected: Type, role: Role) fails TypeError {
 }
 
 pub fn check_record(value: Tree, fields: Fields, role: Role) fails TypeError {
+  claim succeeds == has_fields(value, fields, role)
+
   :object(members) = value else fail TypeError { problem: "must be a record" }
   for index, name in members.names {
     field = fields.get(name) else fail TypeError { path: ".{name}", problem: "isn't declared" }

@@ -7,8 +7,15 @@ pub type Reason = unknown_method | bad_arguments | no_match
 
 pub data Surprise { reason: Reason, message: Text }
 
-// Returns none if the method is declared and the arguments are of its types.
 pub fn type_error(script: Script, method: Str, args: Tree) -> Surprise? {
+  // There's none just if the method is declared and the arguments are of its types.
+  claim result?.reason
+    == if script.methods.get(method) is some(found) {
+      if schema.has_fields(args, found.params, :value) { none } else { some(Reason.bad_arguments) }
+    } else {
+      some(Reason.unknown_method)
+    }
+
   declared = script.methods.get(method)
     else return Surprise { reason: :unknown_method, message: "the method {method} isn't declared" }
 
