@@ -1,6 +1,10 @@
 // A pattern is the part of a call's arguments that an expectation cares about. It's written like
 // the arguments, but at any depth it may leave out fields, which then match anything.
+
+part proofs/pattern
+
 import json { Tree }
+import ./name { Name }
 import ./schema { Fields, Type }
 
 const max_listed_differences = 10
@@ -9,7 +13,24 @@ const max_shown_size = 100
 // A field that's missing from a call counts as null.
 const absent = Tree.null
 
+pub spec fn fits(pattern: Tree, value: Tree) -> Bool {
+  match (pattern, value) {
+    (:null, :null) => true
+    (:bool(wanted), :bool(given)) => wanted == given
+    (:number(wanted), :number(given)) => is_same_number(wanted, given)
+    (:text(wanted), :text(given)) => wanted == given
+    (:list(wanted), :list(given)) => wanted.size == given.size
+      and every index, item in wanted { fits(item, given[index]) }
+    (:object(wanted), :object(_)) => every index, name in wanted.names {
+      fits(wanted.values[index], value.member_named(name) else :null)
+    }
+    else => false
+  }
+}
+
 pub fn matches(pattern: Tree, value: Tree) -> Bool {
+  claim result == fits(pattern, value)
+
   match pattern {
     :object(members) => value is :object(_) and every index, name in members.names {
       matches(members.values[index], value.get(name) else absent)
@@ -29,13 +50,60 @@ fn is_same_number(a: json.Number, b: json.Number) -> Bool {
   a.compare(b) == 0
 }
 
-// Counts what a well-typed pattern pins: each scalar, each null, each list's length, and that an
-// optional record is there. A required record is always there, so naming it pins nothing. That
-// keeps a pattern from outranking a narrower one.
+// How many values a well-typed pattern pins: each scalar, each null, each list's length, and that
+// an optional record is there. A required record is always there, so naming it pins nothing.
+spec fn pins(pattern: Tree, declared: Type) -> Int {
+  match pattern {
+    :list(items) => if required(declared) is :list(item_type) {
+      1 + items.sum(item => pins(item, item_type))
+    } else {
+      0
+    }
+    :object(members) => if required(declared) is :record(fields) {
+      presence_pins(declared) + first_pins(members.value, fields, members.names.size)
+    } else {
+      0
+    }
+    :null | :bool(_) | :number(_) | :text(_) => 1
+  }
+}
+
+spec fn presence_pins(declared: Type) -> Int {
+  if declared is :optional(_) { 1 } else { 0 }
+}
+
+// The pins in a record's first `count` members.
+spec fn first_pins(members: json.Fields, fields: Map<Name, Type>, count: Int) -> Int {
+  if not (0 < count <= members.names.size) { return 0 }
+  first_pins(members, fields, count - 1)
+    + pins(members.values[count - 1], field_type(fields, members.names[count - 1]))
+}
+
+// A well-typed pattern only names fields that are declared, so the default never counts.
+spec fn field_type(fields: Map<Name, Type>, name: Str) -> Type { fields.get(name) else :bool }
+
+pub spec fn record_pins(pattern: Tree, fields: Map<Name, Type>) -> Int {
+  if pattern is :object(members) {
+    first_pins(members.value, fields, members.names.size)
+  } else {
+    0
+  }
+}
+
+spec fn required(declared: Type) -> Type {
+  if declared is :optional(inner) { required(inner) } else { declared }
+}
+
 pub fn specificity(pattern: Tree, fields: Fields) -> Int {
+  claim if schema.has_fields(pattern, fields, :pattern) { result == record_pins(pattern, fields) }
+
   :object(members) = pattern else panic("the pattern was checked against its type")
   var count = 0
   for index, name in members.names {
+    invariant if schema.has_fields(pattern, fields, :pattern) {
+      count == first_pins(members.value, fields, index)
+    }
+
     field = fields.get(name) else panic("the pattern was checked against its type")
     count += count_pins(members.values[index], field)
   }
@@ -44,6 +112,8 @@ pub fn specificity(pattern: Tree, fields: Fields) -> Int {
 }
 
 fn count_pins(pattern: Tree, declared: Type) -> Int {
+  claim if schema.has_type(pattern, declared, :pattern) { result == pins(pattern, declared) }
+
   match declared {
     :bool | :int | :number | :string => 1
     :list(item_type) => {
@@ -57,8 +127,35 @@ fn count_pins(pattern: Tree, declared: Type) -> Int {
   }
 }
 
-// Returns 0 exactly when the pattern matches. The value needn't be well typed.
+// `narrow` writes all that `wide` does, in any order, and may add fields at any depth.
+pub spec fn narrows(narrow: Tree, wide: Tree) -> Bool {
+  match wide {
+    :list(items) => narrow is :list(others)
+      and others.size == items.size
+      and every index, item in items { narrows(others[index], item) }
+    :object(members) => narrow is :object(_) and every index, name in members.names {
+      narrow.member_named(name) is some(other) and narrows(other, members.values[index])
+    }
+    :null | :bool(_) | :number(_) | :text(_) => identical(narrow, wide)
+  }
+}
+
+// Adding to a pattern never lowers its rank, and raises it if that rules out even one call.
+pub proof fn narrower_ranks_higher(narrow: Tree, wide: Tree, fields: Map<Name, Type>, args: Tree) {
+  require schema.has_fields(narrow, fields, :pattern), schema.has_fields(wide, fields, :pattern)
+  require narrows(narrow, wide)
+  claim record_pins(narrow, fields) >= record_pins(wide, fields)
+  claim if schema.has_fields(args, fields, :value) and fits(wide, args) and not fits(narrow, args) {
+    record_pins(narrow, fields) > record_pins(wide, fields)
+  }
+
+  narrowing_adds_record_pins(narrow, wide, fields, args)
+}
+
+// The value needn't be well typed.
 pub fn count_differences(pattern: Tree, value: Tree) -> Int {
+  claim result >= 0 and (result == 0) == fits(pattern, value)
+
   var count = 0
   if pattern is :object(members) and value is :object(_) {
     for index, name in members.names {

@@ -28,6 +28,16 @@ test "numbers and strings match by their exact value, however they're written" {
   expect not is_match("1", `"1"`)
 }
 
+// The proofs take the comparison of two numbers as given.
+test "two numbers match just if they're equal" (a: i8, b: i8) {
+  other = each(a, b)
+  for first in ["{a}", "{a}.0", "{Int(a) * 10}e-1"] {
+    for second in ["{other}", "{other}.00", "{other}E+0"] {
+      expect is_match(first, second) == (a == other)
+    }
+  }
+}
+
 const params = `
   {
     "flag": "bool",
