@@ -17,17 +17,44 @@ pub type NamedEvent =
 pub NamedEvent is Json
 
 // The names that a script gives to its expectations and its signals.
-pub type Names { expectations: Map<Text, Int>, signals: Map<Text, Int> }
+pub type Names { pub readonly expectations: Map<Text, Int>, pub readonly signals: Map<Text, Int> }
+  claim is_numbered(@expectations) and is_numbered(@signals)
+
+spec fn is_numbered(indexes: Map<Text, Int>) -> Bool {
+  every at, name in indexes.keys() { indexes.get(name) == at }
+}
+
+pub spec fn has_keys(indexes: Map<Text, Int>, names: [Name]) -> Bool {
+  indexes.size == names.size and every at, name in names { indexes.keys()[at] == name }
+}
+
+pub spec fn are_distinct(names: [Name]) -> Bool {
+  every i in 0..names.size {
+    every j in 0..i { names[i] != names[j] }
+  }
+}
 
 pub data NameError { problem: Text }
 
 pub fn Names.new(expectations: [Name], signals: [Name]) -> Names fails NameError {
+  claim succeeds == (are_distinct(expectations) and are_distinct(signals))
+  claim if succeeds {
+    has_keys(result.expectations, expectations) and has_keys(result.signals, signals)
+  }
+
   Names { expectations: number(expectations), signals: number(signals) }
 }
 
 fn number(names: [Name]) -> Map<Text, Int> {
+  claim succeeds == are_distinct(names)
+  claim if succeeds { has_keys(result, names) and is_numbered(result) }
+
   var indexes = Map<Text, Int>()
   for index, name in names {
+    invariant has_keys(indexes, names[..index])
+      and is_numbered(indexes)
+      and are_distinct(names[..index])
+
     if indexes.has(name) { fail NameError { problem: "the name {name} is used twice" } }
     indexes[name] = index
   }

@@ -6,6 +6,7 @@ import ./name { Name }
 import ./pattern
 import ./refusal { Refusal }
 import ./schema { Fields, Type }
+import ./soundness
 
 const max_expectations = 1000
 const max_signals = 1000
@@ -56,12 +57,52 @@ pub type Script {
   // No loaded script has replies that wait on each other in a circle.
   claim every indexes: List<Int> { not circle.is_circle(@expectations, indexes) }
 
+  // An expectation's rank is the number of values that its pattern pins.
+  claim every expectation in @expectations { is_ranked(expectation, @methods) }
+
+spec fn is_ranked(expectation: Expectation, methods: Map<Name, Method>) -> Bool {
+  methods.get(expectation.method) is some(method)
+    and schema.has_fields(expectation.args, method.params, :pattern)
+    and expectation.specificity == pattern.record_pins(expectation.args, method.params)
+}
+
+spec fn are_names_of(names: Names, source: Source) -> Bool {
+  event.has_keys(names.expectations, source.expectations.map(each => each.name))
+    and event.has_keys(names.signals, source.signals)
+}
+
 pub fn load(source: Source) -> Script fails Refusal {
+  // The loaded script is the one that the test wrote.
+  claim if succeeds {
+    identical(result.methods, source.methods)
+      and are_names_of(result.names, source)
+      and result.expectations.size == source.expectations.size
+      and every index, written in source.expectations {
+        soundness.is_loaded_from(result.expectations[index], written, source)
+      }
+  }
+
+  // A sound script is accepted, and no other. One that's refused for a circle has one.
+  claim if not soundness.is_well_formed(source) {
+    fails Refusal { code: :bad_script, .. }
+  } else if any indexes: List<Int> { soundness.is_written_circle(source, indexes) } {
+    fails Refusal { code: :circle, .. }
+  } else {
+    succeeds
+  }
+
   names = Names.new(source.expectations.map(each => each.name), source.signals) catch e {
     fail Refusal { code: :bad_script, message: e.problem }
   }
 
   expectations = source.expectations.map(each => load_expectation(each, source, names))
+  prove soundness.is_well_formed(source)
+  prove every indexes: List<Int> {
+    circle.is_circle(expectations, indexes) == soundness.is_written_circle(source, indexes)
+  } by {
+    has_the_written_circles(expectations, source, indexes)
+  }
+
   if circle.find(expectations) is some(indexes) {
     steps = (indexes + [indexes[0]]).map(index => expectations[index].name)
     fail Refusal { code: :circle, message: "replies wait in a circle: {steps.join(" -> ")}" }
@@ -70,7 +111,32 @@ pub fn load(source: Source) -> Script fails Refusal {
   Script { methods: source.methods, expectations, names }
 }
 
+proof fn has_the_written_circles(expectations: [Expectation], source: Source, indexes: [Int]) {
+  require expectations.size == source.expectations.size
+  require event.are_distinct(source.expectations.map(each => each.name))
+  require every index, written in source.expectations {
+    soundness.has_same_conditions(source, written.hold_until, expectations[index].hold_until)
+  }
+
+  claim circle.is_circle(expectations, indexes) == soundness.is_written_circle(source, indexes)
+
+  prove every index, expectation in expectations {
+    every other in 0..expectations.size {
+      expectation.hold_until.has(:replied(other)) == soundness.is_held_for(source, index, other)
+    }
+  }
+}
+
 fn load_expectation(source: ExpectationSource, script: Source, names: Names) -> Expectation {
+  proved require are_names_of(names, script)
+  claim if soundness.is_well_typed(source, script) and soundness.can_be_released(source, script) {
+    succeeds
+      and soundness.is_loaded_from(result, source, script)
+      and is_ranked(result, script.methods)
+  } else {
+    fails Refusal { code: :bad_script, .. }
+  }
+
   method = script.methods.get(source.method)
     else fail invalid(source, "the method {source.method} isn't declared")
 
@@ -96,13 +162,24 @@ fn load_expectation(source: ExpectationSource, script: Source, names: Names) -> 
 }
 
 fn load_conditions(source: ExpectationSource, script: Source, names: Names) -> List<Event> {
+  proved require are_names_of(names, script)
+  claim if soundness.can_be_released(source, script) {
+    succeeds and soundness.has_same_conditions(script, source.hold_until, result)
+  } else {
+    fails Refusal { code: :bad_script, .. }
+  }
+
   if source.reply is :no_reply and not source.hold_until.is_empty() {
     fail invalid(source, "there's no reply to hold")
   }
 
   var conditions = Set<Event>()
-  for named in source.hold_until {
+  for at, named in source.hold_until {
+    invariant every earlier in source.hold_until[..at] { soundness.can_be_met(earlier, script) }
+    invariant soundness.has_same_conditions(script, source.hold_until[..at], conditions.keys())
+
     condition = names.resolve(named) catch e { fail invalid(source, e.problem) }
+    prove soundness.means(script, named, condition)
     if condition is :replied(other) and script.expectations[other].reply is :no_reply {
       fail invalid(source, "it waits for {script.expectations[other].name}, which has no reply")
     }

@@ -1,0 +1,89 @@
+// What a script means as its test wrote it, by its names. These are the terms of `script.load`'s
+// claims.
+import ./event { Event, NamedEvent }
+import ./schema
+import ./script { Expectation, ExpectationSource, Source }
+
+// Whether the event is the one that the test means by this condition.
+pub spec fn means(source: Source, written: NamedEvent, event: Event) -> Bool {
+  match (written, event) {
+    (:called(name), :called(index))
+      | (:replied(name), :replied(index))
+      | (:canceled(name), :canceled(index))
+      | (:disconnected(name), :disconnected(index)) =>
+        0 <= index < source.expectations.size and source.expectations[index].name == name
+    (:signal(name), :signal(index)) =>
+      0 <= index < source.signals.size and source.signals[index] == name
+    else => false
+  }
+}
+
+// None of the written conditions is lost, and none is added.
+pub spec fn has_same_conditions(source: Source, written: [NamedEvent], loaded: [Event]) -> Bool {
+  (every named in written {
+    any event in loaded { means(source, named, event) }
+  })
+    and every event in loaded {
+      any named in written { means(source, named, event) }
+    }
+}
+
+pub spec fn is_loaded_from(
+  loaded: Expectation,
+  written: ExpectationSource,
+  source: Source,
+) -> Bool {
+  loaded.name == written.name
+    and loaded.method == written.method
+    and identical(loaded.reply, written.reply)
+    and has_same_conditions(source, written.hold_until, loaded.hold_until)
+    and if written.args is some(args) {
+      identical(loaded.args, args)
+    } else {
+      loaded.args is :object(members) and members.names.is_empty()
+    }
+}
+
+// Whether all is well with the script, unless it has a circle.
+pub spec fn is_well_formed(source: Source) -> Bool {
+  event.are_distinct(source.expectations.map(each => each.name))
+    and event.are_distinct(source.signals)
+    and every written in source.expectations {
+      is_well_typed(written, source) and can_be_released(written, source)
+    }
+}
+
+pub spec fn is_well_typed(written: ExpectationSource, source: Source) -> Bool {
+  method = source.methods.get(written.method) else return false
+  (if written.args is some(args) { schema.has_fields(args, method.params, :pattern) })
+    and if written.reply is :result(value) { schema.has_type(value, method.result, :value) }
+}
+
+pub spec fn can_be_released(written: ExpectationSource, source: Source) -> Bool {
+  (written.reply is not :no_reply or written.hold_until.is_empty())
+    and every condition in written.hold_until { can_be_met(condition, source) }
+}
+
+pub spec fn can_be_met(condition: NamedEvent, source: Source) -> Bool {
+  match condition {
+    :called(name) | :canceled(name) | :disconnected(name) => any other in source.expectations {
+      other.name == name
+    }
+    :replied(name) => any other in source.expectations {
+      other.name == name and other.reply is not :no_reply
+    }
+    :signal(name) => source.signals.has(name)
+  }
+}
+
+// Each of these expectations is held for the reply of the next, and the last for the first's.
+pub spec fn is_written_circle(source: Source, circle: [Int]) -> Bool {
+  circle.size > 0
+    and (every index in circle { 0 <= index < source.expectations.size })
+    and (every at in 1..circle.size { is_held_for(source, circle[at - 1], circle[at]) })
+    and is_held_for(source, circle[circle.size - 1], circle[0])
+}
+
+pub spec fn is_held_for(source: Source, index: Int, other: Int) -> Bool {
+  source.expectations[index].hold_until.has(:replied(source.expectations[other].name))
+}
