@@ -1,6 +1,8 @@
 // One run of a script: which calls have used which expectations, and which replies are due.
 import json { Tree }
 import ./event { Event, NamedEvent }
+import ./pattern
+import ./schema
 import ./script { Script }
 
 // A client chooses its own ids, so a call is known by its connection too.
@@ -73,8 +75,7 @@ pub fn Play.best_match(self, method: Str, args: Tree) -> Int? {
       and @is_candidate(best, method, args)
       and every other in 0..@callers.size {
         if @is_candidate(other, method, args) {
-          @specificity(other) < @specificity(best)
-            or (@specificity(other) == @specificity(best) and best <= other)
+          @pins(other) < @pins(best) or (@pins(other) == @pins(best) and best <= other)
         }
       }
   }
@@ -89,7 +90,46 @@ pub fn Play.best_match(self, method: Str, args: Tree) -> Int? {
 }
 
 spec fn Play.is_candidate(self, index: Int, method: Str, args: Tree) -> Bool {
-  @callers[index] is none and @script.expectations[index].accepts(method, args)
+  expectation = @script.expectations[index]
+  @callers[index] is none and expectation.method == method and pattern.fits(expectation.args, args)
+}
+
+spec fn Play.pins(self, index: Int) -> Int {
+  expectation = @script.expectations[index]
+  method = @script.methods.get(expectation.method) else return 0
+  pattern.record_pins(expectation.args, method.params)
+}
+
+// A catch-all never takes a call from a narrower expectation that's still unused, wherever they are
+// in the script. `example` is any call that shows the other to be narrower.
+pub proof fn wider_never_wins(
+  play: Play,
+  narrow: Int,
+  wide: Int,
+  method: Str,
+  args: Tree,
+  example: Tree,
+) {
+  require 0 <= narrow < play.callers.size, 0 <= wide < play.callers.size
+
+  spec (narrow_args, wide_args) =
+    (play.script.expectations[narrow].args, play.script.expectations[wide].args)
+
+  require play.is_candidate(narrow, method, args), pattern.narrows(narrow_args, wide_args)
+  require play.script.methods.get(method) is some(declared)
+    and schema.has_fields(example, declared.params, :value)
+  require pattern.fits(wide_args, example), not pattern.fits(narrow_args, example)
+
+  claim if play.best_match(method, args) returns best { best != wide }
+
+  if play.script.expectations[wide].method == method {
+    pattern.narrower_ranks_higher(
+      narrow_args,
+      wide_args,
+      play.script.methods[method].params,
+      example,
+    )
+  }
 }
 
 fn Play.specificity(self, index: Int) -> Int { @script.expectations[index].specificity }
