@@ -62,7 +62,24 @@ fn number(names: [Name]) -> Map<Text, Int> {
   indexes
 }
 
+pub spec fn Names.is_name_of(self, named: NamedEvent, event: Event) -> Bool {
+  match (named, event) {
+    (:called(name), :called(index))
+      | (:replied(name), :replied(index))
+      | (:canceled(name), :canceled(index))
+      | (:disconnected(name), :disconnected(index)) => @expectations.get(name) == index
+    (:signal(name), :signal(index)) => @signals.get(name) == index
+    else => false
+  }
+}
+
+pub spec fn Names.are_names_of(self, named: [NamedEvent], events: [Event]) -> Bool {
+  named.size == events.size and every at, event in events { @is_name_of(named[at], event) }
+}
+
 pub fn Names.resolve(self, event: NamedEvent) -> Event fails NameError {
+  claim if succeeds { @is_name_of(event, result) }
+
   match event {
     :called(name) => :called(@expectation(name))
     :replied(name) => :replied(@expectation(name))
@@ -81,6 +98,8 @@ pub fn Names.signal(self, name: Str) -> Int fails NameError {
 }
 
 pub fn Names.name(self, event: Event) -> NamedEvent {
+  claim @is_name_of(result, event)
+
   match event {
     :called(index) => :called(@expectations.key_at(index))
     :replied(index) => :replied(@expectations.key_at(index))

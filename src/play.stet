@@ -235,6 +235,13 @@ pub fn Play.record_reply(edit self, index: Int) {
   @history.add(:replied(index))
 }
 
+// The names are those of the events that haven't happened, in the same order.
+pub spec fn Play.are_unmet(self, named: [NamedEvent], events: [Event]) -> Bool {
+  @script.names.are_names_of(named, events.filter(event => not @history.has(event)))
+}
+
 pub fn Play.still_to_happen(self, events: [Event]) -> List<NamedEvent> {
+  claim @are_unmet(result, events)
+
   events.filter(event => not @history.has(event)).map(event => @script.names.name(event))
 }

@@ -3,6 +3,7 @@ import json { RawJson, Tree }
 import ./closest { Closest }
 import ./event { NamedEvent }
 import ./play { Play }
+import ./script { Expectation }
 import ./session { Session, SurpriseCall }
 import ./surprise { Reason }
 
@@ -38,9 +39,26 @@ pub fn build(session: Session) -> Report {
       and session.surprise_count == 0
       and session.fault_count == 0)
 
+  // It lists each expectation that no call used, and no other, in the script's order.
+  spec uncalled =
+    range_list(0, session.play.callers.size).filter(index => session.play.callers[index] is none)
+  claim result.missing.size == uncalled.size and every at, index in uncalled {
+    describes_call(result.missing[at], session.play.script.expectations[index])
+  }
+
+  // The same goes for replies that didn't leave.
+  spec unanswered =
+    range_list(0, session.play.callers.size).filter(index => lacks_reply(session.play, index))
+  claim result.unsent.size == unanswered.size
+    and every at, index in unanswered { describes_reply(result.unsent[at], session.play, index) }
+
+  claim session.play.script.names.are_names_of(result.timeline, session.play.history.keys())
+
   play = session.play
   missing = missing_calls(play)
   unsent = unsent_replies(play)
+  prove missing == uncalled
+  prove unsent == unanswered
   fault_count = session.fault_count + session.unread_clients.size
   Report {
     passed: missing.is_empty()
@@ -64,6 +82,23 @@ spec fn is_played_out(play: Play) -> Bool {
   }
 }
 
+spec fn lacks_reply(play: Play, index: Int) -> Bool {
+  if play.callers[index] is none or play.history.has(:replied(index)) { return false }
+  play.script.expectations[index].reply is :result(_) | :error(_)
+}
+
+spec fn describes_call(entry: MissingCall, expectation: Expectation) -> Bool {
+  entry.name == expectation.name
+    and entry.method == expectation.method
+    and identical(entry.args, expectation.args)
+}
+
+spec fn describes_reply(entry: UnsentReply, play: Play, index: Int) -> Bool {
+  entry.name == play.script.expectations[index].name
+    and play.are_unmet(entry.waiting_for, play.script.expectations[index].hold_until)
+    and entry.disconnected == play.history.has(:disconnected(index))
+}
+
 fn missing_calls(play: Play) -> List<Int> {
   indexes(play).filter(index => play.callers[index] is none)
 }
@@ -79,11 +114,15 @@ fn unsent_replies(play: Play) -> List<Int> {
 fn indexes(play: Play) -> List<Int> { List.filled_by(play.callers.size, index => index) }
 
 fn describe_missing(play: Play, index: Int) -> MissingCall {
+  claim describes_call(result, play.script.expectations[index])
+
   expectation = play.script.expectations[index]
   MissingCall { name: expectation.name, method: expectation.method, args: expectation.args }
 }
 
 fn describe_unsent(play: Play, index: Int) -> UnsentReply {
+  claim describes_reply(result, play, index)
+
   expectation = play.script.expectations[index]
   UnsentReply {
     name: expectation.name,
