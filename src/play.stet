@@ -161,6 +161,11 @@ pub fn Play.disconnect(edit self, client: Int) {
         and @callers[index]?.client == client)
   }
 
+  // Nor is it missed for any of the client's calls.
+  claim every index, caller in @callers {
+    if caller?.client == client { @history.has(:disconnected(index)) }
+  }
+
   for index, caller in @callers {
     if caller?.client == client { @history.add(:disconnected(index)) }
   }
@@ -188,12 +193,13 @@ fn Play.is_due(self, index: Int) -> Bool {
 
 // The first of a client's replies that's due, in the script's order.
 pub fn Play.next_due(self, client: Int) -> (Int, Caller)? {
-  // A reply is never offered early, a second time, or to anyone but its caller.
+  // A reply is never offered early, a second time, after a disconnect, or to anyone but its caller.
   claim if result is some((index, caller)) {
     0 <= index < @callers.size
       and @callers[index] == caller
       and caller.client == client
       and not @history.has(:replied(index))
+      and not @history.has(:disconnected(index))
       and every condition in @script.expectations[index].hold_until { @history.has(condition) }
   }
 
@@ -217,7 +223,13 @@ spec fn Play.is_owed(self, index: Int) -> Bool {
   every condition in @script.expectations[index].hold_until { @history.has(condition) }
 }
 
+pub spec fn Play.owes_reply_to(self, client: Int) -> Bool {
+  any index, caller in @callers { caller?.client == client and @is_owed(index) }
+}
+
 pub fn Play.clients_with_replies_due(self) -> Set<Int> {
+  claim every client: Int { result.has(client) == @owes_reply_to(client) }
+
   var clients = Set<Int>()
   for index, entry in @callers {
     if entry is some(caller) and @is_due(index) { clients.add(caller.client) }

@@ -16,6 +16,8 @@ pub type Id = Int
 // Wakes a connection when something that it waits for may have happened.
 pub fn news_for(id: Id) -> tasks.Notify { news.derive(id) }
 
+fn wake(edit tx: Tx, id: Id) { tx.wake_all(news_for(id)) }
+
 pub type State {
   sessions: Table<Id, Session> = Table(),
   sessions_by_name: Table<Text, Id> = Table(),
@@ -48,7 +50,7 @@ pub fn State.close(edit self, edit tx: Tx, id: Id) -> Session? {
   @sessions_by_name.remove(session.name)
   @sessions.remove(id)
   for client in @sessions_by_client.keys_where((_, joined) => joined == id) {
-    tx.wake_all(news_for(client))
+    wake(edit tx, client)
   }
 
   session
@@ -75,8 +77,12 @@ pub fn State.leave(edit self, edit tx: Tx, client: Id, fault: Str?) {
 
 // Asks each of a session's clients to read all that has arrived.
 pub fn State.begin_finish(edit self, edit tx: Tx, id: Id) {
+  claim if @sessions.get(id) is some(finishing) {
+    every client in finishing.unread_clients { wake(_, client) called }
+  }
+
   _ = @change_session(edit tx, id, session => session.begin_finish())
-  for client in @sessions.at(id).unread_clients { tx.wake_all(news_for(client)) }
+  for client in @sessions.at(id).unread_clients { wake(edit tx, client) }
 }
 
 // Every change to an open session goes through here, so that no reply is left waiting unnoticed.
@@ -87,10 +93,22 @@ fn State.change_session<R: Owned>(
   id: Id,
   apply: fn(edit Session) -> R,
 ) -> R? {
+  // Each client that's owed a reply is woken, and so is the test.
+  claim if @sessions.get(id) is some(changed) {
+    wake(_, id) called and every client: Int {
+      if changed.play.owes_reply_to(client) { wake(_, client) called }
+    }
+  }
+
+  // No other session changes.
+  claim every other: Id {
+    other == id or identical(@sessions.get(other), (old @sessions).get(other))
+  }
+
   edit session = @sessions.get_to_edit(id) else return none
   outcome = apply(edit session)
-  for client in session.play.clients_with_replies_due() { tx.wake_all(news_for(client)) }
-  tx.wake_all(news_for(id))
+  for client in session.play.clients_with_replies_due() { wake(edit tx, client) }
+  wake(edit tx, id)
   outcome
 }
 
