@@ -4,7 +4,7 @@ import net
 import shared_state
 import server/config
 import server/listener
-import ./play { Caller }
+import ./play { Caller, Play }
 import ./protocol { Call, ClientMessage, Output }
 import ./refusal { Refusal }
 import ./session { Session }
@@ -87,6 +87,11 @@ fn Client.converse(edit self, edit connection: listener.Connection) {
 
 // Returns none if there may be something else to do first.
 fn Client.next_line(self, edit connection: listener.Connection) -> List<u8>? {
+  // A client only counts as read once its socket has been found empty.
+  claim before Session.mark_read(_, client) {
+    client == @id and last net.read_would_block returned true
+  }
+
   if @has_hung_up { return connection.read_line(protocol.max_line_size) }
 
   is_awaited = @is_awaited()
@@ -120,6 +125,15 @@ fn Client.is_read_to_its_end(self, edit connection: listener.Connection) -> Bool
 }
 
 fn Client.send_due_replies(edit self, edit connection: listener.Connection) {
+  // Each reply is written only after a fresh look for a hang-up, and recorded only once it's
+  // written.
+  claim before Client.send(_, _, _) {
+    last Client.notices_hang_up returned false
+      and Client.notices_hang_up.calls.size > Client.send.calls.size
+  }
+
+  claim before Play.record_reply(_, _) { last Client.send returned _ }
+
   while state.read(@session, session => due_reply(session, @id)) is some((index, reply)) {
     if @notices_hang_up(edit connection) { return }
     @send(edit connection, reply)

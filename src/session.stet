@@ -27,6 +27,10 @@ pub type Session {
   // joins, until it leaves or is read to its end after the test's `finish`.
   pub readonly unread_clients: Set<Int> = Set(),
 }
+  // A surprise or a fault is never forgotten.
+  claim every method {
+    @surprise_count >= old @surprise_count and @fault_count >= old @fault_count
+  }
 
 pub fn Session.new(name: Str, take script: Script) -> Session {
   Session { name, play: Play.new(script) }
@@ -99,9 +103,22 @@ pub fn Session.final_faults(self) -> List<Text> {
   @faults + List.filled(min(@unread_clients.size, max_faults - @faults.size), unread)
 }
 
-pub fn Session.join(edit self, client: Int) { @unread_clients.add(client) }
+pub fn Session.join(edit self, client: Int) {
+  claim every other: Int {
+    @unread_clients.has(other) == (other == client or (old @unread_clients).has(other))
+  }
+
+  @unread_clients.add(client)
+}
+
+spec fn removes_only(before: Set<Int>, after: Set<Int>, client: Int) -> Bool {
+  every other: Int { after.has(other) == (other != client and before.has(other)) }
+}
 
 pub fn Session.leave(edit self, client: Int, fault: Str?) {
+  claim removes_only(old @unread_clients, @unread_clients, client)
+  claim @fault_count == old @fault_count + if fault is none { 0 } else { 1 }
+
   @play.disconnect(client)
   @unread_clients.swap_remove(client)
   if fault is some(message) { @record_fault(message) }
@@ -114,6 +131,7 @@ pub fn Session.awaits(self, client: Int) -> Bool { @is_finishing and @unread_cli
 
 pub fn Session.mark_read(edit self, client: Int) {
   require @is_finishing
+  claim removes_only(old @unread_clients, @unread_clients, client)
 
   @unread_clients.swap_remove(client)
 }

@@ -24,6 +24,14 @@ pub type State {
   sessions_by_client: Table<Id, Id> = Table(),
   last_id: Id = 0,
 }
+  // So a new session never takes an open one's id.
+  claim every id: Id {
+    if @sessions.has(id) { id <= @last_id }
+  }
+
+spec fn others_are_same(now: Table<Id, Session>, before: Table<Id, Session>, id: Id) -> Bool {
+  every other: Id { other == id or identical(now.get(other), before.get(other)) }
+}
 
 fn State.visit_tables(edit self, edit visitor: Visitor) {
   @sessions.visit(edit visitor)
@@ -34,6 +42,10 @@ fn State.visit_tables(edit self, edit visitor: Visitor) {
 pub fn new() -> SharedState<State> { shared_state.new(State {}, State.visit_tables) }
 
 pub fn State.open(edit self, name: Str, script: Script) -> Id {
+  claim if succeeds {
+    not (old @sessions).has(result) and others_are_same(@sessions, old @sessions, result)
+  }
+
   if @sessions_by_name.has(name) {
     fail Refusal { code: :name_taken, message: "another test has the session {name}" }
   }
@@ -46,6 +58,8 @@ pub fn State.open(edit self, name: Str, script: Script) -> Id {
 
 // Returns the session as it ended. Closing it again does nothing, even if another has its name.
 pub fn State.close(edit self, edit tx: Tx, id: Id) -> Session? {
+  claim identical(result, (old @sessions).get(id)) and others_are_same(@sessions, old @sessions, id)
+
   session = copy try @sessions.get(id)
   @sessions_by_name.remove(session.name)
   @sessions.remove(id)
@@ -101,9 +115,7 @@ fn State.change_session<R: Owned>(
   }
 
   // No other session changes.
-  claim every other: Id {
-    other == id or identical(@sessions.get(other), (old @sessions).get(other))
-  }
+  claim others_are_same(@sessions, old @sessions, id)
 
   edit session = @sessions.get_to_edit(id) else return none
   outcome = apply(edit session)
