@@ -24,8 +24,9 @@ pub type Session {
   pub readonly fault_count: Int where it >= 0 = 0,
   pub readonly is_finishing: Bool = false,
   // The clients that may have sent something that hasn't been read. That's each one from when it
-  // joins, until it leaves or is read to its end after the test's `finish`.
-  pub readonly unread_clients: Set<Int> = Set(),
+  // joins, until it leaves or is read to its end after the test's `finish`. It's frozen so that
+  // a call doesn't copy it.
+  pub readonly unread_clients: Frozen<Set<Int>> = Frozen.of(Set<Int>()),
 }
   // A surprise or a fault is never forgotten.
   claim every method {
@@ -108,7 +109,7 @@ pub fn Session.join(edit self, client: Int) {
     @unread_clients.has(other) == (other == client or (old @unread_clients).has(other))
   }
 
-  @unread_clients.add(client)
+  _ = @unread_clients.edit_value(clients => clients.add(client))
 }
 
 spec fn removes_only(before: Set<Int>, after: Set<Int>, client: Int) -> Bool {
@@ -116,11 +117,11 @@ spec fn removes_only(before: Set<Int>, after: Set<Int>, client: Int) -> Bool {
 }
 
 pub fn Session.leave(edit self, client: Int, fault: Str?) {
-  claim removes_only(old @unread_clients, @unread_clients, client)
+  claim removes_only(old @unread_clients.value, @unread_clients.value, client)
   claim @fault_count == old @fault_count + if fault is none { 0 } else { 1 }
 
   @play.disconnect(client)
-  @unread_clients.swap_remove(client)
+  _ = @unread_clients.edit_value(clients => clients.swap_remove(client))
   if fault is some(message) { @record_fault(message) }
 }
 
@@ -131,9 +132,9 @@ pub fn Session.awaits(self, client: Int) -> Bool { @is_finishing and @unread_cli
 
 pub fn Session.mark_read(edit self, client: Int) {
   require @is_finishing
-  claim removes_only(old @unread_clients, @unread_clients, client)
+  claim removes_only(old @unread_clients.value, @unread_clients.value, client)
 
-  @unread_clients.swap_remove(client)
+  _ = @unread_clients.edit_value(clients => clients.swap_remove(client))
 }
 
 // Whether nothing is left to read or to write.

@@ -92,11 +92,11 @@ pub fn State.leave(edit self, edit tx: Tx, client: Id, fault: Str?) {
 // Asks each of a session's clients to read all that has arrived.
 pub fn State.begin_finish(edit self, edit tx: Tx, id: Id) {
   claim if @sessions.get(id) is some(finishing) {
-    every client in finishing.unread_clients { wake(_, client) called }
+    every client in finishing.unread_clients.value { wake(_, client) called }
   }
 
   _ = @change_session(edit tx, id, session => session.begin_finish())
-  for client in @sessions.at(id).unread_clients { wake(edit tx, client) }
+  for client in @sessions.at(id).unread_clients.value { wake(edit tx, client) }
 }
 
 // Every change to an open session goes through here, so that no reply is left waiting unnoticed.
