@@ -29,19 +29,12 @@ pub fn find(expectations: [Expectation]) -> List<Int>? {
 
   var turns = List.filled(expectations.size, 0), last_turn = 0  // Turns count from 1.
   for start in 0..expectations.size {
-    invariant is_schedule(expectations, turns) and every turn in turns { 0 <= turn <= last_turn }
-    invariant last_turn >= 0 and every index in 0..start { turns[index] > 0 }
-
     if turns[start] > 0 { continue }
     var path: List<Int> = [start]
     while path.last() is some(current) {
       invariant is_schedule(expectations, turns) and every turn in turns { 0 <= turn <= last_turn }
       invariant last_turn >= 0 and every index in 0..start { turns[index] > 0 }
       invariant is_chain(expectations, path) and every index in path { turns[index] == 0 }
-      invariant every i in 0..path.size {
-        every j in 0..i { path[i] != path[j] }
-      }
-
       invariant if path.is_empty() { turns[start] > 0 } else { path[0] == start }
 
       if first_without_turn(expectations[current].hold_until, turns) is some(next) {

@@ -100,10 +100,6 @@ pub fn specificity(pattern: Tree, fields: Fields) -> Int {
   :object(members) = pattern else panic("the pattern was checked against its type")
   var count = 0
   for index, name in members.names {
-    invariant if schema.has_fields(pattern, fields, :pattern) {
-      count == first_pins(members.value, fields, index)
-    }
-
     field = fields.get(name) else panic("the pattern was checked against its type")
     count += count_pins(members.values[index], field)
   }

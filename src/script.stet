@@ -96,7 +96,6 @@ pub fn load(source: Source) -> Script fails Refusal {
   }
 
   expectations = source.expectations.map(each => load_expectation(each, source, names))
-  prove soundness.is_well_formed(source)
   prove every indexes: List<Int> {
     circle.is_circle(expectations, indexes) == soundness.is_written_circle(source, indexes)
   } by {
@@ -175,7 +174,6 @@ fn load_conditions(source: ExpectationSource, script: Source, names: Names) -> L
 
   var conditions = Set<Event>()
   for at, named in source.hold_until {
-    invariant every earlier in source.hold_until[..at] { soundness.can_be_met(earlier, script) }
     invariant soundness.has_same_conditions(script, source.hold_until[..at], conditions.keys())
 
     condition = names.resolve(named) catch e { fail invalid(source, e.problem) }

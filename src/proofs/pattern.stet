@@ -1,3 +1,4 @@
+// The lemmas behind `narrower_ranks_higher`.
 part of pattern
 
 proof fn pins_are_a_count(pattern: Tree, declared: Type) {
@@ -43,7 +44,6 @@ proof fn first_pins_by_field(pattern: Tree, fields: Map<Name, Type>, count: Int)
 
   if pattern is :object(members) and 0 < count <= members.names.size {
     first_pins_by_field(pattern, fields, count - 1)
-    prove fields.has(members.names[count - 1])
     if fields.position(members.names[count - 1]) is some(at) {
       sum_differs_at(
         fields.entry_list(),
@@ -61,14 +61,7 @@ proof fn record_pins_by_field(pattern: Tree, fields: Map<Name, Type>) {
   claim record_pins(pattern, fields)
     == fields.entry_list().sum(field => member_pins(pattern, field))
 
-  if pattern is :object(members) {
-    first_pins_by_field(pattern, fields, members.names.size)
-    sum_same(
-      fields.entry_list(),
-      field => pins_if_among(members.names[..members.names.size], pattern, field),
-      field => member_pins(pattern, field),
-    )
-  }
+  if pattern is :object(members) { first_pins_by_field(pattern, fields, members.names.size) }
 }
 
 proof fn totals_compare(more: [Int], less: [Int]) {
@@ -83,33 +76,21 @@ proof fn totals_compare(more: [Int], less: [Int]) {
 
 spec fn member(tree: Tree, name: Str) -> Tree { tree.member_named(name) else :null }
 
-proof fn member_has_type(value: Tree, fields: Map<Name, Type>, name: Text) {
-  require schema.has_fields(value, fields, :value)
-  claim if fields.get(name) is some(field) { schema.has_type(member(value, name), field, :value) }
-}
-
 proof fn no_pins_fit_anything(pattern: Tree, declared: Type, value: Tree) {
   require schema.has_type(pattern, declared, :pattern), schema.has_type(value, declared, :value)
   claim fits(pattern, value) or pins(pattern, declared) > 0
   decreases pattern.weight()
 
   if pattern is not :null { has_required_type(pattern, declared, :pattern) }
-  if pattern is :list(items) and required(declared) is :list(item_type) {
-    prove every item in items { pins(item, item_type) >= 0 } by {
-      pins_are_a_count(item, item_type)
-    }
-  } else if pattern is :object(members) and required(declared) is :record(fields) {
+  if pattern is :object(members) and required(declared) is :record(fields) {
     pins_are_a_count(pattern, required(declared))
     if declared is not :optional(_) {
       record_pins_by_field(pattern, fields)
-      prove every field in fields.entry_list() { member_pins(pattern, field) >= 0 } by {
-        pins_are_a_count(member(pattern, field.key), field.value)
-      }
+      prove every field in fields.entry_list() { member_pins(pattern, field) >= 0 }
 
       prove every index, name in members.names {
         fits(members.values[index], member(value, name)) or record_pins(pattern, fields) > 0
       } by {
-        member_has_type(value, fields, name)
         no_pins_fit_anything(members.values[index], fields[name], member(value, name))
         if fields.position(name) is some(at) {
           prove member_pins(pattern, fields.entry_list()[at])
@@ -190,7 +171,6 @@ proof fn narrowing_adds_record_pins(
             more[at] > less[at]
           }
   } by {
-    if is_taken { member_has_type(value, fields, field.key) }
     if narrow.member_named(field.key) is some(part) {
       if wide.member_named(field.key) is some(wide_part) {
         narrowing_adds_pins(part, wide_part, field.value, member(value, field.key))
@@ -204,14 +184,13 @@ proof fn narrowing_adds_record_pins(
   }
 
   totals_compare(more, less)
+
+  // Those two totals are the patterns' ranks.
   record_pins_by_field(narrow, fields)
   record_pins_by_field(wide, fields)
   if is_taken and narrow is :object(members) {
     prove every index, name in members.names {
       fits(members.values[index], member(value, name)) or more.sum() > less.sum()
-    } by {
-      prove fields.has(name) and narrow.member_named(name) == some(members.values[index])
-      if fields.position(name) is some(at) { prove fields.entry_list()[at].key == name }
     }
   }
 }
