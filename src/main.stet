@@ -5,8 +5,16 @@ import cli
 import net
 import tasks
 import server/listener
+import ./client_side
+import ./play
+import ./session
 import ./state { Shared }
 import ./talk
+
+// So the claims of these two functions cover every reply that's recorded, and every client that's
+// counted as read.
+claim never uses play.Play.record_reply except [client_side.Client.send_due_replies]
+claim never uses session.Session.mark_read except [client_side.Client.next_line]
 
 data Options is cli.Cli {
   listen: net.Address,  // where tests and their clients connect
