@@ -6,6 +6,8 @@ SPEC.md is a short brief. These are the readings that the program takes, and the
 - **Does a cancel stop the canceled call's own reply?** No. A reply that arrives after its cancel is one of the orders that break clients, so the script decides: it can hold that reply, or have none.
 - **Is closing a connection a cancel?** No, or a client that crashed would pass for one that canceled. A script can wait for either.
 - **What is "most specific"?** The expectation that pins the most values, and the first in the script if there's a tie. One that's used up no longer competes.
+- **When has a reply left?** Once it's written to a connection that wasn't seen to be closed. To know that it was read, the protocol would need an acknowledgment.
+- **Which calls belong to a run?** Those that have reached the server by the end of `finish`, on a connection whose `join` it has read. A `join` that's read later is refused. To be sure of a call that the network delays, each client would have to say when it's done.
 - **Who may connect?** Anyone who can reach the port, since the spec has no sign-in.
 
 ## Rules that must always hold
@@ -13,7 +15,7 @@ SPEC.md is a short brief. These are the readings that the program takes, and the
 2. A call gets the most specific unused expectation that matches it, and is a surprise if there's none.
 3. A held reply never leaves before its conditions are met, even when they're about another connection. Once they're met it leaves once, to the client that made the call.
 4. A script whose replies wait on each other in a circle is rejected when it's loaded, and no other script is said to have a circle.
-5. A report never passes a run that had a missing call, a surprise or a reply that didn't leave. That includes a call that's still unread at `finish`, if its client has been sent `joined` and the call has reached the server.
+5. A report never passes a run that had a missing call, a surprise or a reply that didn't leave. That includes a call that's still unread when the test sends `finish`.
 6. One test's calls never touch another test's script.
 
 ## Other rules that a user would notice
