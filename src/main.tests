@@ -284,6 +284,22 @@ test "a reply doesn't overtake one that's stuck on another connection" with scen
   })
 }
 
+test "a cancel counts if its client hangs up on a reply that's stuck" with scenarios {
+  with_shop([large_stock(), held("a", `{"canceled":"b"}`)], () => {
+    join("slow")
+    expect send("client", call(1, "a")) == []
+    expect send("slow", `{"type":"call","id":1,"method":"stock","args":{"sku":"b"}}`) == []
+    give_signal("go")
+    write_only("slow", cancel(1) + "\n")
+    close("slow")
+    expect receive("client") == [answer(1, 0)]
+
+    report = finish()
+    expect report.at("unsent").json() == `[{"name":"b","waiting_for":[],"disconnected":true}]`
+    expect report.at("faults").json() == "[]"
+  })
+}
+
 test "a signal that the script doesn't have is refused" with scenarios {
   with_shop([], () => {
     expect is_cut_off("test", `{"type":"signal","name":"stop"}`, "bad_message")

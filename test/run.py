@@ -179,6 +179,19 @@ def close_behind_a_cancel():
         assert report["unsent"] == [{"name": "1", "waiting_for": [], "disconnected": True}]
 
 
+def close_behind_surprises():
+    """The answer to the first surprise resets the connection, so the next can't be written."""
+    calls = b"".join(line("call", id=n, method="echo", args={"n": n}) for n in [7, 8, 9, 1])
+    for _ in range(50):
+        test = load("behind", ECHO, [{**echo(1), "reply": "none"}])
+        client = join("behind")
+        client.socket.sendall(calls, socket.MSG_MORE)
+        client.close()
+
+        report = test.ask("finish")
+        assert (report["surprise_count"], report["missing"], report["faults"]) == (3, [], []), report
+
+
 CHECKS = [
     many_sessions,
     longest_chain,
@@ -188,6 +201,7 @@ CHECKS = [
     surprise_just_before_finish,
     surprise_just_before_a_reset,
     close_behind_a_cancel,
+    close_behind_surprises,
 ]
 
 
