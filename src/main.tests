@@ -1,9 +1,10 @@
 // These tests run the real main on a simulated network and clock, so a wait takes no time and a
 // race can be repeated.
 import json
+import net
 import tasks
 import server/scenarios { checkpoint, close, send_sigterm, wait, write_bytes }
-import ./model { Answer, Model, Rule, Step }
+import ./model { Answer, Model, Request, Rule, Step }
 import ./model_calls { Args, Bit }
 import ./samples { held, priced, shop_json, tree, unanswered }
 
@@ -228,15 +229,21 @@ test "a disconnect is neither a cancel nor a reply" with scenarios {
   })
 }
 
+// Its own socket lets a test close without any time passing.
+fn join_on_a_socket() -> net.Conn {
+  :ok(socket) = Net.connect("127.0.0.1", 8090) else panic("the server isn't listening")
+  _ = Net.write(socket, `{"type":"join","session":"shop"}` + "\n")
+  var joined = List<u8>()
+  expect Net.read(socket, edit joined, 100) is :ok(_)
+  socket
+}
+
 test "a client that hangs up behind its messages is sent no reply, and they still count"
     with scenarios {
   with_shop([held("a", `{"canceled":"a"}`), held("b", `{"replied":"a"}`), unanswered("c")], () => {
     expect send("client", call(1, "b")) == []
 
-    // Its own socket lets the test close without any time passing.
-    :ok(socket) = Net.connect("127.0.0.1", 8090) else panic("the server isn't listening")
-    _ = Net.write(socket, `{"type":"join","session":"shop"}` + "\n")
-    wait(1s)
+    socket = join_on_a_socket()
     _ = Net.write(socket, [call(1, "a"), cancel(1), call(2, "c"), ""].join("\n"))
     Net.shutdown(socket)
     expect receive("client") == []
@@ -505,20 +512,22 @@ fn load_rules(connection: Str, session: Str, rules: [Rule]) -> List<Text> {
   send(connection, `{"type":"load","session":"` + session + `","script":` + script + "}")
 }
 
+fn call_json(world: Model, id: Int, request: Request) -> Text {
+  (method, args) = world.spell_out(request)
+  json.object()
+    .put("type", "call")
+    .put("id", id)
+    .put("method", method.name)
+    .put("args", tree(args.json()))
+    .finish()
+}
+
 // Returns what the two clients are sent as a result.
 fn take_step(step: Step, world: Model) -> List<Answer> {
   var lines = [List<Text>(), List<Text>()]
   match step {
-    :call(client, id, request) => {
-      (method, args) = world.spell_out(request)
-      message = json.object()
-        .put("type", "call")
-        .put("id", world.id(id))
-        .put("method", method.name)
-        .put("args", tree(args.json()))
-        .finish()
-      lines[client] = send("client-{client}", message)
-    }
+    :call(client, id, request) =>
+      lines[client] = send("client-{client}", call_json(world, world.id(id), request))
     :cancel(client, id) => lines[client] = send("client-{client}", cancel(world.id(id)))
     :signal(signal) => give_signal("{signal}")
     :wait(first, second) => {
@@ -645,4 +654,43 @@ test "a client that does all that its script asks fares as in the model" (
 
   steps.append([:signal(1), :signal(0), :reconnect(0)])
   expect_as_in_model(rules.map(rule => Rule { ..rule, and_until: :signaled(0) }), steps)
+}
+
+// Each is a call, and whether it's canceled. The server reads this many at once. A simulated reset
+// discards whatever is behind them, as Linux doesn't, so test/run.py tries longer ones.
+type Burst = List<(Request, Bool)> where it.size <= 16
+
+test "all that a client sent before it hung up counts" (
+  rules: [Rule; 4],
+  calls: Burst,
+  only_stops_sending: Bool,
+  is_mid_line: Bool,
+) with scenarios {
+  unheld = rules.map(rule => Rule { ..rule, hold_until: none, and_until: none })
+  var world = Model.new(unheld), text = ""
+  for id, (request, is_canceled) in calls {
+    text.add(call_json(world, id, request) + "\n")
+    _ = world.apply(:call(0, :fresh, request))
+    if is_canceled {
+      text.add(cancel(id) + "\n")
+      _ = world.apply(:cancel(0, :recent(0)))
+    }
+  }
+
+  if is_mid_line { text.add(`{"type":`) }
+  _ = world.apply(:reconnect(0))
+
+  with_server(() => {
+    expect load_rules("test", "shop", unheld) == [loaded]
+    socket = join_on_a_socket()
+    _ = Net.write(socket, text)
+    if only_stops_sending { Net.shutdown(socket) } else { Net.close(socket) }
+    simulate(only: [], () => {
+      report = finish()
+      expect items_of(report.at("timeline")).filter(event => not event.contains("replied"))
+        == world.facts.filter(fact => fact is not :about(:replied, _)).map(fact => fact.json())
+      expect json.decode<List<model.Surprise>>(report.at("surprises").json()) == world.surprises()
+      expect report.at("fault_count").int() == if is_mid_line { 1 } else { 0 }
+    })
+  })
 }

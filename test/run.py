@@ -1,14 +1,18 @@
 #!/usr/bin/env python3
 """Runs the built server on real sockets, for what a simulation can't show: sizes, speed and TCP."""
+import fcntl
 import json
 import os
+import random
 import socket
+import struct
 import subprocess
 import time
 
 PORT = int(os.environ["PORT"])
 MAX_LINE = 1 << 20
 MAX_EXPECTATIONS = 1000
+SIOCOUTQNSD = 0x894B  # asks Linux how many bytes a socket hasn't sent yet
 
 
 def line(kind, **members):
@@ -29,6 +33,13 @@ class Connection:
     def close(self):
         self.lines.close()
         self.socket.close()
+
+    def reset(self):
+        """A reset discards what hasn't been sent, so this waits until there's none."""
+        while any(fcntl.ioctl(self.socket, SIOCOUTQNSD, bytes(4))):
+            time.sleep(0.001)
+        self.socket.setsockopt(socket.SOL_SOCKET, socket.SO_LINGER, struct.pack("ii", 1, 0))
+        self.close()
 
     def ask(self, kind, **members):
         self.send(kind, **members)
@@ -192,6 +203,30 @@ def close_behind_surprises():
         assert (report["surprise_count"], report["missing"], report["faults"]) == (3, [], []), report
 
 
+def any_messages_before_a_reset():
+    """Even expectations have a reply and odd ones have none. Calls from 10 up are surprises."""
+    draw = random.Random(1)
+    expectations = [{**echo(n), "reply": "none"} if n % 2 else echo(n) for n in range(10)]
+    for _ in range(200):
+        test = load("any", ECHO, expectations)
+        client = join("any")
+        calls = draw.sample(range(15), draw.randrange(15))
+        messages, events = b"", []
+        for n in calls:
+            # These cancels make the rest more than the server reads at once.
+            cancels = draw.choice([0, 1, 100])
+            messages += line("call", id=n, method="echo", args={"n": n}) + line("cancel", id=n) * cancels
+            if n < 10:
+                events += [{"called": str(n)}] + [{"canceled": str(n)}] * min(cancels, 1)
+        client.socket.sendall(messages)
+        client.reset()
+
+        report = test.ask("finish")
+        assert [each for each in report["timeline"] if each.keys() & {"called", "canceled"}] == events
+        assert [each["id"] for each in report["surprises"]] == [n for n in calls if n >= 10]
+        assert report["faults"] == [], report
+
+
 CHECKS = [
     many_sessions,
     longest_chain,
@@ -202,6 +237,7 @@ CHECKS = [
     surprise_just_before_a_reset,
     close_behind_a_cancel,
     close_behind_surprises,
+    any_messages_before_a_reset,
 ]
 
 
