@@ -25,7 +25,7 @@ SPEC.md is a short brief. These are the readings that the program takes, and the
 - Replies that are due together on one connection leave in the script's order.
 - A call's id belongs to its connection. It's free again once the call is answered, or is canceled if it has no reply. Using it sooner is a fault.
 - A cancel is about the latest call with its id, and counts even after the reply. One for a surprise or an unknown id is ignored. A cancel that the script doesn't mention only shows in the timeline.
-- A reply whose client has disconnected is never sent, so it fails the run and releases no other reply. Closing just the sending side is a disconnect too. The messages ahead of the close still count.
+- A reply whose client has disconnected is never sent, so it fails the run and releases no other reply. Closing just the sending side is a disconnect too. The messages that arrived ahead of the close still count, even if it's a reset or it cuts an answer short.
 - The server looks for that close just before it writes each reply. One that arrives later is too late, and the reply counts as sent even if it's never read. TCP also holds a close back behind more unread input than the system buffers, which is about 100 KB.
 - A client that hangs up partway through a line, or stalls in one for 60 seconds, is a fault. Between lines, a test or a client may be silent for any time.
 - A reply that's due but can't be written within two seconds of `finish` is unsent. A message that comes while `finish` is waiting still counts, so a client that never pauses is a fault.

@@ -2,6 +2,7 @@
 // sent once, and a client that's slow to read delays nobody else.
 import net
 import shared_state
+import tasks
 import server/config
 import server/listener
 import ./play { Caller, Play }
@@ -25,8 +26,6 @@ unique type Client {
   calls: Map<Int, Int> = Map(),
   // When the latest message was read, if nothing has been written since.
   unanswered_since: MonotonicTime? = none,
-  // Once this is set, the messages that are left still count, but no reply is sent.
-  has_hung_up: Bool = false,
 } cleanup abandon(id)
 
 fn abandon(id: Id) { leave(id, "the server had to drop a connection") }
@@ -39,32 +38,36 @@ pub fn serve(edit connection: listener.Connection, session_name: Str) {
   (id, session) = shared_state.change(Shared, (state, tx) => state.join(edit tx, session_name))
   var client = Client { id, session }
   connection.idle_timeout = forever  // A reply may be held for any time.
-  client.converse(edit connection) catch e {
+  client.converse_and_leave(edit connection) catch e {
     match e {
       SessionEnded(_) => client.send(edit connection, :ended)
       Refusal(refusal) => {
         leave(id, refusal.message)
         fail refusal
       }
-      listener.EndReason(reason) => {
-        leave(id, fault_of(reason, has_unread_input: connection.buffered_size() > 0))
-        fail reason
-      }
+      listener.EndReason(reason) => fail reason
     }
   }
 }
 
-// A client may hang up whenever it likes, as long as all that it sent has been taken.
-fn fault_of(reason: listener.EndReason, has_unread_input: Bool) -> Str? {
-  match reason {
-    :closed | :aborted | :draining => if has_unread_input {
-      "a connection ended before its last message was read"
-    } else {
-      none
+fn Client.converse_and_leave(edit self, edit connection: listener.Connection) {
+  // A client may hang up whenever it likes, as long as all that it sent has been taken.
+  claim before leave(_, fault) { fault is not none or Client.take_last_messages returned true }
+
+  @converse(edit connection) catch listener.EndReason(reason) {
+    fault: Str? = match reason {
+      :closed | :aborted | :draining => if @take_last_messages(connection) {
+        none
+      } else {
+        "a connection ended before its last message was read"
+      }
+      :too_long => "the line is too long"
+      :idle => "a connection stalled in the middle of a line"
+      :full | :stopped(_) => "the server had to drop a connection"
     }
-    :too_long => "the line is too long"
-    :idle => "a connection stalled in the middle of a line"
-    :full | :stopped(_) => "the server had to drop a connection"
+
+    leave(@id, fault)
+    fail reason
   }
 }
 
@@ -75,14 +78,28 @@ fn Client.converse(edit self, edit connection: listener.Connection) {
     connection.mark_idle()
     line = @next_line(edit connection) else continue
     @unanswered_since = Clock.monotonic()
-    match protocol.parse<ClientMessage>(line) {
-      :call(call) => @take_call(edit connection, call)
-      // The cancel of a surprise, or of a call that was never made, changes nothing.
-      :cancel(cancel) => if @calls.get(cancel.id) is some(index) {
-        state.change(@session, session => session.play.cancel(index))
-      }
-    }
+    if @take_message(line) is some(answer) { @send(edit connection, answer) }
   }
+}
+
+// Takes the messages ahead of a hang-up, and answers none. Returns false if any input is left over.
+fn Client.take_last_messages(edit self, connection: listener.Connection) -> Bool {
+  // A connection refuses to read once a write has failed, so this goes to its socket.
+  var input = copy connection.buffered()
+  while not net.read_would_block(connection.socket) {
+    if input.size > max_unread_input { return false }
+    if Net.read(connection.socket, edit input, protocol.max_line_size) is not :ok(_) { break }
+  }
+
+  var rest = input[..]
+  while rest.cut('\n') is (line, some(after)) {
+    if (line.strip_suffix("\r") else line).size > protocol.max_line_size { return false }
+    _ = @take_message(line)
+    _ = tasks.yield_now()
+    rest = after
+  }
+
+  rest.is_empty()
 }
 
 // Returns none if there may be something else to do first.
@@ -91,8 +108,6 @@ fn Client.next_line(self, edit connection: listener.Connection) -> List<u8>? {
   claim before Session.mark_read(_, client) {
     client == @id and last net.read_would_block returned true
   }
-
-  if @has_hung_up { return connection.read_line(protocol.max_line_size) }
 
   is_awaited = @is_awaited()
   if is_awaited and @is_read_to_its_end(edit connection) {
@@ -135,7 +150,7 @@ fn Client.send_due_replies(edit self, edit connection: listener.Connection) {
   claim before Play.record_reply(_, _) { last Client.send returned _ }
 
   while state.read(@session, session => due_reply(session, @id)) is some((index, reply)) {
-    if @notices_hang_up(edit connection) { return }
+    if @notices_hang_up(edit connection) { fail listener.EndReason.closed }
     @send(edit connection, reply)
 
     // allow(slow-guard): it checks once more that the reply was due, at the cost of one pass.
@@ -144,12 +159,8 @@ fn Client.send_due_replies(edit self, edit connection: listener.Connection) {
 }
 
 // A write to a closed connection can succeed, and the close may be behind unread messages.
-fn Client.notices_hang_up(edit self, edit connection: listener.Connection) -> Bool {
-  if not @has_hung_up {
-    @has_hung_up = connection.wait_for(state.news_for(@id), 0s, () => false) is :peer_closed
-  }
-
-  @has_hung_up
+fn Client.notices_hang_up(self, edit connection: listener.Connection) -> Bool {
+  connection.wait_for(state.news_for(@id), 0s, () => false) is :peer_closed
 }
 
 fn due_reply(session: Session, client: Id) -> (Int, Output)? {
@@ -157,7 +168,20 @@ fn due_reply(session: Session, client: Id) -> (Int, Output)? {
   (index, protocol.reply_to(caller.id, session.play.script.expectations[index].reply))
 }
 
-fn Client.take_call(edit self, edit connection: listener.Connection, call: Call) {
+// Returns what the client is to be told at once. A scripted reply is sent when it's due.
+fn Client.take_message(edit self, line: [u8]) -> Output? {
+  match protocol.parse<ClientMessage>(line) {
+    :call(call) => @take_call(call)
+    :cancel(cancel) => {
+      // The cancel of a surprise, or of a call that was never made, changes nothing.
+      index = try @calls.get(cancel.id)
+      state.change(@session, session => session.play.cancel(index))
+      none
+    }
+  }
+}
+
+fn Client.take_call(edit self, call: Call) -> Output? {
   // An answer to this call would look like the earlier one's reply.
   if @calls.swap_remove(call.id) is some(earlier)
       and state.read(@session, session => session.play.is_open(earlier)) {
@@ -170,8 +194,11 @@ fn Client.take_call(edit self, edit connection: listener.Connection, call: Call)
     @session,
     session => session.take_call(caller, call.method, call.args, has_room),
   ) {
-    :expected(index) => @calls[call.id] = index
-    :surprising(surprise) => @send(edit connection, protocol.surprise_reply(call.id, surprise))
+    :expected(index) => {
+      @calls[call.id] = index
+      none
+    }
+    :surprising(surprise) => protocol.surprise_reply(call.id, surprise)
   }
 }
 
