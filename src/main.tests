@@ -459,6 +459,21 @@ test "a client that can't be read to its end in two seconds fails the run" with 
   })
 }
 
+test "a surprise that begins while `finish` waits for another client fails the run" with scenarios {
+  with_shop([unanswered("a")], () => {
+    join("other")
+    write_only("other", call(1, "a"))
+    (report, _) = tasks.all(finish, () => {
+      for (connection, text) in [("client", call(1, "b")), ("other", "\n"), ("client", "\n")] {
+        _ = tasks.sleep(300ms)
+        write_only(connection, text)
+      }
+    })
+
+    expect not report.at("passed").bool() and report.at("surprise_count").int() == 1
+  })
+}
+
 test "`finish` doesn't wait for a client that's quiet, or has left" with scenarios {
   with_shop([priced("a", 1)], () => {
     join("gone")
