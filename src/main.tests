@@ -474,6 +474,42 @@ test "a surprise that begins while `finish` waits for another client fails the r
   })
 }
 
+// A call that arrives in two pieces. The first comes at an odd tenth of a second after `finish`,
+// and the second at an even one, so that no piece ties with another call's other piece.
+data SlowCall { start: Int where 0 <= it <= 4, length: Int where 0 <= it <= 3 }
+
+fn SlowCall.begins(self) -> Duration { 200ms * @start + 100ms }
+fn SlowCall.ends(self) -> Duration { @begins() + 200ms * @length + 100ms }
+
+test "`finish` counts each call that begins while it's waiting for any other" (calls: [SlowCall; 3])
+    with scenarios {
+  // One that's already under way keeps `finish` waiting at first.
+  var waits_until = 400ms, counted = 1
+  for slow in calls.sorted_by(slow => slow.start) {
+    if slow.begins() > waits_until { break }
+    waits_until = max(waits_until, slow.ends())
+    counted += 1
+  }
+
+  with_shop([], () => {
+    sockets = List.filled_by(calls.size, _ => join_on_a_socket())
+    write_only("client", call(1, "a"))
+    (report, _) = tasks.all(
+      () => finish_before("\n", 400ms),
+      () => {
+        tasks.map_index(calls.size, index => {
+          _ = tasks.sleep(calls[index].begins())
+          _ = Net.write(sockets[index], call(1, "a"))
+          _ = tasks.sleep(calls[index].ends() - calls[index].begins())
+          Net.write(sockets[index], "\n")
+        })
+      },
+    )
+
+    expect report.at("surprise_count").int() == counted and report.at("fault_count").int() == 0
+  })
+}
+
 test "`finish` doesn't wait for a client that's quiet, or has left" with scenarios {
   with_shop([priced("a", 1)], () => {
     join("gone")
