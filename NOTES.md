@@ -7,7 +7,7 @@ SPEC.md is a short brief. These are the readings that the program takes, and the
 - **Is closing a connection a cancel?** No, or a client that crashed would pass for one that canceled. A script can wait for either.
 - **What is "most specific"?** The expectation that pins the most values, and the first in the script if there's a tie. One that's used up no longer competes.
 - **When has a reply left?** Once it's written to a connection that wasn't seen to be closed. To know that it was read, the protocol would need an acknowledgment.
-- **Which calls belong to a run?** Those that have reached the server by the end of `finish`, on a connection whose `join` it has read. A `join` that's read later is refused. To be sure of a call that the network delays, each client would have to say when it's done.
+- **Which calls belong to a run?** Those that reach the server before `finish`, and those that it begins to read while `finish` is waiting, on a connection whose `join` it has read. A `join` that's read later is refused. To be sure of a call that the network delays, each client would have to say when it's done.
 - **Who may connect?** Anyone who can reach the port, since the spec has no sign-in.
 
 ## Rules that must always hold

@@ -93,4 +93,4 @@ Three things are checked at run time: that a reply was due as it's recorded, tha
 
 The tests include races between clients, and generated runs that are compared with a plain model. Those have two methods, nested arguments and ids that are used again, and compare the replies and the report, down to the timeline and the closest expectation. test/run.py tries the largest sizes on real sockets, and a surprise or a hang-up just before `finish`.
 
-No check covers what TCP hasn't delivered. A call that reaches the server after `finish` has read its connection isn't counted, and a reply that's written just before a hang-up arrives counts as sent.
+No check covers what TCP hasn't delivered. A call that the server hasn't seen by the time `finish` stops waiting isn't counted, and a reply that's written just before a hang-up arrives counts as sent.

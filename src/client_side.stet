@@ -109,14 +109,21 @@ fn Client.next_line(self, edit connection: listener.Connection) -> List<u8>? {
     client == @id and last net.read_would_block returned true
   }
 
-  is_awaited = @is_awaited()
-  if is_awaited and @is_read_to_its_end(edit connection) {
+  // By the time that there's a line to take or a reply to send, it's unread again.
+  claim if succeeds {
+    after Session.mark_read(_, client) returned _ { Session.mark_unread(_, client) called }
+  }
+
+  is_finishing = @is_finishing()
+  if is_finishing and @is_read_to_its_end(edit connection) {
     state.change(@session, session => session.mark_read(@id))
+    _ = connection.wait_for_input_or(state.news_for(@id), forever, () => @has_news())
+    state.change(@session, session => session.mark_unread(@id))
     return none
   }
 
   connection.read_line_or(protocol.max_line_size, state.news_for(@id), () => {
-    @has_news() or @is_awaited() != is_awaited
+    @has_news() or @is_finishing() != is_finishing
   })
 }
 
@@ -124,8 +131,8 @@ fn Client.has_news(self) -> Bool {
   state.read(@session, session => session.play.next_due(@id) is not none) catch _ { true }
 }
 
-fn Client.is_awaited(self) -> Bool {
-  state.read(@session, session => session.awaits(@id)) catch _ { false }
+fn Client.is_finishing(self) -> Bool {
+  state.read(@session, session => session.is_finishing) catch _ { false }
 }
 
 // Whether all that the client has written so far has been taken.

@@ -23,9 +23,9 @@ pub type Session {
   pub readonly faults: List<Text> = [],
   pub readonly fault_count: Int where it >= 0 = 0,
   pub readonly is_finishing: Bool = false,
-  // The clients that may have sent something that hasn't been read. That's each one from when it
-  // joins, until it leaves or is read to its end after the test's `finish`. It's frozen so that
-  // a call doesn't copy it.
+  // The clients that may have sent something that hasn't been read. That's each one that's
+  // connected, except while it's idle and read to its end after the test's `finish`. It's frozen so
+  // that a call doesn't copy it.
   pub readonly unread_clients: Frozen<Set<Int>> = Frozen.of(Set<Int>()),
 }
   // A surprise or a fault is never forgotten.
@@ -104,7 +104,7 @@ pub fn Session.final_faults(self) -> List<Text> {
   @faults + List.filled(min(@unread_clients.size, max_faults - @faults.size), unread)
 }
 
-pub fn Session.join(edit self, client: Int) {
+pub fn Session.mark_unread(edit self, client: Int) {
   claim every other: Int {
     @unread_clients.has(other) == (other == client or (old @unread_clients).has(other))
   }
@@ -126,9 +126,6 @@ pub fn Session.leave(edit self, client: Int, fault: Str?) {
 }
 
 pub fn Session.begin_finish(edit self) { @is_finishing = true }
-
-// Whether the report is waiting for this client's connection to be read to its end.
-pub fn Session.awaits(self, client: Int) -> Bool { @is_finishing and @unread_clients.has(client) }
 
 pub fn Session.mark_read(edit self, client: Int) {
   require @is_finishing

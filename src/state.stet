@@ -78,7 +78,7 @@ pub fn State.join(edit self, edit tx: Tx, name: Str) -> (Id, Id) {
   @last_id += 1
   client = @last_id
   @sessions_by_client.put(client, joined)
-  _ = @change_session(edit tx, joined, session => session.join(client))
+  _ = @change_session(edit tx, joined, session => session.mark_unread(client))
   (client, joined)
 }
 
