@@ -111,6 +111,13 @@ test "long values are cut short, and many differences are only counted" {
   expect first_differences(ones, twos).size == 10 and count_differences(ones, twos) == 12
 }
 
+test "a difference late in a long value is shown with what leads up to it" {
+  folder = "reports/".repeat(20)
+  lead = "..." + "reports/".repeat(5)
+  expect explained(json.quote("{folder}may.csv"), json.quote("{folder}june.csv"))
+    == ["args: {lead}may.csv\", not {lead}june.csv\""]
+}
+
 // There are so few of these that two generated ones often agree in part.
 type Shape = null | one | two | list(List<Shape>) | record(a: Shape?, b: Shape?)
 
