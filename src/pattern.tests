@@ -118,6 +118,18 @@ test "a difference late in a long value is shown with what leads up to it" {
     == ["args: {lead}may.csv\", not {lead}june.csv\""]
 }
 
+test "wherever two strings differ, both are shown there, in a bounded space" (
+  filler: Char,
+  before: u8,
+  after: u8,
+) {
+  (start, end) = ("{filler}".repeat(before), "{filler}".repeat(after))
+  [found] = first_differences(:text("{start}<wanted>{end}"), :text("{start}<given>{end}"))
+    else panic("two strings have one difference")
+  expect found.expected.contains("<w") and found.actual.contains("<g")
+  expect max(found.expected.size, found.actual.size) <= "...".size + 100 + "...".size
+}
+
 // There are so few of these that two generated ones often agree in part.
 type Shape = null | one | two | list(List<Shape>) | record(a: Shape?, b: Shape?)
 
