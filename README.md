@@ -69,7 +69,7 @@ A script has `methods`, `expectations` and, if it needs any, a list of names in 
 
 - `missing`: expectations that no call used.
 - `unsent`: replies that never left, with what they were `waiting_for`, and whether their client `disconnected`.
-- `surprises`: calls that no expectation took. The `reason` is `unknown_method`, `bad_arguments` or `no_match`. `closest` is the expectation with the nearest method name and then the fewest `differences`, and `used` says whether another call took it. It's left out if the script has no expectations.
+- `surprises`: calls that no expectation took. The `reason` is `unknown_method`, `bad_arguments` or `no_match`. `closest` is the expectation with the nearest method name and then the fewest `differences`, and `used` says whether another call took it. It's left out if the script has no expectations. A difference between long values shows 100 bytes around the first place where they part.
 - `faults`: why clients were cut off, such as for a line that wasn't a message, or for not being read to their end.
 
 ## Limits

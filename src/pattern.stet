@@ -9,6 +9,7 @@ import ./schema { Fields, Type }
 
 const max_listed_differences = 10
 const max_shown_size = 100
+const max_lead_size = 40  // how much of a long value is shown ahead of where it differs
 
 // A field that's missing from a call counts as null.
 const absent = Tree.null
@@ -169,7 +170,7 @@ pub fn count_differences(pattern: Tree, value: Tree) -> Int {
   count
 }
 
-// `expected` and `actual` are for people, and may be cut short.
+// `expected` and `actual` are for people, and long ones are cut down to the part that differs.
 pub data Difference { path: Text, expected: Text, actual: Text }
 
 // Lists the first few of what `count_differences` counts.
@@ -201,16 +202,27 @@ fn add_differences(edit found: List<Difference>, path: Str, pattern: Tree, value
 }
 
 fn difference(path: Str, pattern: Tree, value: Tree) -> Difference {
-  Difference { path, expected: show(pattern), actual: show(value) }
+  (expected, actual) = (show(pattern), show(value))
+  if max(expected.size, actual.size) <= max_shown_size {
+    return Difference { path, expected, actual }
+  }
+
+  same = expected.common_prefix(actual)
+  start = same.size - same.last_bytes(max_lead_size).size
+  Difference { path, expected: excerpt(expected, start), actual: excerpt(actual, start) }
 }
 
 fn show(value: Tree) -> Text {
   match value {
     :object(_) => "a record"
     :list(items) => "a list of {items.size}"
-    :null | :bool(_) | :number(_) | :text(_) => {
-      text = value.json()
-      if text.size <= max_shown_size { text } else { "{text.first_bytes(max_shown_size)}..." }
-    }
+    :null | :bool(_) | :number(_) | :text(_) => value.json()
   }
+}
+
+fn excerpt(text: Str, start: Int) -> Text {
+  shown = text[start..].first_bytes(max_shown_size)
+  before = if start > 0 { "..." } else { "" }
+  after = if start + shown.size < text.size { "..." } else { "" }
+  "{before}{shown}{after}"
 }
