@@ -25,6 +25,11 @@ test "an unknown method goes by its spelling, or else by its arguments" {
   expect closest_name(play, "get_quotation", `{"sku":"plum","count":6}`) == "six_plums"
 }
 
+test "a typo is one edit in any alphabet" {
+  expect edits("取得", "取得する", 4) == 2
+  expect edits("größe", "grösse", 4) == 2
+}
+
 test "a tie goes to a call that never came, and then to the more specific" {
   var play = Play.new(shop_script([priced("a", 1), priced("b", 2), two_figs]))
   expect closest_name(play, "price", `{"sku":"c","count":2}`) == "two_figs"
