@@ -52,3 +52,21 @@ test "edits are counted up to a limit" {
   expect edits("kitten", "sitting", 4) == 3
   expect edits(each("", "price"), "get_quotation", 4) == 4
 }
+
+// They take from one to four bytes, and two of them share their first.
+const letters: List<Text> = ["a", "é", "è", "取", "𝑥"]
+
+type Letter = Int where 0 <= it <= 4
+type Word = List<Letter> where it.size <= 6
+
+fn spelled(word: Word) -> Text { word.map(letter => letters[letter]).join("") }
+
+fn fewest_edits(a: [Letter], b: [Letter]) -> Int {
+  if a.is_empty() or b.is_empty() { return a.size + b.size }
+  replaced = fewest_edits(a[1..], b[1..]) + if a[0] == b[0] { 0 } else { 1 }
+  min(replaced, 1 + min(fewest_edits(a[1..], b), fewest_edits(a, b[1..])))
+}
+
+test "any two names are as far apart as the fewest edits of their letters" (a: Word, b: Word) {
+  expect edits(spelled(a), spelled(b), 4) == min(fewest_edits(a, b), 4)
+}
