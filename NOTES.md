@@ -29,4 +29,4 @@ SPEC.md is a short brief. These are the readings that the program takes, and the
 - The server looks for that close just before it writes each reply. One that arrives later is too late, and the reply counts as sent even if it's never read. TCP also holds a close back behind more unread input than the system buffers, which is about 100 KB.
 - A client that hangs up partway through a line, or stalls in one for 60 seconds, is a fault. Between lines, a test or a client may be silent for any time.
 - A reply that's due but can't be written within two seconds of `finish` is unsent. A message that comes while `finish` is waiting still counts, so a client that never pauses is a fault.
-- Method names more than three edits apart count as equally far from each other. If two expectations are equally close to a surprise, an unused one wins, then the more specific, and then the first.
+- An edit inserts, removes or replaces one character. Method names more than three edits apart count as equally far from each other. If two expectations are equally close to a surprise, an unused one wins, then the more specific, and then the first.

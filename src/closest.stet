@@ -42,21 +42,28 @@ fn distance(play: Play, index: Int, method: Str, args: Tree) -> (Int, Int, Bool,
   )
 }
 
-// How many bytes have to be inserted, removed or replaced to turn `a` into `b`, or `limit` if
+// How many characters have to be inserted, removed or replaced to turn `a` into `b`, or `limit` if
 // that's less. The work triples with each step of the limit.
-fn edits(a: [u8], b: [u8], limit: Size) -> Int {
+fn edits(a: Str, b: Str, limit: Size) -> Int {
   decreases limit
   claim terminates
 
   if limit == 0 { return 0 }
 
-  var same = 0
-  while same < a.size and same < b.size and a[same] == b[same] { same += 1 }
-  if same == a.size or same == b.size { return min(max(a.size, b.size) - same, limit) }
+  same = a.common_prefix(b).size
+  (a_rest, b_rest) = (a[same..], b[same..])
+  if a_rest.is_empty() or b_rest.is_empty() {
+    return min(a_rest.char_count() + b_rest.char_count(), limit)
+  }
 
   // allow(deep-input): it goes no deeper than `limit`.
-  inserted = edits(a[same..], b[same + 1..], limit - 1)
-  removed = edits(a[same + 1..], b[same..], limit - 1)
-  replaced = edits(a[same + 1..], b[same + 1..], limit - 1)
+  inserted = edits(a_rest, without_first_char(b_rest), limit - 1)
+  removed = edits(without_first_char(a_rest), b_rest, limit - 1)
+  replaced = edits(without_first_char(a_rest), without_first_char(b_rest), limit - 1)
   1 + min(min(inserted, removed), replaced)
+}
+
+fn without_first_char(text: Str) -> Str {
+  (_, size) = text.bytes.decode_char(0) else panic("the text isn't empty")
+  text[size..]
 }
