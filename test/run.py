@@ -5,6 +5,7 @@ import json
 import os
 import random
 import socket
+import statistics
 import struct
 import subprocess
 import time
@@ -146,6 +147,29 @@ def most_surprises():
     assert [each["closest"]["name"] for each in report["surprises"]] == [str(n) for n in range(1000)]
 
 
+def joins_after_a_slow_report():
+    """A server that has been busy doesn't go on keeping new connections waiting."""
+    methods = {"sum": {"params": {"terms": {"list": "number"}}, "result": "int"}}
+    expectations = [
+        {"name": str(n), "method": "sum", "args": {"terms": [1.5] * 1500}, "reply": "none"}
+        for n in range(100)
+    ]
+    test = load("slow", methods, expectations)
+    client = join("slow")
+    for n in range(100):
+        assert client.ask("call", id=n, method="sum", args={"terms": [2.5] * 1500})["type"] == "surprise"
+    assert test.ask("finish")["surprise_count"] == 100
+
+    test = load("next", ECHO, [])
+    clients, delays = [], []
+    for _ in range(100):
+        start = time.monotonic()
+        clients.append(join("next"))
+        delays.append(time.monotonic() - start)
+    assert statistics.median(delays) < 0.01, statistics.median(delays)
+    assert test.ask("finish")["passed"]
+
+
 def surprise_just_before_finish():
     """It's still behind a burst of cancels, or TCP has kept it back behind a single one."""
     cancel = line("cancel", id=1)
@@ -233,6 +257,7 @@ CHECKS = [
     largest_circle,
     largest_messages,
     most_surprises,
+    joins_after_a_slow_report,
     surprise_just_before_finish,
     surprise_just_before_a_reset,
     close_behind_a_cancel,
