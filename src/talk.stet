@@ -11,6 +11,8 @@ pub const options: listener.Options = listener.Options {
   shutdown_timeout: 4s,
   read_timeout: 60s,
   files_per_connection: 0,
+  // The queue goes on delaying connections long after a slow report has ended.
+  queues_new_callers: false,
   limits: tasks.Limits { cpu: :per_slice(10s), memory: 512 << 20 },
 }
 
