@@ -17,6 +17,9 @@ pub type Play {
 }
   claim @callers.size == @script.expectations.size
 
+  // An expectation is used up just if its call is in the history.
+  claim every index, caller in @callers { (caller is not none) == @history.has(:called(index)) }
+
   // Once a call has used an expectation, no other call ever gets it.
   claim every method {
     @callers.size == (old @callers).size
@@ -36,6 +39,8 @@ pub type Play {
   }
 
 pub fn Play.new(take script: Script) -> Play {
+  // A run begins with no expectation used and no condition met.
+  claim identical(result.script.value, script) and result.history.is_empty()
   claim every caller in result.callers { caller is none }
 
   callers = List<Caller?>.filled(script.expectations.size, none)
@@ -206,6 +211,12 @@ pub fn Play.next_due(self, client: Int) -> (Int, Caller)? {
   // Nor is one kept back once its conditions are met.
   claim if result is none {
     every index, caller in @callers { caller?.client != client or not @is_owed(index) }
+  }
+
+  // It's one that the script sends, and none that's earlier in the script is passed over.
+  claim if result is some((index, _)) {
+    @is_owed(index)
+      and every earlier in 0..index { @callers[earlier]?.client != client or not @is_owed(earlier) }
   }
 
   for index, entry in @callers {

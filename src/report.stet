@@ -39,6 +39,9 @@ pub fn build(session: Session) -> Report {
       and session.surprise_count == 0
       and session.fault_count == 0)
 
+  claim result.surprise_count == session.surprise_count
+    and result.fault_count == session.fault_count + session.unread_clients.size
+
   // It lists each expectation that no call used, and no other, in the script's order.
   spec uncalled =
     range_list(0, session.play.callers.size).filter(index => session.play.callers[index] is none)
