@@ -7,7 +7,11 @@ SPEC.md is a short brief. These are the readings that the program takes, and the
 - **Is closing a connection a cancel?** No, or a client that crashed would pass for one that canceled. A script can wait for either.
 - **What is "most specific"?** The expectation that pins the most values, and the first in the script if there's a tie. One that's used up no longer competes.
 - **When has a reply left?** Once it's written to a connection that wasn't seen to be closed. To know that it was read, the protocol would need an acknowledgment.
-- **Which calls belong to a run?** Those that reach the server before `finish`, and those that it begins to read while `finish` is waiting, on a connection whose `join` it has read. A `join` that's read later is refused. To be sure of a call that the network delays, each client would have to say when it's done.
+- **Which calls belong to a run?** Those that reach the server before `finish`, and those that it begins to read while `finish` is waiting, on a connection whose `join` it has read. A `join` that's read later is refused, or joins the next session with that name. To be sure of a call that the network delays, each client would have to say when it's done.
+- **Is a reset a fault?** No, since a script may want a client to crash. But a client that closes with a reply unread resets its connection, and its system discards what it hadn't sent yet. If that was a surprise, the run passes. The other choice is to fail every run that has a reset.
+- **Should a script that can never pass be refused?** Only for a circle of replies, or a wait for a reply of `"none"`. One that holds a reply until its own caller has disconnected loads, and always ends with that reply unsent.
+- **Should `finish` wait longer when the server is the one that's slow?** It doesn't. Its two seconds include the server's own work for every session, so a correct client with a large backlog can be a fault. A test avoids that with `wait`. The other choice is to let `finish` name its own timeout.
+- **Should a client's messages be taken while its reply is stuck?** They aren't. If it leaves some 500 KB of replies unread, its later calls and cancels only count once it reads or hangs up, and a reply that's held for one of them waits too. The other choice is a second task for each connection.
 - **Who may connect?** Anyone who can reach the port, since the spec has no sign-in.
 
 ## Rules that must always hold
@@ -27,6 +31,7 @@ SPEC.md is a short brief. These are the readings that the program takes, and the
 - A cancel is about the latest call with its id, and counts even after the reply. One for a surprise or an unknown id is ignored. A cancel that the script doesn't mention only shows in the timeline.
 - A reply whose client has disconnected is never sent, so it fails the run and releases no other reply. Closing just the sending side is a disconnect too. The messages that arrived ahead of the close still count, even if it's a reset or it cuts an answer short.
 - The server looks for that close just before it writes each reply. One that arrives later is too late, and the reply counts as sent even if it's never read. TCP also holds a close back behind more unread input than the system buffers, which is about 100 KB.
-- A client that hangs up partway through a line, or stalls in one for 60 seconds, is a fault. Between lines, a test or a client may be silent for any time.
+- A client that hangs up partway through a line, or stalls in one for 60 seconds, is a fault. Between lines, a test or a client may be silent for any time. A connection that sends no `load` or `join` in 60 seconds is closed.
+- A session's name is free once its report is sent, or once the server has seen its test disconnect. A `load` right behind that disconnect may get `name_taken`.
 - A reply that's due but can't be written within two seconds of `finish` is unsent. A message that comes while `finish` is waiting still counts, so a client that never pauses is a fault.
 - An edit inserts, removes or replaces one character. Method names more than three edits apart count as equally far from each other. If two expectations are equally close to a surprise, an unused one wins, then the more specific, and then the first.

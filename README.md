@@ -43,7 +43,7 @@ Anything that the server won't do gets `refused`, with a `code` and a `message`,
 
 `finish` first reads all that the session's clients have sent, and writes the replies that are due. If a client's last message had no answer, as a cancel doesn't, it also waits until that client has been silent for 100 ms, since TCP may be keeping its next one back. A client that isn't read to its end in two seconds is a fault.
 
-The server can't count what hasn't reached it. So before `finish`, let each client get its `joined`, and on a slow network `wait` for the last event that you expect.
+The server can't count what hasn't reached it. So before `finish`, let each client get its `joined`, and on a slow or busy system `wait` for the last event that you expect. A client should read what it's been sent before it closes, or its system may discard its last messages. Give each run a session name of its own, so that a late client can't join the next one.
 
 ## Scripts
 A script has `methods`, `expectations` and, if it needs any, a list of names in `signals`.
@@ -73,7 +73,7 @@ A script has `methods`, `expectations` and, if it needs any, a list of names in 
 - `faults`: why clients were cut off, such as for a line that wasn't a message, or for not being read to their end.
 
 ## Limits
-A line has at most 1 MiB and 32 levels of nesting, a name 128 bytes, a number 400 characters, and a record 256 fields. A script has at most 1,000 expectations and 1,000 signals. A report counts everything, but lists at most 1,000 surprises (8 MiB in all, and fewer if memory is short), 10 differences for each, and 100 faults.
+A line has at most 1 MiB and 32 levels of nesting, a name 128 bytes, a number 400 characters, and a record 256 fields. A script has at most 1,000 expectations and 1,000 signals. A report counts everything, but lists at most 1,000 surprises (8 MiB in all, and fewer if memory is short), 10 differences for each, and 100 faults. Each listed surprise is compared with the whole script, which can take half a minute at these limits.
 
 ## What's proved and what's tested
 The proofs begin once a message has been read from JSON, and end before one is written. They're about calls that return, so they don't rule out a panic. One that ends a client's connection is a fault.
@@ -83,14 +83,15 @@ The proofs begin once a message has been read from JSON, and end before one is w
 | Loading | A script loads if it's well formed and has no circle as the test wrote it. Otherwise it's refused, with `circle` only if it has one. What's loaded has the patterns, the replies and just the conditions that were written. | A refusal's message, and the limits on size |
 | Types | A call, a pattern or a result is accepted just if it's of its declared type. | Which numbers are an `int` or a `number` |
 | Matching | A call uses up one expectation, or uses none and is counted as a surprise. No expectation is used twice. A well-typed call gets the unused one that matches it and pins the most values, or the first in a tie, and is a surprise only if there's none. It never goes to a pattern when an unused one also matches that has all the same values and adds one that rules some call out. | Whether two numbers are equal |
-| Holding | A reply is chosen only for its own caller and only when all of its conditions are met, and never once it or its client's disconnect is recorded. None that's due is passed over. Each change to a session asks to wake every client that's owed a reply. | That a woken connection goes on to write, the order of replies that are due together, and which call an id stands for |
+| Holding | A run begins with no condition met. A reply is chosen only for its own caller and only when all of its conditions are met, and never once it or its client's disconnect is recorded. Of a client's replies that are due, the first in the script is chosen. Each change to a session asks to wake every client that's owed a reply. | That a woken connection goes on to write, and which call an id or which signal a name stands for |
 | Writing | A reply is written only after a look for a hang-up has found none, and is recorded only after a write. | That the look finds a hang-up, and that what's written is the reply that was chosen |
-| Finishing | `finish` asks to wake each client that isn't read to its end. One only counts as read after its socket was found empty. | That no line is left in its buffer, and the waits of 100 ms and two seconds |
-| The report | It passes exactly when every expectation was used, every reply was recorded as sent, every client has left or counts as read, and no surprise or fault was counted. `missing` and `unsent` list just what they should, with the right `waiting_for` and `disconnected`. `timeline` is all that was recorded, in order. | Which ends of a connection are faults, what `surprises` and `faults` list, and the closest expectation |
-| Sessions | Opening, changing or closing one leaves every other as it was. | That a client is given the session that it named, and is told when it ends |
+| Hanging up | A client that hangs up is a fault unless the step that takes its last messages found nothing left over. When it leaves, each of its calls is `disconnected`. | That the step takes every message |
+| Finishing | `finish` asks to wake each client that isn't read to its end. One only counts as read after its socket was found empty, and stops counting when it wakes for a line or a reply. | That no line is left in its buffer, and the waits of 100 ms and two seconds |
+| The report | It passes exactly when every expectation was used, every reply was recorded as sent, every client has left or counts as read, and no surprise or fault was counted. `missing` and `unsent` list just what they should, with the right `waiting_for` and `disconnected`. `timeline` is all that was recorded, in order, and the counts are those that were kept. | Which ends of a connection are faults, what `surprises` and `faults` list, and the closest expectation |
+| Sessions | Opening, changing or closing one leaves every other as it was. | That a session runs the script that its test loaded, and that a client is given the session that it named and is told when it ends |
 
 Three things are checked at run time: that a reply was due as it's recorded, that a canceled call had been made, and that a client only counts as read after `finish`.
 
-The tests include races between clients, and generated runs that are compared with a plain model. Those have two methods, nested arguments and ids that are used again, and compare the replies and the report, down to the timeline and the closest expectation. test/run.py tries the largest sizes on real sockets, and a surprise or a hang-up just before `finish`.
+The tests include races between clients, drawn messages just before a hang-up or during `finish`, and generated runs that are compared with a plain model. The runs have two methods, nested arguments and ids that are used again, and compare the replies and the report, down to the timeline and the closest expectation. test/run.py tries the largest sizes on real sockets, and a surprise or a hang-up just before `finish`.
 
-No check covers what TCP hasn't delivered. A call that the server hasn't seen by the time `finish` stops waiting isn't counted, and a reply that's written just before a hang-up arrives counts as sent.
+No check covers what TCP hasn't delivered. A call that the server hasn't seen by the time `finish` stops waiting isn't counted, nor is one that a client's reset discarded. A reply that's written just before a hang-up arrives counts as sent.

@@ -1,5 +1,5 @@
 // Serves a connection from the client under test. Only this task writes to it, so each reply is
-// sent once, and a client that's slow to read delays nobody else.
+// sent once, and a client that's slow to read delays only its own replies and messages.
 import net
 import shared_state
 import tasks
