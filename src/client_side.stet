@@ -5,10 +5,12 @@ import shared_state
 import tasks
 import server/config
 import server/listener
-import ./play { Caller, Play }
+import ./calls { Calls }
+import ./play { Play }
 import ./protocol { Call, ClientMessage, Output }
 import ./refusal { Refusal }
-import ./session { Session }
+import ./script { Reply }
+import ./session { Caller, Session }
 import ./state { Id, SessionEnded, Shared }
 
 // How much a client may send ahead before it reads its replies.
@@ -22,8 +24,7 @@ const max_ack_delay = 100ms
 unique type Client {
   id: Id,
   session: Id,
-  // For each id whose latest call was expected, the expectation that it used.
-  calls: Map<Int, Int> = Map(),
+  calls: Calls = Calls.new(),
   // When the latest message was read, if nothing has been written since.
   unanswered_since: MonotonicTime? = none,
 } cleanup abandon(id)
@@ -72,6 +73,11 @@ fn Client.converse_and_leave(edit self, edit connection: listener.Connection) {
 }
 
 fn Client.converse(edit self, edit connection: listener.Connection) {
+  // Nothing wakes a client for the reply to a call that isn't held, so it looks before each wait.
+  claim before Client.next_line(_, _) {
+    Client.send_due_replies.calls.size > Client.next_line.calls.size
+  }
+
   @send(edit connection, :joined)
   loop {
     @send_due_replies(edit connection)
@@ -154,14 +160,12 @@ fn Client.send_due_replies(edit self, edit connection: listener.Connection) {
       and Client.notices_hang_up.calls.size > Client.send.calls.size
   }
 
-  claim before Play.record_reply(_, _) { last Client.send returned _ }
+  claim before Play.record_reply(_, _, _) { last Client.send returned _ }
 
   while state.read(@session, session => due_reply(session, @id)) is some((index, reply)) {
     if @notices_hang_up(edit connection) { fail listener.EndReason.closed }
-    @send(edit connection, reply)
-
-    // allow(slow-guard): it checks once more that the reply was due, at the cost of one pass.
-    state.change(@session, session => session.play.record_reply(index))
+    @send(edit connection, protocol.reply_to(@calls.answer(index), reply))
+    state.change(@session, session => session.play.record_reply(@id, index))
   }
 }
 
@@ -170,9 +174,9 @@ fn Client.notices_hang_up(self, edit connection: listener.Connection) -> Bool {
   connection.wait_for(state.news_for(@id), 0s, () => false) is :peer_closed
 }
 
-fn due_reply(session: Session, client: Id) -> (Int, Output)? {
-  (index, caller) = try session.play.next_due(client)
-  (index, protocol.reply_to(caller.id, session.play.script.expectations[index].reply))
+fn due_reply(session: Session, client: Id) -> (Int, Reply)? {
+  index = try session.play.next_due(client)
+  (index, session.play.script.expectations[index].reply)
 }
 
 // Returns what the client is to be told at once. A scripted reply is sent when it's due.
@@ -181,7 +185,7 @@ fn Client.take_message(edit self, line: [u8]) -> Output? {
     :call(call) => @take_call(call)
     :cancel(cancel) => {
       // The cancel of a surprise, or of a call that was never made, changes nothing.
-      index = try @calls.get(cancel.id)
+      index = try @calls.cancel(cancel.id)
       state.change(@session, session => session.play.cancel(index))
       none
     }
@@ -190,8 +194,7 @@ fn Client.take_message(edit self, line: [u8]) -> Output? {
 
 fn Client.take_call(edit self, call: Call) -> Output? {
   // An answer to this call would look like the earlier one's reply.
-  if @calls.swap_remove(call.id) is some(earlier)
-      and state.read(@session, session => session.play.is_open(earlier)) {
+  if not @calls.free(call.id) {
     fail Refusal { code: :bad_message, message: "the call with id {call.id} is still open" }
   }
 
@@ -202,7 +205,8 @@ fn Client.take_call(edit self, call: Call) -> Output? {
     session => session.take_call(caller, call.method, call.args, has_room),
   ) {
     :expected(index) => {
-      @calls[call.id] = index
+      script = state.read(@session, session => session.play.script)
+      @calls.add(call.id, index, script.expectations[index].reply is not :no_reply)
       none
     }
     :surprising(surprise) => protocol.surprise_reply(call.id, surprise)

@@ -18,13 +18,14 @@ pub data Closest {
 pub fn find(play: Play, method: Str, args: Tree) -> Closest? {
   claim (result is none) == play.script.expectations.is_empty()
 
-  distances = List.filled_by(play.callers.size, index => distance(play, index, method, args))
+  distances =
+    List.filled_by(play.script.expectations.size, index => distance(play, index, method, args))
   index = try distances.find_min_by(each => each)
   expectation = play.script.expectations[index]
   Closest {
     name: expectation.name,
     method: expectation.method,
-    used: play.callers[index] is not none,
+    used: play.is_used_up(index),
     difference_count: pattern.count_differences(expectation.args, args),
     differences: pattern.first_differences(expectation.args, args),
   }
@@ -37,7 +38,7 @@ fn distance(play: Play, index: Int, method: Str, args: Tree) -> (Int, Int, Bool,
   (
     edits(method, expectation.method, max_typos + 1),
     pattern.count_differences(expectation.args, args),
-    play.callers[index] is not none,
+    play.is_used_up(index),
     -expectation.specificity,
   )
 }

@@ -1,4 +1,3 @@
-import ./play { Caller }
 import ./samples { priced, shop_script, tree }
 
 fn closest_name(play: Play, method: Str, args: Str) -> Text? {
@@ -34,7 +33,7 @@ test "a tie goes to a call that never came, and then to the more specific" {
   var play = Play.new(shop_script([priced("a", 1), priced("b", 2), two_figs]))
   expect closest_name(play, "price", `{"sku":"c","count":2}`) == "two_figs"
   expect closest_name(play, "price", `{"sku":"c"}`) == "a"
-  _ = play.call(Caller { client: 1, id: 1 }, "price", tree(`{"sku":"a"}`))
+  _ = play.call(1, "price", tree(`{"sku":"a"}`))
   expect closest_name(play, "price", `{"sku":"c"}`) == "b"
 
   // A call that's repeated has no differences, and is explained by `used`.

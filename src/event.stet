@@ -1,5 +1,5 @@
-// The things that happen in a run, which a reply can be held for. Each happens at most once and is
-// never undone, so a condition that's met stays met.
+// The things that happen in a run, which a reply can be held for. None is ever undone, so a
+// condition that's met stays met.
 import json { Json }
 import ./name { Name }
 

@@ -1,84 +1,131 @@
-// One run of a script: which calls have used which expectations, and which replies are due.
+// One run of a script: which expectations have taken calls, and which replies are due.
 import json { Tree }
+import shared_state { Table, Visitor }
 import ./event { Event, NamedEvent }
+import ./history { History, adds_only }
 import ./pattern
 import ./schema
 import ./script { Script }
 
-// A client chooses its own ids, so a call is known by its connection too.
-pub data Caller { client: Int, id: Int }
+// The calls that one client has made of one expectation, and how many of them it has been answered.
+pub data Share { calls: Size = 0, replies: Size = 0 }
 
+// Every change to a session copies this, so all that grows with its calls is in a Table or Frozen.
 pub type Play {
   pub readonly script: Frozen<Script>,
-  // For each expectation, the call that used it up.
-  pub readonly callers: List<Caller?>,
-  // What has happened so far, in order.
-  pub readonly history: Set<Event> = Set(),
+  pub readonly history: History,
+  // For each expectation, whether its `hold_until` is met.
+  pub readonly is_released: List<Bool>,
+  // For each expectation, whether a client has disconnected with a call of it unanswered.
+  pub readonly is_abandoned: List<Bool>,
+  // For each connected client that has made an expected call, its share of each expectation.
+  shares: Table<Int, Map<Int, Share>> = Table(),
+  // The keys of `shares`, since a proof can't follow a Table's own.
+  callers: Frozen<Set<Int>> = Frozen.of(Set<Int>()),
 }
-  claim @callers.size == @script.expectations.size
+  claim @is_released.size == @script.expectations.size
+    and every index, expectation in @script.expectations {
+      @is_released[index] == @history.has_all(expectation.hold_until)
+    }
 
-  // An expectation is used up just if its call is in the history.
-  claim every index, caller in @callers { (caller is not none) == @history.has(:called(index)) }
+  claim every client: Int { @callers.has(client) == @shares.has(client) }
 
-  // Once a call has used an expectation, no other call ever gets it.
-  claim every method {
-    @callers.size == (old @callers).size
-      and every index, caller in old @callers { caller is none or @callers[index] == caller }
-  }
-
-  // What has happened is never forgotten, so a reply can't become due again.
-  claim every method {
-    every event in old @history { @history.has(event) }
-  }
+  // No expectation is used twice.
+  claim every index in 0..@script.expectations.size { @history.count(:called(index)) <= 1 }
 
   // No reply has left unless all of its conditions are met.
   claim every index, expectation in @script.expectations {
-    if @history.has(:replied(index)) {
-      every condition in expectation.hold_until { @history.has(condition) }
-    }
+    if @history.has(:replied(index)) { @history.has_all(expectation.hold_until) }
+  }
+
+  // What has happened is never forgotten, so a condition that's met stays met.
+  claim every method {
+    every event: Event { @history.count(event) >= (old @history).count(event) }
   }
 
 pub fn Play.new(take script: Script) -> Play {
-  // A run begins with no expectation used and no condition met.
-  claim identical(result.script.value, script) and result.history.is_empty()
-  claim every caller in result.callers { caller is none }
-
-  callers = List<Caller?>.filled(script.expectations.size, none)
-  Play { script: Frozen.of(script), callers }
-}
-
-// Uses up the expectation that a call matches best, and returns its index.
-pub fn Play.call(edit self, caller: Caller, method: Str, args: Tree) -> Int? {
-  claim result == (old self).best_match(method, args)
-
-  // The call uses up that expectation, and no other.
-  claim every index, now in @callers {
-    now == if result == index { caller } else { (old @callers)[index] }
+  // A run begins with no call taken and no condition met.
+  claim identical(result.script.value, script) and result.history.timeline.is_empty()
+  claim every event: Event { result.history.count(event) == 0 }
+  claim every client: Int {
+    every index: Int { result.share(client, index) == Share {} }
   }
 
-  claim if result is some(used) {
-    adds_only(old @history, @history, :called(used))
+  Play {
+    history: History.new(script.expectations.size, script.names.signals.size),
+    is_released: script.expectations.map(expectation => expectation.hold_until.is_empty()),
+    is_abandoned: List.filled(script.expectations.size, false),
+    script: Frozen.of(script),
+  }
+}
+
+pub fn Play.visit_tables(edit self, edit visitor: Visitor) { @shares.visit(edit visitor) }
+
+pub fn Play.share(self, client: Int, index: Int) -> Share {
+  shares = @shares.get(client) else return Share {}
+  shares.get(index) else Share {}
+}
+
+pub spec fn Play.changes_only(self, before: Play, client: Int, index: Int, added: Share) -> Bool {
+  every anyone: Int {
+    every other: Int {
+      (now, was) = (@share(anyone, other), before.share(anyone, other))
+      if anyone == client and other == index {
+        now.calls == was.calls + added.calls and now.replies == was.replies + added.replies
+      } else {
+        now == was
+      }
+    }
+  }
+}
+
+// Every event goes through here. The conditions are only looked at when one may have been met, so a
+// call doesn't pay for those that are waiting.
+fn Play.record(edit self, event: Event) {
+  proved require if event is :called(index) { not @is_used_up(index) }
+  proved require if event is :replied(index) { @is_released.get(index) == true }
+  claim adds_only(old @history, @history, event)
+
+  if not @history.add(event) { return }
+  for index, expectation in @script.expectations {
+    if not @is_released[index] {
+      @is_released[index] = @history.has_all(expectation.hold_until)
+    }
+  }
+}
+
+// Gives a call to the expectation that it matches best, and returns that one's index.
+pub fn Play.call(edit self, client: Int, method: Str, args: Tree) -> Int? {
+  claim result == (old self).best_match(method, args)
+
+  // The call counts once, for that expectation and that client.
+  claim if result is some(taker) {
+    adds_only(old @history, @history, :called(taker))
+      and @changes_only(old self, client, taker, Share { calls: 1 })
   } else {
-    @history == old @history
+    identical(self, old self)
   }
 
   index = try @best_match(method, args)
-  @callers[index] = caller
-  @history.add(:called(index))
+  @record(:called(index))
+  if not @callers.has(client) { _ = @callers.edit_value(callers => callers.add(client)) }
+  @shares.get_or_insert(client, Map()).get_or_insert(index, Share {}).calls += 1
   index
 }
+
+pub fn Play.is_used_up(self, index: Int) -> Bool { @history.has(:called(index)) }
 
 pub fn Play.best_match(self, method: Str, args: Tree) -> Int? {
   // A call goes unmatched only if no unused expectation accepts it.
   claim if result is none {
-    every index in 0..@callers.size { not @is_candidate(index, method, args) }
+    every index in 0..@script.expectations.size { not @is_candidate(index, method, args) }
   }
 
   // Otherwise it gets the most specific one, and the first if there's a tie.
   claim if result is some(best) {
-    0 <= best < @callers.size
+    0 <= best < @script.expectations.size
       and @is_candidate(best, method, args)
-      and every other in 0..@callers.size {
+      and every other in 0..@script.expectations.size {
         if @is_candidate(other, method, args) {
           @pins(other) < @pins(best) or (@pins(other) == @pins(best) and best <= other)
         }
@@ -88,7 +135,7 @@ pub fn Play.best_match(self, method: Str, args: Tree) -> Int? {
   var best: Int? = none
   for index, expectation in @script.expectations {
     if best is some(found) and expectation.specificity <= @specificity(found) { continue }
-    if @callers[index] is none and expectation.accepts(method, args) { best = index }
+    if not @is_used_up(index) and expectation.accepts(method, args) { best = index }
   }
 
   best
@@ -96,7 +143,7 @@ pub fn Play.best_match(self, method: Str, args: Tree) -> Int? {
 
 spec fn Play.is_candidate(self, index: Int, method: Str, args: Tree) -> Bool {
   expectation = @script.expectations[index]
-  @callers[index] is none and expectation.method == method and pattern.fits(expectation.args, args)
+  not @is_used_up(index) and expectation.method == method and pattern.fits(expectation.args, args)
 }
 
 spec fn Play.pins(self, index: Int) -> Int {
@@ -115,7 +162,7 @@ pub proof fn wider_never_wins(
   args: Tree,
   example: Tree,
 ) {
-  require 0 <= narrow < play.callers.size, 0 <= wide < play.callers.size
+  require 0 <= narrow < play.script.expectations.size, 0 <= wide < play.script.expectations.size
 
   spec (narrow_args, wide_args) =
     (play.script.expectations[narrow].args, play.script.expectations[wide].args)
@@ -139,111 +186,85 @@ pub proof fn wider_never_wins(
 
 fn Play.specificity(self, index: Int) -> Int { @script.expectations[index].specificity }
 
-spec fn adds_only(before: Set<Event>, after: Set<Event>, added: Event) -> Bool {
-  after.has(added) and every event in after { before.has(event) or event == added }
-}
-
 // A cancel doesn't stop the call's own reply, so that a script can send one that comes too late.
 pub fn Play.cancel(edit self, index: Int) {
-  require @history.has(:called(index))
+  require @history.count(:canceled(index)) < @history.count(:called(index))
   claim adds_only(old @history, @history, :canceled(index))
 
-  @history.add(:canceled(index))
+  @record(:canceled(index))
 }
 
 pub fn Play.signal(edit self, index: Int) {
   claim adds_only(old @history, @history, :signal(index))
 
-  @history.add(:signal(index))
+  @record(:signal(index))
+}
+
+// Each of the client's calls counts as disconnected. That never passes for a cancel or a reply.
+pub spec fn Play.has_disconnected(self, before: Play, client: Int) -> Bool {
+  every event: Event {
+    @history.count(event)
+      == before.history.count(event) + match event {
+        :disconnected(index) if 0 <= index < @script.expectations.size =>
+          before.share(client, index).calls
+        else => 0
+      }
+  }
 }
 
 pub fn Play.disconnect(edit self, client: Int) {
-  // A disconnect never passes for a cancel or a reply, or for another client's.
-  claim every event in @history {
-    (old @history).has(event)
-      or (event is :disconnected(index)
-        and 0 <= index < @callers.size
-        and @callers[index]?.client == client)
+  claim @has_disconnected(old self, client)
+
+  for index in 0..@script.expectations.size {
+    share = @share(client, index)
+    for _ in 0..share.calls { @record(:disconnected(index)) }
+    if share.replies < share.calls { @is_abandoned[index] = true }
   }
 
-  // Nor is it missed for any of the client's calls.
-  claim every index, caller in @callers {
-    if caller?.client == client { @history.has(:disconnected(index)) }
-  }
-
-  for index, caller in @callers {
-    if caller?.client == client { @history.add(:disconnected(index)) }
-  }
+  @shares.remove(client)
+  _ = @callers.edit_value(callers => callers.swap_remove(client))
 }
 
-// Whether the call that used this expectation still has its id in use.
-pub fn Play.is_open(self, index: Int) -> Bool {
-  ending: Event = if @script.expectations[index].reply is :no_reply {
-    :canceled(index)
-  } else {
-    :replied(index)
-  }
-
-  not @history.has(ending)
+pub spec fn Play.owes(self, client: Int, index: Int) -> Bool {
+  expectation = @script.expectations.get(index) else return false
+  @share(client, index).replies < @share(client, index).calls
+    and expectation.reply is not :no_reply
+    and @history.has_all(expectation.hold_until)
 }
 
-// Whether the reply to the call that used this expectation should be sent now.
-fn Play.is_due(self, index: Int) -> Bool {
-  expectation = @script.expectations[index]
-  expectation.reply is not :no_reply
-    and not @history.has(:replied(index))
-    and not @history.has(:disconnected(index))
-    and expectation.hold_until.all(condition => @history.has(condition))
+// Whether a client with this share should be sent the expectation's reply now.
+fn Play.is_due(self, index: Int, share: Share) -> Bool {
+  share.replies < share.calls
+    and @is_released[index]
+    and @script.expectations[index].reply is not :no_reply
 }
 
-// The first of a client's replies that's due, in the script's order.
-pub fn Play.next_due(self, client: Int) -> (Int, Caller)? {
+// The first expectation in the script whose reply is due to a client.
+pub fn Play.next_due(self, client: Int) -> Int? {
   // A reply is never offered early, a second time, after a disconnect, or to anyone but its caller.
-  claim if result is some((index, caller)) {
-    0 <= index < @callers.size
-      and @callers[index] == caller
-      and caller.client == client
-      and not @history.has(:replied(index))
-      and not @history.has(:disconnected(index))
-      and every condition in @script.expectations[index].hold_until { @history.has(condition) }
+  claim if result is some(index) { @owes(client, index) }
+
+  // Nor is one kept back once its conditions are met, or passed over for one that's later.
+  claim every other: Int {
+    if @owes(client, other) { result is some(index) and index <= other }
   }
 
-  // Nor is one kept back once its conditions are met.
-  claim if result is none {
-    every index, caller in @callers { caller?.client != client or not @is_owed(index) }
+  var first: Int? = none
+  for index, share in try @shares.get(client) {
+    if @is_due(index, share) { first = min(index, first else index) }
   }
 
-  // It's one that the script sends, and none that's earlier in the script is passed over.
-  claim if result is some((index, _)) {
-    @is_owed(index)
-      and every earlier in 0..index { @callers[earlier]?.client != client or not @is_owed(earlier) }
-  }
-
-  for index, entry in @callers {
-    if entry is some(caller) and caller.client == client and @is_due(index) {
-      return (index, caller)
-    }
-  }
-
-  none
-}
-
-spec fn Play.is_owed(self, index: Int) -> Bool {
-  if @history.has(:replied(index)) or @history.has(:disconnected(index)) { return false }
-  if @script.expectations[index].reply is :no_reply { return false }
-  every condition in @script.expectations[index].hold_until { @history.has(condition) }
-}
-
-pub spec fn Play.owes_reply_to(self, client: Int) -> Bool {
-  any index, caller in @callers { caller?.client == client and @is_owed(index) }
+  first
 }
 
 pub fn Play.clients_with_replies_due(self) -> Set<Int> {
-  claim every client: Int { result.has(client) == @owes_reply_to(client) }
+  claim every client: Int {
+    result.has(client) == any index: Int { @owes(client, index) }
+  }
 
   var clients = Set<Int>()
-  for index, entry in @callers {
-    if entry is some(caller) and @is_due(index) { clients.add(caller.client) }
+  for client in @callers.value {
+    if @next_due(client) is not none { clients.add(client) }
   }
 
   clients
@@ -251,11 +272,13 @@ pub fn Play.clients_with_replies_due(self) -> Set<Int> {
 
 // Call this only after the reply has been written. It may release a reply on another connection,
 // which would otherwise be able to overtake this one.
-pub fn Play.record_reply(edit self, index: Int) {
-  require @history.has(:called(index)), @is_due(index)
+pub fn Play.record_reply(edit self, client: Int, index: Int) {
+  require @is_due(index, @share(client, index))
   claim adds_only(old @history, @history, :replied(index))
+  claim @changes_only(old self, client, index, Share { replies: 1 })
 
-  @history.add(:replied(index))
+  @record(:replied(index))
+  @shares.at_to_edit(client)[index].replies += 1
 }
 
 // The names are those of the events that haven't happened, in the same order.

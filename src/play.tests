@@ -1,8 +1,6 @@
 import ./samples { shop_script, tree }
 
-fn Play.call_price(edit self, args: Str) -> Int? {
-  @call(Caller { client: 1, id: 1 }, "price", tree(args))
-}
+fn Play.call_price(edit self, args: Str) -> Int? { @call(1, "price", tree(args)) }
 
 test "the most specific match wins, and then the next, until all are used up" {
   var play = Play.new(shop_script([
@@ -36,5 +34,5 @@ test "a call doesn't match another method, or other arguments" {
   ]))
 
   expect play.call_price(`{"sku":"plum"}`) is none
-  expect play.callers.all(caller => caller is none)
+  expect play.history.timeline.is_empty()
 }

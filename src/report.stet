@@ -43,19 +43,19 @@ pub fn build(session: Session) -> Report {
     and result.fault_count == session.fault_count + session.unread_clients.size
 
   // It lists each expectation that no call used, and no other, in the script's order.
-  spec uncalled =
-    range_list(0, session.play.callers.size).filter(index => session.play.callers[index] is none)
+  spec uncalled = range_list(0, session.play.script.expectations.size)
+    .filter(index => not session.play.history.has(:called(index)))
   claim result.missing.size == uncalled.size and every at, index in uncalled {
     describes_call(result.missing[at], session.play.script.expectations[index])
   }
 
   // The same goes for replies that didn't leave.
-  spec unanswered =
-    range_list(0, session.play.callers.size).filter(index => lacks_reply(session.play, index))
+  spec unanswered = range_list(0, session.play.script.expectations.size)
+    .filter(index => lacks_reply(session.play, index))
   claim result.unsent.size == unanswered.size
     and every at, index in unanswered { describes_reply(result.unsent[at], session.play, index) }
 
-  claim session.play.script.names.are_names_of(result.timeline, session.play.history.keys())
+  claim session.play.script.names.are_names_of(result.timeline, session.play.history.timeline.value)
 
   play = session.play
   missing = missing_calls(play)
@@ -74,19 +74,19 @@ pub fn build(session: Session) -> Report {
     surprises: session.surprises.map(call => explain(play, call.value)),
     fault_count,
     faults: session.final_faults(),
-    timeline: play.history.map(event => play.script.names.name(event)),
+    timeline: play.history.timeline.map(event => play.script.names.name(event)),
   }
 }
 
 spec fn is_played_out(play: Play) -> Bool {
   every index, expectation in play.script.expectations {
-    play.callers[index] is not none
+    play.history.has(:called(index))
       and (expectation.reply is :no_reply or play.history.has(:replied(index)))
   }
 }
 
 spec fn lacks_reply(play: Play, index: Int) -> Bool {
-  if play.callers[index] is none or play.history.has(:replied(index)) { return false }
+  if not play.history.has(:called(index)) or play.history.has(:replied(index)) { return false }
   play.script.expectations[index].reply is :result(_) | :error(_)
 }
 
@@ -99,22 +99,24 @@ spec fn describes_call(entry: MissingCall, expectation: Expectation) -> Bool {
 spec fn describes_reply(entry: UnsentReply, play: Play, index: Int) -> Bool {
   entry.name == play.script.expectations[index].name
     and play.are_unmet(entry.waiting_for, play.script.expectations[index].hold_until)
-    and entry.disconnected == play.history.has(:disconnected(index))
+    and entry.disconnected == play.is_abandoned[index]
 }
 
 fn missing_calls(play: Play) -> List<Int> {
-  indexes(play).filter(index => play.callers[index] is none)
+  indexes(play).filter(index => not play.history.has(:called(index)))
 }
 
 fn unsent_replies(play: Play) -> List<Int> {
   indexes(play).filter(
-    index => play.callers[index] is not none
+    index => play.history.has(:called(index))
       and play.script.expectations[index].reply is not :no_reply
       and not play.history.has(:replied(index))
   )
 }
 
-fn indexes(play: Play) -> List<Int> { List.filled_by(play.callers.size, index => index) }
+fn indexes(play: Play) -> List<Int> {
+  List.filled_by(play.script.expectations.size, index => index)
+}
 
 fn describe_missing(play: Play, index: Int) -> MissingCall {
   claim describes_call(result, play.script.expectations[index])
@@ -130,7 +132,7 @@ fn describe_unsent(play: Play, index: Int) -> UnsentReply {
   UnsentReply {
     name: expectation.name,
     waiting_for: play.still_to_happen(expectation.hold_until),
-    disconnected: play.history.has(:disconnected(index)),
+    disconnected: play.is_abandoned[index],
   }
 }
 

@@ -1,6 +1,8 @@
 // A test's session: the run of its script, and a record of where its clients departed from it.
 import json { RawJson, Tree }
-import ./play { Caller, Play }
+import shared_state { Visitor }
+import ./history { adds_only }
+import ./play { Play }
 import ./script { Script }
 import ./surprise { Surprise }
 
@@ -37,6 +39,11 @@ pub fn Session.new(name: Str, take script: Script) -> Session {
   Session { name, play: Play.new(script) }
 }
 
+pub fn Session.visit_tables(edit self, edit visitor: Visitor) { @play.visit_tables(edit visitor) }
+
+// A client chooses its own ids, so a call is known by its connection too.
+pub data Caller { client: Int, id: Int }
+
 pub type Outcome = expected(index: Int) | surprising(Surprise)
 
 // `has_room` says whether the process has the memory to keep another surprise.
@@ -50,11 +57,9 @@ pub fn Session.take_call(
   // Every call either uses up one expectation, or uses none and is counted as a surprise.
   claim match result {
     :expected(used) => @surprise_count == old @surprise_count
-      and every index, now in @play.callers {
-        now == if index == used { caller } else { (old @play.callers)[index] }
-      }
-    :surprising(_) =>
-      @surprise_count == old @surprise_count + 1 and @play.callers == old @play.callers
+      and adds_only(old @play.history, @play.history, :called(used))
+      and @play.changes_only(old @play, caller.client, used, play.Share { calls: 1 })
+    :surprising(_) => @surprise_count == old @surprise_count + 1 and identical(@play, old @play)
   }
 
   // A well-typed call is a surprise only if there's no match for it.
@@ -68,7 +73,7 @@ pub fn Session.take_call(
   }
 
   type_error = surprise.type_error(@play.script.value, method, args)
-  if type_error is none and @play.call(caller, method, args) is some(index) {
+  if type_error is none and @play.call(caller.client, method, args) is some(index) {
     return :expected(index)
   }
 
@@ -119,9 +124,7 @@ spec fn removes_only(before: Set<Int>, after: Set<Int>, client: Int) -> Bool {
 pub fn Session.leave(edit self, client: Int, fault: Str?) {
   claim removes_only(old @unread_clients.value, @unread_clients.value, client)
   claim @fault_count == old @fault_count + if fault is none { 0 } else { 1 }
-  claim every index, caller in @play.callers {
-    if caller?.client == client { @play.history.has(:disconnected(index)) }
-  }
+  claim @play.has_disconnected(old @play, client)
 
   @play.disconnect(client)
   _ = @unread_clients.edit_value(clients => clients.swap_remove(client))

@@ -34,7 +34,7 @@ spec fn others_are_same(now: Table<Id, Session>, before: Table<Id, Session>, id:
 }
 
 fn State.visit_tables(edit self, edit visitor: Visitor) {
-  @sessions.visit(edit visitor)
+  @sessions.visit_with_rows(edit visitor, Session.visit_tables)
   @sessions_by_name.visit(edit visitor)
   @sessions_by_client.visit(edit visitor)
 }
@@ -107,10 +107,15 @@ fn State.change_session<R: Owned>(
   id: Id,
   apply: fn(edit Session) -> R,
 ) -> R? {
-  // Each client that's owed a reply is woken, and so is the test.
-  claim if @sessions.get(id) is some(changed) {
+  // The test is woken, and so is each client that's owed a reply which this change released. Any
+  // other reply is due from its call on, and its client looks for it before it waits.
+  claim if (old @sessions).get(id) is some(before) and @sessions.get(id) is some(changed) {
     wake(_, id) called and every client: Int {
-      if changed.play.owes_reply_to(client) { wake(_, client) called }
+      every index: Int {
+        if changed.play.owes(client, index) and before.play.is_released.get(index) != true {
+          wake(_, client) called
+        }
+      }
     }
   }
 
@@ -118,8 +123,12 @@ fn State.change_session<R: Owned>(
   claim others_are_same(@sessions, old @sessions, id)
 
   edit session = @sessions.get_to_edit(id) else return none
+  was_released = session.play.is_released
   outcome = apply(edit session)
-  for client in session.play.clients_with_replies_due() { wake(edit tx, client) }
+  if session.play.is_released != was_released {
+    for client in session.play.clients_with_replies_due() { wake(edit tx, client) }
+  }
+
   wake(edit tx, id)
   outcome
 }

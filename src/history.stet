@@ -1,0 +1,62 @@
+// How often each event has happened in a run. Every change to a session copies this, so it keeps
+// nothing for each call.
+import ./event { Event }
+
+// How many of an expectation's calls each thing has happened to.
+data Tally { called: Size = 0, replied: Size = 0, canceled: Size = 0, disconnected: Size = 0 }
+
+pub type History {
+  tallies: List<Tally>,
+  signals: List<Size>,
+  // The first of each event, in order.
+  pub readonly timeline: Frozen<List<Event>> = Frozen.of(List<Event>()),
+}
+
+pub fn History.new(expectation_count: Size, signal_count: Size) -> History {
+  claim result.timeline.is_empty() and every event: Event { result.count(event) == 0 }
+
+  History {
+    tallies: List.filled(expectation_count, Tally {}),
+    signals: List<Size>.filled(signal_count, 0),
+  }
+}
+
+// An event that the script doesn't have has never happened.
+pub fn History.count(self, event: Event) -> Size {
+  match event {
+    :called(index) => @tallies.get(index)?.called else 0
+    :replied(index) => @tallies.get(index)?.replied else 0
+    :canceled(index) => @tallies.get(index)?.canceled else 0
+    :disconnected(index) => @tallies.get(index)?.disconnected else 0
+    :signal(index) => @signals.get(index) else 0
+  }
+}
+
+pub fn History.has(self, event: Event) -> Bool { @count(event) > 0 }
+
+pub fn History.has_all(self, events: [Event]) -> Bool { events.all(event => @has(event)) }
+
+pub spec fn adds_only(before: History, after: History, added: Event) -> Bool {
+  every event: Event {
+    after.count(event) == before.count(event) + Int(event == added)
+  }
+}
+
+// Returns whether the timeline grew.
+pub fn History.add(edit self, event: Event) -> Bool {
+  claim adds_only(old self, self, event)
+  claim result == (@count(event) == 1)
+  claim @timeline.value == if result { old @timeline.value + [event] } else { old @timeline.value }
+
+  match event {
+    :called(index) => @tallies[index].called += 1
+    :replied(index) => @tallies[index].replied += 1
+    :canceled(index) => @tallies[index].canceled += 1
+    :disconnected(index) => @tallies[index].disconnected += 1
+    :signal(index) => @signals[index] += 1
+  }
+
+  if @count(event) > 1 { return false }
+  @timeline.edit_value(timeline => timeline.push(event))
+  true
+}
