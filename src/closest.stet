@@ -9,7 +9,7 @@ const max_typos = 3
 pub data Closest {
   name: Text,
   method: Text,
-  used: Bool,  // whether another call used it up
+  used: Bool,  // whether other calls used it up
   difference_count: Int,
   differences: List<Difference>,
 }
@@ -31,8 +31,8 @@ pub fn find(play: Play, method: Str, args: Tree) -> Closest? {
   }
 }
 
-// The method counts most, and then the arguments. In a tie, a call that never came is the likelier
-// one to have been meant, and so is one that agrees on more.
+// The method counts most, and then the arguments. In a tie, one that could still take a call is
+// likelier to have been meant, and so is one that agrees on more.
 fn distance(play: Play, index: Int, method: Str, args: Tree) -> (Int, Int, Bool, Int) {
   expectation = play.script.expectations[index]
   (

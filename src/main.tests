@@ -6,7 +6,8 @@ import tasks
 import server/scenarios { checkpoint, close, send_sigterm, wait, write_bytes }
 import ./model { Answer, Model, Request, Rule, Step }
 import ./model_calls { Args, Bit }
-import ./samples { held, priced, shop_json, tree, unanswered }
+import ./samples { held, priced, priced_with, shop_json, tree, unanswered }
+import ./script { Times }
 
 fn with_server(scenario: fn()) {
   scenarios.run(main, settings: ["--listen", "127.0.0.1:8090"], scenario)
@@ -542,15 +543,75 @@ test "a shutdown gives a test that's waiting only a few seconds" with scenarios 
   })
 }
 
+test "a heartbeat may come any number of times from its `min` up" with scenarios {
+  with_shop([priced_with("beat", `"times":{"min":2}`)], () => {
+    for id in 0..5 { expect send("client", call(id, "beat")) == [answer(id, 0)] }
+    report = finish()
+    expect report.at("passed").bool()
+    expect report.at("counts").json() == `[{"name":"beat","calls":5,"replies":5}]`
+    expect report.at("timeline").json() == `[{"called":"beat"},{"replied":"beat"}]`
+  })
+}
+
+test "an expectation with fewer calls than its `min` is missing" with scenarios {
+  with_shop([priced_with("beat", `"times":{"min":2}`)], () => {
+    expect send("client", call(1, "beat")) == [answer(1, 0)]
+    report = finish()
+    expect not report.at("passed").bool() and report.at("unsent").json() == "[]"
+    expect report.at("missing").json() == `[{"name":"beat","method":"price","args":{"sku":"beat"}}]`
+  })
+}
+
+test "clients that call at once get no more than `max` replies between them" with scenarios {
+  with_shop([priced_with("beat", `"times":{"min":2,"max":3}`)], () => {
+    for i in 0..4 { join("client-{i}") }
+    replies = simulate(only: [], () => tasks.map_index(4, i => send("client-{i}", call(1, "beat"))))
+    expect replies.count(lines => lines == [answer(1, 0)]) == 3
+    expect replies.count(lines => is_surprise(lines, "no_match")) == 1
+
+    closest = finish().at("surprises").item(0).at("closest").tree()
+    expect closest.at("name").text() == "beat" and closest.at("used").bool()
+  })
+}
+
+test "a reply that a close cuts off fails the run only if fewer than `min` left" with scenarios {
+  least = each(1, 2)
+  with_shop([priced_with("beat", `"times":{"min":` + "{least}}")], () => {
+    expect send("client", call(1, "beat")) == [answer(1, 0)]
+    socket = join_on_a_socket()
+    _ = Net.write(socket, call(1, "beat") + "\n")
+    Net.shutdown(socket)
+
+    report = finish()
+    expect report.at("passed").bool() == (least == 1)
+    expect report.at("counts").json() == `[{"name":"beat","calls":2,"replies":1}]`
+    expect report.at("unsent").json()
+      == if least == 1 { "[]" } else { `[{"name":"beat","waiting_for":[],"disconnected":true}]` }
+  })
+}
+
+test "replies that are due together leave in script order, and then in call order" with scenarios {
+  rest = `"times":{"min":0},"hold_until":[{"signal":"go"}]`
+  with_shop([priced_with("a", rest), priced_with("b", rest)], () => {
+    for (id, sku) in [(4, "b"), (3, "a"), (1, "b"), (2, "a")] {
+      expect send("client", call(id, sku)) == []
+    }
+
+    give_signal("go")
+    expect receive("client") == [3, 2, 4, 1].map(id => answer(id, 0))
+  })
+}
+
 fn rule_json(rules: [Rule], slot: Int) -> Text {
   rule = rules[slot]
-  json.object()
+  written = json.object()
     .put("name", "{slot}")
     .put("method", rule.method_name())
     .put("args", tree(rule.args.json()))
     .put("reply", tree(if rule.is_silent { `"none"` } else { "\{\"result\":{slot}}" }))
     .put("hold_until", tree(model.facts_json(model.conditions(rules, slot))))
-    .finish()
+  if rule.times is none { return written.finish() }
+  written.put("times", Times { min: rule.min(), max: rule.max() }).finish()
 }
 
 fn load_rules(connection: Str, session: Str, rules: [Rule]) -> List<Text> {
@@ -642,6 +703,12 @@ fn expect_report(report: json.Tree, world: Model) {
   expect items_of(report.at("unsent")) == world.unsent()
   expect json.decode<List<model.Surprise>>(report.at("surprises").json()) == surprises
   expect report.at("surprise_count").int() == surprises.size
+  if world.counts().is_empty() {
+    expect report.get("counts") is none
+  } else {
+    expect items_of(report.at("counts")) == world.counts()
+  }
+
   expect report.at("fault_count").int() == world.fault_count
   expect report.at("passed").bool()
     == (world.missing().is_empty()
@@ -699,8 +766,10 @@ test "a client that does all that its script asks fares as in the model" (
 ) with scenarios {
   var steps = List<Step>()
   for slot in model.slots {
-    steps.push(:call(callers[slot], :fresh, :fitting(slot, rest)))
-    steps.push(:cancel(callers[slot], :recent(0)))
+    for turn in 0..max(rules[slot].min(), 1) {
+      caller = callers[(slot + turn) % 4]
+      steps.append([:call(caller, :fresh, :fitting(slot, rest)), :cancel(caller, :recent(0))])
+    }
   }
 
   steps.append([:signal(1), :signal(0), :reconnect(0)])

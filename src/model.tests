@@ -20,8 +20,25 @@ pub fn Fact.json(self) -> Text {
 
 pub fn facts_json(facts: [Fact]) -> Text { "[" + facts.map(fact => fact.json()).join(",") + "]" }
 
+// Its `max` is `spare` above its `min`, or above 1 if that's 0.
+pub data Times { min: Int where 0 <= it <= 2, spare: Bit? }
+
 // An expectation. Its name and its result are both its slot.
-pub data Rule { method: Bit, args: Args, is_silent: Bool, hold_until: Fact?, and_until: Fact? }
+pub data Rule {
+  method: Bit,
+  args: Args,
+  is_silent: Bool,
+  hold_until: Fact?,
+  and_until: Fact?,
+  times: Times?,
+}
+
+pub fn Rule.min(self) -> Int { @times?.min else 1 }
+
+pub fn Rule.max(self) -> Int? {
+  times = @times else return 1
+  max(times.min, 1) + try times.spare
+}
 
 pub fn Rule.method_name(self) -> Text { Method.all[@method].name }
 
@@ -71,6 +88,8 @@ data Call {
   args: Args,
   slot: Slot?,
   is_connected: Bool = true,
+  is_answered: Bool = false,
+  is_canceled: Bool = false,
 }
 
 pub type Model {
@@ -103,22 +122,24 @@ pub fn Model.apply(edit self, step: Step) -> List<Answer> {
     :call(client, id, request) => if @call(client, @id(id), request) is some(message) {
       answers.push(Answer { client, message })
     }
-    :cancel(client, id) => if @latest_slot(client, @id(id)) is some(slot) {
-      @facts.push_unique(:about(:canceled, slot))
-    }
+    :cancel(client, id) => if @latest(client, @id(id)) is some(at) { @calls[at].is_canceled = true }
     :signal(signal) => @facts.push_unique(:signaled(signal))
     :wait(_, _) => {}
     :reconnect(client) => @disconnect(client)
   }
 
-  while @release_one() is some(answer) { answers.push(answer) }
+  @note_facts()
+  while @release_one() is some(answer) {
+    answers.push(answer)
+    @note_facts()
+  }
+
   answers
 }
 
 // Returns what the client is told at once, apart from a scripted reply.
 fn Model.call(edit self, client: Int, id: Int, request: Request) -> Message? {
-  if @latest_slot(client, id) is some(earlier)
-      and not @has(if @rules[earlier].is_silent { :canceled } else { :replied }, earlier) {
+  if @latest(client, id) is some(at) and @is_open(@calls[at]) {
     @fault_count += 1
     @disconnect(client)
     return :refusal
@@ -127,52 +148,43 @@ fn Model.call(edit self, client: Int, id: Int, request: Request) -> Message? {
   (method, args) = @spell_out(request)
   slot = @choose(method, args)
   @calls.push(Call { client, id, method, args, slot })
-  @facts.push(:about(:called, slot else return :surprise(id)))
-  none
+  if slot is none { :surprise(id) } else { none }
 }
 
-fn Model.latest_slot(self, client: Int, id: Int) -> Slot? {
-  call =
-    try @calls.last_where(each => each.client == client and each.is_connected and each.id == id)
-  call.slot
+fn Model.latest(self, client: Int, id: Int) -> Int? {
+  @calls.find_last_where(each => each.client == client and each.is_connected and each.id == id)
+}
+
+fn Model.is_open(self, call: Call) -> Bool {
+  slot = call.slot else return false
+  if @rules[slot].is_silent { not call.is_canceled } else { not call.is_answered }
 }
 
 fn Model.disconnect(edit self, client: Int) {
   for edit call in @calls {
     if call.client == client { call.is_connected = false }
   }
-
-  for slot in slots {
-    if @caller(slot) is some(call) and call.client == client {
-      @facts.push_unique(:about(:disconnected, slot))
-    }
-  }
-}
-
-fn Model.caller(self, slot: Slot) -> Call? {
-  copy try @calls.first_where(call => call.slot == slot)
 }
 
 fn Model.choose(self, method: Method, args: Args) -> Slot? {
   if args.sku is none { return none }
-  for pins in reverse 0..=6 {
-    for slot in slots {
-      rule = @rules[slot]
-      fits = rule.method == Int(method) and differences(rule.args, args).is_empty()
-      if fits and rule.args.pins().size == pins and not @has(:called, slot) { return slot }
-    }
-  }
-
-  none
+  var best = slots.filter(
+    slot => @rules[slot].method == Int(method)
+      and differences(@rules[slot].args, args).is_empty()
+      and not @is_used_up(slot)
+  )
+  best = with_least(best, slot => -@rules[slot].args.pins().size)
+  best = with_least(best, slot => if @count(:called, slot) < @rules[slot].min() { 0 } else { 1 })
+  copy try best.first()
 }
 
-// Sends the first reply in the script that's due.
+// Sends the first reply in the script that's due, to its oldest call.
 fn Model.release_one(edit self) -> Answer? {
   for slot in slots {
-    call = @caller(slot) else continue
-    if @rules[slot].is_silent or not call.is_connected or @has(:replied, slot) { continue }
-    if @waiting_for(conditions(@rules, slot)).is_empty() {
-      @facts.push(:about(:replied, slot))
+    if @rules[slot].is_silent or not @waiting_for(conditions(@rules, slot)).is_empty() { continue }
+    for edit call in @calls {
+      if call.slot != slot or call.is_answered or not call.is_connected { continue }
+      call.is_answered = true
       return Answer { client: call.client, message: :result(call.id, slot) }
     }
   }
@@ -180,7 +192,27 @@ fn Model.release_one(edit self) -> Answer? {
   none
 }
 
-fn Model.has(self, kind: Kind, slot: Slot) -> Bool { @facts.has(:about(kind, slot)) }
+fn Model.count(self, kind: Kind, slot: Slot) -> Int {
+  @calls.count(
+    call => call.slot == slot and match kind {
+      :called => true
+      :replied => call.is_answered
+      :canceled => call.is_canceled
+      :disconnected => not call.is_connected
+    }
+  )
+}
+
+fn Model.is_used_up(self, slot: Slot) -> Bool { @rules[slot].max() == @count(:called, slot) }
+
+// Adds what has become true to the timeline.
+fn Model.note_facts(edit self) {
+  for slot in slots {
+    for kind in Kind.all {
+      if @count(kind, slot) > 0 { @facts.push_unique(:about(kind, slot)) }
+    }
+  }
+}
 
 pub fn Model.waiting_for(self, facts: [Fact]) -> List<Fact> {
   Set.of(facts).keys().filter(fact => not @facts.has(fact))
@@ -189,7 +221,7 @@ pub fn Model.waiting_for(self, facts: [Fact]) -> List<Fact> {
 // The JSON of each entry in a report's `missing`.
 pub fn Model.missing(self) -> List<Text> {
   slots
-    .filter(slot => not @has(:called, slot))
+    .filter(slot => @count(:called, slot) < @rules[slot].min())
     .map(
       slot => json.object()
         .put("name", "{slot}")
@@ -202,15 +234,33 @@ pub fn Model.missing(self) -> List<Text> {
 // The JSON of each entry in a report's `unsent`.
 pub fn Model.unsent(self) -> List<Text> {
   unsent = slots.filter(
-    slot => @has(:called, slot) and not @rules[slot].is_silent and not @has(:replied, slot)
+    slot => not @rules[slot].is_silent
+      and @calls.any(call => call.slot == slot and not call.is_answered)
+      and @count(:replied, slot) < @rules[slot].min()
   )
   unsent.map(
     slot => json.object()
       .put("name", "{slot}")
       .put("waiting_for", tree(facts_json(@waiting_for(conditions(@rules, slot)))))
-      .put("disconnected", @has(:disconnected, slot))
+      .put(
+        "disconnected",
+        @calls.any(call => call.slot == slot and not call.is_answered and not call.is_connected),
+      )
       .finish()
   )
+}
+
+// The JSON of each entry in a report's `counts`.
+pub fn Model.counts(self) -> List<Text> {
+  slots
+    .filter(slot => @rules[slot].times is not none)
+    .map(
+      slot => json.object()
+        .put("name", "{slot}")
+        .put("calls", @count(:called, slot))
+        .put("replies", @count(:replied, slot))
+        .finish()
+    )
 }
 
 // The parts of a report's surprise that the model knows.
@@ -252,14 +302,14 @@ fn Model.closest(self, call: Call) -> Closest {
   // Each measure in turn narrows the field.
   var best = with_least(slots, slot => call.method.edits[@rules[slot].method])
   best = with_least(best, slot => differences(@rules[slot].args, call.args).size)
-  best = with_least(best, slot => if @has(:called, slot) { 1 } else { 0 })
+  best = with_least(best, slot => if @is_used_up(slot) { 1 } else { 0 })
   best = with_least(best, slot => -@rules[slot].args.pins().size)
 
   found = differences(@rules[best[0]].args, call.args)
   Closest {
     name: "{best[0]}",
     method: @rules[best[0]].method_name(),
-    used: @has(:called, best[0]),
+    used: @is_used_up(best[0]),
     difference_count: found.size,
     differences: found,
   }

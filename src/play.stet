@@ -30,8 +30,10 @@ pub type Play {
 
   claim every client: Int { @callers.has(client) == @shares.has(client) }
 
-  // No expectation is used twice.
-  claim every index in 0..@script.expectations.size { @history.count(:called(index)) <= 1 }
+  // No expectation takes more calls than its `max`.
+  claim every index, expectation in @script.expectations {
+    if expectation.times.max is some(most) { @history.count(:called(index)) <= most }
+  }
 
   // No reply has left unless all of its conditions are met.
   claim every index, expectation in @script.expectations {
@@ -113,28 +115,33 @@ pub fn Play.call(edit self, client: Int, method: Str, args: Tree) -> Int? {
   index
 }
 
-pub fn Play.is_used_up(self, index: Int) -> Bool { @history.has(:called(index)) }
+pub fn Play.is_used_up(self, index: Int) -> Bool {
+  @script.expectations[index].times.max is some(most) and @history.count(:called(index)) >= most
+}
+
+pub fn Play.is_short(self, index: Int) -> Bool {
+  @history.count(:called(index)) < @script.expectations[index].times.min
+}
 
 pub fn Play.best_match(self, method: Str, args: Tree) -> Int? {
-  // A call goes unmatched only if no unused expectation accepts it.
+  // A call goes unmatched only if every expectation that accepts it is used up.
   claim if result is none {
     every index in 0..@script.expectations.size { not @is_candidate(index, method, args) }
   }
 
-  // Otherwise it gets the most specific one, and the first if there's a tie.
+  // Otherwise it gets the most specific one. In a tie, that's one that's short of its `min`, and
+  // then the first.
   claim if result is some(best) {
     0 <= best < @script.expectations.size
       and @is_candidate(best, method, args)
       and every other in 0..@script.expectations.size {
-        if @is_candidate(other, method, args) {
-          @pins(other) < @pins(best) or (@pins(other) == @pins(best) and best <= other)
-        }
+        if @is_candidate(other, method, args) { not @is_preferred(other, best) }
       }
   }
 
   var best: Int? = none
   for index, expectation in @script.expectations {
-    if best is some(found) and expectation.specificity <= @specificity(found) { continue }
+    if best is some(found) and not @outranks(index, found) { continue }
     if not @is_used_up(index) and expectation.accepts(method, args) { best = index }
   }
 
@@ -146,13 +153,20 @@ spec fn Play.is_candidate(self, index: Int, method: Str, args: Tree) -> Bool {
   not @is_used_up(index) and expectation.method == method and pattern.fits(expectation.args, args)
 }
 
+spec fn Play.is_preferred(self, index: Int, other: Int) -> Bool {
+  if @pins(index) != @pins(other) { return @pins(index) > @pins(other) }
+  lacks_calls = @history.count(:called(index)) < @script.expectations[index].times.min
+  other_lacks_calls = @history.count(:called(other)) < @script.expectations[other].times.min
+  if lacks_calls != other_lacks_calls { lacks_calls } else { index < other }
+}
+
 spec fn Play.pins(self, index: Int) -> Int {
   expectation = @script.expectations[index]
   method = @script.methods.get(expectation.method) else return 0
   pattern.record_pins(expectation.args, method.params)
 }
 
-// A catch-all never takes a call from a narrower expectation that's still unused, wherever they are
+// A catch-all never takes a call from a narrower expectation that could take it, wherever they are
 // in the script. `example` is any call that shows the other to be narrower.
 pub proof fn wider_never_wins(
   play: Play,
@@ -184,7 +198,10 @@ pub proof fn wider_never_wins(
   }
 }
 
-fn Play.specificity(self, index: Int) -> Int { @script.expectations[index].specificity }
+fn Play.outranks(self, index: Int, other: Int) -> Bool {
+  (own, others) = (@script.expectations[index].specificity, @script.expectations[other].specificity)
+  own > others or (own == others and @is_short(index) and not @is_short(other))
+}
 
 // A cancel doesn't stop the call's own reply, so that a script can send one that comes too late.
 pub fn Play.cancel(edit self, index: Int) {

@@ -36,3 +36,13 @@ test "a call doesn't match another method, or other arguments" {
   expect play.call_price(`{"sku":"plum"}`) is none
   expect play.history.timeline.is_empty()
 }
+
+test "a tie goes to one that's short of its `min`, but the more specific still wins" {
+  var play = Play.new(shop_script([
+    `{"name":"spare","method":"price","reply":"none","times":{"min":0}}`,
+    `{"name":"needed","method":"price","reply":"none","times":{"min":2}}`,
+    `{"name":"figs","method":"price","args":{"sku":"fig"},"reply":"none","times":{"min":0,"max":1}}`,
+  ]))
+
+  for expected in [2, 1, 1, 0, 0] { expect play.call_price(`{"sku":"fig"}`) == expected }
+}

@@ -15,11 +15,13 @@ pub data Report {
   surprises: List<ExplainedSurprise>,
   fault_count: Int,
   faults: List<Text>,
+  counts: List<Count>?,  // none if no expectation has `times`
   timeline: List<NamedEvent>,
 }
 
 pub data MissingCall { name: Text, method: Text, args: Tree }
 pub data UnsentReply { name: Text, waiting_for: List<NamedEvent>, disconnected: Bool }
+pub data Count { name: Text, calls: Int, replies: Int }
 
 pub data ExplainedSurprise {
   id: Int,
@@ -42,19 +44,20 @@ pub fn build(session: Session) -> Report {
   claim result.surprise_count == session.surprise_count
     and result.fault_count == session.fault_count + session.unread_clients.size
 
-  // It lists each expectation that no call used, and no other, in the script's order.
+  // It lists each expectation with fewer than `min` calls, and no other, in the script's order.
   spec uncalled = range_list(0, session.play.script.expectations.size)
-    .filter(index => not session.play.history.has(:called(index)))
+    .filter(index => lacks_calls(session.play, index))
   claim result.missing.size == uncalled.size and every at, index in uncalled {
     describes_call(result.missing[at], session.play.script.expectations[index])
   }
 
-  // The same goes for replies that didn't leave.
+  // The same goes for those with a reply that didn't leave, if fewer than `min` did.
   spec unanswered = range_list(0, session.play.script.expectations.size)
     .filter(index => lacks_reply(session.play, index))
   claim result.unsent.size == unanswered.size
     and every at, index in unanswered { describes_reply(result.unsent[at], session.play, index) }
 
+  claim are_counts_of(result.counts, session.play)
   claim session.play.script.names.are_names_of(result.timeline, session.play.history.timeline.value)
 
   play = session.play
@@ -74,20 +77,39 @@ pub fn build(session: Session) -> Report {
     surprises: session.surprises.map(call => explain(play, call.value)),
     fault_count,
     faults: session.final_faults(),
+    counts: counts(play),
     timeline: play.history.timeline.map(event => play.script.names.name(event)),
   }
 }
 
 spec fn is_played_out(play: Play) -> Bool {
   every index, expectation in play.script.expectations {
-    play.history.has(:called(index))
-      and (expectation.reply is :no_reply or play.history.has(:replied(index)))
+    play.history.count(:called(index)) >= expectation.times.min
+      and (expectation.reply is :no_reply
+        or play.history.count(:replied(index)) >= expectation.times.min)
   }
 }
 
+spec fn lacks_calls(play: Play, index: Int) -> Bool {
+  play.history.count(:called(index)) < play.script.expectations[index].times.min
+}
+
 spec fn lacks_reply(play: Play, index: Int) -> Bool {
-  if not play.history.has(:called(index)) or play.history.has(:replied(index)) { return false }
+  sent = play.history.count(:replied(index))
+  if sent >= play.history.count(:called(index)) { return false }
+  if sent >= play.script.expectations[index].times.min { return false }
   play.script.expectations[index].reply is :result(_) | :error(_)
+}
+
+spec fn are_counts_of(listed: List<Count>?, play: Play) -> Bool {
+  expectations = play.script.expectations
+  counted = range_list(0, expectations.size).filter(index => expectations[index].is_counted)
+  entries = listed else return counted.is_empty()
+  not counted.is_empty() and entries.size == counted.size and every at, index in counted {
+    entries[at].name == expectations[index].name
+      and entries[at].calls == play.history.count(:called(index))
+      and entries[at].replies == play.history.count(:replied(index))
+  }
 }
 
 spec fn describes_call(entry: MissingCall, expectation: Expectation) -> Bool {
@@ -102,16 +124,27 @@ spec fn describes_reply(entry: UnsentReply, play: Play, index: Int) -> Bool {
     and entry.disconnected == play.is_abandoned[index]
 }
 
-fn missing_calls(play: Play) -> List<Int> {
-  indexes(play).filter(index => not play.history.has(:called(index)))
+fn missing_calls(play: Play) -> List<Int> { indexes(play).filter(index => play.is_short(index)) }
+
+fn unsent_replies(play: Play) -> List<Int> { indexes(play).filter(index => is_unsent(play, index)) }
+
+// Replies beyond `min` are spare, so a close may cut them off.
+fn is_unsent(play: Play, index: Int) -> Bool {
+  expectation = play.script.expectations[index]
+  needed = min(play.history.count(:called(index)), expectation.times.min)
+  expectation.reply is not :no_reply and play.history.count(:replied(index)) < needed
 }
 
-fn unsent_replies(play: Play) -> List<Int> {
-  indexes(play).filter(
-    index => play.history.has(:called(index))
-      and play.script.expectations[index].reply is not :no_reply
-      and not play.history.has(:replied(index))
-  )
+fn counts(play: Play) -> List<Count>? {
+  claim are_counts_of(result, play)
+
+  counted = indexes(play).filter(index => play.script.expectations[index].is_counted)
+  if counted.is_empty() { return none }
+  counted.map(index => Count {
+    name: play.script.expectations[index].name,
+    calls: play.history.count(:called(index)),
+    replies: play.history.count(:replied(index)),
+  })
 }
 
 fn indexes(play: Play) -> List<Int> {

@@ -32,8 +32,12 @@ fn price_call(name: Str, rest: Str) -> Text {
 pub fn priced(name: Str, price: Int) -> Text { price_call(name, `"reply":{"result":` + "{price}}") }
 
 // Its price is 0.
+pub fn priced_with(name: Str, members: Str) -> Text {
+  price_call(name, `"reply":{"result":0},` + members)
+}
+
 pub fn held(name: Str, conditions: Str) -> Text {
-  price_call(name, `"reply":{"result":0},"hold_until":[` + conditions + "]")
+  priced_with(name, `"hold_until":[` + conditions + "]")
 }
 
 pub fn unanswered(name: Str) -> Text { price_call(name, `"reply":"none"`) }

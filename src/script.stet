@@ -10,6 +10,7 @@ import ./soundness
 
 const max_expectations = 1000
 const max_signals = 1000
+pub const max_calls = 100_000
 
 pub data Method { params: Fields, result: Type }
 
@@ -17,6 +18,12 @@ pub data CallError { code: Name, message: Text = "" }
 
 pub type Reply = result(Tree) | error(CallError) | no_reply
 pub Reply is Json { no_reply as "none" }
+
+// How many calls an expectation takes. Without `max` there's no upper bound.
+pub data Times { min: Int, max: Int? = none }
+pub Times is Json { null_is_none = false }
+
+const once = Times { min: 1, max: 1 }
 
 // A script as its test wrote it, which hasn't been checked yet.
 pub data Source {
@@ -33,7 +40,10 @@ pub data ExpectationSource {
   args: Tree? = none,
   reply: Reply,
   hold_until: List<NamedEvent> = [],
+  times: Times? = none,
 }
+
+pub ExpectationSource is Json { null_is_none = false }
 
 pub data Expectation {
   name: Name,
@@ -42,6 +52,8 @@ pub data Expectation {
   specificity: Int,
   reply: Reply,
   hold_until: List<Event>,  // All of these have to happen before the reply leaves.
+  times: Times,
+  is_counted: Bool,  // whether the script gave its `times`, so that the report has its counts
 }
 
 pub fn Expectation.accepts(self, method: Str, args: Tree) -> Bool {
@@ -56,6 +68,9 @@ pub type Script {
 }
   // No loaded script has replies that wait on each other in a circle.
   claim every indexes: List<Int> { not circle.is_circle(@expectations, indexes) }
+
+  // Every expectation can take a call.
+  claim every expectation in @expectations { expectation.times.max is not some(most) or most >= 1 }
 
   // An expectation's rank is the number of values that its pattern pins.
   claim every expectation in @expectations { is_ranked(expectation, @methods) }
@@ -128,7 +143,7 @@ proof fn has_the_written_circles(expectations: [Expectation], source: Source, in
 
 fn load_expectation(source: ExpectationSource, script: Source, names: Names) -> Expectation {
   proved require are_names_of(names, script)
-  claim if soundness.is_well_typed(source, script) and soundness.can_be_released(source, script) {
+  claim if soundness.is_sound(source, script) {
     succeeds
       and soundness.is_loaded_from(result, source, script)
       and is_ranked(result, script.methods)
@@ -150,6 +165,12 @@ fn load_expectation(source: ExpectationSource, script: Source, names: Names) -> 
     }
   }
 
+  times = source.times else once
+  most = times.max else max_calls
+  if not (0 <= times.min <= most and 1 <= most <= max_calls) {
+    fail invalid(source, "times must have 0 <= min <= max and 1 <= max <= {max_calls}")
+  }
+
   Expectation {
     name: source.name,
     method: source.method,
@@ -157,6 +178,8 @@ fn load_expectation(source: ExpectationSource, script: Source, names: Names) -> 
     specificity: pattern.specificity(args, method.params),
     reply: source.reply,
     hold_until: load_conditions(source, script, names),
+    times,
+    is_counted: source.times is not none,
   }
 }
 

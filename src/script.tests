@@ -1,4 +1,4 @@
-import ./samples { held, shop_script, unanswered }
+import ./samples { held, priced_with, shop_script, unanswered }
 
 fn problem(expectations: [Str]) -> Text {
   _ = shop_script(expectations) catch e { return "{e.code}: {e.message}" }
@@ -40,6 +40,22 @@ test "a condition has to be one that could be met" {
     == "bad_script: expectation a: it waits for b, which has no reply"
   expect problem([`{"name":"a","method":"price","reply":"none","hold_until":[{"called":"a"}]}`])
     == "bad_script: expectation a: there's no reply to hold"
+}
+
+test "`times` has to allow a call, and to be within the limit" {
+  for times in [`{"min":0}`, `{"min":0,"max":1}`, `{"min":100000}`, `{"min":100000,"max":100000}`] {
+    expect problem([priced_with("a", `"times":` + times)]) == "ok"
+  }
+
+  times = each(
+    `{"min":2,"max":1}`,
+    `{"min":0,"max":0}`,
+    `{"min":-1}`,
+    `{"min":100001}`,
+    `{"min":1,"max":100001}`,
+  )
+  expect problem([priced_with("a", `"times":` + times)])
+    == "bad_script: expectation a: times must have 0 <= min <= max and 1 <= max <= 100000"
 }
 
 fn after(name: Str, others: [Str]) -> Text {

@@ -54,7 +54,7 @@ pub fn Session.take_call(
   args: Tree,
   has_room: Bool,
 ) -> Outcome {
-  // Every call either uses up one expectation, or uses none and is counted as a surprise.
+  // Every call is either taken by one expectation, or by none and is counted as a surprise.
   claim match result {
     :expected(used) => @surprise_count == old @surprise_count
       and adds_only(old @play.history, @play.history, :called(used))

@@ -2,7 +2,7 @@
 // claims.
 import ./event { Event, NamedEvent }
 import ./schema
-import ./script { Expectation, ExpectationSource, Source }
+import ./script { Expectation, ExpectationSource, Source, Times }
 
 // Whether the event is the one that the test means by this condition.
 pub spec fn means(source: Source, written: NamedEvent, event: Event) -> Bool {
@@ -37,6 +37,8 @@ pub spec fn is_loaded_from(
     and loaded.method == written.method
     and identical(loaded.reply, written.reply)
     and has_same_conditions(source, written.hold_until, loaded.hold_until)
+    and loaded.times == (written.times else Times { min: 1, max: 1 })
+    and loaded.is_counted == (written.times is not none)
     and if written.args is some(args) {
       identical(loaded.args, args)
     } else {
@@ -48,9 +50,17 @@ pub spec fn is_loaded_from(
 pub spec fn is_well_formed(source: Source) -> Bool {
   event.are_distinct(source.expectations.map(each => each.name))
     and event.are_distinct(source.signals)
-    and every written in source.expectations {
-      is_well_typed(written, source) and can_be_released(written, source)
-    }
+    and every written in source.expectations { is_sound(written, source) }
+}
+
+pub spec fn is_sound(written: ExpectationSource, source: Source) -> Bool {
+  is_well_typed(written, source) and has_sound_times(written) and can_be_released(written, source)
+}
+
+spec fn has_sound_times(written: ExpectationSource) -> Bool {
+  times = written.times else return true
+  0 <= times.min <= 100_000
+    and if times.max is some(most) { times.min <= most and 1 <= most <= 100_000 }
 }
 
 pub spec fn is_well_typed(written: ExpectationSource, source: Source) -> Bool {
