@@ -1,6 +1,6 @@
 // Finds replies that wait on each other. Only a wait for another reply can be part of a circle,
 // since the other events are up to the client and the test.
-import ./event { Event }
+import ./event { Condition }
 import ./script { Expectation }
 
 // Each of these expectations waits for the reply of the next.
@@ -16,8 +16,8 @@ pub spec fn is_circle(expectations: [Expectation], circle: [Int]) -> Bool {
     and waits_for(expectations[circle[circle.size - 1]], circle[0])
 }
 
-spec fn waits_for(expectation: Expectation, other: Int) -> Bool {
-  expectation.hold_until.has(:replied(other))
+pub spec fn waits_for(expectation: Expectation, other: Int) -> Bool {
+  any condition in expectation.hold_until { condition.event == :replied(other) }
 }
 
 // Searches depth first, and gives each reply a turn once all that it waits for have theirs.
@@ -55,9 +55,9 @@ pub fn find(expectations: [Expectation]) -> List<Int>? {
   none
 }
 
-fn first_without_turn(conditions: [Event], turns: [Int]) -> Int? {
+fn first_without_turn(conditions: [Condition], turns: [Int]) -> Int? {
   for condition in conditions {
-    if condition is :replied(other) and turns[other] == 0 { return other }
+    if condition.event is :replied(other) and turns[other] == 0 { return other }
   }
 
   none
@@ -67,7 +67,7 @@ fn first_without_turn(conditions: [Event], turns: [Int]) -> Int? {
 spec fn is_schedule(expectations: [Expectation], turns: [Int]) -> Bool {
   turns.size == expectations.size and every index, expectation in expectations {
     every condition in expectation.hold_until {
-      if turns[index] > 0 and condition is :replied(other) {
+      if turns[index] > 0 and condition.event is :replied(other) {
         0 <= other < turns.size and 0 < turns[other] < turns[index]
       }
     }

@@ -1,6 +1,6 @@
 // How often each event has happened in a run. Every change to a session copies this, so it keeps
 // nothing for each call.
-import ./event { Event }
+import ./event { Condition, Event }
 
 // How many of an expectation's calls each thing has happened to.
 data Tally { called: Size = 0, replied: Size = 0, canceled: Size = 0, disconnected: Size = 0 }
@@ -8,8 +8,8 @@ data Tally { called: Size = 0, replied: Size = 0, canceled: Size = 0, disconnect
 pub type History {
   tallies: List<Tally>,
   signals: List<Size>,
-  // The first of each event, in order.
-  pub readonly timeline: Frozen<List<Event>> = Frozen.of(List<Event>()),
+  // The first of each event and each higher count that the script names, in order.
+  pub readonly timeline: Frozen<List<Condition>> = Frozen.of(List<Condition>()),
 }
 
 pub fn History.new(expectation_count: Size, signal_count: Size) -> History {
@@ -32,9 +32,15 @@ pub fn History.count(self, event: Event) -> Size {
   }
 }
 
-pub fn History.has(self, event: Event) -> Bool { @count(event) > 0 }
+pub fn History.meets(self, condition: Condition) -> Bool {
+  @count(condition.event) >= condition.count
+}
 
-pub fn History.has_all(self, events: [Event]) -> Bool { events.all(event => @has(event)) }
+pub fn History.meets_all(self, conditions: [Condition]) -> Bool {
+  conditions.all(condition => @meets(condition))
+}
+
+fn History.reached(self, event: Event) -> Condition { Condition { event, count: @count(event) } }
 
 pub spec fn adds_only(before: History, after: History, added: Event) -> Bool {
   every event: Event {
@@ -42,11 +48,12 @@ pub spec fn adds_only(before: History, after: History, added: Event) -> Bool {
   }
 }
 
-// Returns whether the timeline grew.
-pub fn History.add(edit self, event: Event) -> Bool {
+// Returns whether the timeline grew. `named` is the script's conditions.
+pub fn History.add(edit self, event: Event, named: Set<Condition>) -> Bool {
   claim adds_only(old self, self, event)
-  claim result == (@count(event) == 1)
-  claim @timeline.value == if result { old @timeline.value + [event] } else { old @timeline.value }
+  claim result == (@count(event) == 1 or named.has(@reached(event)))
+  claim @timeline.value
+    == if result { old @timeline.value + [@reached(event)] } else { old @timeline.value }
 
   match event {
     :called(index) => @tallies[index].called += 1
@@ -56,7 +63,8 @@ pub fn History.add(edit self, event: Event) -> Bool {
     :signal(index) => @signals[index] += 1
   }
 
-  if @count(event) > 1 { return false }
-  @timeline.edit_value(timeline => timeline.push(event))
+  reached = @reached(event)
+  if reached.count > 1 and not named.has(reached) { return false }
+  @timeline.edit_value(timeline => timeline.push(reached))
   true
 }

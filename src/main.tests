@@ -602,6 +602,60 @@ test "replies that are due together leave in script order, and then in call orde
   })
 }
 
+fn batch() -> Text {
+  priced_with("batch", `"times":{"min":3,"max":3},"hold_until":[{"called":"batch","count":3}]`)
+}
+
+test "a batch is held until its last call, and the timeline has the count" with scenarios {
+  with_shop([batch()], () => {
+    for id in [7, 5] { expect send("client", call(id, "batch")) == [] }
+    expect send("client", call(6, "batch")) == [7, 5, 6].map(id => answer(id, 0))
+
+    report = finish()
+    expect report.at("passed").bool()
+    expect report.at("timeline").json()
+      == `[{"called":"batch"},{"called":"batch","count":3},{"replied":"batch"}]`
+  })
+}
+
+test "a batch that's short is missing, and is unsent once" with scenarios {
+  with_shop([batch()], () => {
+    for id in [7, 5] { expect send("client", call(id, "batch")) == [] }
+    report = finish()
+    expect report.at("missing").items().map(each => each.at("name").text()) == ["batch"]
+    expect report.at("unsent").json()
+      == `[{"name":"batch","waiting_for":[{"called":"batch","count":3}],"disconnected":false}]`
+  })
+}
+
+test "a test can wait for a count of calls, up to their `max`" with scenarios {
+  with_shop([batch()], () => {
+    for id in [7, 5] { expect send("client", call(id, "batch")) == [] }
+    expect wait_until(`{"count":1,"canceled":"batch"},{"canceled":"batch"}`, 0)
+      == [`{"type":"waited","waiting_for":[{"canceled":"batch"}]}`]
+
+    expect wait_until(`{"disconnected":"batch","count":2}`, 600_000) == []
+    close("client")
+    expect receive("test") == [`{"type":"waited","waiting_for":[]}`]
+    expect is_refusal(wait_until(`{"called":"batch","count":` + "{each(0, 4)}}", 0), "bad_message")
+  })
+}
+
+test "a condition is one event, and a signal has no count" with scenarios {
+  with_server(() => {
+    condition = each(
+      `{}`,
+      `{"count":1}`,
+      `{"called":"a","canceled":"a"}`,
+      `{"called":"a","replied":null}`,
+      `{"called":"a","cuont":1}`,
+      `{"called":"a","count":null}`,
+      `{"signal":"go","count":1}`,
+    )
+    expect is_refusal(load("test", "shop", [held("a", condition)]), "bad_message")
+  })
+}
+
 fn rule_json(rules: [Rule], slot: Int) -> Text {
   rule = rules[slot]
   written = json.object()
@@ -635,7 +689,7 @@ fn call_json(world: Model, id: Int, request: Request) -> Text {
 }
 
 // Returns what the two clients are sent as a result.
-fn take_step(step: Step, world: Model) -> List<Answer> {
+fn take_step(step: Step, rules: [Rule], world: Model) -> List<Answer> {
   var lines = [List<Text>(), List<Text>()]
   match step {
     :call(client, id, request) =>
@@ -643,8 +697,9 @@ fn take_step(step: Step, world: Model) -> List<Answer> {
     :cancel(client, id) => lines[client] = send("client-{client}", cancel(world.id(id)))
     :signal(signal) => give_signal("{signal}")
     :wait(first, second) => {
-      waiting_for = model.facts_json(world.waiting_for([first, second]))
-      expect wait_until("{first.json()},{second.json()}", 0)
+      facts = [first, second].map(fact => model.within_max(rules, fact))
+      waiting_for = model.facts_json(world.waiting_for(facts))
+      expect wait_until(facts.map(fact => fact.json()).join(","), 0)
         == [`{"type":"waited","waiting_for":` + waiting_for + "}"]
     }
     :reconnect(client) => {
@@ -688,8 +743,8 @@ fn expect_timeline(timeline: [Text], rules: [Rule], world: Model, races: [(Int, 
     (from, to) = races.first_where(((from, to)) => from <= at < to) else (at, at + 1)
     position = timeline.find(fact.json()) else panic("the timeline lacks {fact.json()}")
     expect from <= position < to
-    if fact is :about(:replied, slot) {
-      conditions = model.conditions(rules, slot) + [:about(:called, slot)]
+    if fact is :about(:replied, slot, _) {
+      conditions = model.conditions(rules, slot) + [:about(:called, slot, 1)]
       expect conditions.all(condition => timeline[..position].has(condition.json()))
     }
   }
@@ -731,7 +786,7 @@ fn expect_as_in_model(rules: [Rule], steps: [Step]) {
 
     var world = Model.new(rules), races = List<(Int, Int)>()
     for step in steps {
-      answers = take_step(step, world)
+      answers = take_step(step, rules, world)
       start = world.facts.size
       expected = world.apply(step)
       if expected.all(each => each.client == expected[0].client) {
@@ -808,7 +863,7 @@ test "all that a client sent before it hung up counts" (
     simulate(only: [], () => {
       report = finish()
       expect items_of(report.at("timeline")).filter(event => not event.contains("replied"))
-        == world.facts.filter(fact => fact is not :about(:replied, _)).map(fact => fact.json())
+        == world.facts.filter(fact => fact is not :about(:replied, _, _)).map(fact => fact.json())
       expect json.decode<List<model.Surprise>>(report.at("surprises").json()) == world.surprises()
       expect report.at("fault_count").int() == if is_mid_line { 1 } else { 0 }
     })

@@ -9,11 +9,13 @@ pub type Slot = Int where 0 <= it <= 3
 pub const slots: List<Slot> = [0, 1, 2, 3]
 
 pub type Kind = called | replied | canceled | disconnected
-pub type Fact = about(Kind, Slot) | signaled(Bit)
+pub type Count = Int where 1 <= it <= 3
+pub type Fact = about(Kind, Slot, Count) | signaled(Bit)
 
 pub fn Fact.json(self) -> Text {
   match self {
-    :about(kind, slot) => "\{\"{kind}\":\"{slot}\"}"
+    :about(kind, slot, 1) => "\{\"{kind}\":\"{slot}\"}"
+    :about(kind, slot, count) => "\{\"{kind}\":\"{slot}\",\"count\":{count}}"
     :signaled(signal) => "\{\"signal\":\"{signal}\"}"
   }
 }
@@ -57,7 +59,13 @@ pub type Step =
 
 pub fn conditions(rules: [Rule], slot: Int) -> List<Fact> {
   if rules[slot].is_silent { return [] }
-  [rules[slot].hold_until, rules[slot].and_until].filter_map(fact => fact)
+  [rules[slot].hold_until, rules[slot].and_until].filter_map(fact => within_max(rules, try fact))
+}
+
+// Lowers a count that's too high, or few scripts would load. script.tests tries those.
+pub fn within_max(rules: [Rule], fact: Fact) -> Fact {
+  :about(kind, slot, count) = fact else return fact
+  :about(kind, slot, min(count, rules[slot].max() else count))
 }
 
 // Whether every held reply could leave, if the client and the test did all that they can.
@@ -65,8 +73,8 @@ pub fn can_finish(rules: [Rule]) -> Bool {
   var sent = Set<Int>()
   for _round in rules {
     for slot, rule in rules {
-      is_stuck =
-        conditions(rules, slot).any(fact => fact is :about(:replied, other) and not sent.has(other))
+      is_stuck = conditions(rules, slot)
+        .any(fact => fact is :about(:replied, other, _) and not sent.has(other))
       if not rule.is_silent and not is_stuck { sent.add(slot) }
     }
   }
@@ -77,7 +85,8 @@ pub fn can_finish(rules: [Rule]) -> Bool {
 // Whether a reply is held for one that the script never sends.
 pub fn waits_for_silence(rules: [Rule]) -> Bool {
   any slot in 0..rules.size {
-    conditions(rules, slot).any(fact => fact is :about(:replied, other) and rules[other].is_silent)
+    conditions(rules, slot)
+      .any(fact => fact is :about(:replied, other, _) and rules[other].is_silent)
   }
 }
 
@@ -205,17 +214,25 @@ fn Model.count(self, kind: Kind, slot: Slot) -> Int {
 
 fn Model.is_used_up(self, slot: Slot) -> Bool { @rules[slot].max() == @count(:called, slot) }
 
+fn Model.is_met(self, fact: Fact) -> Bool {
+  if fact is :about(kind, slot, count) { @count(kind, slot) >= count } else { @facts.has(fact) }
+}
+
 // Adds what has become true to the timeline.
 fn Model.note_facts(edit self) {
   for slot in slots {
     for kind in Kind.all {
-      if @count(kind, slot) > 0 { @facts.push_unique(:about(kind, slot)) }
+      for count in 1..=3 {
+        fact = Fact.about(kind, slot, count)
+        is_shown = count == 1 or slots.any(other => conditions(@rules, other).has(fact))
+        if is_shown and @is_met(fact) { @facts.push_unique(fact) }
+      }
     }
   }
 }
 
 pub fn Model.waiting_for(self, facts: [Fact]) -> List<Fact> {
-  Set.of(facts).keys().filter(fact => not @facts.has(fact))
+  Set.of(facts).keys().filter(fact => not @is_met(fact))
 }
 
 // The JSON of each entry in a report's `missing`.

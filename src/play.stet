@@ -1,7 +1,7 @@
 // One run of a script: which expectations have taken calls, and which replies are due.
 import json { Tree }
 import shared_state { Table, Visitor }
-import ./event { Event, NamedEvent }
+import ./event { Condition, Event, NamedCondition }
 import ./history { History, adds_only }
 import ./pattern
 import ./schema
@@ -25,10 +25,17 @@ pub type Play {
 }
   claim @is_released.size == @script.expectations.size
     and every index, expectation in @script.expectations {
-      @is_released[index] == @history.has_all(expectation.hold_until)
+      @is_released[index] == @history.meets_all(expectation.hold_until)
     }
 
   claim every client: Int { @callers.has(client) == @shares.has(client) }
+
+  // The timeline has each event's first count, and the others that the script names, once they're
+  // met.
+  claim every condition: Condition {
+    @history.timeline.has(condition)
+      == (@history.meets(condition) and (condition.count == 1 or @script.conditions.has(condition)))
+  }
 
   // No expectation takes more calls than its `max`.
   claim every index, expectation in @script.expectations {
@@ -37,7 +44,7 @@ pub type Play {
 
   // No reply has left unless all of its conditions are met.
   claim every index, expectation in @script.expectations {
-    if @history.has(:replied(index)) { @history.has_all(expectation.hold_until) }
+    if @history.count(:replied(index)) > 0 { @history.meets_all(expectation.hold_until) }
   }
 
   // What has happened is never forgotten, so a condition that's met stays met.
@@ -88,10 +95,10 @@ fn Play.record(edit self, event: Event) {
   proved require if event is :replied(index) { @is_released.get(index) == true }
   claim adds_only(old @history, @history, event)
 
-  if not @history.add(event) { return }
+  if not @history.add(event, @script.conditions) { return }
   for index, expectation in @script.expectations {
     if not @is_released[index] {
-      @is_released[index] = @history.has_all(expectation.hold_until)
+      @is_released[index] = @history.meets_all(expectation.hold_until)
     }
   }
 }
@@ -246,7 +253,7 @@ pub spec fn Play.owes(self, client: Int, index: Int) -> Bool {
   expectation = @script.expectations.get(index) else return false
   @share(client, index).replies < @share(client, index).calls
     and expectation.reply is not :no_reply
-    and @history.has_all(expectation.hold_until)
+    and @history.meets_all(expectation.hold_until)
 }
 
 // Whether a client with this share should be sent the expectation's reply now.
@@ -298,13 +305,13 @@ pub fn Play.record_reply(edit self, client: Int, index: Int) {
   @shares.at_to_edit(client)[index].replies += 1
 }
 
-// The names are those of the events that haven't happened, in the same order.
-pub spec fn Play.are_unmet(self, named: [NamedEvent], events: [Event]) -> Bool {
-  @script.names.are_names_of(named, events.filter(event => not @history.has(event)))
+// The names are those of the conditions that aren't met, in the same order.
+pub spec fn Play.are_unmet(self, named: [NamedCondition], conditions: [Condition]) -> Bool {
+  @script.names.are_names_of(named, conditions.filter(condition => not @history.meets(condition)))
 }
 
-pub fn Play.still_to_happen(self, events: [Event]) -> List<NamedEvent> {
-  claim @are_unmet(result, events)
+pub fn Play.still_to_happen(self, conditions: [Condition]) -> List<NamedCondition> {
+  claim @are_unmet(result, conditions)
 
-  events.filter(event => not @history.has(event)).map(event => @script.names.name(event))
+  conditions.filter(each => not @history.meets(each)).map(each => @script.names.name(each))
 }

@@ -1,6 +1,6 @@
 // The messages on the wire. Each is one line of JSON, whose member "type" says what it is.
 import json { Json, Tree }
-import ./event { NamedEvent }
+import ./event { NamedCondition }
 import ./name { Name }
 import ./refusal { Refusal }
 import ./report { Report }
@@ -22,7 +22,7 @@ pub type TestMessage = signal(Signal) | wait(Wait) | finish
 pub TestMessage is Json { tag = :member("type") }
 
 pub data Signal { name: Name }
-pub data Wait { until: List<NamedEvent>, timeout_ms: Int where it >= 0 }
+pub data Wait { until: List<NamedCondition>, timeout_ms: Int where it >= 0 }
 
 // What a client sends once it has joined.
 pub type ClientMessage = call(Call) | cancel(Cancel)
@@ -46,7 +46,7 @@ pub type Output =
 
 pub Output is Json { tag = :member("type") }
 
-pub data Waited { waiting_for: List<NamedEvent> }
+pub data Waited { waiting_for: List<NamedCondition> }
 pub data ResultReply { id: Int, value: Tree }
 pub data ErrorReply { id: Int, code: Text, message: Text }
 pub data SurpriseReply { id: Int, reason: surprise.Reason, message: Text }

@@ -1,7 +1,7 @@
 // The final report, which says how a run departed from its script.
 import json { RawJson, Tree }
 import ./closest { Closest }
-import ./event { NamedEvent }
+import ./event { NamedCondition }
 import ./play { Play }
 import ./script { Expectation }
 import ./session { Session, SurpriseCall }
@@ -16,11 +16,11 @@ pub data Report {
   fault_count: Int,
   faults: List<Text>,
   counts: List<Count>?,  // none if no expectation has `times`
-  timeline: List<NamedEvent>,
+  timeline: List<NamedCondition>,
 }
 
 pub data MissingCall { name: Text, method: Text, args: Tree }
-pub data UnsentReply { name: Text, waiting_for: List<NamedEvent>, disconnected: Bool }
+pub data UnsentReply { name: Text, waiting_for: List<NamedCondition>, disconnected: Bool }
 pub data Count { name: Text, calls: Int, replies: Int }
 
 pub data ExplainedSurprise {
@@ -78,7 +78,7 @@ pub fn build(session: Session) -> Report {
     fault_count,
     faults: session.final_faults(),
     counts: counts(play),
-    timeline: play.history.timeline.map(event => play.script.names.name(event)),
+    timeline: play.history.timeline.map(condition => play.script.names.name(condition)),
   }
 }
 

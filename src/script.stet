@@ -1,7 +1,7 @@
 // A test's script: how it's written, and the checks that it has to pass to be loaded.
 import json { Json, Tree }
 import ./circle
-import ./event { Event, NamedEvent, Names }
+import ./event { Condition, NameError, NamedCondition, Names }
 import ./name { Name }
 import ./pattern
 import ./refusal { Refusal }
@@ -25,6 +25,8 @@ pub Times is Json { null_is_none = false }
 
 const once = Times { min: 1, max: 1 }
 
+fn Times.highest_count(self) -> Int { min(@max else max_calls, max_calls) }
+
 // A script as its test wrote it, which hasn't been checked yet.
 pub data Source {
   methods: Map<Name, Method>,
@@ -39,7 +41,7 @@ pub data ExpectationSource {
   method: Name,
   args: Tree? = none,
   reply: Reply,
-  hold_until: List<NamedEvent> = [],
+  hold_until: List<NamedCondition> = [],
   times: Times? = none,
 }
 
@@ -51,7 +53,7 @@ pub data Expectation {
   args: Tree,  // a pattern, which the arguments of a call have to match
   specificity: Int,
   reply: Reply,
-  hold_until: List<Event>,  // All of these have to happen before the reply leaves.
+  hold_until: List<Condition>,  // All of these have to be met before the reply leaves.
   times: Times,
   is_counted: Bool,  // whether the script gave its `times`, so that the report has its counts
 }
@@ -65,7 +67,15 @@ pub type Script {
   pub readonly methods: Map<Name, Method>,
   pub readonly expectations: List<Expectation>,
   pub readonly names: Names,
+  pub readonly conditions: Set<Condition>,  // all those that it names
 }
+  claim every condition: Condition {
+    @conditions.has(condition)
+      == any expectation in @expectations { expectation.hold_until.has(condition) }
+  }
+
+  claim every condition in @conditions { condition.count >= 1 }
+
   // No loaded script has replies that wait on each other in a circle.
   claim every indexes: List<Int> { not circle.is_circle(@expectations, indexes) }
 
@@ -122,7 +132,25 @@ pub fn load(source: Source) -> Script fails Refusal {
     fail Refusal { code: :circle, message: "replies wait in a circle: {steps.join(" -> ")}" }
   }
 
-  Script { methods: source.methods, expectations, names }
+  conditions = Set.of(expectations.flat_map(expectation => expectation.hold_until))
+  Script { methods: source.methods, expectations, names, conditions }
+}
+
+// Reads a condition of a test's `wait`.
+pub fn Script.resolve(self, named: NamedCondition) -> Condition fails NameError {
+  claim if succeeds { @names.is_name_of(named, result) }
+
+  condition = @names.resolve(named)
+  check_count(named.count, condition.event.expectation().map(index => @expectations[index].times))
+  condition
+}
+
+// A signal has no `times`.
+fn check_count(count: Int, times: Times?) fails NameError {
+  highest = (times else once).highest_count()
+  if not (1 <= count <= highest) {
+    fail NameError { problem: "the count {count} must be from 1 to {highest}" }
+  }
 }
 
 proof fn has_the_written_circles(expectations: [Expectation], source: Source, indexes: [Int]) {
@@ -136,7 +164,7 @@ proof fn has_the_written_circles(expectations: [Expectation], source: Source, in
 
   prove every index, expectation in expectations {
     every other in 0..expectations.size {
-      expectation.hold_until.has(:replied(other)) == soundness.is_held_for(source, index, other)
+      circle.waits_for(expectation, other) == soundness.is_held_for(source, index, other)
     }
   }
 }
@@ -183,7 +211,7 @@ fn load_expectation(source: ExpectationSource, script: Source, names: Names) -> 
   }
 }
 
-fn load_conditions(source: ExpectationSource, script: Source, names: Names) -> List<Event> {
+fn load_conditions(source: ExpectationSource, script: Source, names: Names) -> List<Condition> {
   proved require are_names_of(names, script)
   claim if soundness.can_be_released(source, script) {
     succeeds and soundness.has_same_conditions(script, source.hold_until, result)
@@ -195,13 +223,15 @@ fn load_conditions(source: ExpectationSource, script: Source, names: Names) -> L
     fail invalid(source, "there's no reply to hold")
   }
 
-  var conditions = Set<Event>()
+  var conditions = Set<Condition>()
   for at, named in source.hold_until {
     invariant soundness.has_same_conditions(script, source.hold_until[..at], conditions.keys())
 
     condition = names.resolve(named) catch e { fail invalid(source, e.problem) }
     prove soundness.means(script, named, condition)
-    if condition is :replied(other) and script.expectations[other].reply is :no_reply {
+    times = condition.event.expectation().map(other => script.expectations[other].times else once)
+    check_count(named.count, times) catch e { fail invalid(source, e.problem) }
+    if condition.event is :replied(other) and script.expectations[other].reply is :no_reply {
       fail invalid(source, "it waits for {script.expectations[other].name}, which has no reply")
     }
 

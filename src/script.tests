@@ -58,6 +58,23 @@ test "`times` has to allow a call, and to be within the limit" {
     == "bad_script: expectation a: times must have 0 <= min <= max and 1 <= max <= 100000"
 }
 
+fn problem_with_count(count: Int, times: Str) -> Text {
+  other = if times.is_empty() { held("b", "") } else { priced_with("b", `"times":` + times) }
+  kind = each("called", "replied", "canceled", "disconnected")
+  problem([held("a", "\{\"{kind}\":\"b\",\"count\":{count}}"), other])
+}
+
+test "a count is from 1 to its expectation's `max`" {
+  (times, highest) = each(("", 1), (`{"min":0,"max":3}`, 3), (`{"min":0}`, 100_000))
+  count = each(-1, 0, 1, highest, highest + 1)
+  expect problem_with_count(count, times)
+    == if 1 <= count <= highest {
+      "ok"
+    } else {
+      "bad_script: expectation a: the count {count} must be from 1 to {highest}"
+    }
+}
+
 fn after(name: Str, others: [Str]) -> Text {
   held(name, others.map(other => `{"replied":"` + other + `"}`).join(","))
 }

@@ -1,12 +1,12 @@
 // What a script means as its test wrote it, by its names. These are the terms of `script.load`'s
 // claims.
-import ./event { Event, NamedEvent }
+import ./event { Condition, NamedCondition }
 import ./schema
 import ./script { Expectation, ExpectationSource, Source, Times }
 
-// Whether the event is the one that the test means by this condition.
-pub spec fn means(source: Source, written: NamedEvent, event: Event) -> Bool {
-  match (written, event) {
+// Whether the loaded condition is the one that the test means.
+pub spec fn means(source: Source, written: NamedCondition, loaded: Condition) -> Bool {
+  written.count == loaded.count and match (written.event, loaded.event) {
     (:called(name), :called(index))
       | (:replied(name), :replied(index))
       | (:canceled(name), :canceled(index))
@@ -19,12 +19,16 @@ pub spec fn means(source: Source, written: NamedEvent, event: Event) -> Bool {
 }
 
 // None of the written conditions is lost, and none is added.
-pub spec fn has_same_conditions(source: Source, written: [NamedEvent], loaded: [Event]) -> Bool {
+pub spec fn has_same_conditions(
+  source: Source,
+  written: [NamedCondition],
+  loaded: [Condition],
+) -> Bool {
   (every named in written {
-    any event in loaded { means(source, named, event) }
+    any condition in loaded { means(source, named, condition) }
   })
-    and every event in loaded {
-      any named in written { means(source, named, event) }
+    and every condition in loaded {
+      any named in written { means(source, named, condition) }
     }
 }
 
@@ -74,16 +78,21 @@ pub spec fn can_be_released(written: ExpectationSource, source: Source) -> Bool 
     and every condition in written.hold_until { can_be_met(condition, source) }
 }
 
-pub spec fn can_be_met(condition: NamedEvent, source: Source) -> Bool {
-  match condition {
+pub spec fn can_be_met(condition: NamedCondition, source: Source) -> Bool {
+  1 <= condition.count <= 100_000 and match condition.event {
     :called(name) | :canceled(name) | :disconnected(name) => any other in source.expectations {
-      other.name == name
+      other.name == name and can_take(other, condition.count)
     }
     :replied(name) => any other in source.expectations {
-      other.name == name and other.reply is not :no_reply
+      other.name == name and other.reply is not :no_reply and can_take(other, condition.count)
     }
-    :signal(name) => source.signals.has(name)
+    :signal(name) => source.signals.has(name) and condition.count == 1
   }
+}
+
+spec fn can_take(written: ExpectationSource, calls: Int) -> Bool {
+  times = written.times else return calls <= 1
+  times.max is not some(most) or calls <= most
 }
 
 // Each of these expectations is held for the reply of the next, and the last for the first's.
@@ -95,5 +104,7 @@ pub spec fn is_written_circle(source: Source, circle: [Int]) -> Bool {
 }
 
 pub spec fn is_held_for(source: Source, index: Int, other: Int) -> Bool {
-  source.expectations[index].hold_until.has(:replied(source.expectations[other].name))
+  any condition in source.expectations[index].hold_until {
+    condition.event == :replied(source.expectations[other].name)
+  }
 }

@@ -68,16 +68,18 @@ fn give_signal(id: Id, name: Str) -> Output {
 // A test needs this to know that the server has seen what its client sent on another connection.
 fn wait(edit connection: listener.Connection, id: Id, request: Wait) -> Output {
   script = state.read(id, session => session.play.script)
-  events = Set.of(request.until.map(event => script.names.resolve(event))).keys()
+  conditions = Set.of(request.until.map(named => script.resolve(named))).keys()
 
   connection.flush()
   ending = connection.wait_for(state.news_for(id), Duration.from_ms(request.timeout_ms), () => {
-    state.read(id, session => events.all(event => session.play.history.has(event))) catch _ { true }
+    state.read(id, session => session.play.history.meets_all(conditions)) catch _ { true }
   })
 
   if ending is :peer_closed { fail listener.EndReason.closed }
 
-  :waited(Waited { waiting_for: state.read(id, session => session.play.still_to_happen(events)) })
+  :waited(Waited {
+    waiting_for: state.read(id, session => session.play.still_to_happen(conditions)),
+  })
 }
 
 fn finish(edit connection: listener.Connection, id: Id) {
