@@ -1,7 +1,9 @@
 // Finds the expectation that a surprise was most likely meant for.
 import json { Tree }
+import ./event { NamedCondition }
 import ./pattern { Difference }
 import ./play { Play }
+import ./surprise { Early }
 
 // Method names that are more edits apart than this are all equally unrelated.
 const max_typos = 3
@@ -12,6 +14,7 @@ pub data Closest {
   used: Bool,  // whether other calls used it up
   difference_count: Int,
   differences: List<Difference>,
+  waiting_for: List<NamedCondition>? = none,  // only for a call that was too early
 }
 
 // Returns none if the script has no expectations.
@@ -20,7 +23,14 @@ pub fn find(play: Play, method: Str, args: Tree) -> Closest? {
 
   distances =
     List.filled_by(play.script.expectations.size, index => distance(play, index, method, args))
-  index = try distances.find_min_by(each => each)
+  describe(play, try distances.find_min_by(each => each), args)
+}
+
+pub fn of_early_call(play: Play, early: Early, args: Tree) -> Closest {
+  Closest { ..describe(play, early.index, args), waiting_for: early.waiting_for }
+}
+
+fn describe(play: Play, index: Int, args: Tree) -> Closest {
   expectation = play.script.expectations[index]
   Closest {
     name: expectation.name,

@@ -656,6 +656,81 @@ test "a condition is one event, and a signal has no count" with scenarios {
   })
 }
 
+// The first attempt at a payment fails, and a retry has to wait for that.
+fn payment(hold_until: Str) -> List<Text> {
+  same = `"method":"price","args":{"sku":"k"},`
+  [
+    `{"name":"first",`
+      + same
+      + `"reply":{"error":{"code":"busy"}},"hold_until":[`
+      + hold_until
+      + "]}",
+    `{"name":"retry",` + same + `"reply":{"result":1},"after":[{"replied":"first"}]}`,
+  ]
+}
+
+const busy = `{"type":"error","id":1,"code":"busy","message":""}`
+
+test "a retry that doesn't wait for the first reply is too early, and uses nothing" with scenarios {
+  script = payment(`{"signal":"go"}`)
+  with_shop([script[0], script[1]], () => {
+    expect send("client", call(1, "k")) == []
+    expect is_surprise(send("client", call(2, "k")), "too_early")
+    give_signal("go")
+    expect receive("client") == [busy]
+    expect send("client", call(3, "k")) == [answer(3, 1)]
+
+    report = finish()
+    expect not report.at("passed").bool() and report.get("counts") is none
+    expect report.at("missing").json() == "[]" and report.at("unsent").json() == "[]"
+    expect report.at("surprises").tree() == tree(`
+      [{
+        "id": 2, "method": "price", "args": {"sku": "k"},
+        "reason": "too_early", "message": "the expectation retry can't take the call yet",
+        "closest": {
+          "name": "retry", "method": "price", "used": true, "difference_count": 0,
+          "differences": [], "waiting_for": [{"replied": "first"}]
+        }
+      }]
+      `)
+  })
+}
+
+test "a poll is pending until a signal, then done once, and then pending again" with scenarios {
+  pending = `{"name":"pending","method":"price","reply":{"result":0},"times":{"min":0}}`
+  done = `{"name":"done","method":"price","reply":{"result":1},"after":[{"signal":"go"}]}`
+  with_shop([pending, done], () => {
+    for _ in 0..2 { expect send("client", call(1, "job")) == [answer(1, 0)] }
+    give_signal("go")
+    for price in [1, 0] { expect send("client", call(1, "job")) == [answer(1, price)] }
+
+    report = finish()
+    expect report.at("passed").bool()
+    expect report.at("counts").json() == `[{"name":"pending","calls":3,"replies":3}]`
+  })
+}
+
+test "long polls that are canceled count once each, and needn't be answered" with scenarios {
+  watch = priced_with("watch", `"times":{"min":0},"hold_until":[{"signal":"go"}]`)
+  with_shop([watch, priced_with("bye", `"after":[{"canceled":"watch","count":2}]`)], () => {
+    second = each(2, 1)
+    for line in [call(1, "watch"), call(2, "watch"), cancel(1), cancel(second)] {
+      expect send("client", line) == []
+    }
+
+    goodbye = send("client", call(3, "bye"))
+    report = finish()
+    expect report.at("unsent").json() == "[]"
+    expect report.at("counts").json() == `[{"name":"watch","calls":2,"replies":0}]`
+    if second == 2 {
+      expect goodbye == [answer(3, 0)] and report.at("passed").bool()
+    } else {
+      expect is_surprise(goodbye, "too_early")
+      expect report.at("missing").items().map(each => each.at("name").text()) == ["bye"]
+    }
+  })
+}
+
 fn rule_json(rules: [Rule], slot: Int) -> Text {
   rule = rules[slot]
   written = json.object()
@@ -664,6 +739,7 @@ fn rule_json(rules: [Rule], slot: Int) -> Text {
     .put("args", tree(rule.args.json()))
     .put("reply", tree(if rule.is_silent { `"none"` } else { "\{\"result\":{slot}}" }))
     .put("hold_until", tree(model.facts_json(model.conditions(rules, slot))))
+    .put("after", tree(model.facts_json(model.after(rules, slot))))
   if rule.times is none { return written.finish() }
   written.put("times", Times { min: rule.min(), max: rule.max() }).finish()
 }
@@ -743,6 +819,10 @@ fn expect_timeline(timeline: [Text], rules: [Rule], world: Model, races: [(Int, 
     (from, to) = races.first_where(((from, to)) => from <= at < to) else (at, at + 1)
     position = timeline.find(fact.json()) else panic("the timeline lacks {fact.json()}")
     expect from <= position < to
+    if fact is :about(:called, slot, _) {
+      expect model.after(rules, slot).all(condition => timeline[..position].has(condition.json()))
+    }
+
     if fact is :about(:replied, slot, _) {
       conditions = model.conditions(rules, slot) + [:about(:called, slot, 1)]
       expect conditions.all(condition => timeline[..position].has(condition.json()))
@@ -775,7 +855,7 @@ fn expect_report(report: json.Tree, world: Model) {
 fn expect_as_in_model(rules: [Rule], steps: [Step]) {
   with_server(() => {
     reply = load_rules("test", "shop", rules)
-    if not model.can_finish(rules) {
+    if model.waits_for_silence(rules) or not model.can_finish(rules) {
       expect is_refusal(reply, if model.waits_for_silence(rules) { "bad_script" } else { "circle" })
       return
     }
@@ -841,7 +921,7 @@ test "all that a client sent before it hung up counts" (
   only_stops_sending: Bool,
   is_mid_line: Bool,
 ) with scenarios {
-  unheld = rules.map(rule => Rule { ..rule, hold_until: none, and_until: none })
+  unheld = rules.map(rule => Rule { ..rule, hold_until: none, and_until: none, after: none })
   var world = Model.new(unheld), text = ""
   for id, (request, is_canceled) in calls {
     text.add(call_json(world, id, request) + "\n")

@@ -33,6 +33,7 @@ pub data Rule {
   hold_until: Fact?,
   and_until: Fact?,
   times: Times?,
+  after: Fact?,
 }
 
 pub fn Rule.min(self) -> Int { @times?.min else 1 }
@@ -62,6 +63,12 @@ pub fn conditions(rules: [Rule], slot: Int) -> List<Fact> {
   [rules[slot].hold_until, rules[slot].and_until].filter_map(fact => within_max(rules, try fact))
 }
 
+pub fn after(rules: [Rule], slot: Int) -> List<Fact> {
+  [rules[slot].after].filter_map(fact => within_max(rules, try fact))
+}
+
+fn named_by(rules: [Rule], slot: Int) -> List<Fact> { conditions(rules, slot) + after(rules, slot) }
+
 // Lowers a count that's too high, or few scripts would load. script.tests tries those.
 pub fn within_max(rules: [Rule], fact: Fact) -> Fact {
   :about(kind, slot, count) = fact else return fact
@@ -82,11 +89,10 @@ pub fn can_finish(rules: [Rule]) -> Bool {
   every slot, rule in rules { rule.is_silent or sent.has(slot) }
 }
 
-// Whether a reply is held for one that the script never sends.
+// Whether anything waits for a reply that the script never sends.
 pub fn waits_for_silence(rules: [Rule]) -> Bool {
   any slot in 0..rules.size {
-    conditions(rules, slot)
-      .any(fact => fact is :about(:replied, other, _) and rules[other].is_silent)
+    named_by(rules, slot).any(fact => fact is :about(:replied, other, _) and rules[other].is_silent)
   }
 }
 
@@ -96,6 +102,7 @@ data Call {
   method: Method,
   args: Args,
   slot: Slot?,
+  too_early_for: (Slot, List<Fact>)?,
   is_connected: Bool = true,
   is_answered: Bool = false,
   is_canceled: Bool = false,
@@ -155,8 +162,10 @@ fn Model.call(edit self, client: Int, id: Int, request: Request) -> Message? {
   }
 
   (method, args) = @spell_out(request)
-  slot = @choose(method, args)
-  @calls.push(Call { client, id, method, args, slot })
+  slot = @choose(slots.filter(each => after(@rules, each).all(fact => @is_met(fact))), method, args)
+  wanted: Slot? = if slot is none { @choose(slots, method, args) } else { none }
+  too_early_for = wanted.map(each => (each, @waiting_for(after(@rules, each))))
+  @calls.push(Call { client, id, method, args, slot, too_early_for })
   if slot is none { :surprise(id) } else { none }
 }
 
@@ -175,9 +184,9 @@ fn Model.disconnect(edit self, client: Int) {
   }
 }
 
-fn Model.choose(self, method: Method, args: Args) -> Slot? {
+fn Model.choose(self, among: [Slot], method: Method, args: Args) -> Slot? {
   if args.sku is none { return none }
-  var best = slots.filter(
+  var best = among.filter(
     slot => @rules[slot].method == Int(method)
       and differences(@rules[slot].args, args).is_empty()
       and not @is_used_up(slot)
@@ -224,7 +233,7 @@ fn Model.note_facts(edit self) {
     for kind in Kind.all {
       for count in 1..=3 {
         fact = Fact.about(kind, slot, count)
-        is_shown = count == 1 or slots.any(other => conditions(@rules, other).has(fact))
+        is_shown = count == 1 or slots.any(other => named_by(@rules, other).has(fact))
         if is_shown and @is_met(fact) { @facts.push_unique(fact) }
       }
     }
@@ -290,6 +299,7 @@ pub data Closest {
   used: Bool,
   difference_count: Int,
   differences: List<Difference>,
+  waiting_for: json.Tree?,
 }
 
 pub fn Model.surprises(self) -> List<Surprise> {
@@ -300,6 +310,8 @@ pub fn Model.surprises(self) -> List<Surprise> {
       "unknown_method"
     } else if call.args.sku is none {
       "bad_arguments"
+    } else if call.too_early_for is not none {
+      "too_early"
     } else {
       "no_match"
     }
@@ -321,6 +333,7 @@ fn Model.closest(self, call: Call) -> Closest {
   best = with_least(best, slot => differences(@rules[slot].args, call.args).size)
   best = with_least(best, slot => if @is_used_up(slot) { 1 } else { 0 })
   best = with_least(best, slot => -@rules[slot].args.pins().size)
+  if call.too_early_for is some((wanted, _)) { best = [wanted] }
 
   found = differences(@rules[best[0]].args, call.args)
   Closest {
@@ -329,6 +342,7 @@ fn Model.closest(self, call: Call) -> Closest {
     used: @is_used_up(best[0]),
     difference_count: found.size,
     differences: found,
+    waiting_for: call.too_early_for.map(((_, facts)) => tree(facts_json(facts))),
   }
 }
 

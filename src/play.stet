@@ -14,7 +14,8 @@ pub data Share { calls: Size = 0, replies: Size = 0 }
 pub type Play {
   pub readonly script: Frozen<Script>,
   pub readonly history: History,
-  // For each expectation, whether its `hold_until` is met.
+  // For each expectation, whether its `after` is met, and whether its `hold_until` is.
+  is_ready: List<Bool>,
   pub readonly is_released: List<Bool>,
   // For each expectation, whether a client has disconnected with a call of it unanswered.
   pub readonly is_abandoned: List<Bool>,
@@ -23,6 +24,11 @@ pub type Play {
   // The keys of `shares`, since a proof can't follow a Table's own.
   callers: Frozen<Set<Int>> = Frozen.of(Set<Int>()),
 }
+  claim @is_ready.size == @script.expectations.size
+    and every index, expectation in @script.expectations {
+      @is_ready[index] == @history.meets_all(expectation.after)
+    }
+
   claim @is_released.size == @script.expectations.size
     and every index, expectation in @script.expectations {
       @is_released[index] == @history.meets_all(expectation.hold_until)
@@ -40,6 +46,11 @@ pub type Play {
   // No expectation takes more calls than its `max`.
   claim every index, expectation in @script.expectations {
     if expectation.times.max is some(most) { @history.count(:called(index)) <= most }
+  }
+
+  // Nor has any taken a call unless its `after` is met.
+  claim every index, expectation in @script.expectations {
+    if @history.count(:called(index)) > 0 { @history.meets_all(expectation.after) }
   }
 
   // No reply has left unless all of its conditions are met.
@@ -62,6 +73,7 @@ pub fn Play.new(take script: Script) -> Play {
 
   Play {
     history: History.new(script.expectations.size, script.names.signals.size),
+    is_ready: script.expectations.map(expectation => expectation.after.is_empty()),
     is_released: script.expectations.map(expectation => expectation.hold_until.is_empty()),
     is_abandoned: List.filled(script.expectations.size, false),
     script: Frozen.of(script),
@@ -91,12 +103,16 @@ pub spec fn Play.changes_only(self, before: Play, client: Int, index: Int, added
 // Every event goes through here. The conditions are only looked at when one may have been met, so a
 // call doesn't pay for those that are waiting.
 fn Play.record(edit self, event: Event) {
-  proved require if event is :called(index) { not @is_used_up(index) }
+  proved require if event is :called(index) {
+    @is_ready.get(index) == true and not @is_used_up(index)
+  }
+
   proved require if event is :replied(index) { @is_released.get(index) == true }
   claim adds_only(old @history, @history, event)
 
   if not @history.add(event, @script.conditions) { return }
   for index, expectation in @script.expectations {
+    if not @is_ready[index] { @is_ready[index] = @history.meets_all(expectation.after) }
     if not @is_released[index] {
       @is_released[index] = @history.meets_all(expectation.hold_until)
     }
@@ -105,7 +121,7 @@ fn Play.record(edit self, event: Event) {
 
 // Gives a call to the expectation that it matches best, and returns that one's index.
 pub fn Play.call(edit self, client: Int, method: Str, args: Tree) -> Int? {
-  claim result == (old self).best_match(method, args)
+  claim result == (old self).best_match(method, args, :on_time)
 
   // The call counts once, for that expectation and that client.
   claim if result is some(taker) {
@@ -115,7 +131,7 @@ pub fn Play.call(edit self, client: Int, method: Str, args: Tree) -> Int? {
     identical(self, old self)
   }
 
-  index = try @best_match(method, args)
+  index = try @best_match(method, args, :on_time)
   @record(:called(index))
   if not @callers.has(client) { _ = @callers.edit_value(callers => callers.add(client)) }
   @shares.get_or_insert(client, Map()).get_or_insert(index, Share {}).calls += 1
@@ -130,24 +146,20 @@ pub fn Play.is_short(self, index: Int) -> Bool {
   @history.count(:called(index)) < @script.expectations[index].times.min
 }
 
-pub fn Play.best_match(self, method: Str, args: Tree) -> Int? {
-  // A call goes unmatched only if every expectation that accepts it is used up.
-  claim if result is none {
-    every index in 0..@script.expectations.size { not @is_candidate(index, method, args) }
-  }
+// Whether an expectation's `after` is met.
+pub type Timing = on_time | early
 
-  // Otherwise it gets the most specific one. In a tie, that's one that's short of its `min`, and
-  // then the first.
+// Looks only at the expectations for which a call would now have this timing.
+pub fn Play.best_match(self, method: Str, args: Tree, timing: Timing) -> Int? {
   claim if result is some(best) {
-    0 <= best < @script.expectations.size
-      and @is_candidate(best, method, args)
-      and every other in 0..@script.expectations.size {
-        if @is_candidate(other, method, args) { not @is_preferred(other, best) }
-      }
+    @is_best(best, method, args, timing)
+  } else {
+    @has_no_match(method, args, timing)
   }
 
   var best: Int? = none
   for index, expectation in @script.expectations {
+    if @is_ready[index] != (timing is :on_time) { continue }
     if best is some(found) and not @outranks(index, found) { continue }
     if not @is_used_up(index) and expectation.accepts(method, args) { best = index }
   }
@@ -155,9 +167,27 @@ pub fn Play.best_match(self, method: Str, args: Tree) -> Int? {
   best
 }
 
-spec fn Play.is_candidate(self, index: Int, method: Str, args: Tree) -> Bool {
+// A call goes unmatched only if every expectation that accepts it is used up.
+pub spec fn Play.has_no_match(self, method: Str, args: Tree, timing: Timing) -> Bool {
+  every index in 0..@script.expectations.size { not @is_candidate(index, method, args, timing) }
+}
+
+// Otherwise it gets the most specific one. In a tie, that's one that's short of its `min`, and then
+// the first.
+pub spec fn Play.is_best(self, best: Int, method: Str, args: Tree, timing: Timing) -> Bool {
+  0 <= best < @script.expectations.size
+    and @is_candidate(best, method, args, timing)
+    and every other in 0..@script.expectations.size {
+      if @is_candidate(other, method, args, timing) { not @is_preferred(other, best) }
+    }
+}
+
+spec fn Play.is_candidate(self, index: Int, method: Str, args: Tree, timing: Timing) -> Bool {
   expectation = @script.expectations[index]
-  not @is_used_up(index) and expectation.method == method and pattern.fits(expectation.args, args)
+  @history.meets_all(expectation.after) == (timing is :on_time)
+    and (expectation.times.max is not some(most) or @history.count(:called(index)) < most)
+    and expectation.method == method
+    and pattern.fits(expectation.args, args)
 }
 
 spec fn Play.is_preferred(self, index: Int, other: Int) -> Bool {
@@ -188,12 +218,12 @@ pub proof fn wider_never_wins(
   spec (narrow_args, wide_args) =
     (play.script.expectations[narrow].args, play.script.expectations[wide].args)
 
-  require play.is_candidate(narrow, method, args), pattern.narrows(narrow_args, wide_args)
+  require play.is_candidate(narrow, method, args, :on_time), pattern.narrows(narrow_args, wide_args)
   require play.script.methods.get(method) is some(declared)
     and schema.has_fields(example, declared.params, :value)
   require pattern.fits(wide_args, example), not pattern.fits(narrow_args, example)
 
-  claim if play.best_match(method, args) returns best { best != wide }
+  claim if play.best_match(method, args, :on_time) returns best { best != wide }
 
   if play.script.expectations[wide].method == method {
     pattern.narrower_ranks_higher(

@@ -177,6 +177,10 @@ fn explain(play: Play, call: SurpriseCall) -> ExplainedSurprise {
     args: call.args,
     reason: call.surprise.reason,
     message: call.surprise.message,
-    closest: closest.find(play, call.method, args),
+    closest: if call.surprise.early is some(early) {
+      closest.of_early_call(play, early, args)
+    } else {
+      closest.find(play, call.method, args)
+    },
   }
 }

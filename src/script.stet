@@ -43,6 +43,7 @@ pub data ExpectationSource {
   reply: Reply,
   hold_until: List<NamedCondition> = [],
   times: Times? = none,
+  after: List<NamedCondition> = [],
 }
 
 pub ExpectationSource is Json { null_is_none = false }
@@ -54,6 +55,7 @@ pub data Expectation {
   specificity: Int,
   reply: Reply,
   hold_until: List<Condition>,  // All of these have to be met before the reply leaves.
+  after: List<Condition>,       // All of these have to be met before it takes a call.
   times: Times,
   is_counted: Bool,  // whether the script gave its `times`, so that the report has its counts
 }
@@ -70,8 +72,9 @@ pub type Script {
   pub readonly conditions: Set<Condition>,  // all those that it names
 }
   claim every condition: Condition {
-    @conditions.has(condition)
-      == any expectation in @expectations { expectation.hold_until.has(condition) }
+    @conditions.has(condition) == any expectation in @expectations {
+      expectation.hold_until.has(condition) or expectation.after.has(condition)
+    }
   }
 
   claim every condition in @conditions { condition.count >= 1 }
@@ -132,7 +135,8 @@ pub fn load(source: Source) -> Script fails Refusal {
     fail Refusal { code: :circle, message: "replies wait in a circle: {steps.join(" -> ")}" }
   }
 
-  conditions = Set.of(expectations.flat_map(expectation => expectation.hold_until))
+  conditions =
+    Set.of(expectations.flat_map(expectation => expectation.hold_until + expectation.after))
   Script { methods: source.methods, expectations, names, conditions }
 }
 
@@ -193,6 +197,10 @@ fn load_expectation(source: ExpectationSource, script: Source, names: Names) -> 
     }
   }
 
+  if source.reply is :no_reply and not source.hold_until.is_empty() {
+    fail invalid(source, "there's no reply to hold")
+  }
+
   times = source.times else once
   most = times.max else max_calls
   if not (0 <= times.min <= most and 1 <= most <= max_calls) {
@@ -205,27 +213,29 @@ fn load_expectation(source: ExpectationSource, script: Source, names: Names) -> 
     args,
     specificity: pattern.specificity(args, method.params),
     reply: source.reply,
-    hold_until: load_conditions(source, script, names),
+    hold_until: load_conditions(source.hold_until, source, script, names),
+    after: load_conditions(source.after, source, script, names),
     times,
     is_counted: source.times is not none,
   }
 }
 
-fn load_conditions(source: ExpectationSource, script: Source, names: Names) -> List<Condition> {
+fn load_conditions(
+  written: [NamedCondition],
+  source: ExpectationSource,
+  script: Source,
+  names: Names,
+) -> List<Condition> {
   proved require are_names_of(names, script)
-  claim if soundness.can_be_released(source, script) {
-    succeeds and soundness.has_same_conditions(script, source.hold_until, result)
+  claim if soundness.can_all_be_met(written, script) {
+    succeeds and soundness.has_same_conditions(script, written, result)
   } else {
     fails Refusal { code: :bad_script, .. }
   }
 
-  if source.reply is :no_reply and not source.hold_until.is_empty() {
-    fail invalid(source, "there's no reply to hold")
-  }
-
   var conditions = Set<Condition>()
-  for at, named in source.hold_until {
-    invariant soundness.has_same_conditions(script, source.hold_until[..at], conditions.keys())
+  for at, named in written {
+    invariant soundness.has_same_conditions(script, written[..at], conditions.keys())
 
     condition = names.resolve(named) catch e { fail invalid(source, e.problem) }
     prove soundness.means(script, named, condition)

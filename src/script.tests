@@ -75,6 +75,15 @@ test "a count is from 1 to its expectation's `max`" {
     }
 }
 
+test "`after` is checked as `hold_until` is, but needs no reply" {
+  expect problem([`{"name":"a","method":"price","reply":"none","after":[{"signal":"go"}]}`]) == "ok"
+  condition =
+    each(`{"called":"c"}`, `{"signal":"b"}`, `{"replied":"b"}`, `{"called":"b","count":2}`)
+  refusal = problem([priced_with("a", `"after":[` + condition + "]"), unanswered("b")])
+  expect refusal.starts_with("bad_script")
+    and refusal == problem([held("a", condition), unanswered("b")])
+}
+
 fn after(name: Str, others: [Str]) -> Text {
   held(name, others.map(other => `{"replied":"` + other + `"}`).join(","))
 }

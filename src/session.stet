@@ -62,11 +62,13 @@ pub fn Session.take_call(
     :surprising(_) => @surprise_count == old @surprise_count + 1 and identical(@play, old @play)
   }
 
-  // A well-typed call is a surprise only if there's no match for it.
+  // A well-typed call is a surprise only if there's no match for it, and is too early if there
+  // would be one without `after`.
   claim if surprise.type_error(@play.script.value, method, args) is none {
     match result {
-      :expected(used) => (old @play).best_match(method, args) == used
-      :surprising(_) => (old @play).best_match(method, args) is none
+      :expected(used) => (old @play).is_best(used, method, args, :on_time)
+      :surprising(found) => @play.has_no_match(method, args, :on_time)
+        and surprise.is_unmatched(found, @play, method, args)
     }
   } else {
     result is :surprising(_)
@@ -77,7 +79,7 @@ pub fn Session.take_call(
     return :expected(index)
   }
 
-  found = type_error else surprise.no_match()
+  found = type_error else surprise.unmatched(@play, method, args)
   @surprise_count += 1
   if has_room {
     @keep_surprise(SurpriseCall {
@@ -92,7 +94,8 @@ pub fn Session.take_call(
 }
 
 fn Session.keep_surprise(edit self, take call: SurpriseCall) {
-  size = call.args.text().size + call.surprise.message.size
+  var size = call.args.text().size + call.surprise.message.size
+  if call.surprise.early is some(early) { size += json.encode(early.waiting_for).size }
   if @surprises.size >= max_surprises or @surprise_bytes + size > max_surprise_bytes { return }
   @surprise_bytes += size
   @surprises.push(Frozen.of(call))

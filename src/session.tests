@@ -1,5 +1,5 @@
 import ./report
-import ./samples { shop_script }
+import ./samples { priced_with, shop_script }
 
 fn Session.surprise_with(edit self, sku: Str, has_room: Bool = true) {
   args = json.from_members([("sku", Tree.text(sku))])
@@ -24,4 +24,16 @@ test "a surprise that there's no memory to keep still fails the run" {
   var session = Session.new("shop", shop_script([]))
   session.surprise_with("fig", has_room: false)
   expect session.surprises.is_empty() and not report.build(session).passed
+}
+
+test "what early calls were waiting for counts toward the quota" {
+  beats = List.filled_by(10_000, at => `{"called":"beat","count":` + "{at + 1}}").join(",")
+  var session = Session.new("shop", shop_script([
+    priced_with("beat", `"times":{"min":0}`),
+    priced_with("late", `"after":[` + beats + "]"),
+  ]))
+
+  // Each waits for about 309 KB of conditions.
+  for _ in 0..30 { session.surprise_with("late") }
+  expect session.surprise_count == 30 and session.surprises.size == 27
 }

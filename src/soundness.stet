@@ -41,6 +41,7 @@ pub spec fn is_loaded_from(
     and loaded.method == written.method
     and identical(loaded.reply, written.reply)
     and has_same_conditions(source, written.hold_until, loaded.hold_until)
+    and has_same_conditions(source, written.after, loaded.after)
     and loaded.times == (written.times else Times { min: 1, max: 1 })
     and loaded.is_counted == (written.times is not none)
     and if written.args is some(args) {
@@ -58,7 +59,10 @@ pub spec fn is_well_formed(source: Source) -> Bool {
 }
 
 pub spec fn is_sound(written: ExpectationSource, source: Source) -> Bool {
-  is_well_typed(written, source) and has_sound_times(written) and can_be_released(written, source)
+  is_well_typed(written, source)
+    and has_sound_times(written)
+    and can_be_released(written, source)
+    and can_all_be_met(written.after, source)
 }
 
 spec fn has_sound_times(written: ExpectationSource) -> Bool {
@@ -75,7 +79,11 @@ pub spec fn is_well_typed(written: ExpectationSource, source: Source) -> Bool {
 
 pub spec fn can_be_released(written: ExpectationSource, source: Source) -> Bool {
   (written.reply is not :no_reply or written.hold_until.is_empty())
-    and every condition in written.hold_until { can_be_met(condition, source) }
+    and can_all_be_met(written.hold_until, source)
+}
+
+pub spec fn can_all_be_met(conditions: [NamedCondition], source: Source) -> Bool {
+  every condition in conditions { can_be_met(condition, source) }
 }
 
 pub spec fn can_be_met(condition: NamedCondition, source: Source) -> Bool {
