@@ -1,81 +1,148 @@
-// Finds replies that wait on each other. Only a wait for another reply can be part of a circle,
-// since the other events are up to the client and the test.
-import ./event { Condition }
+// Finds calls and replies that wait on each other. Counts play no part, so an expectation's calls
+// are one step, and its replies are another.
+import ./event { Condition, Event }
 import ./script { Expectation }
 
-// Each of these expectations waits for the reply of the next.
-spec fn is_chain(expectations: [Expectation], chain: [Int]) -> Bool {
-  (every index in chain { 0 <= index < expectations.size })
-    and every at in 1..chain.size { waits_for(expectations[chain[at - 1]], chain[at]) }
+pub type Step = call(Int) | reply(Int)
+
+pub fn Step.index(self) -> Int {
+  match self {
+    :call(index) | :reply(index) => index
+  }
 }
 
-// The last one also waits for the first. A reply that waits for itself is a circle of one.
-pub spec fn is_circle(expectations: [Expectation], circle: [Int]) -> Bool {
+// The step that has to come before an event can. A signal is up to the test.
+fn step_behind(event: Event) -> Step? {
+  match event {
+    :called(index) | :canceled(index) | :disconnected(index) => :call(index)
+    :replied(index) => :reply(index)
+    :signal(_) => none
+  }
+}
+
+pub spec fn names_step(conditions: [Condition], step: Step) -> Bool {
+  any condition in conditions { step_behind(condition.event) == step }
+}
+
+pub spec fn waits_for(expectations: [Expectation], step: Step, other: Step) -> Bool {
+  match step {
+    :call(index) => names_step(expectations[index].after, other)
+    :reply(index) => other == :call(index) or names_step(expectations[index].hold_until, other)
+  }
+}
+
+// Each of these steps waits for the next.
+spec fn is_chain(expectations: [Expectation], chain: [Step]) -> Bool {
+  (every step in chain { 0 <= step.index() < expectations.size })
+    and every at in 1..chain.size { waits_for(expectations, chain[at - 1], chain[at]) }
+}
+
+// The last one also waits for the first. A step that waits for itself is a circle of one.
+pub spec fn is_circle(expectations: [Expectation], circle: [Step]) -> Bool {
   circle.size > 0
     and is_chain(expectations, circle)
-    and waits_for(expectations[circle[circle.size - 1]], circle[0])
+    and waits_for(expectations, circle[circle.size - 1], circle[0])
 }
 
-pub spec fn waits_for(expectation: Expectation, other: Int) -> Bool {
-  any condition in expectation.hold_until { condition.event == :replied(other) }
-}
-
-// Searches depth first, and gives each reply a turn once all that it waits for have theirs.
-pub fn find(expectations: [Expectation]) -> List<Int>? {
+// Searches depth first, and gives each step a turn once all that it waits for have theirs. It
+// starts from each reply, which leads to its call.
+pub fn find(expectations: [Expectation]) -> List<Step>? {
   claim if result is some(circle) { is_circle(expectations, circle) }
   claim if result is none {
-    every circle: List<Int> { not is_circle(expectations, circle) }
+    every circle: List<Step> { not is_circle(expectations, circle) }
   }
 
-  var turns = List.filled(expectations.size, 0), last_turn = 0  // Turns count from 1.
+  var turns = Map<Step, Int>()
   for start in 0..expectations.size {
-    if turns[start] > 0 { continue }
-    var path: List<Int> = [start]
+    if turns.has(:reply(start)) { continue }
+    var path: List<Step> = [:reply(start)]
     while path.last() is some(current) {
-      invariant is_schedule(expectations, turns) and every turn in turns { 0 <= turn <= last_turn }
-      invariant last_turn >= 0 and every index in 0..start { turns[index] > 0 }
-      invariant is_chain(expectations, path) and every index in path { turns[index] == 0 }
-      invariant if path.is_empty() { turns[start] > 0 } else { path[0] == start }
+      invariant is_schedule(expectations, turns)
+        and every index in 0..start { turns.has(:reply(index)) }
+      invariant is_chain(expectations, path) and every step in path { not turns.has(step) }
+      invariant every i in 0..path.size {
+        every j in 0..i { path[i] != path[j] }
+      }
 
-      if first_without_turn(expectations[current].hold_until, turns) is some(next) {
+      invariant if path.is_empty() { turns.has(:reply(start)) } else { path[0] == :reply(start) }
+
+      if first_awaited(expectations, current, turns) is some(next) {
         if path.find(next) is some(at) { return copy path[at..] }
         path.push(next)
       } else {
-        last_turn += 1
-        turns[current] = last_turn
+        turns.put(current, turns.size)
         _ = path.pop()
       }
     }
   }
 
-  prove every circle: List<Int> { not is_circle(expectations, circle) } by {
+  prove every circle: List<Step> { not is_circle(expectations, circle) } by {
     schedule_has_no_circle(expectations, turns, circle)
   }
 
   none
 }
 
-fn first_without_turn(conditions: [Condition], turns: [Int]) -> Int? {
+// The first step that this one waits for, and that has no turn yet.
+fn first_awaited(expectations: [Expectation], step: Step, turns: Map<Step, Int>) -> Step? {
+  claim if result is some(next) {
+    0 <= next.index() < expectations.size
+      and waits_for(expectations, step, next)
+      and not turns.has(next)
+  } else {
+    every other: Step {
+      if waits_for(expectations, step, other) { turns.has(other) }
+    }
+  }
+
+  expectation = expectations[step.index()]
+  if step is :reply(index) and not turns.has(:call(index)) { return :call(index) }
+  conditions = if step is :call(_) { expectation.after[..] } else { expectation.hold_until[..] }
   for condition in conditions {
-    if condition.event is :replied(other) and turns[other] == 0 { return other }
+    if step_behind(condition.event) is some(next) and not turns.has(next) {
+      if not (0 <= next.index() < expectations.size) { panic("a condition's name was resolved") }
+      return next
+    }
   }
 
   none
 }
 
-// Each reply that has a turn comes after all those that it waits for.
-spec fn is_schedule(expectations: [Expectation], turns: [Int]) -> Bool {
-  turns.size == expectations.size and every index, expectation in expectations {
-    every condition in expectation.hold_until {
-      if turns[index] > 0 and condition.event is :replied(other) {
-        0 <= other < turns.size and 0 < turns[other] < turns[index]
+// Each step that has a turn comes after all those that it waits for.
+spec fn is_schedule(expectations: [Expectation], turns: Map<Step, Int>) -> Bool {
+  every step, turn in turns {
+    0 <= step.index() < expectations.size and turn < turns.size and every other: Step {
+      if waits_for(expectations, step, other) {
+        turns.get(other) is some(earlier) and earlier < turn
       }
     }
   }
 }
 
 // Turns fall along a chain, so it can never come back to where it began.
-proof fn schedule_has_no_circle(expectations: [Expectation], turns: [Int], circle: [Int]) {
-  require is_schedule(expectations, turns), every turn in turns { turn > 0 }
+proof fn schedule_has_no_circle(
+  expectations: [Expectation],
+  turns: Map<Step, Int>,
+  circle: [Step],
+) {
+  require is_schedule(expectations, turns)
+  require every index in 0..expectations.size { turns.has(:reply(index)) }
   claim not is_circle(expectations, circle)
+}
+
+// Names a circle's expectations in order, and the first again.
+pub fn describe(expectations: [Expectation], circle: [Step]) -> Text {
+  var indexes = circle.map(step => step.index())
+  indexes.dedup()
+  if indexes.size == 1 or indexes.last() != indexes[0] { indexes.push(indexes[0]) }
+
+  kinds = if circle.all(step => step is :reply(_)) {
+    "replies"
+  } else if circle.all(step => step is :call(_)) {
+    "calls"
+  } else {
+    "calls and replies"
+  }
+
+  "{kinds} wait in a circle: {indexes.map(index => expectations[index].name).join(" -> ")}"
 }

@@ -855,8 +855,8 @@ fn expect_report(report: json.Tree, world: Model) {
 fn expect_as_in_model(rules: [Rule], steps: [Step]) {
   with_server(() => {
     reply = load_rules("test", "shop", rules)
-    if model.waits_for_silence(rules) or not model.can_finish(rules) {
-      expect is_refusal(reply, if model.waits_for_silence(rules) { "bad_script" } else { "circle" })
+    if model.refusal_code(rules) is some(code) {
+      expect is_refusal(reply, code)
       return
     }
 
@@ -890,7 +890,11 @@ fn expect_as_in_model(rules: [Rule], steps: [Step]) {
 
 test "any script and any calls play out as in the model" (rules: [Rule; 4], steps: List<Step>)
     with scenarios {
-  expect_as_in_model(rules, steps)
+  expect_as_in_model(model.loosened(rules), steps)
+}
+
+test "any script is loaded or refused as in the model" (rules: [Rule; 4]) with scenarios {
+  expect_as_in_model(rules, [])
 }
 
 // Steps that are drawn freely seldom pass, or release replies on two connections at once.
@@ -908,7 +912,8 @@ test "a client that does all that its script asks fares as in the model" (
   }
 
   steps.append([:signal(1), :signal(0), :reconnect(0)])
-  expect_as_in_model(rules.map(rule => Rule { ..rule, and_until: :signaled(0) }), steps)
+  signaled = rules.map(rule => Rule { ..rule, and_until: :signaled(0) })
+  expect_as_in_model(model.loosened(signaled), steps)
 }
 
 // Each is a call, and whether it's canceled. The server reads this many at once. A simulated reset

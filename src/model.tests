@@ -75,22 +75,44 @@ pub fn within_max(rules: [Rule], fact: Fact) -> Fact {
   :about(kind, slot, min(count, rules[slot].max() else count))
 }
 
-// Whether every held reply could leave, if the client and the test did all that they can.
-pub fn can_finish(rules: [Rule]) -> Bool {
-  var sent = Set<Int>()
-  for _round in rules {
-    for slot, rule in rules {
-      is_stuck = conditions(rules, slot)
-        .any(fact => fact is :about(:replied, other, _) and not sent.has(other))
-      if not rule.is_silent and not is_stuck { sent.add(slot) }
+// Whether every call could be taken and every reply could leave, if the client and the test did all
+// that they can.
+fn can_finish(rules: [Rule]) -> Bool {
+  var called = Set<Int>(), sent = Set<Int>()
+  for _round in 0..2 * rules.size {
+    for slot in 0..rules.size {
+      if could_be_met(after(rules, slot), called, sent) { called.add(slot) }
+      if called.has(slot) and could_be_met(conditions(rules, slot), called, sent) { sent.add(slot) }
     }
   }
 
-  every slot, rule in rules { rule.is_silent or sent.has(slot) }
+  sent.size == rules.size
+}
+
+fn could_be_met(facts: [Fact], called: Set<Int>, sent: Set<Int>) -> Bool {
+  facts.all(fact => match fact {
+    :about(:replied, slot, _) => sent.has(slot)
+    :about(_, slot, _) => called.has(slot)
+    :signaled(_) => true
+  })
+}
+
+pub fn refusal_code(rules: [Rule]) -> Text? {
+  if waits_for_silence(rules) { "bad_script" } else if can_finish(rules) { none } else { "circle" }
+}
+
+// Drops one `after` at a time until the script loads, since few do as they're drawn.
+pub fn loosened(rules: [Rule]) -> List<Rule> {
+  var loose = copy rules
+  for slot in slots {
+    if refusal_code(loose) is not none { loose[slot].after = none }
+  }
+
+  loose
 }
 
 // Whether anything waits for a reply that the script never sends.
-pub fn waits_for_silence(rules: [Rule]) -> Bool {
+fn waits_for_silence(rules: [Rule]) -> Bool {
   any slot in 0..rules.size {
     named_by(rules, slot).any(fact => fact is :about(:replied, other, _) and rules[other].is_silent)
   }

@@ -1,6 +1,6 @@
 // A test's script: how it's written, and the checks that it has to pass to be loaded.
 import json { Json, Tree }
-import ./circle
+import ./circle { Step }
 import ./event { Condition, NameError, NamedCondition, Names }
 import ./name { Name }
 import ./pattern
@@ -79,8 +79,8 @@ pub type Script {
 
   claim every condition in @conditions { condition.count >= 1 }
 
-  // No loaded script has replies that wait on each other in a circle.
-  claim every indexes: List<Int> { not circle.is_circle(@expectations, indexes) }
+  // No loaded script has calls or replies that wait on each other in a circle.
+  claim every steps: List<Step> { not circle.is_circle(@expectations, steps) }
 
   // Every expectation can take a call.
   claim every expectation in @expectations { expectation.times.max is not some(most) or most >= 1 }
@@ -113,7 +113,7 @@ pub fn load(source: Source) -> Script fails Refusal {
   // A sound script is accepted, and no other. One that's refused for a circle has one.
   claim if not soundness.is_well_formed(source) {
     fails Refusal { code: :bad_script, .. }
-  } else if any indexes: List<Int> { soundness.is_written_circle(source, indexes) } {
+  } else if any steps: List<Step> { soundness.is_written_circle(source, steps) } {
     fails Refusal { code: :circle, .. }
   } else {
     succeeds
@@ -124,15 +124,14 @@ pub fn load(source: Source) -> Script fails Refusal {
   }
 
   expectations = source.expectations.map(each => load_expectation(each, source, names))
-  prove every indexes: List<Int> {
-    circle.is_circle(expectations, indexes) == soundness.is_written_circle(source, indexes)
+  prove every steps: List<Step> {
+    circle.is_circle(expectations, steps) == soundness.is_written_circle(source, steps)
   } by {
-    has_the_written_circles(expectations, source, indexes)
+    has_the_written_circles(expectations, source, steps)
   }
 
-  if circle.find(expectations) is some(indexes) {
-    steps = (indexes + [indexes[0]]).map(index => expectations[index].name)
-    fail Refusal { code: :circle, message: "replies wait in a circle: {steps.join(" -> ")}" }
+  if circle.find(expectations) is some(steps) {
+    fail Refusal { code: :circle, message: circle.describe(expectations, steps) }
   }
 
   conditions =
@@ -157,18 +156,22 @@ fn check_count(count: Int, times: Times?) fails NameError {
   }
 }
 
-proof fn has_the_written_circles(expectations: [Expectation], source: Source, indexes: [Int]) {
+proof fn has_the_written_circles(expectations: [Expectation], source: Source, steps: [Step]) {
   require expectations.size == source.expectations.size
   require event.are_distinct(source.expectations.map(each => each.name))
   require every index, written in source.expectations {
     soundness.has_same_conditions(source, written.hold_until, expectations[index].hold_until)
+      and soundness.has_same_conditions(source, written.after, expectations[index].after)
   }
 
-  claim circle.is_circle(expectations, indexes) == soundness.is_written_circle(source, indexes)
+  claim circle.is_circle(expectations, steps) == soundness.is_written_circle(source, steps)
 
-  prove every index, expectation in expectations {
-    every other in 0..expectations.size {
-      circle.waits_for(expectation, other) == soundness.is_held_for(source, index, other)
+  prove every step: Step {
+    every other: Step {
+      if 0 <= step.index() < expectations.size and 0 <= other.index() < expectations.size {
+        circle.waits_for(expectations, step, other)
+          == soundness.is_written_wait(source, step, other)
+      }
     }
   }
 }

@@ -122,3 +122,28 @@ test "of all scripts with three replies, just those that could never finish are 
     expect if sent.size == 3 { verdict == "ok" } else { verdict.starts_with("circle:") }
   }
 }
+
+// It takes any number of calls, so a circle is never excused by its counts.
+fn waiting(name: Str, after_these: Str, hold_until: Str = "") -> Text {
+  priced_with(
+    name,
+    `"times":{"min":0},"after":[` + after_these + `],"hold_until":[` + hold_until + "]",
+  )
+}
+
+test "a circle may pass through calls, cancels and disconnects" {
+  expect problem([waiting("a", `{"called":"b"}`), waiting("b", `{"called":"a"}`)])
+    == "circle: calls wait in a circle: a -> b -> a"
+  expect problem([waiting("a", each(`{"called":"a"}`, `{"disconnected":"a","count":2}`))])
+    == "circle: calls wait in a circle: a -> a"
+  expect problem([waiting("a", "", `{"canceled":"b"}`), waiting("b", `{"replied":"a"}`)])
+    == "circle: calls and replies wait in a circle: a -> b -> a"
+  expect problem([waiting("a", `{"replied":"b"}`), waiting("b", `{"called":"a"}`)])
+    == "circle: calls and replies wait in a circle: a -> b -> a"
+  expect problem([waiting("a", `{"replied":"a"}`)])
+    == "circle: calls and replies wait in a circle: a -> a"
+}
+
+test "a reply may wait for a call that waits for its own call" {
+  expect problem([waiting("a", "", `{"called":"b"}`), waiting("b", `{"called":"a"}`)]) == "ok"
+}

@@ -1,5 +1,6 @@
 // What a script means as its test wrote it, by its names. These are the terms of `script.load`'s
 // claims.
+import ./circle { Step }
 import ./event { Condition, NamedCondition }
 import ./schema
 import ./script { Expectation, ExpectationSource, Source, Times }
@@ -103,16 +104,30 @@ spec fn can_take(written: ExpectationSource, calls: Int) -> Bool {
   times.max is not some(most) or calls <= most
 }
 
-// Each of these expectations is held for the reply of the next, and the last for the first's.
-pub spec fn is_written_circle(source: Source, circle: [Int]) -> Bool {
+// Each of these steps waits for the next, and the last for the first.
+pub spec fn is_written_circle(source: Source, circle: [Step]) -> Bool {
   circle.size > 0
-    and (every index in circle { 0 <= index < source.expectations.size })
-    and (every at in 1..circle.size { is_held_for(source, circle[at - 1], circle[at]) })
-    and is_held_for(source, circle[circle.size - 1], circle[0])
+    and (every step in circle { 0 <= step.index() < source.expectations.size })
+    and (every at in 1..circle.size { is_written_wait(source, circle[at - 1], circle[at]) })
+    and is_written_wait(source, circle[circle.size - 1], circle[0])
 }
 
-pub spec fn is_held_for(source: Source, index: Int, other: Int) -> Bool {
-  any condition in source.expectations[index].hold_until {
-    condition.event == :replied(source.expectations[other].name)
+// A call waits for its `after`, and a reply for its call and its `hold_until`.
+pub spec fn is_written_wait(source: Source, step: Step, other: Step) -> Bool {
+  match step {
+    :call(index) => needs_step(source, source.expectations[index].after, other)
+    :reply(index) =>
+      other == :call(index) or needs_step(source, source.expectations[index].hold_until, other)
+  }
+}
+
+// A cancel or a disconnect waits for its call.
+pub spec fn needs_step(source: Source, conditions: [NamedCondition], step: Step) -> Bool {
+  any condition in conditions {
+    match (condition.event, step) {
+      (:called(name) | :canceled(name) | :disconnected(name), :call(index))
+        | (:replied(name), :reply(index)) => source.expectations[index].name == name
+      else => false
+    }
   }
 }
