@@ -210,6 +210,7 @@ fn Client.take_call(edit self, call: Call) -> Output? {
       none
     }
     :surprising(surprise) => protocol.surprise_reply(call.id, surprise)
+    :refused(refusal) => fail refusal
   }
 }
 

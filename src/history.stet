@@ -8,12 +8,15 @@ data Tally { called: Size = 0, replied: Size = 0, canceled: Size = 0, disconnect
 pub type History {
   tallies: List<Tally>,
   signals: List<Size>,
+  pub readonly call_count: Size = 0,
   // The first of each event and each higher count that the script names, in order.
   pub readonly timeline: Frozen<List<Condition>> = Frozen.of(List<Condition>()),
 }
+  claim @call_count == @tallies.sum(tally => tally.called)
 
 pub fn History.new(expectation_count: Size, signal_count: Size) -> History {
-  claim result.timeline.is_empty() and every event: Event { result.count(event) == 0 }
+  claim result.timeline.is_empty() and result.call_count == 0
+  claim every event: Event { result.count(event) == 0 }
 
   History {
     tallies: List.filled(expectation_count, Tally {}),
@@ -43,7 +46,7 @@ pub fn History.meets_all(self, conditions: [Condition]) -> Bool {
 fn History.reached(self, event: Event) -> Condition { Condition { event, count: @count(event) } }
 
 pub spec fn adds_only(before: History, after: History, added: Event) -> Bool {
-  every event: Event {
+  after.call_count == before.call_count + Int(added is :called(_)) and every event: Event {
     after.count(event) == before.count(event) + Int(event == added)
   }
 }
@@ -63,6 +66,7 @@ pub fn History.add(edit self, event: Event, named: Set<Condition>) -> Bool {
     :signal(index) => @signals[index] += 1
   }
 
+  if event is :called(_) { @call_count += 1 }
   reached = @reached(event)
   if reached.count > 1 and not named.has(reached) { return false }
   @timeline.edit_value(timeline => timeline.push(reached))

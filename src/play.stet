@@ -4,8 +4,9 @@ import shared_state { Table, Visitor }
 import ./event { Condition, Event, NamedCondition }
 import ./history { History, adds_only }
 import ./pattern
+import ./refusal { Refusal }
 import ./schema
-import ./script { Script }
+import ./script { Script, max_calls }
 
 // The calls that one client has made of one expectation, and how many of them it has been answered.
 pub data Share { calls: Size = 0, replies: Size = 0 }
@@ -52,6 +53,8 @@ pub type Play {
   claim every index, expectation in @script.expectations {
     if @history.count(:called(index)) > 0 { @history.meets_all(expectation.after) }
   }
+
+  claim @history.call_count <= 100_000
 
   // No reply has left unless all of its conditions are met.
   claim every index, expectation in @script.expectations {
@@ -104,7 +107,7 @@ pub spec fn Play.changes_only(self, before: Play, client: Int, index: Int, added
 // call doesn't pay for those that are waiting.
 fn Play.record(edit self, event: Event) {
   proved require if event is :called(index) {
-    @is_ready.get(index) == true and not @is_used_up(index)
+    @is_ready.get(index) == true and not @is_used_up(index) and @history.call_count < max_calls
   }
 
   proved require if event is :replied(index) { @is_released.get(index) == true }
@@ -120,11 +123,21 @@ fn Play.record(edit self, event: Event) {
 }
 
 // Gives a call to the expectation that it matches best, and returns that one's index.
-pub fn Play.call(edit self, client: Int, method: Str, args: Tree) -> Int? {
-  claim result == (old self).best_match(method, args, :on_time)
+pub fn Play.call(edit self, client: Int, method: Str, args: Tree) -> Int? fails Refusal {
+  // Only a call that an expectation would take is refused, and only after 100,000 others.
+  claim if (old self).is_full_for(method, args) {
+    fails Refusal { code: :full, .. }
+  } else {
+    succeeds
+      and if result is some(taker) {
+        (old self).is_best(taker, method, args, :on_time)
+      } else {
+        (old self).has_no_match(method, args, :on_time)
+      }
+  }
 
   // The call counts once, for that expectation and that client.
-  claim if result is some(taker) {
+  claim if succeeds and result is some(taker) {
     adds_only(old @history, @history, :called(taker))
       and @changes_only(old self, client, taker, Share { calls: 1 })
   } else {
@@ -132,10 +145,18 @@ pub fn Play.call(edit self, client: Int, method: Str, args: Tree) -> Int? {
   }
 
   index = try @best_match(method, args, :on_time)
+  if @history.call_count >= max_calls {
+    fail Refusal { code: :full, message: "the session's expectations have taken {max_calls} calls" }
+  }
+
   @record(:called(index))
   if not @callers.has(client) { _ = @callers.edit_value(callers => callers.add(client)) }
   @shares.get_or_insert(client, Map()).get_or_insert(index, Share {}).calls += 1
   index
+}
+
+pub spec fn Play.is_full_for(self, method: Str, args: Tree) -> Bool {
+  @history.call_count == 100_000 and not @has_no_match(method, args, :on_time)
 }
 
 pub fn Play.is_used_up(self, index: Int) -> Bool {

@@ -46,3 +46,16 @@ test "a tie goes to one that's short of its `min`, but the more specific still w
 
   for expected in [2, 1, 1, 0, 0] { expect play.call_price(`{"sku":"fig"}`) == expected }
 }
+
+test "the expectations take 100,000 calls between them, and then only a surprise isn't refused" {
+  var play = Play.new(shop_script([
+    `{"name":"figs","method":"price","args":{"sku":"fig"},"reply":"none","times":{"min":0}}`,
+    `{"name":"plum","method":"price","args":{"sku":"plum"},"reply":"none"}`,
+  ]))
+
+  fig = tree(`{"sku":"fig"}`)
+  expect play.call_price(`{"sku":"plum"}`) == 1
+  for _ in 1..100_000 { expect play.call(1, "price", fig) == 0 }
+  expect play.call(2, "price", fig) fails Refusal { code: :full, .. }
+  expect play.call_price(`{"sku":"plum"}`) is none
+}

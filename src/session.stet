@@ -3,6 +3,7 @@ import json { RawJson, Tree }
 import shared_state { Visitor }
 import ./history { adds_only }
 import ./play { Play }
+import ./refusal { Refusal }
 import ./script { Script }
 import ./surprise { Surprise }
 
@@ -44,7 +45,7 @@ pub fn Session.visit_tables(edit self, edit visitor: Visitor) { @play.visit_tabl
 // A client chooses its own ids, so a call is known by its connection too.
 pub data Caller { client: Int, id: Int }
 
-pub type Outcome = expected(index: Int) | surprising(Surprise)
+pub type Outcome = expected(index: Int) | surprising(Surprise) | refused(Refusal)
 
 // `has_room` says whether the process has the memory to keep another surprise.
 pub fn Session.take_call(
@@ -54,12 +55,13 @@ pub fn Session.take_call(
   args: Tree,
   has_room: Bool,
 ) -> Outcome {
-  // Every call is either taken by one expectation, or by none and is counted as a surprise.
+  // Every call is taken by one expectation, or by none and is counted as a surprise or refused.
   claim match result {
     :expected(used) => @surprise_count == old @surprise_count
       and adds_only(old @play.history, @play.history, :called(used))
       and @play.changes_only(old @play, caller.client, used, play.Share { calls: 1 })
     :surprising(_) => @surprise_count == old @surprise_count + 1 and identical(@play, old @play)
+    :refused(_) => identical(self, old self)
   }
 
   // A well-typed call is a surprise only if there's no match for it, and is too early if there
@@ -69,14 +71,16 @@ pub fn Session.take_call(
       :expected(used) => (old @play).is_best(used, method, args, :on_time)
       :surprising(found) => @play.has_no_match(method, args, :on_time)
         and surprise.is_unmatched(found, @play, method, args)
+      :refused(refusal) => refusal.code is :full and @play.is_full_for(method, args)
     }
   } else {
     result is :surprising(_)
   }
 
   type_error = surprise.type_error(@play.script.value, method, args)
-  if type_error is none and @play.call(caller.client, method, args) is some(index) {
-    return :expected(index)
+  if type_error is none {
+    taker = @play.call(caller.client, method, args) catch refusal { return :refused(refusal) }
+    if taker is some(index) { return :expected(index) }
   }
 
   found = type_error else surprise.unmatched(@play, method, args)

@@ -13,6 +13,7 @@ import time
 PORT = int(os.environ["PORT"])
 MAX_LINE = 1 << 20
 MAX_EXPECTATIONS = 1000
+MAX_CALLS = 100_000
 SIOCOUTQNSD = 0x894B  # asks Linux how many bytes a socket hasn't sent yet
 
 
@@ -49,7 +50,8 @@ class Connection:
 
 def load(session, methods, expectations):
     test = Connection()
-    reply = test.ask("load", session=session, script={"methods": methods, "expectations": expectations})
+    script = {"methods": methods, "signals": ["go"], "expectations": expectations}
+    reply = test.ask("load", session=session, script=script)
     assert reply == {"type": "loaded"}, reply
     return test
 
@@ -251,6 +253,80 @@ def any_messages_before_a_reset():
         assert report["faults"] == [], report
 
 
+PING = {"ping": {"params": {}, "result": "string"}}
+BEAT = {"name": "beat", "method": "ping", "reply": {"result": "pong"}, "times": {"min": 2}}
+GO = {"signal": "go"}
+
+
+def pings(ids):
+    return b"".join(line("call", id=n, method="ping", args={}) for n in ids)
+
+
+def expect_pongs(client, ids):
+    for n in ids:
+        assert client.receive() == {"type": "result", "id": n, "value": "pong"}
+
+
+def wait_for_beats(test, count):
+    reply = test.ask("wait", until=[{"called": "beat", "count": count}], timeout_ms=60_000)
+    assert reply["waiting_for"] == [], reply
+
+
+def most_held_calls():
+    ids = range(1, MAX_CALLS + 1)
+    calls = pings(ids)
+    for is_one_too_many in [False, True]:
+        start = time.monotonic()
+        test = load("held", PING, [{**BEAT, "hold_until": [GO]}])
+        client = join("held")
+        client.socket.sendall(calls)
+        wait_for_beats(test, MAX_CALLS)
+        test.ask("signal", name="go")
+        expect_pongs(client, ids)
+        if is_one_too_many:
+            assert client.ask("call", id=0, method="ping", args={})["code"] == "full"
+
+        report = test.ask("finish")
+        assert (report["passed"], report["fault_count"]) == (not is_one_too_many, is_one_too_many)
+        assert report["counts"] == [{"name": "beat", "calls": MAX_CALLS, "replies": MAX_CALLS}]
+        assert time.monotonic() - start < 10
+
+
+def calls_keep_their_pace():
+    """They're answered, or held, or held for as many counts as a script can name."""
+    counts = [{"called": "beat", "count": n} for n in range(2, 30_000)]
+    for hold_until in [[], [GO], counts + [GO]]:
+        test = load("pace", PING, [{**BEAT, "hold_until": hold_until}])
+        client = join("pace")
+        delays = []
+        for first in range(0, MAX_CALLS, 1000):
+            ids = range(first, first + 1000)
+            start = time.monotonic()
+            client.socket.sendall(pings(ids))
+            wait_for_beats(test, ids.stop)
+            if not hold_until:
+                expect_pongs(client, ids)
+            delays.append(time.monotonic() - start)
+
+        assert min(delays[-10:]) < 4 * statistics.median(delays[:5]), delays
+        client.close()
+        assert test.ask("finish")["passed"] == (not hold_until)
+
+
+def most_held_clients():
+    """One signal releases the replies of 400 connections."""
+    test = load("crowd", PING, [{**BEAT, "hold_until": [GO]}])
+    clients = [join("crowd") for _ in range(400)]
+    ids = range(MAX_CALLS // len(clients))
+    for client in clients:
+        client.socket.sendall(pings(ids))
+    wait_for_beats(test, MAX_CALLS)
+    test.ask("signal", name="go")
+    for client in clients:
+        expect_pongs(client, ids)
+    assert test.ask("finish")["passed"]
+
+
 CHECKS = [
     many_sessions,
     longest_chain,
@@ -263,6 +339,9 @@ CHECKS = [
     close_behind_a_cancel,
     close_behind_surprises,
     any_messages_before_a_reset,
+    most_held_calls,
+    calls_keep_their_pace,
+    most_held_clients,
 ]
 
 
