@@ -44,6 +44,7 @@ The rest are the program's own.
 - A client that hangs up partway through a line, or stalls in one for 60 seconds, is a fault. Between lines, a test or a client may be silent for any time. A connection that sends no `load` or `join` in 60 seconds is closed.
 - A session's name is free once its report is sent, or once the server has seen its test disconnect. A `load` right behind that disconnect may get `name_taken`.
 - A reply that's due but can't be written within two seconds of `finish` didn't leave, and its client is a fault even if the reply was a spare. A message that comes while `finish` is waiting still counts, so a client that never pauses is a fault.
+- If a connection fills just at the end of a reply, the reply may have spaces before its closing brace or its newline.
 - A surprise doesn't count toward a session's 100,000 calls, and is still answered as one when the session is full.
 - A count that only a `wait` names isn't in the timeline.
 - An edit inserts, removes or replaces one character. Method names more than three edits apart count as equally far from each other. If two expectations are equally close to a surprise, one that isn't used up wins, then the more specific, and then the first.

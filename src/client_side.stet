@@ -155,17 +155,20 @@ fn Client.is_read_to_its_end(self, edit connection: listener.Connection) -> Bool
 fn Client.send_due_replies(edit self, edit connection: listener.Connection) {
   // Each reply is written only after a fresh look for a hang-up, and recorded only once it's
   // written.
-  claim before Client.send(_, _, _) {
+  claim before Client.send_reply(_, _, _) {
     last Client.notices_hang_up returned false
-      and Client.notices_hang_up.calls.size > Client.send.calls.size
+      and Client.notices_hang_up.calls.size > Client.send_reply.calls.size
   }
 
-  claim before Play.record_reply(_, _, _) { last Client.send returned _ }
+  claim before Play.record_reply(_, _, _) { last Client.send_reply returned _ }
 
   while state.read(@session, session => due_reply(session, @id)) is some((index, reply)) {
     if @notices_hang_up(edit connection) { fail listener.EndReason.closed }
-    @send(edit connection, protocol.reply_to(@calls.answer(index), reply))
+
+    // Nothing may wait between these two, or a client could read the reply and be too early for it.
+    @send_reply(edit connection, protocol.reply_to(@calls.answer(index), reply))
     state.change(@session, session => session.play.record_reply(@id, index))
+    _ = tasks.yield_now()
   }
 }
 
@@ -217,5 +220,29 @@ fn Client.take_call(edit self, call: Call) -> Output? {
 // Returns once the output has been written to the socket.
 fn Client.send(edit self, edit connection: listener.Connection, output: Output) {
   connection.send_while_reading(output.line(), max_unread_input)
+  @unanswered_since = none
+}
+
+// Like `send`, but no other task runs between the write of the reply's end and the return. Any
+// write that can wait may let one run, so those never include the closing brace and the newline.
+fn Client.send_reply(edit self, edit connection: listener.Connection, reply: Output) {
+  claim if succeeds {
+    after listener.Connection.send_while_reading(_, _, _) returned _ { Net.write_some called }
+  }
+
+  line = reply.line()
+  var rest = line.bytes
+  loop {
+    :sent(size) = Net.write_some(connection.socket, rest) else fail listener.EndReason.closed
+    rest = rest[size..]
+    if rest.is_empty() { break }
+
+    // If only the end is left, this waits for room by writing a space, which JSON ignores.
+    body_size = max(rest.size - "}\n".size, 0)
+    filler = if body_size > 0 { rest[..body_size] } else { " ".bytes }
+    connection.send_while_reading(filler, max_unread_input)
+    rest = rest[body_size..]
+  }
+
   @unanswered_since = none
 }

@@ -696,6 +696,57 @@ test "a retry that doesn't wait for the first reply is too early, and uses nothi
   })
 }
 
+// Returns the moment that a whole line has come.
+fn ask_on(socket: net.Conn, message: Str) -> json.Tree {
+  _ = Net.write(socket, message + "\n")
+  var line = List<u8>()
+  while not line.ends_with("\n") { expect Net.read(socket, edit line, 1 << 20) is :ok(_) }
+  tree(line.utf8_lossy())
+}
+
+// The largest of these replies can't be written at once.
+test "a retry on another connection isn't too early for a reply that was read, whatever the timing"
+    with scenarios {
+  message = "x".repeat(each(0, 200_000))
+  script = payment("").map(each => each.replace(`"busy"`, `"busy","message":"` + message + `"`))
+  with_shop([script[0], script[1]], () => {
+    (first, second) = (join_on_a_socket(), join_on_a_socket())
+    simulate(only: [], () => {
+      expect ask_on(first, call(1, "k")).at("code").text() == "busy"
+      expect ask_on(second, call(1, "k")).json() == answer(1, 1)
+    })
+
+    expect finish().at("passed").bool()
+  })
+}
+
+// A simulated connection holds 64 KB that's unread.
+test "a reply counts once its last byte is written, wherever the connection fills" with scenarios {
+  overflow = each(0..4)
+  message = "x".repeat((64 << 10) + overflow - (busy + "\n").size)
+  script = payment("").map(each => each.replace(`"busy"`, `"busy","message":"` + message + `"`))
+  with_shop([script[0], script[1]], () => {
+    socket = join_on_a_socket()
+    _ = Net.write(socket, call(1, "k") + "\n")
+    wait(1s)
+    expect is_surprise(send("client", call(1, "k")), "too_early") == (overflow > 0)
+    expect ask_on(socket, cancel(9)).at("message").text() == message
+    expect (send("client", call(2, "k")) == [answer(2, 1)]) == (overflow > 0)
+  })
+}
+
+test "a call is too early for a reply that's only partly written" with scenarios {
+  with_shop([large_stock(), priced_with("a", `"after":[{"replied":"b"}]`)], () => {
+    join("slow")
+    expect send("slow", `{"type":"call","id":1,"method":"stock","args":{"sku":"b"}}`) == []
+    give_signal("go")
+    expect is_surprise(send("client", call(1, "a")), "too_early")
+
+    expect receive("slow").size == 1
+    expect send("client", call(1, "a")) == [answer(1, 0)]
+  })
+}
+
 test "a poll is pending until a signal, then done once, and then pending again" with scenarios {
   pending = `{"name":"pending","method":"price","reply":{"result":0},"times":{"min":0}}`
   done = `{"name":"done","method":"price","reply":{"result":1},"after":[{"signal":"go"}]}`

@@ -327,6 +327,23 @@ def most_held_clients():
     assert test.ask("finish")["passed"]
 
 
+def retries_on_another_connection():
+    """The second connection is kept busy, so that the server may turn to it at any moment."""
+    same = {"method": "echo", "args": {"n": 1}}
+    retry = {"name": "retry", **same, "reply": {"result": 1}, "after": [{"replied": "first"}]}
+    for run in range(1000):
+        message = "x" * 900_000 if run % 20 == 0 else ""
+        first = {"name": "first", **same, "reply": {"error": {"code": "busy", "message": message}}}
+        test = load("retry", ECHO, [first, retry])
+        one, other = join("retry"), join("retry")
+        other.socket.setsockopt(socket.IPPROTO_TCP, socket.TCP_NODELAY, 1)
+        other.socket.sendall(line("cancel", id=0) * (run % 100))
+        one.send("call", id=1, **same)
+        assert one.lines.readline().startswith(b'{"type":"error"')
+        assert other.ask("call", id=1, **same) == {"type": "result", "id": 1, "value": 1}
+        assert test.ask("finish")["passed"]
+
+
 CHECKS = [
     many_sessions,
     longest_chain,
@@ -342,6 +359,7 @@ CHECKS = [
     most_held_calls,
     calls_keep_their_pace,
     most_held_clients,
+    retries_on_another_connection,
 ]
 
 
