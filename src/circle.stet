@@ -128,6 +128,32 @@ proof fn schedule_has_no_circle(
   require is_schedule(expectations, turns)
   require every index in 0..expectations.size { turns.has(:reply(index)) }
   claim not is_circle(expectations, circle)
+
+  if is_circle(expectations, circle) {
+    prove every step in circle { turns.has(step) } by {
+      has_a_turn(expectations, turns, step, step.index())
+    }
+
+    turns_fall(expectations, turns, circle, circle.size - 1)
+  }
+}
+
+proof fn has_a_turn(expectations: [Expectation], turns: Map<Step, Int>, step: Step, index: Int) {
+  require is_schedule(expectations, turns), index == step.index(), 0 <= index < expectations.size
+  require every each in 0..expectations.size { turns.has(:reply(each)) }
+  claim turns.has(step)
+
+  prove turns.has(:reply(index))
+  prove waits_for(expectations, :reply(index), :call(index))
+  prove turns.has(:call(index))
+}
+
+proof fn turns_fall(expectations: [Expectation], turns: Map<Step, Int>, chain: [Step], at: Int) {
+  require is_schedule(expectations, turns), is_chain(expectations, chain)
+  require 0 <= at < chain.size, every step in chain { turns.has(step) }
+  claim turns[chain[at]] <= turns[chain[0]]
+
+  if at > 0 { turns_fall(expectations, turns, chain, at - 1) }
 }
 
 // Names a circle's expectations in order, and the first again.

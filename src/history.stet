@@ -40,6 +40,8 @@ pub fn History.meets(self, condition: Condition) -> Bool {
 }
 
 pub fn History.meets_all(self, conditions: [Condition]) -> Bool {
+  claim result == every condition in conditions { @count(condition.event) >= condition.count }
+
   conditions.all(condition => @meets(condition))
 }
 

@@ -8,7 +8,7 @@ import ./refusal { Refusal }
 import ./schema
 import ./script { Script, max_calls }
 
-// The calls that one client has made of one expectation, and how many of them it has been answered.
+// The calls that one client has made of one expectation, and how many of them have been answered.
 pub data Share { calls: Size = 0, replies: Size = 0 }
 
 // Every change to a session copies this, so all that grows with its calls is in a Table or Frozen.
@@ -35,6 +35,7 @@ pub type Play {
       @is_released[index] == @history.meets_all(expectation.hold_until)
     }
 
+  claim @is_abandoned.size == @script.expectations.size
   claim every client: Int { @callers.has(client) == @shares.has(client) }
 
   // The timeline has each event's first count, and the others that the script names, once they're
@@ -54,6 +55,7 @@ pub type Play {
     if @history.count(:called(index)) > 0 { @history.meets_all(expectation.after) }
   }
 
+  // Between them, they take at most 100,000.
   claim @history.call_count <= 100_000
 
   // No reply has left unless all of its conditions are met.
@@ -66,10 +68,19 @@ pub type Play {
     every event: Event { @history.count(event) >= (old @history).count(event) }
   }
 
+  // A reply is only ever abandoned by a disconnect.
+  claim every method {
+    every index, is_abandoned in @is_abandoned {
+      (old @is_abandoned).get(index) == is_abandoned
+        or @history.count(:disconnected(index)) > (old @history).count(:disconnected(index))
+    }
+  }
+
 pub fn Play.new(take script: Script) -> Play {
   // A run begins with no call taken and no condition met.
   claim identical(result.script.value, script) and result.history.timeline.is_empty()
   claim every event: Event { result.history.count(event) == 0 }
+  claim not result.is_abandoned.has(true)
   claim every client: Int {
     every index: Int { result.share(client, index) == Share {} }
   }
@@ -180,6 +191,16 @@ pub fn Play.best_match(self, method: Str, args: Tree, timing: Timing) -> Int? {
 
   var best: Int? = none
   for index, expectation in @script.expectations {
+    invariant if best is some(found) {
+      0 <= found < index and @is_candidate(found, method, args, timing)
+    }
+
+    invariant every other in 0..index {
+      if @is_candidate(other, method, args, timing) {
+        best is some(found) and not @is_preferred(other, found)
+      }
+    }
+
     if @is_ready[index] != (timing is :on_time) { continue }
     if best is some(found) and not @outranks(index, found) { continue }
     if not @is_used_up(index) and expectation.accepts(method, args) { best = index }
@@ -275,29 +296,64 @@ pub fn Play.signal(edit self, index: Int) {
   @record(:signal(index))
 }
 
-// Each of the client's calls counts as disconnected. That never passes for a cancel or a reply.
-pub spec fn Play.has_disconnected(self, before: Play, client: Int) -> Bool {
+// Each of the client's calls counts as disconnected, for the expectations below `end`. That never
+// passes for a cancel or a reply.
+pub spec fn Play.has_disconnected(self, before: Play, client: Int, end: Int) -> Bool {
   every event: Event {
     @history.count(event)
       == before.history.count(event) + match event {
-        :disconnected(index) if 0 <= index < @script.expectations.size =>
-          before.share(client, index).calls
+        :disconnected(index) if 0 <= index < end => before.share(client, index).calls
         else => 0
       }
   }
 }
 
+spec fn Play.has_abandoned(self, before: Play, client: Int, end: Int) -> Bool {
+  every index, was_abandoned in before.is_abandoned {
+    share = before.share(client, index)
+    @is_abandoned.get(index) == (was_abandoned or (index < end and share.replies < share.calls))
+  }
+}
+
 pub fn Play.disconnect(edit self, client: Int) {
-  claim @has_disconnected(old self, client)
+  claim @has_disconnected(old self, client, @script.expectations.size)
+  claim @has_abandoned(old self, client, @script.expectations.size)
+
+  // It's owed nothing from now on, and the other clients are owed what they were.
+  claim every anyone: Int {
+    every index: Int {
+      @share(anyone, index)
+        == if anyone == client { Share {} } else { (old self).share(anyone, index) }
+    }
+  }
 
   for index in 0..@script.expectations.size {
+    invariant @has_disconnected(old self, client, index) and @has_abandoned(old self, client, index)
+
     share = @share(client, index)
-    for _ in 0..share.calls { @record(:disconnected(index)) }
+    @record_disconnects(index, share.calls)
     if share.replies < share.calls { @is_abandoned[index] = true }
   }
 
   @shares.remove(client)
   _ = @callers.edit_value(callers => callers.swap_remove(client))
+}
+
+// They're recorded one at a time, so that the timeline gets each count that the script names.
+fn Play.record_disconnects(edit self, index: Int, calls: Size) {
+  claim every event: Event {
+    @history.count(event)
+      == (old @history).count(event) + if event == :disconnected(index) { calls } else { 0 }
+  }
+
+  for done in 0..calls {
+    invariant every event: Event {
+      @history.count(event)
+        == (old @history).count(event) + if event == :disconnected(index) { done } else { 0 }
+    }
+
+    @record(:disconnected(index))
+  }
 }
 
 pub spec fn Play.owes(self, client: Int, index: Int) -> Bool {
@@ -343,6 +399,11 @@ pub fn Play.clients_with_replies_due(self) -> Set<Int> {
   }
 
   clients
+}
+
+// Whether the client is owed a reply that was still held when `is_released` was `before`.
+pub spec fn Play.has_released_for(self, client: Int, before: [Bool]) -> Bool {
+  any index: Int { @owes(client, index) and before.get(index) != true }
 }
 
 // Call this only after the reply has been written. It may release a reply on another connection,

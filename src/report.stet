@@ -139,6 +139,8 @@ fn counts(play: Play) -> List<Count>? {
   claim are_counts_of(result, play)
 
   counted = indexes(play).filter(index => play.script.expectations[index].is_counted)
+  prove counted == range_list(0, play.script.expectations.size)
+    .filter(index => play.script.expectations[index].is_counted)
   if counted.is_empty() { return none }
   counted.map(index => Count {
     name: play.script.expectations[index].name,

@@ -130,6 +130,10 @@ pub fn load(source: Source) -> Script fails Refusal {
     has_the_written_circles(expectations, source, steps)
   }
 
+  prove every expectation in expectations {
+    every condition in expectation.hold_until + expectation.after { condition.count >= 1 }
+  }
+
   if circle.find(expectations) is some(steps) {
     fail Refusal { code: :circle, message: circle.describe(expectations, steps) }
   }
@@ -142,6 +146,15 @@ pub fn load(source: Source) -> Script fails Refusal {
 // Reads a condition of a test's `wait`.
 pub fn Script.resolve(self, named: NamedCondition) -> Condition fails NameError {
   claim if succeeds { @names.is_name_of(named, result) }
+
+  // Its count is one that the expectation could reach.
+  claim if succeeds {
+    1 <= result.count <= 100_000
+      and if result.event.expectation() is some(index)
+          and @expectations[index].times.max is some(most) {
+            result.count <= most
+          }
+  }
 
   condition = @names.resolve(named)
   check_count(named.count, condition.event.expectation().map(index => @expectations[index].times))
@@ -182,6 +195,7 @@ fn load_expectation(source: ExpectationSource, script: Source, names: Names) -> 
     succeeds
       and soundness.is_loaded_from(result, source, script)
       and is_ranked(result, script.methods)
+      and every condition in result.hold_until + result.after { condition.count >= 1 }
   } else {
     fails Refusal { code: :bad_script, .. }
   }

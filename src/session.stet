@@ -131,7 +131,7 @@ spec fn removes_only(before: Set<Int>, after: Set<Int>, client: Int) -> Bool {
 pub fn Session.leave(edit self, client: Int, fault: Str?) {
   claim removes_only(old @unread_clients.value, @unread_clients.value, client)
   claim @fault_count == old @fault_count + if fault is none { 0 } else { 1 }
-  claim @play.has_disconnected(old @play, client)
+  claim @play.has_disconnected(old @play, client, @play.script.expectations.size)
 
   @play.disconnect(client)
   _ = @unread_clients.edit_value(clients => clients.swap_remove(client))

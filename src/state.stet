@@ -2,6 +2,7 @@
 // the state stays as it was and the other connections carry on.
 import shared_state { SharedState, Table, Tx, Visitor }
 import tasks
+import ./play { Play }
 import ./refusal { Refusal }
 import ./script { Script }
 import ./session { Session }
@@ -109,13 +110,10 @@ fn State.change_session<R: Owned>(
 ) -> R? {
   // The test is woken, and so is each client that's owed a reply which this change released. Any
   // other reply is due from its call on, and its client looks for it before it waits.
+  claim if @sessions.has(id) { wake(_, id) called }
   claim if (old @sessions).get(id) is some(before) and @sessions.get(id) is some(changed) {
-    wake(_, id) called and every client: Int {
-      every index: Int {
-        if changed.play.owes(client, index) and before.play.is_released.get(index) != true {
-          wake(_, client) called
-        }
-      }
+    every client: Int {
+      if changed.play.has_released_for(client, before.play.is_released) { wake(_, client) called }
     }
   }
 
@@ -124,13 +122,28 @@ fn State.change_session<R: Owned>(
 
   edit session = @sessions.get_to_edit(id) else return none
   was_released = session.play.is_released
+  prove (old @sessions).get(id) is some(before) and identical(before.play.is_released, was_released)
   outcome = apply(edit session)
-  if session.play.is_released != was_released {
-    for client in session.play.clients_with_replies_due() { wake(edit tx, client) }
+  spec play = session.play
+  wake_released(edit tx, session.play, was_released)
+  wake(edit tx, id)
+  prove @sessions.get(id) is some(changed) and identical(changed.play, play)
+  outcome
+}
+
+// Each expectation is released once, so few changes have to look at every client.
+fn wake_released(edit tx: Tx, play: Play, was_released: [Bool]) {
+  claim every client: Int {
+    if play.has_released_for(client, was_released) { wake(_, client) called }
   }
 
-  wake(edit tx, id)
-  outcome
+  if play.is_released == was_released { return }
+  owed = play.clients_with_replies_due()
+  prove every client: Int {
+    if play.has_released_for(client, was_released) { owed.has(client) }
+  }
+
+  for client in owed { wake(edit tx, client) }
 }
 
 pub data SessionEnded {}
