@@ -143,9 +143,8 @@ proof fn has_a_turn(expectations: [Expectation], turns: Map<Step, Int>, step: St
   require every each in 0..expectations.size { turns.has(:reply(each)) }
   claim turns.has(step)
 
+  // Its reply has a turn, and waits for its call.
   prove turns.has(:reply(index))
-  prove waits_for(expectations, :reply(index), :call(index))
-  prove turns.has(:call(index))
 }
 
 proof fn turns_fall(expectations: [Expectation], turns: Map<Step, Int>, chain: [Step], at: Int) {

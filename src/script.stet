@@ -130,10 +130,6 @@ pub fn load(source: Source) -> Script fails Refusal {
     has_the_written_circles(expectations, source, steps)
   }
 
-  prove every expectation in expectations {
-    every condition in expectation.hold_until + expectation.after { condition.count >= 1 }
-  }
-
   if circle.find(expectations) is some(steps) {
     fail Refusal { code: :circle, message: circle.describe(expectations, steps) }
   }

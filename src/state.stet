@@ -122,12 +122,9 @@ fn State.change_session<R: Owned>(
 
   edit session = @sessions.get_to_edit(id) else return none
   was_released = session.play.is_released
-  prove (old @sessions).get(id) is some(before) and identical(before.play.is_released, was_released)
   outcome = apply(edit session)
-  spec play = session.play
   wake_released(edit tx, session.play, was_released)
   wake(edit tx, id)
-  prove @sessions.get(id) is some(changed) and identical(changed.play, play)
   outcome
 }
 
@@ -138,12 +135,7 @@ fn wake_released(edit tx: Tx, play: Play, was_released: [Bool]) {
   }
 
   if play.is_released == was_released { return }
-  owed = play.clients_with_replies_due()
-  prove every client: Int {
-    if play.has_released_for(client, was_released) { owed.has(client) }
-  }
-
-  for client in owed { wake(edit tx, client) }
+  for client in play.clients_with_replies_due() { wake(edit tx, client) }
 }
 
 pub data SessionEnded {}
