@@ -1,5 +1,5 @@
 # Scripted stand-in service
-A stand-in server for testing clients of typed remote calls. A test loads a script of methods, expected calls and conditions on their replies. The client under test then makes its calls, the server plays out the script, and a final report explains how the calls departed from it.
+A stand-in server for testing clients of typed remote calls. A test loads a script of methods, expected calls and conditions on those calls and their replies. The client under test then makes its calls, the server plays out the script, and a final report explains how the calls departed from it.
 
     stet build
     tmp/main --listen 127.0.0.1:9000
@@ -43,55 +43,72 @@ Anything that the server won't do gets `refused`, with a `code` and a `message`,
 
 `finish` first reads all that the session's clients have sent, and writes the replies that are due. If a client's last message had no answer, as a cancel doesn't, it also waits until that client has been silent for 100 ms, since TCP may be keeping its next one back. A client that isn't read to its end in two seconds is a fault.
 
-The server can't count what hasn't reached it. So before `finish`, let each client get its `joined`, and on a slow or busy system `wait` for the last event that you expect. A client should read what it's been sent before it closes, or its system may discard its last messages. Give each run a session name of its own, so that a late client can't join the next one.
+The server can't know in which order messages on different connections were sent. They count in the order that it reads them. A client that calls after reading a reply is never too early for that reply, on any connection.
+
+Nor can the server count what hasn't reached it. So before `finish`, let each client get its `joined`, and on a slow or busy system `wait` for the last event that you expect. A client should read what it's been sent before it closes, or its system may discard its last messages. Give each run a session name of its own, so that a late client can't join the next one.
 
 ## Scripts
 A script has `methods`, `expectations` and, if it needs any, a list of names in `signals`.
 
 **A method** has `params` and a `result`. A type is `"bool"`, `"int"`, `"number"`, `"string"`, `{"list":T}`, `{"record":{"field":T}}` or `{"optional":T}`. An optional field may be null or missing.
 
-**An expectation** stands for one call. It has a `name`, a `method`, a `reply`, and optionally `args` and `hold_until`. The reply is `{"result":value}`, `{"error":{"code":"…","message":"…"}}` or `"none"`.
+**An expectation** stands for one call, unless it says otherwise. It has a `name`, a `method`, a `reply`, and optionally `args`, `times`, `after` and `hold_until`. The reply is `{"result":value}`, `{"error":{"code":"…","message":"…"}}` or `"none"`.
 
-**`args`** is written like the call's arguments, but a field that's left out, at any depth, matches anything. A list has to have the same length and order. Of the unused expectations that match a call, it gets the one that pins the most values, or the first if there's a tie. Each scalar, null, list length and optional record counts as one.
+**`args`** is written like the call's arguments, but a field that's left out, at any depth, matches anything. A list has to have the same length and order. A call gets the matching expectation that pins the most values, of those that aren't used up and whose `after` is met. Each scalar, null, list length and optional record counts as one. In a tie, one that's short of its `min` wins, and then the first.
 
-**`hold_until`** lists conditions, all of which have to be met before the reply leaves. A script whose `replied` conditions form a circle is refused, with the circle's names.
+**`times`** is `{"min":m,"max":n}`, with 0 ≤ m ≤ n and n ≥ 1. Without `max` there's no upper bound, and without `times` both are 1. An expectation is used up after `max` calls. Each call gets its own reply, under the same `hold_until`.
+
+**`after`** lists conditions, all of which have to be met before the expectation can take a call. To catch a client that doesn't wait for a reply, hold that reply too, or the server may send it before it reads the next call. Here, a retry is `too_early` until the test gives the signal `go`:
+
+```
+{"name":"first","method":"pay","reply":{"error":{"code":"busy"}},"hold_until":[{"signal":"go"}]}
+{"name":"retry","method":"pay","reply":{"result":"ok"},"after":[{"replied":"first"}]}
+```
+
+**`hold_until`** lists conditions, all of which have to be met before the reply leaves.
 
 | Condition | Met once |
 |-|-|
-| `{"called":"x"}` | a call has used the expectation x |
+| `{"called":"x"}` | the expectation x has taken a call |
 | `{"replied":"x"}` | x's reply has been written to its connection |
 | `{"canceled":"x"}` | the client has canceled that call. This doesn't stop its reply |
 | `{"disconnected":"x"}` | the connection that made that call has closed |
 | `{"signal":"x"}` | the test has given the signal x |
 
-## The report
-`passed` is true if there's nothing of these four kinds. `timeline` lists the conditions that became true, in order.
+All but `signal` may have a `count`, also in `wait`. `{"canceled":"x","count":3}` is met once three different calls of x have been canceled. A count is from 1 to x's `max`. The default is 1, which is never shown.
 
-- `missing`: expectations that no call used.
-- `unsent`: replies that never left, with what they were `waiting_for`, and whether their client `disconnected`.
-- `surprises`: calls that no expectation took. The `reason` is `unknown_method`, `bad_arguments` or `no_match`. `closest` is the expectation with the nearest method name and then the fewest `differences`, and `used` says whether another call took it. It's left out if the script has no expectations. A difference between long values shows 100 bytes around the first place where they part.
+A call waits for its `after`, a reply for its call and its `hold_until`, and a cancel or a disconnect for its call. A script with a circle of such waits is refused, whatever its counts, with the circle's names.
+
+## The report
+`passed` is true if there's nothing of these four kinds.
+
+- `missing`: expectations with fewer than `min` calls.
+- `unsent`: expectations with a reply that never left, if fewer than `min` did. Each has what it was `waiting_for`, and whether the client of any such reply `disconnected`.
+- `surprises`: calls that no expectation took. The `reason` is `unknown_method`, `bad_arguments`, `no_match` or `too_early`. `closest` is the expectation with the nearest method name and then the fewest `differences`, and `used` says whether it's used up. It's left out if the script has no expectations. A call is `too_early` if only an `after` kept it from an expectation, which is then its `closest`, with the conditions that it was `waiting_for`. A difference between long values shows 100 bytes around the first place where they part.
 - `faults`: why clients were cut off, such as for a line that wasn't a message, or for not being read to their end.
 
+`counts` has the `name`, `calls` and `replies` of each expectation with `times`, and is left out if there's none. `timeline` lists the first of each event and each higher count that the script names, in order.
+
 ## Limits
-A line has at most 1 MiB and 32 levels of nesting, a name 128 bytes, a number 400 characters, and a record 256 fields. A script has at most 1,000 expectations and 1,000 signals. A report counts everything, but lists at most 1,000 surprises (8 MiB in all, and fewer if memory is short), 10 differences for each, and 100 faults. Each listed surprise is compared with the whole script, which can take half a minute at these limits.
+A line has at most 1 MiB and 32 levels of nesting, a name 128 bytes, a number 400 characters, and a record 256 fields. A script has at most 1,000 expectations and 1,000 signals, and a `min`, `max` or `count` is at most 100,000. A session's expectations take 100,000 calls in all. The next call that one would take is refused as `full`, which is a fault. A report counts everything, but lists at most 1,000 surprises (8 MiB in all, and fewer if memory is short), 10 differences for each, and 100 faults. Each listed surprise is compared with the whole script, which can take half a minute at these limits.
 
 ## What's proved and what's tested
 The proofs begin once a message has been read from JSON, and end before one is written. They're about calls that return, so they don't rule out a panic. One that ends a client's connection is a fault.
 
 | About | Proved | Only tested |
 |-|-|-|
-| Loading | A script loads if it's well formed and has no circle as the test wrote it. Otherwise it's refused, with `circle` only if it has one. What's loaded has the patterns, the replies and just the conditions that were written. | A refusal's message, and the limits on size |
+| Loading | A script loads if it's well formed and has no circle as the test wrote it. Otherwise it's refused, with `circle` only if it has one. What's loaded has the patterns, the replies, the `times` and just the conditions that were written. | A refusal's message, and the limits on size |
 | Types | A call, a pattern or a result is accepted just if it's of its declared type. | Which numbers are an `int` or a `number` |
-| Matching | A call uses up one expectation, or uses none and is counted as a surprise. No expectation is used twice. A well-typed call gets the unused one that matches it and pins the most values, or the first in a tie, and is a surprise only if there's none. It never goes to a pattern when an unused one also matches that has all the same values and adds one that rules some call out. | Whether two numbers are equal |
-| Holding | A run begins with no condition met. A reply is chosen only for its own caller and only when all of its conditions are met, and never once it or its client's disconnect is recorded. Of a client's replies that are due, the first in the script is chosen. Each change to a session asks to wake every client that's owed a reply. | That a woken connection goes on to write, and which call an id or which signal a name stands for |
-| Writing | A reply is written only after a look for a hang-up has found none, and is recorded only after a write. | That the look finds a hang-up, and that what's written is the reply that was chosen |
+| Matching | A call is taken by one expectation, or by none and is counted as a surprise or refused as `full`. No expectation takes more calls than its `max`, or any before its `after` is met. A well-typed call gets the one that pins the most values, of those that match it and can take it, with ties broken as above. It's a surprise only if there's none, and is `too_early` just if there would be one without `after`. It's refused just if it would be a session's 100,001st. It never goes to a pattern when another could take it that has all the same values and adds one that rules some call out. | Whether two numbers are equal, and that `full` is a fault |
+| Holding | A run begins with no condition met. A reply is chosen for a client only while it has an unanswered call of that expectation and all of the reply's conditions are met, and never once its disconnect is recorded. Of a client's replies that are due, the first in the script is chosen. A change that releases a reply asks to wake each client that's owed it, and a client looks for due replies before each wait for a line. A second cancel of a call isn't counted. | That a woken connection goes on to write, that one expectation's replies leave in call order, and which call an id or which signal a name stands for |
+| Writing | A reply is written only after a look for a hang-up has found none, and is recorded only after a write. | That the look finds a hang-up, that what's written is the reply that was chosen, and that no call is taken between its last byte and its record |
 | Hanging up | A client that hangs up is a fault unless the step that takes its last messages found nothing left over. When it leaves, each of its calls is `disconnected`. | That the step takes every message |
 | Finishing | `finish` asks to wake each client that isn't read to its end. One only counts as read after its socket was found empty, and stops counting when it wakes for a line or a reply. | That no line is left in its buffer, and the waits of 100 ms and two seconds |
-| The report | It passes exactly when every expectation was used, every reply was recorded as sent, every client has left or counts as read, and no surprise or fault was counted. `missing` and `unsent` list just what they should, with the right `waiting_for` and `disconnected`. `timeline` is all that was recorded, in order, and the counts are those that were kept. | Which ends of a connection are faults, what `surprises` and `faults` list, and the closest expectation |
+| The report | It passes exactly when every expectation took `min` calls and, if it has a reply, had `min` recorded as sent, every client has left or counts as read, and no surprise or fault was counted. `missing`, `unsent` and `counts` list just what they should, with the right `waiting_for` and `disconnected`. `timeline` has just the first of each event and the named counts that were met, as they were recorded. The numbers of surprises and faults are those that were kept. | Which ends of a connection are faults, what `surprises` and `faults` list, and the closest expectation |
 | Sessions | Opening, changing or closing one leaves every other as it was. | That a session runs the script that its test loaded, and that a client is given the session that it named and is told when it ends |
 
-Three things are checked at run time: that a reply was due as it's recorded, that a canceled call had been made, and that a client only counts as read after `finish`.
+Four things are checked at run time: that a reply was due as it's recorded, that an expectation has no more cancels than calls, that an id is free as a call takes it, and that a client only counts as read after `finish`.
 
-The tests include races between clients, drawn messages just before a hang-up or during `finish`, and generated runs that are compared with a plain model. The runs have two methods, nested arguments and ids that are used again, and compare the replies and the report, down to the timeline and the closest expectation. test/run.py tries the largest sizes on real sockets, and a surprise or a hang-up just before `finish`.
+The tests include races between clients, drawn messages just before a hang-up or during `finish`, and generated runs that are compared with a plain model. The runs have two methods, nested arguments, `times`, `after`, counts and ids that are used again, and compare the replies and the report, down to the timeline and the closest expectation. test/run.py tries the largest sizes on real sockets, that calls keep their pace as they pile up, and a surprise or a hang-up just before `finish`.
 
 No check covers what TCP hasn't delivered. A call that the server hasn't seen by the time `finish` stops waiting isn't counted, nor is one that a client's reset discarded. A reply that's written just before a hang-up arrives counts as sent.
