@@ -285,13 +285,13 @@ fn Play.outranks(self, index: Int, other: Int) -> Bool {
 // A cancel doesn't stop the call's own reply, so that a script can send one that comes too late.
 pub fn Play.cancel(edit self, index: Int) {
   require @history.count(:canceled(index)) < @history.count(:called(index))
-  claim adds_only(old @history, @history, :canceled(index))
+  claim adds_only(old @history, @history, :canceled(index)) and identical(@shares, old @shares)
 
   @record(:canceled(index))
 }
 
 pub fn Play.signal(edit self, index: Int) {
-  claim adds_only(old @history, @history, :signal(index))
+  claim adds_only(old @history, @history, :signal(index)) and identical(@shares, old @shares)
 
   @record(:signal(index))
 }
