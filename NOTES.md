@@ -3,9 +3,9 @@
 ## Open questions about the spec
 These are the readings that the program takes, and the owner may want others.
 
-- **What does a `count` of `disconnected` count?** Calls, as the other conditions do, and not connections. One connection that made three calls of x meets `{"disconnected":"x","count":3}` when it closes.
-- **Which code refuses a `count`?** One that's out of bounds is `bad_script` in a script, and `bad_message` in a `wait`, as an unknown name is there. Any `count` on a `signal` is `bad_message`, like other members that the protocol doesn't have.
-- **Should a script that needs more than 100,000 calls be refused?** It isn't, if each `min` is within the limit. It loads, and can never pass.
+- **Do the messages that are still unread behind a hang-up count?** Those that had arrived when its turn came do, as they do ahead of a client's own close, or a surprise among them would pass unseen (rule 5). They count before its `replied` and get no answer, not even a result that they make due. So a call that's sent right behind one that's hung up on may or may not be taken, and its expectation needs `times` to allow for a retry.
+- **And if one of those would be refused?** It is, as at any other time. The client is told, it's a fault, and the hang-up didn't leave.
+- **What if more than 16 MiB is unread then?** The hang-up leaves, but the client is a fault, since the rest may hold a surprise.
 
 ## Rules that must always hold
 1. A call is taken by at most one expectation. No expectation takes more calls than its `max`, or any call before its `after` is met.
@@ -16,9 +16,11 @@ These are the readings that the program takes, and the owner may want others.
 6. One test's calls never touch another test's script.
 7. A client that calls after reading a reply is never too early for that reply, on any connection.
 8. Calls don't get slower as they pile up, answered or held.
+9. A hang-up closes only its caller's connection, and nothing is written there afterward.
+10. A client that calls after seeing a hang-up's close is never too early for that `replied`, or for the `disconnected` of the call that was hung up on.
 
 ## Other rules that a user would notice
-The owner has confirmed these ten.
+The owner has confirmed these.
 
 - A cancel doesn't stop the canceled call's own reply. The script decides: it can hold that reply, or have none.
 - Closing a connection isn't a cancel. A script can wait for either.
@@ -28,20 +30,26 @@ The owner has confirmed these ten.
 - A reset isn't a fault. A client that closes with a reply unread resets its connection, and its system discards what it hadn't sent yet. If that was a surprise, the run passes.
 - A script that can never pass is refused only for a circle, a wait for a reply of `"none"`, or a `count` above a `max`. One that holds a reply until its own caller has disconnected loads, and never sends that reply.
 - `finish` doesn't wait longer when the server is the one that's slow. Its two seconds include the server's own work for every session, so a correct client with a large backlog can be a fault. A test avoids that with `wait`.
-- A client's messages aren't taken while its reply is stuck. If it leaves some 500 KB of replies unread, its later calls and cancels only count once it reads or hangs up, and a reply that's held for one of them waits too.
+- A client's messages aren't taken while its reply is stuck. If it leaves some 500 KB of replies unread, its later calls and cancels only count once it reads or closes, and a reply that's held for one of them waits too.
 - Anyone who can reach the port may connect.
+- A `count` of `disconnected` counts calls, and not connections. One connection that made three calls of x meets `{"disconnected":"x","count":3}` when it closes.
+- A `count` that's out of bounds is `bad_script` in a script, and `bad_message` in a `wait`. Any `count` on a `signal` is `bad_message`.
+- A script that needs more than 100,000 calls loads if each `min` is within the limit, and can never pass.
+- A reply of `"hang_up"` closes its caller's connection with no message, and isn't a fault. It meets `replied`, and then each call on that connection is `disconnected`. If the client is seen to have closed first, it didn't leave.
+- Any result or error that's due on a connection leaves before a hang-up there. Of two hang-ups that are due there together, only the first in the script leaves.
 
 The rest are the program's own.
 
 - A member that the protocol doesn't have is refused, so that a misspelling can't silently change a test. So is a `times` with no `min`, and a null for a `times`, a `max` or a `count`.
 - A script is refused if a name is used twice, if a pattern or a result is of the wrong type, or if a condition names nothing or waits for a reply of `"none"`. So is one that holds a reply of `"none"`. A `min`, `max` or `count` above 100,000 is `bad_script`.
 - An `int` fits in 64 bits and has no fraction or exponent. Numbers match by exact value, so 100 matches 1e2.
-- Replies that are due together on one connection leave in the script's order, and then in the order of their calls.
+- Results and errors that are due together on one connection leave in the script's order, and then in the order of their calls.
 - A call's id belongs to its connection. It's free again once the call is answered, or is canceled if it has no reply. Using it sooner is a fault.
 - A cancel is about the latest call with its id, and counts even after the reply, but only once for each call. One for a surprise or an unknown id is ignored. A cancel that the script doesn't mention only shows in the timeline.
 - A reply whose client has disconnected is never sent, so it doesn't count toward `min` or meet any condition. Closing just the sending side is a disconnect too. The messages that arrived ahead of the close still count, even if it's a reset or it cuts an answer short.
+- What arrives on a connection once its hang-up's turn has come is discarded, and so is a line that had only partly arrived. Neither is a call of the run, or a fault.
 - The server looks for that close just before it writes each reply. One that arrives later is too late, and the reply counts as sent even if it's never read. TCP also holds a close back behind more unread input than the system buffers, which is about 100 KB.
-- A client that hangs up partway through a line, or stalls in one for 60 seconds, is a fault. Between lines, a test or a client may be silent for any time. A connection that sends no `load` or `join` in 60 seconds is closed.
+- A client that closes partway through a line, or stalls in one for 60 seconds, is a fault. Between lines, a test or a client may be silent for any time. A connection that sends no `load` or `join` in 60 seconds is closed.
 - A session's name is free once its report is sent, or once the server has seen its test disconnect. A `load` right behind that disconnect may get `name_taken`.
 - A reply that's due but can't be written within two seconds of `finish` didn't leave, and its client is a fault even if the reply was a spare. A message that comes while `finish` is waiting still counts, so a client that never pauses is a fault.
 - If a connection fills just at the end of a reply, the reply may have spaces before its closing brace or its newline.
