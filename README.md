@@ -101,14 +101,14 @@ The proofs begin once a message has been read from JSON, and end before one is w
 | Types | A call, a pattern or a result is accepted just if it's of its declared type. | Which numbers are an `int` or a `number` |
 | Matching | A call is taken by one expectation, or by none and is counted as a surprise or refused as `full`. No expectation takes more calls than its `max`, or any before its `after` is met. A well-typed call gets the one that pins the most values, of those that match it and can take it, with ties broken as above. It's a surprise only if there's none, and is `too_early` just if there would be one without `after`. It's refused just if it would be a session's 100,001st. It never goes to a pattern when another could take it that has all the same values and adds one that rules some call out. | Whether two numbers are equal, and that `full` is a fault |
 | Holding | A run begins with no condition met. A reply is chosen for a client only while it has an unanswered call of that expectation and all of the reply's conditions are met, and never once its disconnect is recorded. Of a client's replies that are due, the first in the script is chosen. A change that releases a reply asks to wake each client that's owed it, and a client looks for due replies before each wait for a line. A second cancel of a call isn't counted. | That a woken connection goes on to write, that one expectation's replies leave in call order, and which call an id or which signal a name stands for |
-| Writing | A reply is written only after a look for a hang-up has found none, and is recorded only after a write. | That the look finds a hang-up, that what's written is the reply that was chosen, and that no call is taken between its last byte and its record |
-| Hanging up | A client that hangs up is a fault unless the step that takes its last messages found nothing left over. When it leaves, each of its calls is `disconnected`. | That the step takes every message |
+| Writing | A reply is written only after a look for the client's close has found none, and is recorded only after a write. | That the look finds a close, that what's written is the reply that was chosen, and that no call is taken between its last byte and its record |
+| Closing | A client that closes is a fault unless the step that takes its last messages found nothing left over. When it leaves, each of its calls is `disconnected`. | That the step takes every message |
 | Finishing | `finish` asks to wake each client that isn't read to its end. One only counts as read after its socket was found empty, and stops counting when it wakes for a line or a reply. | That no line is left in its buffer, and the waits of 100 ms and two seconds |
 | The report | It passes exactly when every expectation took `min` calls and, if it has a reply, had `min` recorded as sent, every client has left or counts as read, and no surprise or fault was counted. `missing`, `unsent` and `counts` list just what they should, with the right `waiting_for` and `disconnected`. `timeline` has just the first of each event and the named counts that were met, as they were recorded. The numbers of surprises and faults are those that were kept. | Which ends of a connection are faults, what `surprises` and `faults` list, and the closest expectation |
 | Sessions | Opening, changing or closing one leaves every other as it was. | That a session runs the script that its test loaded, and that a client is given the session that it named and is told when it ends |
 
 Four things are checked at run time: that a reply was due as it's recorded, that an expectation has no more cancels than calls, that an id is free as a call takes it, and that a client only counts as read after `finish`.
 
-The tests include races between clients, drawn messages just before a hang-up or during `finish`, and generated runs that are compared with a plain model. The runs have two methods, nested arguments, `times`, `after`, counts and ids that are used again, and compare the replies and the report, down to the timeline and the closest expectation. test/run.py tries the largest sizes on real sockets, that calls keep their pace as they pile up, and a surprise or a hang-up just before `finish`.
+The tests include races between clients, drawn messages just before a close or during `finish`, and generated runs that are compared with a plain model. The runs have two methods, nested arguments, `times`, `after`, counts and ids that are used again, and compare the replies and the report, down to the timeline and the closest expectation. test/run.py tries the largest sizes on real sockets, that calls keep their pace as they pile up, and a surprise or a close just before `finish`.
 
-No check covers what TCP hasn't delivered. A call that the server hasn't seen by the time `finish` stops waiting isn't counted, nor is one that a client's reset discarded. A reply that's written just before a hang-up arrives counts as sent.
+No check covers what TCP hasn't delivered. A call that the server hasn't seen by the time `finish` stops waiting isn't counted, nor is one that a client's reset discarded. A reply that's written just before a close arrives counts as sent.

@@ -52,7 +52,7 @@ pub fn serve(edit connection: listener.Connection, session_name: Str) {
 }
 
 fn Client.converse_and_leave(edit self, edit connection: listener.Connection) {
-  // A client may hang up whenever it likes, as long as all that it sent has been taken.
+  // A client may close whenever it likes, as long as all that it sent has been taken.
   claim before leave(_, fault) { fault is not none or Client.take_last_messages returned true }
 
   @converse(edit connection) catch listener.EndReason(reason) {
@@ -88,7 +88,7 @@ fn Client.converse(edit self, edit connection: listener.Connection) {
   }
 }
 
-// Takes the messages ahead of a hang-up, and answers none. Returns false if any input is left over.
+// Takes the messages ahead of a close, and answers none. Returns false if any input is left over.
 fn Client.take_last_messages(edit self, connection: listener.Connection) -> Bool {
   // A connection refuses to read once a write has failed, so this goes to its socket.
   var input = copy connection.buffered()
@@ -153,17 +153,17 @@ fn Client.is_read_to_its_end(self, edit connection: listener.Connection) -> Bool
 }
 
 fn Client.send_due_replies(edit self, edit connection: listener.Connection) {
-  // Each reply is written only after a fresh look for a hang-up, and recorded only once it's
+  // Each reply is written only after a fresh look for a close, and recorded only once it's
   // written.
   claim before Client.send_reply(_, _, _) {
-    last Client.notices_hang_up returned false
-      and Client.notices_hang_up.calls.size > Client.send_reply.calls.size
+    last Client.notices_close returned false
+      and Client.notices_close.calls.size > Client.send_reply.calls.size
   }
 
   claim before Play.record_reply(_, _, _) { last Client.send_reply returned _ }
 
   while state.read(@session, session => due_reply(session, @id)) is some((index, reply)) {
-    if @notices_hang_up(edit connection) { fail listener.EndReason.closed }
+    if @notices_close(edit connection) { fail listener.EndReason.closed }
 
     // Nothing may wait between these two, or a client could read the reply and be too early for it.
     @send_reply(edit connection, protocol.reply_to(@calls.answer(index), reply))
@@ -173,7 +173,7 @@ fn Client.send_due_replies(edit self, edit connection: listener.Connection) {
 }
 
 // A write to a closed connection can succeed, and the close may be behind unread messages.
-fn Client.notices_hang_up(self, edit connection: listener.Connection) -> Bool {
+fn Client.notices_close(self, edit connection: listener.Connection) -> Bool {
   connection.wait_for(state.news_for(@id), 0s, () => false) is :peer_closed
 }
 
