@@ -80,7 +80,7 @@ fn Client.converse(edit self, edit connection: listener.Connection) {
 
   @send(edit connection, :joined)
   loop {
-    @send_due_replies(edit connection)
+    if @send_due_replies(edit connection) is some(index) { return @hang_up(edit connection, index) }
     connection.mark_idle()
     line = @next_line(edit connection) else continue
     @unanswered_since = Clock.monotonic()
@@ -152,7 +152,8 @@ fn Client.is_read_to_its_end(self, edit connection: listener.Connection) -> Bool
   connection.buffered_size() == 0 and net.read_would_block(connection.socket)
 }
 
-fn Client.send_due_replies(edit self, edit connection: listener.Connection) {
+// Stops if it's a hang-up's turn, and returns its expectation.
+fn Client.send_due_replies(edit self, edit connection: listener.Connection) -> Int? {
   // Each reply is written only after a fresh look for a close, and recorded only once it's
   // written.
   claim before Client.send_reply(_, _, _) {
@@ -163,6 +164,7 @@ fn Client.send_due_replies(edit self, edit connection: listener.Connection) {
   claim before Play.record_reply(_, _, _) { last Client.send_reply returned _ }
 
   while state.read(@session, session => due_reply(session, @id)) is some((index, reply)) {
+    if reply is :hang_up { return index }
     if @notices_close(edit connection) { fail listener.EndReason.closed }
 
     // Nothing may wait between these two, or a client could read the reply and be too early for it.
@@ -170,6 +172,19 @@ fn Client.send_due_replies(edit self, edit connection: listener.Connection) {
     state.change(@session, session => session.play.record_reply(@id, index))
     _ = tasks.yield_now()
   }
+
+  none
+}
+
+// This only closes the sending side. The listener then discards what the client still sends, which
+// would otherwise reset the connection and could lose replies that have left.
+fn Client.hang_up(edit self, edit connection: listener.Connection, index: Int) {
+  if @notices_close(edit connection) { fail listener.EndReason.closed }
+
+  // Nothing may wait among these, or a reply that they release could overtake the close.
+  state.change(@session, session => session.play.record_reply(@id, index))
+  leave(@id, none)
+  Net.shutdown(connection.socket)
 }
 
 // A write to a closed connection can succeed, and the close may be behind unread messages.

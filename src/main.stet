@@ -11,9 +11,13 @@ import ./session
 import ./state { Shared }
 import ./talk
 
-// So the claims of these two functions cover every reply that's recorded, and every client that's
+// So the claims of these functions cover every reply that's recorded, and every client that's
 // counted as read.
-claim never uses play.Play.record_reply except [client_side.Client.send_due_replies]
+claim never uses play.Play.record_reply except [
+  client_side.Client.send_due_replies,
+  client_side.Client.hang_up,
+]
+
 claim never uses session.Session.mark_read except [client_side.Client.next_line]
 
 data Options is cli.Cli {

@@ -6,7 +6,7 @@ import tasks
 import server/scenarios { checkpoint, close, send_sigterm, wait, write_bytes }
 import ./model { Answer, Model, Request, Rule, Step }
 import ./model_calls { Args, Bit }
-import ./samples { held, priced, priced_with, shop_json, tree, unanswered }
+import ./samples { held, hung_up, priced, priced_with, shop_json, tree, unanswered }
 import ./script { Times }
 
 fn with_server(scenario: fn()) {
@@ -779,6 +779,163 @@ test "long polls that are canceled count once each, and needn't be answered" wit
       expect is_surprise(goodbye, "too_early")
       expect report.at("missing").items().map(each => each.at("name").text()) == ["bye"]
     }
+  })
+}
+
+// Sends any text, and returns whether the server closes the connection with no message.
+fn is_hung_up(connection: Str, text: Str = "") -> Bool {
+  reply = write_bytes(connection, text, 1s)
+  reply.bytes().is_empty() and reply.is_closed()
+}
+
+fn rejoin(connection: Str) {
+  close(connection)
+  join(connection)
+}
+
+// Returns the moment that the stream ends.
+fn expect_end_on(socket: net.Conn) {
+  var rest = List<u8>()
+  expect Net.read(socket, edit rest, 100) is :closed
+}
+
+// The first attempt at a payment is hung up on, and a retry has to wait for that.
+const cut_payment = `{"name":"first","method":"price","args":{"sku":"k"},"reply":"hang_up"}`
+const retried_payment = `
+  {
+    "name": "retry", "method": "price", "args": {"sku": "k"}, "reply": {"result": 1},
+    "after": [{"replied": "first"}, {"disconnected": "first"}]
+  }
+  `
+
+test "a client that's hung up on can retry as soon as it sees the close, whatever the timing"
+    with scenarios {
+  with_shop([cut_payment, retried_payment], () => {
+    first = join_on_a_socket()
+    var spare: net.Conn? = if each(false, true) { join_on_a_socket() } else { none }
+    simulate(only: [], () => {
+      _ = Net.write(first, call(1, "k") + "\n")
+      expect_end_on(first)
+      second = spare.take() else join_on_a_socket()
+      expect ask_on(second, call(1, "k")).json() == answer(1, 1)
+      expect finish() == tree(`
+        {
+          "type": "report", "passed": true, "missing": [], "unsent": [],
+          "surprise_count": 0, "surprises": [], "fault_count": 0, "faults": [],
+          "timeline": [
+            {"called": "first"}, {"replied": "first"}, {"disconnected": "first"},
+            {"called": "retry"}, {"replied": "retry"}
+          ]
+        }
+        `)
+    })
+  })
+}
+
+test "a reply that waits for a hang-up doesn't overtake its close, whatever the timing"
+    with scenarios {
+  with_shop([hung_up("cut", `{"called":"a"}`), held("a", `{"replied":"cut"}`)], () => {
+    (cut, other) = (join_on_a_socket(), join_on_a_socket())
+    simulate(only: [], () => {
+      _ = Net.write(cut, call(1, "cut") + "\n")
+      expect ask_on(other, call(1, "a")).json() == answer(1, 0)
+      expect not net.read_would_block(cut)
+      expect_end_on(cut)
+    })
+  })
+}
+
+fn held_cut() -> Text { hung_up("cut", `{"signal":"go"}`) }
+
+test "a hang-up cuts off only its caller, and disconnects each of that one's calls" with scenarios {
+  with_shop([held_cut(), priced_with("beat", `"times":{"min":3}`)], () => {
+    join("other")
+    expect send("client", call(1, "cut")) == []
+    for name in ["client", "other"] { expect send(name, call(2, "beat")) == [answer(2, 0)] }
+    give_signal("go")
+    expect is_hung_up("client")
+    expect send("other", call(2, "beat")) == [answer(2, 0)]
+
+    report = finish()
+    expect report.at("passed").bool()
+    expect report.at("counts").json() == `[{"name":"beat","calls":3,"replies":3}]`
+    expect report.at("timeline").tree() == tree(`
+      [
+        {"called": "cut"}, {"called": "beat"}, {"replied": "beat"}, {"signal": "go"},
+        {"replied": "cut"}, {"disconnected": "cut"}, {"disconnected": "beat"}
+      ]
+      `)
+  })
+}
+
+test "a hang-up that's still held at `finish` is unsent" with scenarios {
+  with_shop([held_cut()], () => {
+    expect send("client", call(1, "cut")) == []
+    report = finish()
+    expect not report.at("passed").bool()
+    expect report.at("unsent").json()
+      == `[{"name":"cut","waiting_for":[{"signal":"go"}],"disconnected":false}]`
+    expect receive("client") == [`{"type":"ended"}`]
+  })
+}
+
+test "a hang-up that's released just before `finish` leaves, whatever the timing" with scenarios {
+  with_shop([held_cut()], () => {
+    expect send("client", call(1, "cut")) == []
+    simulate(only: [], () => {
+      lines =
+        exchange("test", [`{"type":"signal","name":"go"}`, `{"type":"finish"}`, ""].join("\n"))
+      expect tree(lines[1]).at("passed").bool()
+    })
+
+    expect is_hung_up("client")
+  })
+}
+
+test "a flaky server hangs up as often as its `times` says" with scenarios {
+  flaky = `{"name":"flaky","method":"price","reply":"hang_up","times":{"min":2,"max":2}}`
+  with_shop([flaky, `{"name":"well","method":"price","reply":{"result":1}}`], () => {
+    for _ in 0..2 {
+      expect is_hung_up("client", call(1, "k") + "\n")
+      rejoin("client")
+    }
+
+    expect send("client", call(1, "k")) == [answer(1, 1)]
+    report = finish()
+    expect report.at("passed").bool()
+    expect report.at("counts").json() == `[{"name":"flaky","calls":2,"replies":2}]`
+  })
+}
+
+fn expect_cut_never_left(report: json.Tree) {
+  expect not report.at("passed").bool() and report.at("faults").json() == "[]"
+  expect report.at("unsent").json() == `[{"name":"cut","waiting_for":[],"disconnected":true}]`
+  expect not report.at("timeline").json().contains("replied")
+}
+
+test "a hang-up doesn't leave if its client closed while it was held" with scenarios {
+  with_shop([held_cut()], () => {
+    expect send("client", call(1, "cut")) == []
+    close("client")
+    expect wait_until(`{"disconnected":"cut"}`, 1000) == [`{"type":"waited","waiting_for":[]}`]
+    give_signal("go")
+    expect_cut_never_left(finish())
+  })
+}
+
+test "a hang-up doesn't leave if its client's close is right behind the call" with scenarios {
+  with_shop([hung_up("cut")], () => {
+    socket = join_on_a_socket()
+    _ = Net.write(socket, call(1, "cut") + "\n" + (cancel(9) + "\n").repeat(each(0, 1000)))
+    Net.shutdown(socket)
+    expect_cut_never_left(finish())
+  })
+}
+
+test "a misspelled hang-up is refused" with scenarios {
+  with_server(() => {
+    misspelled = `{"name":"a","method":"price","reply":"hangup"}`
+    expect is_refusal(load("test", "shop", [misspelled]), "bad_message")
   })
 }
 

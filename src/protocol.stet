@@ -67,7 +67,7 @@ pub fn reply_to(id: Int, reply: Reply) -> Output {
   match reply {
     :result(value) => :result(ResultReply { id, value })
     :error(error) => :error(ErrorReply { id, code: error.code, message: error.message })
-    :no_reply => panic("only an expectation with a reply is ever due")
+    :hang_up | :no_reply => panic("only a result or an error is ever written")
   }
 }
 

@@ -98,7 +98,7 @@ spec fn lacks_reply(play: Play, index: Int) -> Bool {
   sent = play.history.count(:replied(index))
   if sent >= play.history.count(:called(index)) { return false }
   if sent >= play.script.expectations[index].times.min { return false }
-  play.script.expectations[index].reply is :result(_) | :error(_)
+  play.script.expectations[index].reply is :result(_) | :error(_) | :hang_up
 }
 
 spec fn are_counts_of(listed: List<Count>?, play: Play) -> Bool {

@@ -41,3 +41,7 @@ pub fn held(name: Str, conditions: Str) -> Text {
 }
 
 pub fn unanswered(name: Str) -> Text { price_call(name, `"reply":"none"`) }
+
+pub fn hung_up(name: Str, hold_until: Str = "") -> Text {
+  price_call(name, `"reply":"hang_up","hold_until":[` + hold_until + "]")
+}

@@ -16,7 +16,7 @@ pub data Method { params: Fields, result: Type }
 
 pub data CallError { code: Name, message: Text = "" }
 
-pub type Reply = result(Tree) | error(CallError) | no_reply
+pub type Reply = result(Tree) | error(CallError) | hang_up | no_reply
 pub Reply is Json { no_reply as "none" }
 
 // How many calls an expectation takes. Without `max` there's no upper bound.

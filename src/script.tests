@@ -1,4 +1,4 @@
-import ./samples { held, priced_with, shop_script, unanswered }
+import ./samples { held, hung_up, priced_with, shop_script, unanswered }
 
 fn problem(expectations: [Str]) -> Text {
   _ = shop_script(expectations) catch e { return "{e.code}: {e.message}" }
@@ -146,4 +146,10 @@ test "a circle may pass through calls, cancels and disconnects" {
 
 test "a reply may wait for a call that waits for its own call" {
   expect problem([waiting("a", "", `{"called":"b"}`), waiting("b", `{"called":"a"}`)]) == "ok"
+}
+
+test "a hang-up is a reply, which may be held and waited for, but not in a circle" {
+  expect problem([hung_up("a", `{"replied":"b"}`), hung_up("b")]) == "ok"
+  expect problem([hung_up("a", `{"replied":"b"}`), hung_up("b", `{"replied":"a"}`)])
+    == "circle: replies wait in a circle: a -> b -> a"
 }
