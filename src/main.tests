@@ -907,6 +907,75 @@ test "a flaky server hangs up as often as its `times` says" with scenarios {
   })
 }
 
+test "a result that's due leaves before a hang-up, and one that's held never does" with scenarios {
+  with_shop(
+    [held_cut(), held("paid", `{"signal":"go"}`), held("late", `{"signal":"halt"}`)],
+    () => {
+      for id, sku in ["cut", "paid", "late"] { expect send("client", call(id, sku)) == [] }
+      give_signal("go")
+      reply = write_bytes("client", "", 1s)
+      expect lines_of(reply) == [answer(1, 0)] and reply.is_closed()
+
+      report = finish()
+      expect not report.at("passed").bool() and report.at("faults").json() == "[]"
+      expect report.at("unsent").json()
+        == `[{"name":"late","waiting_for":[{"signal":"halt"}],"disconnected":true}]`
+    },
+  )
+}
+
+test "a result that's released as a hang-up is due leaves if it came first, whatever the timing"
+    with scenarios {
+  with_shop(
+    [
+      hung_up("cut", `{"called":"a"}`),
+      held("paid", `{"called":"b"}`),
+      unanswered("a"),
+      unanswered("b"),
+    ],
+    () => {
+      for id, sku in ["cut", "paid"] { expect send("client", call(id, sku)) == [] }
+      sockets = [join_on_a_socket(), join_on_a_socket()]
+      simulate(only: [], () => {
+        for at, sku in ["a", "b"] { _ = Net.write(sockets[at], call(1, sku) + "\n") }
+        lines = receive("client")
+        events = items_of(finish().at("timeline"))
+          .filter(event => event is `{"called":"b"}` | `{"replied":"cut"}`)
+        expect lines == if events[0] == `{"called":"b"}` { [answer(1, 0)] } else { [] }
+      })
+    },
+  )
+}
+
+test "a hang-up waits for an error that's stuck, and loses none of it" with scenarios {
+  with_shop([held_cut(), large_stock()], () => {
+    expect send("client", call(1, "cut")) == []
+    expect send("client", `{"type":"call","id":2,"method":"stock","args":{"sku":"b"}}`) == []
+    give_signal("go")
+    expect wait_until(`{"replied":"cut"}`, 0)
+      == [`{"type":"waited","waiting_for":[{"replied":"cut"}]}`]
+
+    reply = write_bytes("client", "", 1s)
+    expect reply.is_closed() and lines_of(reply).map(line => tree(line).at("id").int()) == [2]
+    expect finish().at("passed").bool()
+  })
+}
+
+test "of two hang-ups only the first in the script leaves, and nothing follows it" with scenarios {
+  script = [held_cut(), hung_up("second", `{"signal":"go"}`), held("a", `{"replied":"cut"}`)]
+  with_shop(script, () => {
+    for id, sku in ["a", "second", "cut"] { expect send("client", call(id, sku)) == [] }
+    give_signal("go")
+    expect is_hung_up("client")
+    expect finish().at("unsent").tree() == tree(`
+      [
+        {"name": "second", "waiting_for": [], "disconnected": true},
+        {"name": "a", "waiting_for": [], "disconnected": true}
+      ]
+      `)
+  })
+}
+
 fn expect_cut_never_left(report: json.Tree) {
   expect not report.at("passed").bool() and report.at("faults").json() == "[]"
   expect report.at("unsent").json() == `[{"name":"cut","waiting_for":[],"disconnected":true}]`

@@ -370,19 +370,33 @@ fn Play.is_due(self, index: Int, share: Share) -> Bool {
     and @script.expectations[index].reply is not :no_reply
 }
 
-// The first expectation in the script whose reply is due to a client.
+// Replies leave in the script's order, except that hang-ups come after all the rest.
+fn Play.turn(self, index: Int) -> (Bool, Int) {
+  (@script.expectations[index].reply is :hang_up, index)
+}
+
+spec fn Play.may_precede(self, index: Int, other: Int) -> Bool {
+  match (@script.expectations[index].reply, @script.expectations[other].reply) {
+    (:hang_up, :result(_) | :error(_)) => false
+    (:result(_) | :error(_), :hang_up) => true
+    else => index <= other
+  }
+}
+
+// The expectation whose reply is the next that's due to a client.
 pub fn Play.next_due(self, client: Int) -> Int? {
   // A reply is never offered early, a second time, after a disconnect, or to anyone but its caller.
   claim if result is some(index) { @owes(client, index) }
 
-  // Nor is one kept back once its conditions are met, or passed over for one that's later.
+  // Nor is one kept back once its conditions are met, or passed over for one whose turn is later.
   claim every other: Int {
-    if @owes(client, other) { result is some(index) and index <= other }
+    if @owes(client, other) { result is some(index) and @may_precede(index, other) }
   }
 
   var first: Int? = none
   for index, share in try @shares.get(client) {
-    if @is_due(index, share) { first = min(index, first else index) }
+    if not @is_due(index, share) { continue }
+    if first is not some(found) or @turn(index) < @turn(found) { first = index }
   }
 
   first

@@ -15,7 +15,7 @@ const shop_methods = `
 pub fn shop_json(expectations: [Str]) -> Text {
   `{"methods":`
     + shop_methods
-    + `,"signals":["go"],"expectations":[`
+    + `,"signals":["go","halt"],"expectations":[`
     + expectations.join(",")
     + "]}"
 }
