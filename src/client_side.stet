@@ -20,6 +20,8 @@ const max_unread_input = 16 << 20
 // answer, Linux only acknowledges it after about 40 ms.
 const max_ack_delay = 100ms
 
+const left_unread = "a connection ended before its last message was read"
+
 // If a panic or a limit ends the connection, a call may have been lost, so the run mustn't pass.
 unique type Client {
   id: Id,
@@ -60,7 +62,7 @@ fn Client.converse_and_leave(edit self, edit connection: listener.Connection) {
       :closed | :aborted | :draining => if @take_last_messages(connection) {
         none
       } else {
-        "a connection ended before its last message was read"
+        left_unread
       }
       :too_long => "the line is too long"
       :idle => "a connection stalled in the middle of a line"
@@ -179,12 +181,29 @@ fn Client.send_due_replies(edit self, edit connection: listener.Connection) -> I
 // This only closes the sending side. The listener then discards what the client still sends, which
 // would otherwise reset the connection and could lose replies that have left.
 fn Client.hang_up(edit self, edit connection: listener.Connection, index: Int) {
+  is_all_taken = @take_arrived_messages(edit connection)
   if @notices_close(edit connection) { fail listener.EndReason.closed }
 
   // Nothing may wait among these, or a reply that they release could overtake the close.
   state.change(@session, session => session.play.record_reply(@id, index))
-  leave(@id, none)
+  leave(@id, if is_all_taken { none } else { left_unread })
   Net.shutdown(connection.socket)
+}
+
+// Takes the whole lines that have arrived by now, since one may be a surprise, and answers none.
+// Returns false if there are too many to read.
+fn Client.take_arrived_messages(edit self, edit connection: listener.Connection) -> Bool {
+  while not net.read_would_block(connection.socket) {
+    if connection.buffered_size() > max_unread_input { return false }
+    connection.fill_buffer()
+  }
+
+  line_count = connection.buffered().count(byte => byte == '\n')
+  for _ in 0..line_count {
+    _ = @take_message(connection.read_line(protocol.max_line_size))
+  }
+
+  true
 }
 
 // A write to a closed connection can succeed, and the close may be behind unread messages.

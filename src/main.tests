@@ -1001,6 +1001,59 @@ test "a hang-up doesn't leave if its client's close is right behind the call" wi
   })
 }
 
+test "a surprise that has arrived behind a hang-up fails the run" with scenarios {
+  with_shop([cut_payment, retried_payment], () => {
+    (sku, reason) = each(("fig", "no_match"), ("k", "too_early"))
+    cancels = (cancel(9) + "\n").repeat(each(0, 2000))
+    expect is_hung_up("client", call(1, "k") + "\n" + cancels + call(2, sku) + "\n")
+    rejoin("client")
+    expect send("client", call(1, "k")) == [answer(1, 1)]
+
+    report = finish()
+    expect not report.at("passed").bool() and report.at("faults").json() == "[]"
+    expect report.at("surprises").items().map(each => each.at("reason").text()) == [reason]
+  })
+}
+
+test "a call and a cancel that have arrived behind a hang-up count, and get no answer"
+    with scenarios {
+  with_shop([hung_up("cut"), priced("a", 1)], () => {
+    expect is_hung_up("client", [call(1, "cut"), call(2, "a"), cancel(1), ""].join("\n"))
+    report = finish()
+    expect report.at("unsent").json() == `[{"name":"a","waiting_for":[],"disconnected":true}]`
+    expect report.at("timeline").tree() == tree(`
+      [
+        {"called": "cut"}, {"called": "a"}, {"canceled": "cut"},
+        {"replied": "cut"}, {"disconnected": "cut"}, {"disconnected": "a"}
+      ]
+      `)
+  })
+}
+
+test "a line that a hang-up cuts short is discarded, and so is all that follows" with scenarios {
+  with_shop([hung_up("cut")], () => {
+    socket = join_on_a_socket()
+    _ = Net.write(socket, call(1, "cut") + "\n" + call(2, "fig"))
+    expect_end_on(socket)
+    _ = Net.write(socket, "\n" + call(3, "fig") + "\nhello\n")
+    wait(1s)
+    expect finish().at("passed").bool()
+  })
+}
+
+test "a bad line that has arrived behind a hang-up is refused in its place" with scenarios {
+  with_shop([hung_up("cut")], () => {
+    expect is_cut_off(
+      "client",
+      call(1, "cut") + "\n" + each("hello", call(1, "cut")),
+      "bad_message",
+    )
+    report = finish()
+    expect report.at("fault_count").int() == 1
+    expect report.at("unsent").json() == `[{"name":"cut","waiting_for":[],"disconnected":true}]`
+  })
+}
+
 test "a misspelled hang-up is refused" with scenarios {
   with_server(() => {
     misspelled = `{"name":"a","method":"price","reply":"hangup"}`
