@@ -1063,11 +1063,17 @@ test "a misspelled hang-up is refused" with scenarios {
 
 fn rule_json(rules: [Rule], slot: Int) -> Text {
   rule = rules[slot]
+  reply: Text = match rule.reply {
+    :result => "\{\"result\":{slot}}"
+    :silence => `"none"`
+    :hang_up => `"hang_up"`
+  }
+
   written = json.object()
     .put("name", "{slot}")
     .put("method", rule.method_name())
     .put("args", tree(rule.args.json()))
-    .put("reply", tree(if rule.is_silent { `"none"` } else { "\{\"result\":{slot}}" }))
+    .put("reply", tree(reply))
     .put("hold_until", tree(model.facts_json(model.conditions(rules, slot))))
     .put("after", tree(model.facts_json(model.after(rules, slot))))
   if rule.times is none { return written.finish() }
@@ -1096,11 +1102,11 @@ fn call_json(world: Model, id: Int, request: Request) -> Text {
 
 // Returns what the two clients are sent as a result.
 fn take_step(step: Step, rules: [Rule], world: Model) -> List<Answer> {
-  var lines = [List<Text>(), List<Text>()]
+  var at_once = [List<Answer>(), List<Answer>()]
   match step {
     :call(client, id, request) =>
-      lines[client] = send("client-{client}", call_json(world, world.id(id), request))
-    :cancel(client, id) => lines[client] = send("client-{client}", cancel(world.id(id)))
+      at_once[client] = answers_to(client, call_json(world, world.id(id), request) + "\n")
+    :cancel(client, id) => at_once[client] = answers_to(client, cancel(world.id(id)) + "\n")
     :signal(signal) => give_signal("{signal}")
     :wait(first, second) => {
       facts = [first, second].map(fact => model.within_max(rules, fact))
@@ -1108,24 +1114,22 @@ fn take_step(step: Step, rules: [Rule], world: Model) -> List<Answer> {
       expect wait_until(facts.map(fact => fact.json()).join(","), 0)
         == [`{"type":"waited","waiting_for":` + waiting_for + "}"]
     }
-    :reconnect(client) => {
-      close("client-{client}")
-      join("client-{client}")
-    }
+    :reconnect(client) => rejoin("client-{client}")
   }
 
-  answers = [0, 1].flat_map(client => {
-    (lines[client] + receive("client-{client}")).map(line => Answer {
-      client,
-      message: heard(line),
-    })
-  })
-
+  answers = [0, 1].flat_map(client => at_once[client] + answers_to(client, ""))
   for answer in answers {
-    if answer.message is :refusal { join("client-{answer.client}") }
+    if answer.message is :refusal | :hang_up { rejoin("client-{answer.client}") }
   }
 
   answers
+}
+
+fn answers_to(client: Int, text: Str) -> List<Answer> {
+  reply = write_bytes("client-{client}", text, 1s)
+  var messages = lines_of(reply).map(line => heard(line))
+  if reply.is_closed() and not messages.has(:refusal) { messages.push(:hang_up) }
+  messages.map(message => Answer { client, message })
 }
 
 fn heard(line: Str) -> model.Message {
@@ -1196,6 +1200,7 @@ fn expect_as_in_model(rules: [Rule], steps: [Step]) {
 
     var world = Model.new(rules), races = List<(Int, Int)>()
     for step in steps {
+      if world.is_undecided(step) { continue }
       answers = take_step(step, rules, world)
       start = world.facts.size
       expected = world.apply(step)
@@ -1250,14 +1255,21 @@ test "a client that does all that its script asks fares as in the model" (
 // discards whatever is behind them, as Linux doesn't, so test/run.py tries longer ones.
 type Burst = List<(Request, Bool)> where it.size <= 16
 
-test "all that a client sent before it hung up counts" (
+test "all that a client sent before it closed counts" (
   rules: [Rule; 4],
   calls: Burst,
   only_stops_sending: Bool,
   is_mid_line: Bool,
 ) with scenarios {
   unheld = rules.map(rule => Rule { ..rule, hold_until: none, and_until: none, after: none })
-  var world = Model.new(unheld), text = ""
+
+  // The calls have all arrived before a hang-up is due, so they count as they do behind a result.
+  var world = Model.new(unheld.map(rule => Rule {
+    ..rule,
+    reply: if rule.reply is :hang_up { :result } else { rule.reply },
+  }))
+
+  var text = ""
   for id, (request, is_canceled) in calls {
     text.add(call_json(world, id, request) + "\n")
     _ = world.apply(:call(0, :fresh, request))
@@ -1280,7 +1292,13 @@ test "all that a client sent before it hung up counts" (
       expect items_of(report.at("timeline")).filter(event => not event.contains("replied"))
         == world.facts.filter(fact => fact is not :about(:replied, _, _)).map(fact => fact.json())
       expect json.decode<List<model.Surprise>>(report.at("surprises").json()) == world.surprises()
-      expect report.at("fault_count").int() == if is_mid_line { 1 } else { 0 }
+
+      // A partial line isn't the client's fault if the server hung up first.
+      was_hung_up = model.slots.any(
+        slot => rules[slot].reply is :hang_up
+          and items_of(report.at("timeline")).has(model.Fact.about(:replied, slot, 1).json())
+      )
+      expect report.at("fault_count").int() == if is_mid_line and not was_hung_up { 1 } else { 0 }
     })
   })
 }

@@ -25,16 +25,20 @@ pub fn facts_json(facts: [Fact]) -> Text { "[" + facts.map(fact => fact.json()).
 // Its `max` is `spare` above its `min`, or above 1 if that's 0.
 pub data Times { min: Int where 0 <= it <= 2, spare: Bit? }
 
+pub type Reply = result | silence | hang_up
+
 // An expectation. Its name and its result are both its slot.
 pub data Rule {
   method: Bit,
   args: Args,
-  is_silent: Bool,
+  reply: Reply,
   hold_until: Fact?,
   and_until: Fact?,
   times: Times?,
   after: Fact?,
 }
+
+fn Rule.is_silent(self) -> Bool { @reply is :silence }
 
 pub fn Rule.min(self) -> Int { @times?.min else 1 }
 
@@ -59,7 +63,7 @@ pub type Step =
   | reconnect(client: Bit)
 
 pub fn conditions(rules: [Rule], slot: Int) -> List<Fact> {
-  if rules[slot].is_silent { return [] }
+  if rules[slot].is_silent() { return [] }
   [rules[slot].hold_until, rules[slot].and_until].filter_map(fact => within_max(rules, try fact))
 }
 
@@ -114,7 +118,8 @@ pub fn loosened(rules: [Rule]) -> List<Rule> {
 // Whether anything waits for a reply that the script never sends.
 fn waits_for_silence(rules: [Rule]) -> Bool {
   any slot in 0..rules.size {
-    named_by(rules, slot).any(fact => fact is :about(:replied, other, _) and rules[other].is_silent)
+    named_by(rules, slot)
+      .any(fact => fact is :about(:replied, other, _) and rules[other].is_silent())
   }
 }
 
@@ -151,10 +156,20 @@ pub fn Model.spell_out(self, request: Request) -> (Method, Args) {
   }
 }
 
-pub type Message = result(id: Int, slot: Int) | surprise(id: Int) | refusal
+pub type Message = result(id: Int, slot: Int) | surprise(id: Int) | refusal | hang_up
 pub data Answer { client: Int, message: Message }
 
-pub fn Model.apply(edit self, step: Step) -> List<Answer> {
+// Whether what leaves depends on which connection is served first, which the rules leave open. One
+// client's reply may release another's just as that one is hung up on.
+pub fn Model.is_undecided(self, step: Step) -> Bool {
+  var one = copy self, other = copy self
+  _ = one.apply(step, first: 0)
+  _ = other.apply(step, first: 1)
+  one.calls != other.calls
+}
+
+// `first` is the client that's served while both have something due.
+pub fn Model.apply(edit self, step: Step, first: Bit = 0) -> List<Answer> {
   var answers = List<Answer>()
   match step {
     :call(client, id, request) => if @call(client, @id(id), request) is some(message) {
@@ -167,9 +182,13 @@ pub fn Model.apply(edit self, step: Step) -> List<Answer> {
   }
 
   @note_facts()
-  while @release_one() is some(answer) {
+  while (@release_one(first) else @release_one(1 - first)) is some(answer) {
     answers.push(answer)
     @note_facts()
+    if answer.message is :hang_up {
+      @disconnect(answer.client)
+      @note_facts()
+    }
   }
 
   answers
@@ -197,7 +216,7 @@ fn Model.latest(self, client: Int, id: Int) -> Int? {
 
 fn Model.is_open(self, call: Call) -> Bool {
   slot = call.slot else return false
-  if @rules[slot].is_silent { not call.is_canceled } else { not call.is_answered }
+  if @rules[slot].is_silent() { not call.is_canceled } else { not call.is_answered }
 }
 
 fn Model.disconnect(edit self, client: Int) {
@@ -218,14 +237,20 @@ fn Model.choose(self, among: [Slot], method: Method, args: Args) -> Slot? {
   copy try best.first()
 }
 
-// Sends the first reply in the script that's due, to its oldest call.
-fn Model.release_one(edit self) -> Answer? {
-  for slot in slots {
-    if @rules[slot].is_silent or not @waiting_for(conditions(@rules, slot)).is_empty() { continue }
+// Sends the first result in the script that's due, or else the first hang-up, to its oldest call.
+fn Model.release_one(edit self, client: Int) -> Answer? {
+  results = slots.filter(slot => @rules[slot].reply is :result)
+  hang_ups = slots.filter(slot => @rules[slot].reply is :hang_up)
+  for slot in results + hang_ups {
+    if not @waiting_for(conditions(@rules, slot)).is_empty() { continue }
     for edit call in @calls {
-      if call.slot != slot or call.is_answered or not call.is_connected { continue }
+      if call.client != client or not call.is_connected { continue }
+      if call.slot != slot or call.is_answered { continue }
       call.is_answered = true
-      return Answer { client: call.client, message: :result(call.id, slot) }
+      return Answer {
+        client,
+        message: if hang_ups.has(slot) { :hang_up } else { :result(call.id, slot) },
+      }
     }
   }
 
@@ -282,7 +307,7 @@ pub fn Model.missing(self) -> List<Text> {
 // The JSON of each entry in a report's `unsent`.
 pub fn Model.unsent(self) -> List<Text> {
   unsent = slots.filter(
-    slot => not @rules[slot].is_silent
+    slot => not @rules[slot].is_silent()
       and @calls.any(call => call.slot == slot and not call.is_answered)
       and @count(:replied, slot) < @rules[slot].min()
   )
