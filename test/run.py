@@ -36,10 +36,13 @@ class Connection:
         self.lines.close()
         self.socket.close()
 
-    def reset(self):
-        """A reset discards what hasn't been sent, so this waits until there's none."""
+    def wait_until_sent(self):
         while any(fcntl.ioctl(self.socket, SIOCOUTQNSD, bytes(4))):
             time.sleep(0.001)
+
+    def reset(self):
+        """A reset discards what hasn't been sent, so this waits until there's none."""
+        self.wait_until_sent()
         self.socket.setsockopt(socket.SOL_SOCKET, socket.SO_LINGER, struct.pack("ii", 1, 0))
         self.close()
 
@@ -344,6 +347,86 @@ def retries_on_another_connection():
         assert test.ask("finish")["passed"]
 
 
+PAY = {"pay": {"params": {"key": "string"}, "result": "string"}, **PING}
+PAYMENT = {"method": "pay", "args": {"key": "k"}}
+CUT = {"name": "first", **PAYMENT, "reply": "hang_up"}
+PAY_CALL = line("call", id=1, **PAYMENT)
+
+
+def expect_end(client):
+    assert client.lines.read() == b""
+    client.close()
+
+
+def retries_after_a_hang_up():
+    events = [{"called": "first"}, {"replied": "first"}, {"disconnected": "first"}]
+    retry = {"name": "retry", **PAYMENT, "reply": {"result": "ok"}, "after": events[1:]}
+    for _ in range(1000):
+        test = load("again", PAY, [CUT, retry])
+        client = join("again")
+        client.socket.sendall(PAY_CALL)
+        expect_end(client)
+        client = join("again")
+        assert client.ask("call", id=1, **PAYMENT) == {"type": "result", "id": 1, "value": "ok"}
+
+        report = test.ask("finish")
+        assert report["passed"] and report["faults"] == [], report
+        assert report["timeline"] == events + [{"called": "retry"}, {"replied": "retry"}], report
+
+
+def surprise_behind_a_hang_up():
+    """It's sent with the call, in one packet that may be more than the server reads at once."""
+    for cancels in [0, 100, 1000]:
+        for _ in range(50):
+            test = load("unread", PAY, [CUT])
+            client = join("unread")
+            client.socket.sendall(PAY_CALL + line("cancel", id=9) * cancels + pings([2]))
+            expect_end(client)
+
+            report = test.ask("finish")
+            assert (report["passed"], report["surprise_count"], report["faults"]) == (False, 1, [])
+
+
+def most_replies_before_a_hang_up():
+    """The client writes again after the close, which mustn't reset the replies it hasn't read."""
+    ids = range(2, MAX_CALLS + 1)
+    test = load("last", PAY, [{**CUT, "hold_until": [GO]}, {**BEAT, "hold_until": [GO]}])
+    client = join("last")
+    client.socket.sendall(PAY_CALL + pings(ids))
+    wait_for_beats(test, len(ids))
+    test.ask("signal", name="go")
+    expect_pongs(client, ids[:-1000])
+    until = [{"disconnected": "beat", "count": len(ids)}]
+    assert test.ask("wait", until=until, timeout_ms=60_000)["waiting_for"] == []
+    client.socket.sendall(b"hello\n")
+    expect_pongs(client, ids[-1000:])
+    expect_end(client)
+    assert test.ask("finish")["passed"]
+
+
+def most_input_behind_a_hang_up():
+    """It piles up while replies are stuck. Beyond 16 MiB, a surprise could be hidden in it."""
+    large = {**BEAT, "reply": {"result": "x" * 900_000}, "hold_until": [GO]}
+    cancel = line("cancel", id=0)
+    for size, is_too_much in [((16 << 20) - 1000, False), (17 << 20, True)]:
+        test = load("piled", PAY, [{**CUT, "hold_until": [GO]}, large])
+        client = join("piled")
+        client.socket.sendall(PAY_CALL + pings(range(2, 52)))
+        wait_for_beats(test, 50)
+        test.ask("signal", name="go")
+        client.socket.recv(1, socket.MSG_PEEK)
+        backlog = cancel * (size // len(cancel)) + line("call", id=0, **PAYMENT)
+        client.socket.sendall(backlog)
+        if not is_too_much:
+            client.wait_until_sent()
+        assert len(client.lines.readlines()) == 50
+        client.close()
+
+        report = test.ask("finish")
+        assert (report["surprise_count"], report["fault_count"]) == (not is_too_much, is_too_much)
+        assert {"replied": "first"} in report["timeline"]
+
+
 CHECKS = [
     many_sessions,
     longest_chain,
@@ -360,6 +443,10 @@ CHECKS = [
     calls_keep_their_pace,
     most_held_clients,
     retries_on_another_connection,
+    retries_after_a_hang_up,
+    surprise_behind_a_hang_up,
+    most_replies_before_a_hang_up,
+    most_input_behind_a_hang_up,
 ]
 
 
