@@ -38,6 +38,11 @@ fn leave(id: Id, fault: Str?) {
 }
 
 pub fn serve(edit connection: listener.Connection, session_name: Str) {
+  // Nothing is sent after a hang-up, not even a refusal or the end of the session.
+  claim before Client.send(_, _, _) { Net.shutdown never called }
+  claim before Client.send_reply(_, _, _) { Net.shutdown never called }
+  claim if fails { Net.shutdown never called }
+
   (id, session) = shared_state.change(Shared, (state, tx) => state.join(edit tx, session_name))
   var client = Client { id, session }
   connection.idle_timeout = forever  // A reply may be held for any time.
@@ -54,8 +59,12 @@ pub fn serve(edit connection: listener.Connection, session_name: Str) {
 }
 
 fn Client.converse_and_leave(edit self, edit connection: listener.Connection) {
-  // A client may close whenever it likes, as long as all that it sent has been taken.
-  claim before leave(_, fault) { fault is not none or Client.take_last_messages returned true }
+  // Either side may close whenever it likes, as long as all that has arrived has been taken.
+  claim before leave(_, fault) {
+    fault is not none
+      or Client.take_last_messages returned true
+      or Client.take_arrived_messages returned true
+  }
 
   @converse(edit connection) catch listener.EndReason(reason) {
     fault: Str? = match reason {
@@ -181,6 +190,22 @@ fn Client.send_due_replies(edit self, edit connection: listener.Connection) -> I
 // This only closes the sending side. The listener then discards what the client still sends, which
 // would otherwise reset the connection and could lose replies that have left.
 fn Client.hang_up(edit self, edit connection: listener.Connection, index: Int) {
+  // It doesn't leave if the client is seen to have closed first.
+  claim before Play.record_reply(_, client, replied) {
+    client == old @id and replied == index and last Client.notices_close returned false
+  }
+
+  // It meets `replied`, and then the client leaves, with no fault unless input was left unread.
+  claim before leave(client, fault) {
+    client == old @id
+      and Play.record_reply returned _
+      and (fault is none or Client.take_arrived_messages returned false)
+  }
+
+  // Both are recorded before the client can see the close, which is of its own connection.
+  claim before Net.shutdown(socket) { socket == old connection.socket and leave returned _ }
+  claim if succeeds { Net.shutdown called }
+
   is_all_taken = @take_arrived_messages(edit connection)
   if @notices_close(edit connection) { fail listener.EndReason.closed }
 

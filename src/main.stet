@@ -11,13 +11,14 @@ import ./session
 import ./state { Shared }
 import ./talk
 
-// So the claims of these functions cover every reply that's recorded, and every client that's
-// counted as read.
+// So the claims of these functions cover every reply that's recorded, every hang-up, and every
+// client that's counted as read.
 claim never uses play.Play.record_reply except [
   client_side.Client.send_due_replies,
   client_side.Client.hang_up,
 ]
 
+claim never uses Net.shutdown except [client_side.Client.hang_up, listener.serve]
 claim never uses session.Session.mark_read except [client_side.Client.next_line]
 
 data Options is cli.Cli {

@@ -394,7 +394,15 @@ pub fn Play.next_due(self, client: Int) -> Int? {
   }
 
   var first: Int? = none
-  for index, share in try @shares.get(client) {
+  shares = try @shares.get(client)
+  for index, share in shares {
+    invariant if first is some(found) { @owes(client, found) }
+    invariant every other: Int {
+      if @owes(client, other) and not _rest.has(other) {
+        first is some(found) and @may_precede(found, other)
+      }
+    }
+
     if not @is_due(index, share) { continue }
     if first is not some(found) or @turn(index) < @turn(found) { first = index }
   }
