@@ -5,7 +5,6 @@ These are the readings that the program takes, and the owner may want others.
 
 - **Do the messages that are still unread behind a hang-up count?** Those that had arrived when its turn came do, as they do ahead of a client's own close, or a surprise among them would pass unseen (rule 5). They count before its `replied` and get no answer, not even a result that they make due. So a call that's sent right behind one that's hung up on may or may not be taken, and its expectation needs `times` to allow for a retry.
 - **And if one of those would be refused?** It is, as at any other time. The client is told, it's a fault, and the hang-up didn't leave.
-- **What if more than 16 MiB is unread then?** The hang-up leaves, but the client is a fault, since the rest may hold a surprise.
 
 ## Rules that must always hold
 1. A call is taken by at most one expectation. No expectation takes more calls than its `max`, or any call before its `after` is met.
@@ -47,7 +46,7 @@ The rest are the program's own.
 - A call's id belongs to its connection. It's free again once the call is answered, or is canceled if it has no reply. Using it sooner is a fault.
 - A cancel is about the latest call with its id, and counts even after the reply, but only once for each call. One for a surprise or an unknown id is ignored. A cancel that the script doesn't mention only shows in the timeline.
 - A reply whose client has disconnected is never sent, so it doesn't count toward `min` or meet any condition. Closing just the sending side is a disconnect too. The messages that arrived ahead of the close still count, even if it's a reset or it cuts an answer short.
-- What arrives on a connection once its hang-up's turn has come is discarded, and so is a line that had only partly arrived. Neither is a call of the run, or a fault.
+- What arrives on a connection once its hang-up's turn has come is discarded, and so is a line that had only partly arrived. Neither is a call of the run, or a fault. The server reads up to 32 MiB more to find what had arrived, which is the most that Linux holds by default.
 - The server looks for that close just before it writes each reply. One that arrives later is too late, and the reply counts as sent even if it's never read. TCP also holds a close back behind more unread input than the system buffers, which is about 100 KB.
 - A client that closes partway through a line, or stalls in one for 60 seconds, is a fault. Between lines, a test or a client may be silent for any time. A connection that sends no `load` or `join` in 60 seconds is closed.
 - A session's name is free once its report is sent, or once the server has seen its test disconnect. A `load` right behind that disconnect may get `name_taken`.

@@ -16,11 +16,12 @@ import ./state { Id, SessionEnded, Shared }
 // How much a client may send ahead before it reads its replies.
 const max_unread_input = 16 << 20
 
+// The most input that Linux holds for a socket by default.
+const max_system_input = 32 << 20
+
 // TCP can keep a client's small write back until its last one is acknowledged. If that one had no
 // answer, Linux only acknowledges it after about 40 ms.
 const max_ack_delay = 100ms
-
-const left_unread = "a connection ended before its last message was read"
 
 // If a panic or a limit ends the connection, a call may have been lost, so the run mustn't pass.
 unique type Client {
@@ -63,7 +64,7 @@ fn Client.converse_and_leave(edit self, edit connection: listener.Connection) {
   claim before leave(_, fault) {
     fault is not none
       or Client.take_last_messages returned true
-      or Client.take_arrived_messages returned true
+      or Client.take_arrived_messages returned _
   }
 
   @converse(edit connection) catch listener.EndReason(reason) {
@@ -71,7 +72,7 @@ fn Client.converse_and_leave(edit self, edit connection: listener.Connection) {
       :closed | :aborted | :draining => if @take_last_messages(connection) {
         none
       } else {
-        left_unread
+        "a connection ended before its last message was read"
       }
       :too_long => "the line is too long"
       :idle => "a connection stalled in the middle of a line"
@@ -195,31 +196,29 @@ fn Client.hang_up(edit self, edit connection: listener.Connection, index: Int) {
     client == old @id and replied == index and last Client.notices_close returned false
   }
 
-  // It meets `replied`, and then the client leaves, with no fault unless input was left unread.
+  // It meets `replied`, and then the client leaves with no fault.
   claim before leave(client, fault) {
-    client == old @id
-      and Play.record_reply returned _
-      and (fault is none or Client.take_arrived_messages returned false)
+    client == old @id and Play.record_reply returned _ and fault is none
   }
 
   // Both are recorded before the client can see the close, which is of its own connection.
   claim before Net.shutdown(socket) { socket == old connection.socket and leave returned _ }
   claim if succeeds { Net.shutdown called }
 
-  is_all_taken = @take_arrived_messages(edit connection)
+  @take_arrived_messages(edit connection)
   if @notices_close(edit connection) { fail listener.EndReason.closed }
 
   // Nothing may wait among these, or a reply that they release could overtake the close.
   state.change(@session, session => session.play.record_reply(@id, index))
-  leave(@id, if is_all_taken { none } else { left_unread })
+  leave(@id, none)
   Net.shutdown(connection.socket)
 }
 
 // Takes the whole lines that have arrived by now, since one may be a surprise, and answers none.
-// Returns false if there are too many to read.
-fn Client.take_arrived_messages(edit self, edit connection: listener.Connection) -> Bool {
-  while not net.read_would_block(connection.socket) {
-    if connection.buffered_size() > max_unread_input { return false }
+fn Client.take_arrived_messages(edit self, edit connection: listener.Connection) {
+  // Whatever is beyond this came later, from a client that may never pause.
+  end = connection.buffered_size() + max_system_input
+  while connection.buffered_size() < end and not net.read_would_block(connection.socket) {
     connection.fill_buffer()
   }
 
@@ -227,8 +226,6 @@ fn Client.take_arrived_messages(edit self, edit connection: listener.Connection)
   for _ in 0..line_count {
     _ = @take_message(connection.read_line(protocol.max_line_size))
   }
-
-  true
 }
 
 // A write to a closed connection can succeed, and the close may be behind unread messages.

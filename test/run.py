@@ -8,6 +8,7 @@ import socket
 import statistics
 import struct
 import subprocess
+import threading
 import time
 
 PORT = int(os.environ["PORT"])
@@ -405,26 +406,43 @@ def most_replies_before_a_hang_up():
 
 
 def most_input_behind_a_hang_up():
-    """It piles up while replies are stuck. Beyond 16 MiB, a surprise could be hidden in it."""
+    """It piles up while replies are stuck, and ends with a surprise."""
     large = {**BEAT, "reply": {"result": "x" * 900_000}, "hold_until": [GO]}
+    test = load("piled", PAY, [{**CUT, "hold_until": [GO]}, large])
+    client = join("piled")
+    client.socket.sendall(PAY_CALL + pings(range(2, 52)))
+    wait_for_beats(test, 50)
+    test.ask("signal", name="go")
+    client.socket.recv(1, socket.MSG_PEEK)
     cancel = line("cancel", id=0)
-    for size, is_too_much in [((16 << 20) - 1000, False), (17 << 20, True)]:
-        test = load("piled", PAY, [{**CUT, "hold_until": [GO]}, large])
-        client = join("piled")
-        client.socket.sendall(PAY_CALL + pings(range(2, 52)))
-        wait_for_beats(test, 50)
-        test.ask("signal", name="go")
-        client.socket.recv(1, socket.MSG_PEEK)
-        backlog = cancel * (size // len(cancel)) + line("call", id=0, **PAYMENT)
-        client.socket.sendall(backlog)
-        if not is_too_much:
-            client.wait_until_sent()
-        assert len(client.lines.readlines()) == 50
-        client.close()
+    client.socket.sendall(cancel * ((16 << 20) // len(cancel)) + line("call", id=0, **PAYMENT))
+    client.wait_until_sent()
+    assert len(client.lines.readlines()) == 50
 
-        report = test.ask("finish")
-        assert (report["surprise_count"], report["fault_count"]) == (not is_too_much, is_too_much)
-        assert {"replied": "first"} in report["timeline"]
+    report = test.ask("finish")
+    assert (report["surprise_count"], report["faults"]) == (1, []), report
+    assert {"replied": "first"} in report["timeline"]
+
+
+def hang_up_on_a_client_that_never_pauses():
+    """It may write as fast as the server can read."""
+    cancels = line("cancel", id=0) * 40_000
+
+    def flood(client, has_ended):
+        while not has_ended.is_set():
+            client.socket.sendall(cancels)
+
+    for _ in range(20):
+        test = load("flood", PAY, [{**CUT, "hold_until": [GO]}])
+        client, has_ended = join("flood"), threading.Event()
+        client.socket.sendall(PAY_CALL + cancels)
+        writer = threading.Thread(target=flood, args=(client, has_ended), daemon=True)
+        writer.start()
+        test.ask("signal", name="go")
+        assert client.lines.read() == b""
+        has_ended.set()
+        writer.join()
+        assert test.ask("finish")["passed"]
 
 
 CHECKS = [
@@ -447,6 +465,7 @@ CHECKS = [
     surprise_behind_a_hang_up,
     most_replies_before_a_hang_up,
     most_input_behind_a_hang_up,
+    hang_up_on_a_client_that_never_pauses,
 ]
 
 
