@@ -64,7 +64,7 @@ fn Client.converse_and_leave(edit self, edit connection: listener.Connection) {
   claim before leave(_, fault) {
     fault is not none
       or Client.take_last_messages returned true
-      or Client.take_arrived_messages returned _
+      or (Client.take_arrived_messages returned _ and Client.hang_up never failed)
   }
 
   @converse(edit connection) catch listener.EndReason(reason) {
