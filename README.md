@@ -36,7 +36,7 @@ A connection begins with `load`, which makes it a test's, or `join`, which makes
 | test | `wait`: `until` (a list of conditions), `timeout_ms` | `waited`, whose `waiting_for` lists those that weren't met in time |
 | test | `finish` | `report` |
 | client | `join`: `session` | `joined` |
-| client | `call`: `id` (an integer), `method`, `args` | `result` with `value`, `error` with `code` and `message`, or `surprise` with `reason` and `message`. Each has the call's `id` |
+| client | `call`: `id` (an integer), `method`, `args` | `result` with `value`, `error` with `code` and `message`, or `surprise` with `reason` and `message`. Each has the call's `id`. A hang-up has no message |
 | client | `cancel`: `id` | none |
 
 Anything that the server won't do gets `refused`, with a `code` and a `message`, and closes the connection. The codes are `bad_message`, `bad_script`, `circle`, `name_taken`, `no_such_session` and `full`.
@@ -52,7 +52,7 @@ A script has `methods`, `expectations` and, if it needs any, a list of names in 
 
 **A method** has `params` and a `result`. A type is `"bool"`, `"int"`, `"number"`, `"string"`, `{"list":T}`, `{"record":{"field":T}}` or `{"optional":T}`. An optional field may be null or missing.
 
-**An expectation** stands for one call, unless it says otherwise. It has a `name`, a `method`, a `reply`, and optionally `args`, `times`, `after` and `hold_until`. The reply is `{"result":value}`, `{"error":{"code":"…","message":"…"}}` or `"none"`.
+**An expectation** stands for one call, unless it says otherwise. It has a `name`, a `method`, a `reply`, and optionally `args`, `times`, `after` and `hold_until`. The reply is `{"result":value}`, `{"error":{"code":"…","message":"…"}}`, `"hang_up"` or `"none"`.
 
 **`args`** is written like the call's arguments, but a field that's left out, at any depth, matches anything. A list has to have the same length and order. A call gets the matching expectation that pins the most values, of those that aren't used up and whose `after` is met. Each scalar, null, list length and optional record counts as one. In a tie, one that's short of its `min` wins, and then the first.
 
@@ -70,7 +70,7 @@ A script has `methods`, `expectations` and, if it needs any, a list of names in 
 | Condition | Met once |
 |-|-|
 | `{"called":"x"}` | the expectation x has taken a call |
-| `{"replied":"x"}` | x's reply has been written to its connection |
+| `{"replied":"x"}` | x's reply has been written to its connection, or its hang-up has closed it |
 | `{"canceled":"x"}` | the client has canceled that call. This doesn't stop its reply |
 | `{"disconnected":"x"}` | the connection that made that call has closed |
 | `{"signal":"x"}` | the test has given the signal x |
@@ -78,6 +78,31 @@ A script has `methods`, `expectations` and, if it needs any, a list of names in 
 All but `signal` may have a `count`, also in `wait`. `{"canceled":"x","count":3}` is met once three different calls of x have been canceled. A count is from 1 to x's `max`. The default is 1, which is never shown.
 
 A call waits for its `after`, a reply for its call and its `hold_until`, and a cancel or a disconnect for its call. A script with a circle of such waits is refused, whatever its counts, with the circle's names.
+
+## Hanging up
+A reply of `"hang_up"` closes the caller's connection, with no message. That isn't a fault, and the client may join again. This test checks that a client reconnects and retries a payment:
+
+```
+test>   {"type":"load","session":"demo","script":{"methods":{"pay":{"params":{"key":"string"},"result":"string"}},"expectations":[{"name":"first","method":"pay","args":{"key":"k"},"reply":"hang_up"},{"name":"retry","method":"pay","args":{"key":"k"},"reply":{"result":"ok"},"after":[{"replied":"first"},{"disconnected":"first"}]}]}}
+test<   {"type":"loaded"}
+client> {"type":"join","session":"demo"}
+client< {"type":"joined"}
+client> {"type":"call","id":1,"method":"pay","args":{"key":"k"}}
+        (the client reads the end of the stream, and opens a new connection)
+client> {"type":"join","session":"demo"}
+client< {"type":"joined"}
+client> {"type":"call","id":1,"method":"pay","args":{"key":"k"}}
+client< {"type":"result","id":1,"value":"ok"}
+test>   {"type":"finish"}
+test<   {"type":"report","passed":true,"missing":[],"unsent":[],"surprise_count":0,"surprises":[],"fault_count":0,"faults":[],"timeline":[{"called":"first"},{"replied":"first"},{"disconnected":"first"},{"called":"retry"},{"replied":"retry"}]}
+client< {"type":"ended"}
+```
+
+A hang-up goes with `hold_until`, `times` and `after`, and counts in `counts` and `unsent`, as any reply does. It meets `replied`. Then each call made on that connection is `disconnected`, and the replies still owed there are never sent. A client that calls after seeing the close is never too early for any of those.
+
+Any result or error that's due on the connection leaves first. Of two hang-ups that are due there together, only the first in the script leaves. If the client is seen to have closed first, none does.
+
+The messages that have arrived when its turn comes still count, but get no answer, and later ones are discarded. So if a client makes other calls at the same time, hold the hang-up until they're `called`, or give them `times` that allow for a retry.
 
 ## The report
 `passed` is true if there's nothing of these four kinds.
@@ -100,15 +125,16 @@ The proofs begin once a message has been read from JSON, and end before one is w
 | Loading | A script loads if it's well formed and has no circle as the test wrote it. Otherwise it's refused, with `circle` only if it has one. What's loaded has the patterns, the replies, the `times` and just the conditions that were written. | A refusal's message, and the limits on size |
 | Types | A call, a pattern or a result is accepted just if it's of its declared type. | Which numbers are an `int` or a `number` |
 | Matching | A call is taken by one expectation, or by none and is counted as a surprise or refused as `full`. No expectation takes more calls than its `max`, or any before its `after` is met. A well-typed call gets the one that pins the most values, of those that match it and can take it, with ties broken as above. It's a surprise only if there's none, and is `too_early` just if there would be one without `after`. It's refused just if it would be a session's 100,001st. It never goes to a pattern when another could take it that has all the same values and adds one that rules some call out. | Whether two numbers are equal, and that `full` is a fault |
-| Holding | A run begins with no condition met. A reply is chosen for a client only while it has an unanswered call of that expectation and all of the reply's conditions are met, and never once its disconnect is recorded. Of a client's replies that are due, the first in the script is chosen. A change that releases a reply asks to wake each client that's owed it, and a client looks for due replies before each wait for a line. A second cancel of a call isn't counted. | That a woken connection goes on to write, that one expectation's replies leave in call order, and which call an id or which signal a name stands for |
-| Writing | A reply is written only after a look for the client's close has found none, and is recorded only after a write. | That the look finds a close, that what's written is the reply that was chosen, and that no call is taken between its last byte and its record |
+| Holding | A run begins with no condition met. A reply is chosen for a client only while it has an unanswered call of that expectation and all of the reply's conditions are met, and never once its disconnect is recorded. Of a client's replies that are due, the first result or error in the script is chosen, or else the first hang-up. A change that releases a reply asks to wake each client that's owed it, and a client looks for due replies before each wait for a line. A second cancel of a call isn't counted. | That a woken connection goes on to write, that one expectation's replies leave in call order, and which call an id or which signal a name stands for |
+| Writing | A result or an error is written only after a look for the client's close has found none, and is recorded only after a write. | That the look finds a close, that what's written is the reply that was chosen, and that no call is taken between its last byte and its record |
 | Closing | A client that closes is a fault unless the step that takes its last messages found nothing left over. When it leaves, each of its calls is `disconnected`. | That the step takes every message |
+| Hanging up | A hang-up is recorded only after a look for the client's close has found none. Then its client leaves with no fault, and only then is the connection closed. That's the caller's own, and no answer or `ended` is sent on it afterward. | That the messages which had arrived are all taken, that a hang-up is made for just the replies that ask for one, and that no other reply leaves between its record and its close |
 | Finishing | `finish` asks to wake each client that isn't read to its end. One only counts as read after its socket was found empty, and stops counting when it wakes for a line or a reply. | That no line is left in its buffer, and the waits of 100 ms and two seconds |
 | The report | It passes exactly when every expectation took `min` calls and, if it has a reply, had `min` recorded as sent, every client has left or counts as read, and no surprise or fault was counted. `missing`, `unsent` and `counts` list just what they should, with the right `waiting_for` and `disconnected`. `timeline` has just the first of each event and the named counts that were met, as they were recorded. The numbers of surprises and faults are those that were kept. | Which ends of a connection are faults, what `surprises` and `faults` list, and the closest expectation |
 | Sessions | Opening, changing or closing one leaves every other as it was. | That a session runs the script that its test loaded, and that a client is given the session that it named and is told when it ends |
 
 Four things are checked at run time: that a reply was due as it's recorded, that an expectation has no more cancels than calls, that an id is free as a call takes it, and that a client only counts as read after `finish`.
 
-The tests include races between clients, drawn messages just before a close or during `finish`, and generated runs that are compared with a plain model. The runs have two methods, nested arguments, `times`, `after`, counts and ids that are used again, and compare the replies and the report, down to the timeline and the closest expectation. test/run.py tries the largest sizes on real sockets, that calls keep their pace as they pile up, and a surprise or a close just before `finish`.
+The tests include races between clients, drawn messages just before a close or during `finish`, and generated runs that are compared with a plain model. The runs have two methods, nested arguments, hang-ups, `times`, `after`, counts and ids that are used again, and compare the replies and the report, down to the timeline and the closest expectation. They leave out a step in which one connection's reply races with another's hang-up. test/run.py tries the largest sizes on real sockets, that calls keep their pace as they pile up, a surprise or a close just before `finish`, and 1,000 retries after a hang-up.
 
-No check covers what TCP hasn't delivered. A call that the server hasn't seen by the time `finish` stops waiting isn't counted, nor is one that a client's reset discarded. A reply that's written just before a close arrives counts as sent.
+No check covers what TCP hasn't delivered. A call that the server hasn't seen by the time `finish` stops waiting isn't counted, nor is one that a client's reset discarded, or one that was still on its way at a hang-up. A reply that's written just before a close arrives counts as sent.
