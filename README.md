@@ -118,23 +118,25 @@ The messages that have arrived when its turn comes still count, but get no answe
 A line has at most 1 MiB and 32 levels of nesting, a name 128 bytes, a number 400 characters, and a record 256 fields. A script has at most 1,000 expectations and 1,000 signals, and a `min`, `max` or `count` is at most 100,000. A session's expectations take 100,000 calls in all. The next call that one would take is refused as `full`, which is a fault. A report counts everything, but lists at most 1,000 surprises (8 MiB in all, and fewer if memory is short), 10 differences for each, and 100 faults. Each listed surprise is compared with the whole script, which can take half a minute at these limits.
 
 ## What's proved and what's tested
-The proofs begin once a message has been read from JSON, and end before one is written. They're about calls that return, so they don't rule out a panic. One that ends a client's connection is a fault.
+Each proof below covers one step, such as matching a call or building the report. Reading and writing JSON are only tested. So is the code that joins the steps: that each call, cancel and signal reaches its session, and that the session is told when a client leaves, and with what fault. The proofs don't rule out a panic, but one that ends a client's connection is a fault.
 
 | About | Proved | Only tested |
 |-|-|-|
-| Loading | A script loads if it's well formed and has no circle as the test wrote it. Otherwise it's refused, with `circle` only if it has one. What's loaded has the patterns, the replies, the `times` and just the conditions that were written. | A refusal's message, and the limits on size |
+| Loading | A script is accepted just if it's well formed and has no circle. It's refused with `circle` only if it has one. What's loaded has the patterns, replies, `times` and conditions that were written, and no others. | A refusal's message, and the limits on size |
 | Types | A call, a pattern or a result is accepted just if it's of its declared type. | Which numbers are an `int` or a `number` |
-| Matching | A call is taken by one expectation, or by none and is counted as a surprise or refused as `full`. No expectation takes more calls than its `max`, or any before its `after` is met. A well-typed call gets the one that pins the most values, of those that match it and can take it, with ties broken as above. It's a surprise only if there's none, and is `too_early` just if there would be one without `after`. It's refused just if it would be a session's 100,001st. It never goes to a pattern when another could take it that has all the same values and adds one that rules some call out. | Whether two numbers are equal, and that `full` is a fault |
-| Holding | A run begins with no condition met. A reply is chosen for a client only while it has an unanswered call of that expectation and all of the reply's conditions are met, and never once its disconnect is recorded. Of a client's replies that are due, the first result or error in the script is chosen, or else the first hang-up. A change that releases a reply asks to wake each client that's owed it, and a client looks for due replies before each wait for a line. A second cancel of a call isn't counted. | That a woken connection goes on to write, that one expectation's replies leave in call order, and which call an id or which signal a name stands for |
-| Writing | A result or an error is written only after a look for the client's close has found none, and is recorded only after a write. | That the look finds a close, that what's written is the reply that was chosen, and that no call is taken between its last byte and its record |
-| Closing | A client that closes is a fault unless the step that takes its last messages found nothing left over. When it leaves, each of its calls is `disconnected`. | That the step takes every message |
-| Hanging up | A hang-up is recorded only after a look for the client's close has found none. Then its client leaves with no fault, and only then is the connection closed. That's the caller's own, and no answer or `ended` is sent on it afterward. | That the messages which had arrived are all taken, that a hang-up is made for just the replies that ask for one, and that no other reply leaves between its record and its close |
-| Finishing | `finish` asks to wake each client that isn't read to its end. One only counts as read after its socket was found empty, and stops counting when it wakes for a line or a reply. | That no line is left in its buffer, and the waits of 100 ms and two seconds |
-| The report | It passes exactly when every expectation took `min` calls and, if it has a reply, had `min` recorded as sent, every client has left or counts as read, and no surprise or fault was counted. `missing`, `unsent` and `counts` list just what they should, with the right `waiting_for` and `disconnected`. `timeline` has just the first of each event and the named counts that were met, as they were recorded. The numbers of surprises and faults are those that were kept. | Which ends of a connection are faults, what `surprises` and `faults` list, and the closest expectation |
+| Matching | A call is taken by one expectation, counted as a surprise or refused as `full`. No expectation takes more calls than its `max`, or any before its `after` is met. A well-typed call gets the match that pins the most values, of those that can take it, with ties broken as above. So a pattern never takes a call from a narrower version of itself that could take it. A well-typed call is a surprise only if no expectation can take it, and is `too_early` just if one could without its `after`. It's `full` just if it would be a session's 100,001st. | Whether two numbers are equal, and that `full` is a fault |
+| Holding | A run begins with no condition met. A reply is chosen only for a client with an unanswered call of it, and only once all of its conditions are met. A client that has left is owed nothing. Of a client's replies that are due, the first result or error in the script is chosen, or else the first hang-up. When a reply is released, each connection that's owed it is alerted. A second cancel of a call isn't counted. | That a reply which is due does get written, that one expectation's replies leave in call order, and which call an id or which signal a name stands for |
+| Writing | The server checks that the client hasn't closed before it writes each result or error. It counts the reply as sent only after the step that writes it. | That the check finds a close, that what's written is the reply that was chosen, and that a client which has read a reply is never too early for it |
+| Closing | A client's close is a fault unless the step that takes its last messages reports nothing left over. When a client leaves, each of its calls is `disconnected`. | That the step takes every message |
+| Hanging up | The server checks that the client hasn't closed. Then it records `replied`, then lets the client leave with no fault, and only then closes the connection. It closes only the caller's, and sends no answer or `ended` there afterward. | That the messages which had arrived are all taken, that just the replies which ask for a hang-up get one, and that no other reply leaves between `replied` and the close |
+| Finishing | `finish` alerts each connection that still counts as unread. A client is marked as read only after its socket was found empty, and is unread again before it takes another message or is sent a reply. | That a client counts as unread from when it joins, that no message is left in the server's buffer, and the waits of 100 ms and two seconds |
+| The report | It passes exactly when every expectation took `min` calls and, if it has a reply, had `min` counted as sent, no client counts as unread, and no surprise or fault was counted. `missing`, `unsent` and `counts` list just what they should, with the right `waiting_for` and `disconnected`. `timeline` has just the first of each event and the named counts that were met, in the order that they were recorded. `surprise_count` and `fault_count` include all that were counted. | Which ends of a connection are faults, what `surprises` and `faults` list, and the closest expectation |
 | Sessions | Opening, changing or closing one leaves every other as it was. | That a session runs the script that its test loaded, and that a client is given the session that it named and is told when it ends |
+
+A hang-up is proved to come last only among the replies that are due when it's chosen. A result that falls due between then and the close is never sent. REVIEWS.md has that bug, and three others in what isn't proved.
 
 Four things are checked at run time: that a reply was due as it's recorded, that an expectation has no more cancels than calls, that an id is free as a call takes it, and that a client only counts as read after `finish`.
 
 The tests include races between clients, drawn messages just before a close or during `finish`, and generated runs that are compared with a plain model. The runs have two methods, nested arguments, hang-ups, `times`, `after`, counts and ids that are used again, and compare the replies and the report, down to the timeline and the closest expectation. They leave out a step in which one connection's reply races with another's hang-up. test/run.py tries the largest sizes on real sockets, that calls keep their pace as they pile up, a surprise or a close just before `finish`, and 1,000 retries after a hang-up.
 
-No check covers what TCP hasn't delivered. A call that the server hasn't seen by the time `finish` stops waiting isn't counted, nor is one that a client's reset discarded, or one that was still on its way at a hang-up. A reply that's written just before a close arrives counts as sent.
+No check covers what TCP hasn't delivered. A call that the server hasn't seen by the time `finish` stops waiting isn't counted, nor is one that a client's reset discarded, or one that was still on its way at a hang-up. A reply counts as sent once it's written, even if a close or a reset keeps the client from reading it.
