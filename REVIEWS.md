@@ -38,3 +38,41 @@ README.md or NOTES.md names each of these gaps, and each could hurt a user.
 - Input: the edges of `int` and `number`, escapes, bad UTF-8, keys used twice, misspelled members, 32 and 33 levels, a line of 1 MiB and one byte more, and a `timeout_ms` of 2^63 - 1.
 - Time: silence for 130 seconds, a stall within a line, a stranger, a name that's taken, a test that disconnects, and SIGTERM.
 - Size: 4,000 tests that finish together, 9,000 clients of one session, 25,000 named counts over 100,000 calls, and quick reports behind eight slow ones. The slowest report, for 1,000 surprises against 1 MiB of fractions, took 46 seconds on a busy machine.
+
+## 2027-01-07, a second review, at b1df2fb
+This one looked where the first didn't: `finish` with many live clients, slow readers, half-closes, the message format and pace. It found four more bugs in the built program, on real sockets, and only the first shows in a small run. The methods are as above, and the code is the same, so bugs 1 to 4 are still open.
+
+### 5. `finish` fails correct clients that take turns to send
+- **Input:** `beat` is a `ping` with the reply `"none"` and `times` `{"min":1}`. Twelve clients each ping once a second, evenly spread over the second. The test waits for 12 calls, and finishes while they carry on.
+- **Right:** The run passes. `finish` waits until "that client has been silent for 100 ms", and the fault is for one that "isn't read to its end in two seconds" (README.md) or "never pauses" (NOTES.md). Each of these pauses for a whole second, and is read at once.
+- **Seen:** After two seconds the run fails with "a connection still had messages to read when the test finished", in 10 runs of 10. The same report counts all 38 calls that were sent. With eight clients, or with a result for `beat`, all 10 pass.
+- **Also:** Two clients that each ping every 150 ms fail 10 of 10, where one alone passes. So do 30 that ping every 2.5 seconds, and 50 that ping once a second from random starts fail 7 of 10. Twelve that each cancel a held long poll and make another once a second fail too.
+
+### 6. A client that keeps reading, slowly, is cut off, and the run passes
+- **Input:** `page` is a `ping` with a result of 1,000 characters and `times` `{"min":1}`. A client pings 1,000 times, and then reads 1 KB every second. It never closes. The test waits up to 200 seconds for `{"disconnected":"page"}`, and finishes.
+- **Right:** It stays connected and gets every result, and the `wait` times out. No document gives a slowest pace for reading.
+- **Seen:** In 1 run of 3, the server cut it off after 109 seconds. It had read about 109 results. The report passes, with `disconnected`, 435 replies and no fault. With 3,000 held results and a client that took one or two a second, it got 153 and 295 of them and then a reset, and both runs passed. At five a second it got them all.
+
+This is close to bug 2, but here the client does nothing wrong, so making the cut a fault would fail a correct client.
+
+### 7. Closing the sending side isn't a disconnect while a reply is stuck
+- **Input:** `big` is a `ping` with a result of 900,000 characters and `times` `{"min":0}`. `bye` is a `pay` with the reply `"none"`. A client pings, and a moment later, without reading, pays and closes just its sending side. The test waits up to ten seconds for `{"disconnected":"big"}`, and finishes.
+- **Right:** The `wait` is met and the run passes, as it does if the client closes both sides. "Closing just the sending side is a disconnect too. The messages that arrived ahead of the close still count, even if it's a reset or it cuts an answer short" (NOTES.md).
+- **Seen:** The `wait` times out, `missing` lists `bye`, and the run fails with "a connection still had messages to read when the test finished", in 3 runs of 3. A longer `wait` is met after 61 seconds.
+
+### 8. Calls get slower as they pass the counts that a script names
+- **Input:** `beat` is a `ping` with a result and `times` `{"min":0}`. A `pay` is held until `{"called":"beat","count":n}`, for each n from 2 to 29,999. A client pings 30,000 times, in batches of 1,000.
+- **Right:** "Calls don't get slower as they pile up" (NOTES.md, rule 8). Without the `pay`, each batch takes about 12 ms.
+- **Seen:** A batch takes 16 ms at first, 89 ms halfway and 165 ms near the end. That's only 2.7 seconds in all, so it's minor. test/run.py has such a script, but only compares its first batches with those long after the last count.
+
+### For the owner to decide
+- **A surprise that's written before `finish` can pass, on an idle machine.** A client with TCP's default settings leaves a result of 200,000 characters unread. 100 ms later it makes a good call that has a result, and then a call of an unknown method in a second write. Then the test finishes. The run passed 20 times of 20, and never with TCP_NODELAY or a result of 100,000. The client's TCP was still keeping the surprise back, so it isn't a call of the run by NOTES.md. But that's the delay for which `finish` waits 100 ms in other cases.
+- **One client that sends an unanswered message every 50 ms always fails,** as one that streams metrics would. It's the client that "never pauses" in NOTES.md, and `wait` doesn't help. The test has to stop it before `finish`.
+- **A shutdown can pass for a client's close.** If a client calls just after SIGTERM, the server closes its connection with no `ended`, and records `disconnected` with no fault. A test's `wait` for that was met 5 times of 5, and a `finish` that was sent behind one got a passing report.
+
+### Tried, with no bug found
+- Format: 490 changes to one `load`, and the same kinds to each later message, such as a null, an extra or missing member or a wrong shape at every depth. `type` last or escaped, fields and names such as `type` and `hang_up`, null results, the extreme ids, and numbers that differ in the 24th digit.
+- Order: a call on one connection right after a close or a cancel on another (1,200 runs), README.md's early retry (900 runs), and a surprise behind up to 60,000 answered calls at `finish`.
+- Time: a `wait` of 70 seconds with 3,000 signals behind it, a stall within a line while replies leave, and a line that's split around 100 seconds of replies.
+- Size: 20,000 sessions in a row with no growth in memory or files, 100,000 hang-ups in one session, 1,500 calls and results of about 1 MB on one connection, ids that differ only in their high bits, and 1,000 surprises of 256 fields against a full script (5 seconds for the report).
+- Limits: with 256 files, the 160th client gets `full`, and the session goes on. With 128 MB, the 16th large `load` is stopped by the runtime and gets a reset in place of `full`, and earlier sessions go on.
