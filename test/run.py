@@ -1,70 +1,17 @@
 #!/usr/bin/env python3
 """Runs the built server on real sockets, for what a simulation can't show: sizes, speed and TCP."""
-import fcntl
-import json
-import os
 import random
 import socket
 import statistics
-import struct
-import subprocess
 import threading
 import time
 
-PORT = int(os.environ["PORT"])
+from wire import CUT, GO, PAY, PAY_CALL, PAYMENT, PING
+from wire import Connection, expect_end, join, line, load, pings, run
+
 MAX_LINE = 1 << 20
 MAX_EXPECTATIONS = 1000
 MAX_CALLS = 100_000
-SIOCOUTQNSD = 0x894B  # asks Linux how many bytes a socket hasn't sent yet
-
-
-def line(kind, **members):
-    return json.dumps({"type": kind, **members}, separators=(",", ":")).encode() + b"\n"
-
-
-class Connection:
-    def __init__(self):
-        self.socket = socket.create_connection(("127.0.0.1", PORT), timeout=120)
-        self.lines = self.socket.makefile("rb")
-
-    def send(self, kind, **members):
-        self.socket.sendall(line(kind, **members))
-
-    def receive(self):
-        return json.loads(self.lines.readline())
-
-    def close(self):
-        self.lines.close()
-        self.socket.close()
-
-    def wait_until_sent(self):
-        while any(fcntl.ioctl(self.socket, SIOCOUTQNSD, bytes(4))):
-            time.sleep(0.001)
-
-    def reset(self):
-        """A reset discards what hasn't been sent, so this waits until there's none."""
-        self.wait_until_sent()
-        self.socket.setsockopt(socket.SOL_SOCKET, socket.SO_LINGER, struct.pack("ii", 1, 0))
-        self.close()
-
-    def ask(self, kind, **members):
-        self.send(kind, **members)
-        return self.receive()
-
-
-def load(session, methods, expectations):
-    test = Connection()
-    script = {"methods": methods, "signals": ["go"], "expectations": expectations}
-    reply = test.ask("load", session=session, script=script)
-    assert reply == {"type": "loaded"}, reply
-    return test
-
-
-def join(session):
-    client = Connection()
-    assert client.ask("join", session=session) == {"type": "joined"}
-    return client
-
 
 ECHO = {"echo": {"params": {"n": "int"}, "result": "int"}}
 
@@ -257,13 +204,7 @@ def any_messages_before_a_reset():
         assert report["faults"] == [], report
 
 
-PING = {"ping": {"params": {}, "result": "string"}}
 BEAT = {"name": "beat", "method": "ping", "reply": {"result": "pong"}, "times": {"min": 2}}
-GO = {"signal": "go"}
-
-
-def pings(ids):
-    return b"".join(line("call", id=n, method="ping", args={}) for n in ids)
 
 
 def expect_pongs(client, ids):
@@ -346,17 +287,6 @@ def retries_on_another_connection():
         assert one.lines.readline().startswith(b'{"type":"error"')
         assert other.ask("call", id=1, **same) == {"type": "result", "id": 1, "value": 1}
         assert test.ask("finish")["passed"]
-
-
-PAY = {"pay": {"params": {"key": "string"}, "result": "string"}, **PING}
-PAYMENT = {"method": "pay", "args": {"key": "k"}}
-CUT = {"name": "first", **PAYMENT, "reply": "hang_up"}
-PAY_CALL = line("call", id=1, **PAYMENT)
-
-
-def expect_end(client):
-    assert client.lines.read() == b""
-    client.close()
 
 
 def retries_after_a_hang_up():
@@ -468,19 +398,4 @@ CHECKS = [
     hang_up_on_a_client_that_never_pauses,
 ]
 
-
-def main():
-    command = [os.environ["PROGRAM"], "--listen", f"127.0.0.1:{PORT}"]
-    with subprocess.Popen(command, stdout=subprocess.PIPE) as server:
-        try:
-            assert server.stdout.readline().startswith(b"listening on")
-            for check in CHECKS:
-                start = time.monotonic()
-                check()
-                print(f"{check.__name__}: {time.monotonic() - start:.2f} s")
-        finally:
-            server.terminate()
-    assert server.returncode == 0
-
-
-main()
+run(CHECKS)
