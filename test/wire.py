@@ -6,6 +6,7 @@ import socket
 import struct
 import subprocess
 import time
+from concurrent.futures import ThreadPoolExecutor
 
 PORT = int(os.environ["PORT"])
 SIOCOUTQNSD = 0x894B  # asks Linux how many bytes a socket hasn't sent yet
@@ -69,6 +70,40 @@ GO = {"signal": "go"}
 
 def pings(ids):
     return b"".join(line("call", id=n, method="ping", args={}) for n in ids)
+
+
+def page(size, **members):
+    return {"name": "page", "method": "ping", "reply": {"result": "x" * size}, **members}
+
+
+def expect_pages(client, size, ids):
+    for n in ids:
+        assert client.receive() == {"type": "result", "id": n, "value": "x" * size}
+
+
+def wait_for(test, condition):
+    reply = test.ask("wait", until=[condition], timeout_ms=60_000)
+    assert reply["waiting_for"] == [], reply
+
+
+def hang_up_behind_pages(session, count, size):
+    """Returns the test and the client, which has read nothing. Its pings' ids start at 2."""
+    pages = page(size, times={"min": count, "max": count}, hold_until=[GO])
+    test = load(session, PAY, [pages, {**CUT, "hold_until": [GO]}])
+    client = join(session)
+    client.socket.sendall(PAY_CALL + pings(range(2, count + 2)))
+    wait_for(test, {"called": "page", "count": count})
+    test.ask("signal", name="go")
+    return test, client
+
+
+def side_by_side(check, cases):
+    """For checks that mostly sleep. Each is given a name for its session, and then its case."""
+    with ThreadPoolExecutor(len(cases)) as pool:
+        runs = [pool.submit(check, f"{check.__name__}-{n}", *case) for n, case in enumerate(cases)]
+    for case, each in zip(cases, runs):
+        if each.exception():
+            raise AssertionError(f"{check.__name__}{case}") from each.exception()
 
 
 def expect_end(client):
