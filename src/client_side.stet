@@ -6,6 +6,7 @@ import tasks
 import server/config
 import server/listener
 import ./calls { Calls }
+import ./closing
 import ./play { Play }
 import ./protocol { Call, ClientMessage, Output }
 import ./refusal { Refusal }
@@ -42,14 +43,18 @@ pub fn serve(edit connection: listener.Connection, session_name: Str) {
   // Nothing is sent after a hang-up, not even a refusal or the end of the session.
   claim before Client.send(_, _, _) { Net.shutdown never called }
   claim before Client.send_reply(_, _, _) { Net.shutdown never called }
+  claim before closing.end_with(_, _) { Net.shutdown never called }
   claim if fails { Net.shutdown never called }
+
+  // Whenever the server is the one to end the stream, it waits for the client to receive the rest.
+  claim after Net.shutdown(socket) returned _ { closing.linger(socket) called }
 
   (id, session) = shared_state.change(Shared, (state, tx) => state.join(edit tx, session_name))
   var client = Client { id, session }
   connection.idle_timeout = forever  // A reply may be held for any time.
   client.converse_and_leave(edit connection) catch e {
     match e {
-      SessionEnded(_) => client.send(edit connection, :ended)
+      SessionEnded(_) => closing.end_with(connection.socket, Output.ended.line())
       Refusal(refusal) => {
         leave(id, refusal.message)
         fail refusal
@@ -188,8 +193,6 @@ fn Client.send_due_replies(edit self, edit connection: listener.Connection) -> I
   none
 }
 
-// This only closes the sending side. The listener then discards what the client still sends, which
-// would otherwise reset the connection and could lose replies that have left.
 fn Client.hang_up(edit self, edit connection: listener.Connection, index: Int) {
   // It doesn't leave if the client is seen to have closed first.
   claim before Play.record_reply(_, client, replied) {
@@ -212,6 +215,7 @@ fn Client.hang_up(edit self, edit connection: listener.Connection, index: Int) {
   state.change(@session, session => session.play.record_reply(@id, index))
   leave(@id, none)
   Net.shutdown(connection.socket)
+  closing.linger(connection.socket)
 }
 
 // Takes the whole lines that have arrived by now, since one may be a surprise, and answers none.

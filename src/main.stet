@@ -6,6 +6,7 @@ import net
 import tasks
 import server/listener
 import ./client_side
+import ./closing
 import ./play
 import ./session
 import ./state { Shared }
@@ -18,7 +19,7 @@ claim never uses play.Play.record_reply except [
   client_side.Client.hang_up,
 ]
 
-claim never uses Net.shutdown except [client_side.Client.hang_up, listener.serve]
+claim never uses Net.shutdown except [client_side.Client.hang_up, closing.end_with, listener.serve]
 claim never uses session.Session.mark_read except [client_side.Client.next_line]
 
 data Options is cli.Cli {
