@@ -5,7 +5,11 @@ import sys
 import time
 
 sys.path.insert(0, os.path.join(os.path.dirname(__file__), "..", "test"))
-from wire import expect_end, expect_pages, hang_up_behind_pages, run, side_by_side
+from wire import PAY, PAY_CALL, PAYMENT, PING
+from wire import expect_end, expect_pages, hang_up_behind_pages, join, line, load, page, pings
+from wire import run, side_by_side
+
+GONE = {"disconnected": "page"}
 
 
 def a_minute_to_read_after_a_hang_up():
@@ -24,6 +28,48 @@ def a_minute_to_read_after_a_hang_up():
     side_by_side(check, [(30, True), (57, True), (65, False)])
 
 
+def a_client_that_hangs():
+    def check(session, reads_at_last):
+        held = {"name": "w", **PAYMENT, "reply": {"result": "ok"}, "hold_until": [GONE]}
+        test = load(session, PAY, [page(10_000, times={"min": 1}), held])
+        hung, other = join(session), join(session)
+        other.socket.sendall(PAY_CALL)
+        hung.socket.sendall(pings(range(100)))
+        assert test.ask("wait", until=[GONE], timeout_ms=75_000)["waiting_for"] == [GONE]
+
+        if reads_at_last:
+            expect_pages(hung, 10_000, range(100))
+            hung.close()
+            assert other.receive() == {"type": "result", "id": 1, "value": "ok"}
+            assert test.ask("finish")["passed"]
+        else:
+            report = test.ask("finish")
+            assert (report["passed"], report["fault_count"]) == (False, 1), report
+            assert report["unsent"] == [{"name": "w", "waiting_for": [GONE], "disconnected": False}]
+            assert other.receive() == {"type": "ended"}
+
+    side_by_side(check, [(False,), (True,)])
+
+
+def a_slow_reader():
+    test = load("slow", PING, [page(1000, times={"min": 1})])
+    client = join("slow")
+    client.socket.sendall(pings(range(1000)))
+    test.send("wait", until=[GONE], timeout_ms=200_000)
+    results = b""
+    for _ in range(200):
+        time.sleep(1)
+        results += client.socket.recv(1000)
+    assert test.receive()["waiting_for"] == [GONE]
+
+    expected = b"".join(line("result", id=n, value="x" * 1000) for n in range(1000))
+    assert results + client.lines.read(len(expected) - len(results)) == expected
+    report = test.ask("finish")
+    assert report["passed"] and report["counts"] == [{"name": "page", "calls": 1000, "replies": 1000}]
+
+
 run([
     a_minute_to_read_after_a_hang_up,
+    a_client_that_hangs,
+    a_slow_reader,
 ])

@@ -1061,6 +1061,61 @@ test "a misspelled hang-up is refused" with scenarios {
   })
 }
 
+// Any call of `stock` gets an error with a message of this size.
+fn page(size: Int, least: Int = 1) -> Text {
+  `{"name":"page","method":"stock","reply":{"error":{"code":"x","message":"`
+    + "x".repeat(size)
+    + `"}},"times":{"min":`
+    + "{least}}}"
+}
+
+fn page_call(id: Int) -> Text { call(id, "page").replace("price", "stock") + "\n" }
+
+fn page_calls(count: Int) -> Text { List.filled_by(count, id => page_call(id)).join("") }
+
+fn pages(count: Int, size: Int) -> Text {
+  List
+    .filled_by(count, id => {
+      `{"type":"error","id":` + "{id}" + `,"code":"x","message":"` + "x".repeat(size) + `"}` + "\n"
+    })
+    .join("")
+}
+
+fn read_on(socket: net.Conn, size: Int) -> Text {
+  var bytes = List<u8>()
+  while bytes.size < size {
+    expect Net.read(socket, edit bytes, size - bytes.size) is :ok(_)
+  }
+
+  bytes.utf8_lossy()
+}
+
+fn is_page_disconnected() -> Bool {
+  wait_until(`{"disconnected":"page"}`, 0) == [`{"type":"waited","waiting_for":[]}`]
+}
+
+test "a client that hangs doesn't pass for one that closed" with scenarios {
+  with_shop([page(10_000), held("w", `{"disconnected":"page"}`)], () => {
+    expect send("client", call(1, "w")) == []
+    socket = join_on_a_socket()
+    _ = Net.write(socket, page_calls(100))
+    wait(75s)
+    expect not is_page_disconnected() and receive("client") == []
+
+    if each(true, false) {
+      report = finish()
+      expect not report.at("passed").bool() and report.at("fault_count").int() == 1
+      expect report.at("unsent").json()
+        == `[{"name":"w","waiting_for":[{"disconnected":"page"}],"disconnected":false}]`
+    } else {
+      expect read_on(socket, pages(100, 10_000).size) == pages(100, 10_000)
+      Net.close(socket)
+      expect receive("client") == [answer(1, 0)]
+      expect finish().at("passed").bool()
+    }
+  })
+}
+
 fn rule_json(rules: [Rule], slot: Int) -> Text {
   rule = rules[slot]
   reply: Text = match rule.reply {
