@@ -1116,6 +1116,74 @@ test "a client that hangs doesn't pass for one that closed" with scenarios {
   })
 }
 
+// More calls than a connection has room for the answers to, which are pages or else surprises.
+data Backlog { are_surprises: Bool, size: Int where 0 <= it <= 3 }
+
+fn Backlog.page_size(self) -> Int { [700, 10_000, 65_500, 300_000][@size] }
+
+fn Backlog.count(self) -> Int {
+  if @are_surprises { 700 } else { 70_000 / @page_size() + 1 }
+}
+
+fn Backlog.calls(self) -> Text {
+  if @are_surprises { page_calls(@count()).replace("stock", "price") } else { page_calls(@count()) }
+}
+
+fn Backlog.answers(self) -> Text {
+  if not @are_surprises { return pages(@count(), @page_size()) }
+  rest = `,"reason":"no_match","message":"no unused expectation matches the call"}`
+  List.filled_by(@count(), id => `{"type":"surprise","id":` + "{id}{rest}\n").join("")
+}
+
+data SlowRead { minutes: Int where 0 <= it <= 600, size: Int where 0 <= it <= 5000 }
+type SlowReads = List<SlowRead> where it.size <= 4
+
+test "a client stays connected and gets every answer, however slowly it reads" (
+  backlog: Backlog,
+  reads: SlowReads,
+) with scenarios {
+  with_shop([page(backlog.page_size(), least: 0), unanswered("hello")], () => {
+    socket = join_on_a_socket()
+    _ = Net.write(socket, call(-1, "hello") + "\n" + backlog.calls())
+    var text = ""
+    for slow in reads {
+      wait(1m * slow.minutes)
+      text.add(read_on(socket, slow.size))
+    }
+
+    expect text + read_on(socket, backlog.answers().size - text.size) == backlog.answers()
+    report = finish()
+    expect report.at("faults").json() == "[]"
+    expect not report.at("timeline").json().contains("disconnected")
+  })
+}
+
+// Returns what comes before the end of the stream, and whether that's a close and not a reset.
+fn read_to_end(socket: net.Conn) -> (Text, Bool) {
+  var bytes = List<u8>()
+  loop {
+    outcome = Net.read(socket, edit bytes, 1 << 20)
+    if outcome is not :ok(_) { return (bytes.utf8_lossy(), outcome is :closed) }
+  }
+}
+
+test "a client that's stuck when its session ends has a minute to read the rest" with scenarios {
+  with_shop([page(200_000)], () => {
+    socket = join_on_a_socket()
+    _ = Net.write(socket, page_calls(2))
+    wait(each(1s, 1h))
+    close("test")
+
+    delay = each(59s, 61s)
+    wait(delay)
+    _ = Net.write(socket, each("", "hello\n", "x".repeat(100_000)))
+    if each(false, true) { Net.shutdown(socket) }
+    (text, is_clean) = read_to_end(socket)
+    expect is_clean == (delay < 60s)
+    if is_clean { expect text == pages(1, 200_000) + `{"type":"ended"}` + "\n" }
+  })
+}
+
 fn rule_json(rules: [Rule], slot: Int) -> Text {
   rule = rules[slot]
   reply: Text = match rule.reply {
