@@ -1184,6 +1184,25 @@ test "a client that's stuck when its session ends has a minute to read the rest"
   })
 }
 
+test "closing the sending side is a disconnect at once, even while a reply is stuck"
+    with scenarios {
+  with_shop([page(900_000, least: 0), unanswered("bye")], () => {
+    socket = join_on_a_socket()
+    _ = Net.write(socket, page_call(0))
+    wait(200ms)
+    surprise_count = each(0, 1)
+    _ = Net.write(socket, call(1, "bye") + "\n" + (call(2, "fig") + "\n").repeat(surprise_count))
+    Net.shutdown(socket)
+    expect wait_until(`{"disconnected":"page"}`, 500) == [`{"type":"waited","waiting_for":[]}`]
+
+    report = finish()
+    expect report.at("passed").bool() == (surprise_count == 0)
+    expect report.at("surprise_count").int() == surprise_count
+      and report.at("faults").json() == "[]"
+    expect report.at("counts").json() == `[{"name":"page","calls":1,"replies":0}]`
+  })
+}
+
 fn rule_json(rules: [Rule], slot: Int) -> Text {
   rule = rules[slot]
   reply: Text = match rule.reply {

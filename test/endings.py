@@ -2,13 +2,17 @@
 """How runs end for clients that read late or carry on. A simulation has no windows or ACKs."""
 import contextlib
 import random
+import socket
 import time
 
-from wire import PING
+from wire import PAY, PAY_CALL, PAYMENT, PING
 from wire import expect_end, expect_pages, hang_up_behind_pages, join, line, load, page, pings
 from wire import run, side_by_side, wait_for
 
 ENDED = {"type": "ended"}
+GONE = {"disconnected": "page"}
+BYE = {"name": "bye", **PAYMENT, "reply": "none"}
+UNKNOWN_CALL = line("call", id=-1, method="unknown", args={})
 
 
 def reading_late_after_a_hang_up():
@@ -108,9 +112,26 @@ def a_client_with_nothing_to_receive_is_let_go():
     side_by_side(check, [(False, 3, 4), (True, 3, 4), (False, 0, 10), (True, 0, 10)])
 
 
+def half_closed_behind_a_stuck_reply():
+    for surprise_count in [0, 1]:
+        test = load("half", PAY, [page(900_000, times={"min": 0}), BYE])
+        client = join("half")
+        client.socket.sendall(pings([0]))
+        time.sleep(0.2)
+        client.socket.sendall(PAY_CALL + UNKNOWN_CALL * surprise_count)
+        client.socket.shutdown(socket.SHUT_WR)
+        assert test.ask("wait", until=[GONE], timeout_ms=1000)["waiting_for"] == []
+
+        report = test.ask("finish")
+        assert report["passed"] == (surprise_count == 0), report
+        assert (report["surprise_count"], report["faults"]) == (surprise_count, []), report
+        assert report["counts"] == [{"name": "page", "calls": 1, "replies": 0}]
+
+
 run([
     reading_late_after_a_hang_up,
     reading_late_after_finish,
     all_that_has_left_arrives,
     a_client_with_nothing_to_receive_is_let_go,
+    half_closed_behind_a_stuck_reply,
 ])
