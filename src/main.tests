@@ -1203,6 +1203,34 @@ test "closing the sending side is a disconnect at once, even while a reply is st
   })
 }
 
+type CancelCount = Int where 0 <= it <= 5000
+
+test "a client that stops sending behind any backlog has all of its messages counted, at once" (
+  backlog: Backlog,
+  cancels: CancelCount,
+  is_mid_line: Bool,
+) with scenarios {
+  with_shop([page(backlog.page_size(), least: 0), unanswered("bye")], () => {
+    socket = join_on_a_socket()
+    _ = Net.write(socket, backlog.calls())
+    wait(1s)
+    _ = Net.write(socket, (cancel(-2) + "\n").repeat(cancels) + call(-1, "bye") + "\n")
+    if is_mid_line { _ = Net.write(socket, `{"type":`) }
+    Net.shutdown(socket)
+    expect wait_until(`{"disconnected":"bye"}`, 500) == [`{"type":"waited","waiting_for":[]}`]
+
+    report = finish()
+    counts = report.at("counts").item(0).tree()
+    expect counts.at("calls").int() + report.at("surprise_count").int() == backlog.count()
+    expect report.at("fault_count").int() == if is_mid_line { 1 } else { 0 }
+
+    // It can still read the replies that count as sent, and no other.
+    (text, is_clean) = read_to_end(socket)
+    expect is_clean and backlog.answers().starts_with(text.trim_end())
+    if not backlog.are_surprises { expect text.count("\n") == counts.at("replies").int() }
+  })
+}
+
 fn rule_json(rules: [Rule], slot: Int) -> Text {
   rule = rules[slot]
   reply: Text = match rule.reply {

@@ -128,10 +128,35 @@ def half_closed_behind_a_stuck_reply():
         assert report["counts"] == [{"name": "page", "calls": 1, "replies": 0}]
 
 
+def half_closed_with_much_unread():
+    """Up to 16 MiB counts. Either way the close is seen, and the replies that have left arrive."""
+    call = line("call", id=-1, method="pay", args={"key": "k" * 1_000_000})
+    for call_count, fault_count in [(0, 0), (16, 0), (17, 1)]:
+        upload = {"name": "upload", "method": "pay", "reply": {"result": ""}, "times": {"min": 0}}
+        test = load("unread", PAY, [page(10_000, times={"min": 1}), upload])
+        client = join("unread")
+        client.socket.sendall(pings(range(100)))
+        time.sleep(0.2)
+        for n in range(call_count):
+            client.socket.sendall(call.replace(b"-1", b"%d" % (100 + n), 1))
+        client.socket.shutdown(socket.SHUT_WR)
+        assert test.ask("wait", until=[GONE], timeout_ms=10_000)["waiting_for"] == []
+
+        report = test.ask("finish")
+        assert report["fault_count"] == fault_count, report
+        if not fault_count:
+            pages, uploads = report["counts"]
+            assert (pages["calls"], uploads["calls"]) == (100, call_count), report
+            time.sleep(1)
+            expect_pages(client, 10_000, range(pages["replies"]))
+            assert b"\n" not in client.lines.read()
+
+
 run([
     reading_late_after_a_hang_up,
     reading_late_after_finish,
     all_that_has_left_arrives,
     a_client_with_nothing_to_receive_is_let_go,
     half_closed_behind_a_stuck_reply,
+    half_closed_with_much_unread,
 ])
