@@ -18,6 +18,7 @@ These are the readings that the program takes, and the owner may want others.
 9. A hang-up closes only its caller's connection, and nothing is written there afterward.
 10. A client that calls after seeing a hang-up's close is never too early for that `replied`, or for the `disconnected` of the call that was hung up on.
 11. Every reply that counts as sent reaches a client that isn't a fault, stays connected, and reads it within 60 seconds of a hang-up or of the session's end.
+12. While its session lasts, a client is never cut off for how slowly it reads.
 
 ## Other rules that a user would notice
 The owner has confirmed these.
@@ -46,14 +47,15 @@ The rest are the program's own.
 - Results and errors that are due together on one connection leave in the script's order, and then in the order of their calls.
 - A call's id belongs to its connection. It's free again once the call is answered, or is canceled if it has no reply. Using it sooner is a fault.
 - A cancel is about the latest call with its id, and counts even after the reply, but only once for each call. One for a surprise or an unknown id is ignored. A cancel that the script doesn't mention only shows in the timeline.
-- A reply whose client has disconnected is never sent, so it doesn't count toward `min` or meet any condition. Closing just the sending side is a disconnect too. The messages that arrived ahead of the close still count, even if it's a reset or it cuts an answer short.
+- A reply whose client has disconnected is never sent, so it doesn't count toward `min` or meet any condition. Closing just the sending side is a disconnect too, at once, even while a reply is stuck. The messages that arrived ahead of the close still count, even if it's a reset or it cuts an answer short.
 - What arrives on a connection once its hang-up's turn has come is discarded, and so is a line that had only partly arrived. Neither is a call of the run, or a fault. The server reads up to 32 MiB more to find what had arrived, which is the most that Linux holds by default.
 - The server looks for that close just before it writes each reply. One that arrives later is too late, and the reply counts as sent even if it's never read. TCP also holds a close back behind more unread input than the system buffers, which is about 100 KB.
 - A client that closes partway through a line, or stalls in one for 60 seconds, is a fault. Between lines, a test or a client may be silent for any time. A connection that sends no `load` or `join` in 60 seconds is closed.
 - A client has nothing left to receive once its system has acknowledged everything. The server then closes its socket after two seconds of silence, or eight in all, and the client's writes begin to fail. One that was behind at the hang-up or the session's end is kept for as long as it goes on sending, within its 60 seconds.
 - A session's name is free once its report is sent, or once the server has seen its test disconnect. A `load` right behind that disconnect may get `name_taken`.
 - A reply that's due but can't be written within two seconds of `finish` didn't leave, and its client is a fault even if the reply was a spare. A message that comes while `finish` is waiting still counts, so a client that never pauses is a fault.
-- If a connection fills just at the end of a reply, the reply may have spaces before its closing brace or its newline.
+- If a client closes its sending side while an answer is stuck, it has 60 seconds from then to read the lines before that one. The stuck one stops short, with a space and no newline, and no refusal follows it.
+- An answer that's stuck when its session ends doesn't count as sent, but is still written whole, ahead of `ended`.
 - A surprise doesn't count toward a session's 100,000 calls, and is still answered as one when the session is full.
 - A count that only a `wait` names isn't in the timeline.
 - An edit inserts, removes or replaces one character. Method names more than three edits apart count as equally far from each other. If two expectations are equally close to a surprise, one that isn't used up wins, then the more specific, and then the first.

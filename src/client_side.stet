@@ -31,6 +31,8 @@ unique type Client {
   calls: Calls = Calls.new(),
   // When the latest message was read, if nothing has been written since.
   unanswered_since: MonotonicTime? = none,
+  // What was left to write when a close or the session's end interrupted a line.
+  rest_of_line: List<u8> = [],
 } cleanup abandon(id)
 
 fn abandon(id: Id) { leave(id, "the server had to drop a connection") }
@@ -42,7 +44,6 @@ fn leave(id: Id, fault: Str?) {
 pub fn serve(edit connection: listener.Connection, session_name: Str) {
   // Nothing is sent after a hang-up, not even a refusal or the end of the session.
   claim before Client.send(_, _, _) { Net.shutdown never called }
-  claim before Client.send_reply(_, _, _) { Net.shutdown never called }
   claim before closing.end_with(_, _) { Net.shutdown never called }
   claim if fails { Net.shutdown never called }
 
@@ -54,12 +55,17 @@ pub fn serve(edit connection: listener.Connection, session_name: Str) {
   connection.idle_timeout = forever  // A reply may be held for any time.
   client.converse_and_leave(edit connection) catch e {
     match e {
-      SessionEnded(_) => closing.end_with(connection.socket, Output.ended.line())
+      SessionEnded(_) =>
+        closing.end_with(connection.socket, concat([client.rest_of_line, Output.ended.line()]))
       Refusal(refusal) => {
         leave(id, refusal.message)
-        fail refusal
+        if client.rest_of_line.is_empty() { fail refusal }
+        closing.cut_line_short(connection.socket)  // A refusal can't follow part of a line.
       }
-      listener.EndReason(reason) => fail reason
+      listener.EndReason(reason) => {
+        if client.rest_of_line.is_empty() or reason is not :closed { fail reason }
+        closing.cut_line_short(connection.socket)
+      }
     }
   }
 }
@@ -173,19 +179,19 @@ fn Client.is_read_to_its_end(self, edit connection: listener.Connection) -> Bool
 fn Client.send_due_replies(edit self, edit connection: listener.Connection) -> Int? {
   // Each reply is written only after a fresh look for a close, and recorded only once it's
   // written.
-  claim before Client.send_reply(_, _, _) {
+  claim before Client.send(_, _, _) {
     last Client.notices_close returned false
-      and Client.notices_close.calls.size > Client.send_reply.calls.size
+      and after Client.send(_, _, _) returned _ { Client.notices_close called }
   }
 
-  claim before Play.record_reply(_, _, _) { last Client.send_reply returned _ }
+  claim before Play.record_reply(_, _, _) { last Client.send returned _ }
 
   while state.read(@session, session => due_reply(session, @id)) is some((index, reply)) {
     if reply is :hang_up { return index }
     if @notices_close(edit connection) { fail listener.EndReason.closed }
 
     // Nothing may wait between these two, or a client could read the reply and be too early for it.
-    @send_reply(edit connection, protocol.reply_to(@calls.answer(index), reply))
+    @send(edit connection, protocol.reply_to(@calls.answer(index), reply))
     state.change(@session, session => session.play.record_reply(@id, index))
     _ = tasks.yield_now()
   }
@@ -277,32 +283,43 @@ fn Client.take_call(edit self, call: Call) -> Output? {
   }
 }
 
-// Returns once the output has been written to the socket.
+// Returns once the output has been written to the socket, however long its client takes. No other
+// task runs between the write of its last byte and the return, which the listener's writes can't
+// promise. Nor do they notice a close of the sending side, or the end of the session.
 fn Client.send(edit self, edit connection: listener.Connection, output: Output) {
-  connection.send_while_reading(output.line(), max_unread_input)
-  @unanswered_since = none
-}
-
-// Like `send`, but no other task runs between the write of the reply's end and the return. Any
-// write that can wait may let one run, so those never include the closing brace and the newline.
-fn Client.send_reply(edit self, edit connection: listener.Connection, reply: Output) {
   claim if succeeds {
-    after listener.Connection.send_while_reading(_, _, _) returned _ { Net.write_some called }
+    after Client.wait_for_room(_, _) returned _ { Net.write_some called }
   }
 
-  line = reply.line()
+  line = output.line()
   var rest = line.bytes
   loop {
     :sent(size) = Net.write_some(connection.socket, rest) else fail listener.EndReason.closed
     rest = rest[size..]
     if rest.is_empty() { break }
-
-    // If only the end is left, this waits for room by writing a space, which JSON ignores.
-    body_size = max(rest.size - "}\n".size, 0)
-    filler = if body_size > 0 { rest[..body_size] } else { " ".bytes }
-    connection.send_while_reading(filler, max_unread_input)
-    rest = rest[body_size..]
+    @wait_for_room(edit connection) catch e {
+      @rest_of_line = copy rest
+      fail e
+    }
   }
 
   @unanswered_since = none
+}
+
+// Returns when a write is worth another try. It buffers input meanwhile, since a client may not
+// read until its own write has ended.
+fn Client.wait_for_room(self, edit connection: listener.Connection) {
+  state.check_is_open(@session)
+  sockets = [connection.socket]
+  is_reading = connection.buffered_size() < max_unread_input and config.has_memory_for_growth()
+  _ = tasks.cancel_on_wake(state.news_for(@id), () => {
+    if is_reading { return Net.wait_for_any(to_read: sockets, to_write: sockets) }
+
+    // A close doesn't end this wait, so it has to be looked for now and then.
+    tasks.limit_waits(100ms, () => Net.wait_for_any(to_read: [], to_write: sockets))
+  })
+
+  if tasks.is_canceled() { fail listener.EndReason.aborted }
+  if @notices_close(edit connection) { fail listener.EndReason.closed }
+  if is_reading and not net.read_would_block(connection.socket) { connection.fill_buffer() }
 }

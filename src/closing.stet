@@ -28,6 +28,17 @@ pub fn end_with(socket: net.ConnId, output: [u8]) {
   })
 }
 
+// Gives up on a line that's partly written, because its client has stopped sending. Closing now
+// would reset the connection, and lose the lines before it. A write that goes through whole
+// prevents that, so this adds a space.
+pub fn cut_line_short(socket: net.ConnId) {
+  tasks.limit_waits(reading_time, () => {
+    while Net.write_some(socket, " ") is :sent(0) {
+      if Net.wait_for_any(to_read: [], to_write: [socket]) is not :ready(_) { return }
+    }
+  })
+}
+
 // Discards input until the socket can be closed safely, or the client's time is up.
 pub fn linger(socket: net.ConnId) {
   start = Clock.monotonic()

@@ -1135,7 +1135,7 @@ fn Backlog.answers(self) -> Text {
   List.filled_by(@count(), id => `{"type":"surprise","id":` + "{id}{rest}\n").join("")
 }
 
-data SlowRead { minutes: Int where 0 <= it <= 600, size: Int where 0 <= it <= 5000 }
+data SlowRead { minutes: Int where 0 <= it <= 600, cancels: Bool, size: Int where 0 <= it <= 5000 }
 type SlowReads = List<SlowRead> where it.size <= 4
 
 test "a client stays connected and gets every answer, however slowly it reads" (
@@ -1148,6 +1148,7 @@ test "a client stays connected and gets every answer, however slowly it reads" (
     var text = ""
     for slow in reads {
       wait(1m * slow.minutes)
+      if slow.cancels { _ = Net.write(socket, cancel(-2) + "\n") }
       text.add(read_on(socket, slow.size))
     }
 
