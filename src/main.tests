@@ -1232,6 +1232,34 @@ test "a client that stops sending behind any backlog has all of its messages cou
   })
 }
 
+const unanswered_beat = `{"name":"beat","method":"price","reply":"none","times":{"min":1}}`
+
+test "`finish` doesn't fail clients that take turns to send" with scenarios {
+  (count, period) = each((12, 1s), (2, 150ms))
+  surprise_count = each(0, 1)
+  with_shop([unanswered_beat], () => {
+    sockets = List.filled_by(count, _ => join_on_a_socket())
+    report = tasks.cancel_when(
+      () => {
+        _ = tasks.sleep(1s)
+        _ = Net.write(sockets[0], page_call(-1).repeat(surprise_count))
+        finish()
+      },
+      () => {
+        var turn = 0
+        while tasks.sleep(period / count) is :woke {
+          _ = Net.write(sockets[turn % count], call(turn, "beat") + "\n")
+          turn += 1
+        }
+      },
+    )
+
+    expect report.at("passed").bool() == (surprise_count == 0)
+    expect report.at("surprise_count").int() == surprise_count
+      and report.at("faults").json() == "[]"
+  })
+}
+
 fn rule_json(rules: [Rule], slot: Int) -> Text {
   rule = rules[slot]
   reply: Text = match rule.reply {

@@ -3,11 +3,12 @@
 import contextlib
 import random
 import socket
+import threading
 import time
 
 from wire import PAY, PAY_CALL, PAYMENT, PING
 from wire import expect_end, expect_pages, hang_up_behind_pages, join, line, load, page, pings
-from wire import run, side_by_side, wait_for
+from wire import run, side_by_side, together, wait_for
 
 ENDED = {"type": "ended"}
 GONE = {"disconnected": "page"}
@@ -152,11 +153,33 @@ def half_closed_with_much_unread():
             assert b"\n" not in client.lines.read()
 
 
+def taking_turns():
+    def check(session, count, period, surprise_count):
+        beat = {"name": "beat", "method": "ping", "reply": "none", "times": {"min": 1}}
+        test = load(session, PING, [beat])
+        clients, has_ended = [join(session) for _ in range(count)], threading.Event()
+
+        def ping_in_turn():
+            turn = 0
+            while not has_ended.wait(period / count):
+                clients[turn % count].socket.sendall(pings([turn]))
+                turn += 1
+
+        threading.Thread(target=ping_in_turn, daemon=True).start()
+        wait_for(test, {"called": "beat", "count": 12})
+        clients[-1].socket.sendall(UNKNOWN_CALL * surprise_count)
+        report = test.ask("finish")
+        has_ended.set()
+        assert report["passed"] == (surprise_count == 0), report
+        assert (report["surprise_count"], report["faults"]) == (surprise_count, []), report
+
+    side_by_side(check, [(12, 1, 0), (2, 0.15, 0), (12, 1, 1)] * 10)
+
+
 run([
-    reading_late_after_a_hang_up,
-    reading_late_after_finish,
-    all_that_has_left_arrives,
-    a_client_with_nothing_to_receive_is_let_go,
+    together(reading_late_after_a_hang_up, all_that_has_left_arrives),
+    together(reading_late_after_finish, a_client_with_nothing_to_receive_is_let_go),
     half_closed_behind_a_stuck_reply,
     half_closed_with_much_unread,
+    taking_turns,
 ])

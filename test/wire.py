@@ -99,11 +99,19 @@ def hang_up_behind_pages(session, count, size):
 
 def side_by_side(check, cases):
     """For checks that mostly sleep. Each is given a name for its session, and then its case."""
+    name = check.__qualname__
     with ThreadPoolExecutor(len(cases)) as pool:
-        runs = [pool.submit(check, f"{check.__name__}-{n}", *case) for n, case in enumerate(cases)]
+        runs = [pool.submit(check, f"{name}-{n}", *case) for n, case in enumerate(cases)]
     for case, each in zip(cases, runs):
         if each.exception():
-            raise AssertionError(f"{check.__name__}{case}") from each.exception()
+            raise AssertionError(f"{name}{case}") from each.exception()
+
+
+def together(*checks):
+    def checks_that_mostly_sleep():
+        side_by_side(lambda _, check: check(), [(check,) for check in checks])
+
+    return checks_that_mostly_sleep
 
 
 def expect_end(client):
