@@ -22,6 +22,9 @@ claim never uses play.Play.record_reply except [
 claim never uses Net.shutdown except [client_side.Client.hang_up, closing.end_with, listener.serve]
 claim never uses session.Session.mark_read except [client_side.Client.next_line]
 
+// A client is unread from when it joins, and nothing that it sends later makes it so again.
+claim never uses session.Session.mark_unread except [state.State.join]
+
 data Options is cli.Cli {
   listen: net.Address,  // where tests and their clients connect
 }

@@ -1260,6 +1260,72 @@ test "`finish` doesn't fail clients that take turns to send" with scenarios {
   })
 }
 
+// What a client does over and over, starting once `finish` has found nothing to read from it.
+type Habit = beats | cancels | splits_lines | reads_pages
+
+data Sender {
+  habit: Habit,
+  start_ms: Int where 100 <= it <= 290,
+  pause_ms: Int where 20 <= it <= 200,
+}
+
+fn Sender.carry_on(self, socket: net.Conn) {
+  _ = tasks.sleep(1ms * @start_ms)
+  var id = 0
+  while not tasks.is_canceled() {
+    _ = Net.write(socket, match @habit {
+      :beats => call(id, "beat") + "\n"
+      :cancels => cancel(id) + "\n"
+      :splits_lines => (if id == 0 { "" } else { "\n" }) + call(id, "beat")
+      :reads_pages => page_call(id)
+    })
+
+    _ = tasks.sleep(1ms * @pause_ms)
+    var line = List<u8>()
+    while @habit is :reads_pages and not line.ends_with("\n") {
+      if Net.read(socket, edit line, 1 << 20) is not :ok(_) { return }
+    }
+
+    id += 1
+  }
+}
+
+test "a client that has been read is no fault, however it and the others carry on" (
+  senders: [Sender; 3],
+  is_kept_waiting_long: Bool,
+) with scenarios {
+  with_shop([unanswered_beat, page(70_000, least: 0)], () => {
+    sockets = List.filled_by(senders.size, _ => join_on_a_socket())
+    write_only("client", call(1, "beat"))
+    report = tasks.cancel_when(
+      () => finish_before("\n", if is_kept_waiting_long { 1800ms } else { 300ms }),
+      () => tasks.each_index(senders.size, index => senders[index].carry_on(sockets[index])),
+    )
+
+    expect report.at("faults").json() == "[]" and report.at("passed").bool()
+  })
+}
+
+test "a client that has been read is still a fault if its answer can't be written" with scenarios {
+  backlog = Backlog { are_surprises: each(false, true), size: 3 }
+  delay = each(200ms, 1800ms)
+  with_shop([page(backlog.page_size(), least: 0), unanswered("hello")], () => {
+    socket = join_on_a_socket()
+    write_only("client", call(1, "hello"))
+    since = checkpoint()
+    (report, _) = tasks.all(
+      () => finish_before("\n", delay + 50ms),
+      () => {
+        _ = tasks.sleep(delay)
+        Net.write(socket, backlog.calls())
+      },
+    )
+
+    expect not report.at("passed").bool() and report.at("fault_count").int() == 1
+    expect 2000 <= checkpoint().at - since.at < 2500
+  })
+}
+
 fn rule_json(rules: [Rule], slot: Int) -> Text {
   rule = rules[slot]
   reply: Text = match rule.reply {
