@@ -19,6 +19,7 @@ These are the readings that the program takes, and the owner may want others.
 10. A client that calls after seeing a hang-up's close is never too early for that `replied`, or for the `disconnected` of the call that was hung up on.
 11. Every reply that counts as sent reaches a client that isn't a fault, stays connected, and reads it within 60 seconds of a hang-up or of the session's end.
 12. While its session lasts, a client is never cut off for how slowly it reads.
+13. A client that's been read to its end after `finish` is never a fault just because it or another client goes on sending.
 
 ## Other rules that a user would notice
 The owner has confirmed these.
@@ -27,7 +28,7 @@ The owner has confirmed these.
 - Closing a connection isn't a cancel. A script can wait for either.
 - The most specific expectation is the one that pins the most values. In a tie, one that's short of its `min` wins, and then the first in the script. One that's used up no longer competes.
 - A reply has left once it's written to a connection that wasn't seen to be closed.
-- A run's calls are those that reach the server before `finish`, and those that it begins to read while `finish` is waiting, on a connection whose `join` it has read. A `join` that's read later is refused, or joins the next session with that name.
+- A run's calls are those that reach the server before `finish`, and those that it reads while `finish` is waiting, on a connection whose `join` it has read. A `join` that's read later is refused, or joins the next session with that name.
 - A reset isn't a fault. A client that closes with a reply unread resets its connection, and its system discards what it hadn't sent yet. If that was a surprise, the run passes.
 - A script that can never pass is refused only for a circle, a wait for a reply of `"none"`, or a `count` above a `max`. One that holds a reply until its own caller has disconnected loads, and never sends that reply.
 - `finish` doesn't wait longer when the server is the one that's slow. Its two seconds include the server's own work for every session, so a correct client with a large backlog can be a fault. A test avoids that with `wait`.
@@ -53,7 +54,8 @@ The rest are the program's own.
 - A client that closes partway through a line, or stalls in one for 60 seconds, is a fault. Between lines, a test or a client may be silent for any time. A connection that sends no `load` or `join` in 60 seconds is closed.
 - A client has nothing left to receive once its system has acknowledged everything. The server then closes its socket after two seconds of silence, or eight in all, and the client's writes begin to fail. One that was behind at the hang-up or the session's end is kept for as long as it goes on sending, within its 60 seconds.
 - A session's name is free once its report is sent, or once the server has seen its test disconnect. A `load` right behind that disconnect may get `name_taken`.
-- A reply that's due but can't be written within two seconds of `finish` didn't leave, and its client is a fault even if the reply was a spare. A message that comes while `finish` is waiting still counts, so a client that never pauses is a fault.
+- A reply that's due but can't be written within two seconds of `finish` didn't leave, and its client is a fault even if the reply was a spare. If that client had been read to its end, it gets 250 ms more, since it may have only just called.
+- A message that's read while `finish` is waiting still counts. A client that never pauses is never read to its end, so it's a fault. Once a client has been read, `finish` waits for a line that it has begun and for its answers, within the two seconds, but not for its silence. A line that it hasn't ended by then doesn't count, and isn't a fault.
 - If a client closes its sending side while an answer is stuck, it has 60 seconds from then to read the lines before that one. The stuck one stops short, with a space and no newline, and no refusal follows it.
 - An answer that's stuck when its session ends doesn't count as sent, but is still written whole, ahead of `ended`.
 - A surprise doesn't count toward a session's 100,000 calls, and is still answered as one when the session is full.

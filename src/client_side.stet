@@ -138,16 +138,18 @@ fn Client.next_line(self, edit connection: listener.Connection) -> List<u8>? {
     client == @id and last net.read_would_block returned true
   }
 
-  // By the time that there's a line to take or a reply to send, it's unread again.
+  // By the time that there's a line to take or a reply to send, `finish` waits for it again.
   claim if succeeds {
-    after Session.mark_read(_, client) returned _ { Session.mark_unread(_, client) called }
+    after Session.mark_read(_, client) returned _ { Session.mark_busy(_, client) called }
   }
 
   is_finishing = @is_finishing()
-  if is_finishing and @is_read_to_its_end(edit connection) {
+  was_read = is_finishing and state.read(@session, session => not session.unread_clients.has(@id))
+  if was_read { state.change(@session, session => session.mark_busy(@id)) }  // It isn't stuck now.
+  if is_finishing and (was_read or @is_done_sending(edit connection)) and has_no_input(connection) {
     state.change(@session, session => session.mark_read(@id))
     _ = connection.wait_for_input_or(state.news_for(@id), forever, () => @has_news())
-    state.change(@session, session => session.mark_unread(@id))
+    state.change(@session, session => session.mark_busy(@id))
     return none
   }
 
@@ -164,14 +166,14 @@ fn Client.is_finishing(self) -> Bool {
   state.read(@session, session => session.is_finishing) catch _ { false }
 }
 
-// Whether all that the client has written so far has been taken.
-fn Client.is_read_to_its_end(self, edit connection: listener.Connection) -> Bool {
-  if @unanswered_since is some(since) {
-    timeout = max(max_ack_delay - (Clock.monotonic() - since), 0s)
-    ending = connection.wait_for_input_or(state.news_for(@id), timeout, () => @has_news())
-    if ending is not :timed_out { return false }
-  }
+// Waits for what the client's TCP may be keeping back. Returns false if input or news comes first.
+fn Client.is_done_sending(self, edit connection: listener.Connection) -> Bool {
+  since = @unanswered_since else return true
+  timeout = max(max_ack_delay - (Clock.monotonic() - since), 0s)
+  connection.wait_for_input_or(state.news_for(@id), timeout, () => @has_news()) is :timed_out
+}
 
+fn has_no_input(connection: listener.Connection) -> Bool {
   connection.buffered_size() == 0 and net.read_would_block(connection.socket)
 }
 
@@ -309,7 +311,8 @@ fn Client.send(edit self, edit connection: listener.Connection, output: Output) 
 // Returns when a write is worth another try. It buffers input meanwhile, since a client may not
 // read until its own write has ended.
 fn Client.wait_for_room(self, edit connection: listener.Connection) {
-  state.check_is_open(@session)
+  // This fails if the session has ended.
+  state.change(@session, session => session.mark_stuck(@id))
   sockets = [connection.socket]
   is_reading = connection.buffered_size() < max_unread_input and config.has_memory_for_growth()
   _ = tasks.cancel_on_wake(state.news_for(@id), () => {

@@ -25,6 +25,9 @@ claim never uses session.Session.mark_read except [client_side.Client.next_line]
 // A client is unread from when it joins, and nothing that it sends later makes it so again.
 claim never uses session.Session.mark_unread except [state.State.join]
 
+// After that, it only counts as stuck where a write has found no room.
+claim never uses session.Session.mark_stuck except [client_side.Client.wait_for_room]
+
 data Options is cli.Cli {
   listen: net.Address,  // where tests and their clients connect
 }

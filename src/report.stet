@@ -33,16 +33,18 @@ pub data ExplainedSurprise {
 }
 
 pub fn build(session: Session) -> Report {
-  // A run passes exactly when all of its script was played, every client was read to its end, and
-  // nothing else came.
+  // A run passes exactly when all of its script was played, every client was read to its end, none
+  // was stuck, and nothing else came.
   claim result.passed
     == (is_played_out(session.play)
       and session.unread_clients.is_empty()
+      and session.stuck_clients.is_empty()
       and session.surprise_count == 0
       and session.fault_count == 0)
 
   claim result.surprise_count == session.surprise_count
-    and result.fault_count == session.fault_count + session.unread_clients.size
+    and result.fault_count
+      == session.fault_count + session.unread_clients.size + session.stuck_clients.size
 
   // It lists each expectation with fewer than `min` calls, and no other, in the script's order.
   spec uncalled = range_list(0, session.play.script.expectations.size)
@@ -65,7 +67,7 @@ pub fn build(session: Session) -> Report {
   unsent = unsent_replies(play)
   prove missing == uncalled
   prove unsent == unanswered
-  fault_count = session.fault_count + session.unread_clients.size
+  fault_count = session.fault_count + session.unread_clients.size + session.stuck_clients.size
   Report {
     passed: missing.is_empty()
       and unsent.is_empty()

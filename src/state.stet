@@ -144,8 +144,6 @@ pub fn read<R: Owned>(id: Id, look: pure fn(Session) -> R) -> R fails SessionEnd
   shared_state.read(Shared, state => look(state.sessions.get(id) else fail SessionEnded {}))
 }
 
-pub fn check_is_open(id: Id) { _ = read(id, _ => true) }
-
 pub fn change<R: Owned>(id: Id, apply: pure fn(edit Session) -> R) -> R fails SessionEnded {
   shared_state.change(Shared, (state, tx) => state.change_session(edit tx, id, apply))
     else fail SessionEnded {}

@@ -14,6 +14,10 @@ import ./state { Id, SessionEnded, Shared }
 // How long a report waits for what clients have sent to be read, and for due replies to be written.
 const settle_timeout = 2s
 
+// A client that carries on may have only just been sent an answer that's too large to write at
+// once.
+const last_answer_timeout = 250ms
+
 // However the connection ends, even in a panic, this is dropped and the session closes.
 unique type OpenSession { id: Id } cleanup close(id)
 
@@ -88,6 +92,11 @@ fn finish(edit connection: listener.Connection, id: Id) {
   shared_state.change(Shared, (state, tx) => state.begin_finish(edit tx, id))
   _ = state.news_for(id)
     .wait_until(settle_timeout, () => state.read(id, session => session.is_settled()))
+
+  state.change(id, session => session.run_out_of_time())
+  _ = state.news_for(id).wait_until(last_answer_timeout, () => {
+    state.read(id, session => session.stuck_clients.is_empty())
+  })
 
   session = close(id) else fail SessionEnded {}
   line = cores.compute(() => Output.report(report.build(session)).line())
