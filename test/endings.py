@@ -176,10 +176,30 @@ def taking_turns():
     side_by_side(check, [(12, 1, 0), (2, 0.15, 0), (12, 1, 1)] * 10)
 
 
+def paid(size):
+    return {"name": "paid", **PAYMENT, "reply": {"result": "x" * size}}
+
+
+def surprise_behind_an_unread_result():
+    """The good call's result can't leave, so it doesn't acknowledge that call."""
+    for surprise_count in [1] * 20 + [0]:
+        test = load("kept", PAY, [page(200_000), paid(2)])
+        client = join("kept")
+        client.socket.sendall(pings([0]))
+        time.sleep(0.1)
+        client.socket.sendall(PAY_CALL)
+        client.socket.sendall(UNKNOWN_CALL * surprise_count)
+
+        report = test.ask("finish")
+        assert report["passed"] == (surprise_count == 0) and report["faults"] == [], report
+        assert [each["reason"] for each in report["surprises"]] == ["unknown_method"] * surprise_count
+
+
 run([
     together(reading_late_after_a_hang_up, all_that_has_left_arrives),
     together(reading_late_after_finish, a_client_with_nothing_to_receive_is_let_go),
     half_closed_behind_a_stuck_reply,
     half_closed_with_much_unread,
     taking_turns,
+    surprise_behind_an_unread_result,
 ])
