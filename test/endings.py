@@ -3,6 +3,7 @@
 import contextlib
 import random
 import socket
+import statistics
 import threading
 import time
 
@@ -195,6 +196,57 @@ def surprise_behind_an_unread_result():
         assert [each["reason"] for each in report["surprises"]] == ["unknown_method"] * surprise_count
 
 
+def surprise_behind_anything_unread():
+    """Whether the good call's result leaves depends on both sizes, and on the client's window."""
+    draw = random.Random(1)
+    for _ in range(60):
+        count = draw.choice([1, 2, 20])
+        size = draw.randrange(60_000, 180_000) // count
+        last_size = draw.choice([2, 10_000, 50_000, 70_000])
+        test = load("window", PAY, [page(size, times={"min": count}), paid(last_size)])
+        client = join("window")
+        client.socket.sendall(pings(range(2, count + 2)))
+        wait_for(test, {"replied": "page", "count": count})
+        time.sleep(draw.choice([0, 0.06]))
+        client.socket.sendall(PAY_CALL)
+        client.socket.sendall(UNKNOWN_CALL)
+
+        report = test.ask("finish")
+        assert (report["surprise_count"], report["faults"]) == (1, []), (count, size, last_size)
+
+
+def finish_is_quick_for_a_client_that_reads():
+    """It doesn't even wait the 40 ms that the last result takes to be acknowledged."""
+    for size, last_size in [(2, 2), (200_000, 2), (200_000, 10_000), (2, 200_000)]:
+        delays = []
+        for _ in range(15):
+            test = load("quick", PAY, [page(size), paid(last_size)])
+            client = join("quick")
+            assert client.ask("call", id=0, method="ping", args={})["type"] == "result"
+            assert client.ask("call", id=1, **PAYMENT)["type"] == "result"
+            start = time.monotonic()
+            assert test.ask("finish")["passed"]
+            delays.append(time.monotonic() - start)
+        assert statistics.median(delays) < 0.02, delays
+
+
+def calls_in_pairs_that_never_pause():
+    """Each second result is written behind one that's unacknowledged, but both are read."""
+    test = load("pairs", PING, [page(2, times={"min": 1})])
+    client = join("pairs")
+
+    def ping_in_pairs():
+        while True:
+            client.socket.sendall(pings([1, 2]))
+            if ENDED == client.receive() or ENDED == client.receive():
+                return
+            time.sleep(0.01)
+
+    threading.Thread(target=ping_in_pairs, daemon=True).start()
+    wait_for(test, {"called": "page", "count": 20})
+    assert test.ask("finish")["passed"]
+
+
 run([
     together(reading_late_after_a_hang_up, all_that_has_left_arrives),
     together(reading_late_after_finish, a_client_with_nothing_to_receive_is_let_go),
@@ -202,4 +254,7 @@ run([
     half_closed_with_much_unread,
     taking_turns,
     surprise_behind_an_unread_result,
+    surprise_behind_anything_unread,
+    finish_is_quick_for_a_client_that_reads,
+    calls_in_pairs_that_never_pause,
 ])
