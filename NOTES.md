@@ -53,6 +53,8 @@ The rest are the program's own.
 - The server looks for that close just before it writes each reply. One that arrives later is too late, and the reply counts as sent even if it's never read. TCP also holds a close back behind more unread input than the system buffers, which is about 100 KB.
 - A client that closes partway through a line, or stalls in one for 60 seconds, is a fault. Between lines, a test or a client may be silent for any time. A connection that sends no `load` or `join` in 60 seconds is closed.
 - A client has nothing left to receive once its system has acknowledged everything. The server then closes its socket after two seconds of silence, or eight in all, and the client's writes begin to fail. One that was behind at the hang-up or the session's end is kept for as long as it goes on sending, within its 60 seconds.
+- A client counts as having left answers unread if its system hasn't acknowledged all that was written ahead of its latest one. So one that sends several calls at once may also keep `finish` waiting for up to 100 ms.
+- An answer of over 4 KB may have its first byte sent in a packet of its own.
 - A session's name is free once its report is sent, or once the server has seen its test disconnect. A `load` right behind that disconnect may get `name_taken`.
 - A reply that's due but can't be written within two seconds of `finish` didn't leave, and its client is a fault even if the reply was a spare. If that client had been read to its end, it gets 250 ms more, since it may have only just called.
 - A message that's read while `finish` is waiting still counts. A client that never pauses is never read to its end, so it's a fault. Once a client has been read, `finish` waits for a line that it has begun and for its answers, within the two seconds, but not for its silence. A line that it hasn't ended by then doesn't count, and isn't a fault.

@@ -20,17 +20,25 @@ const max_unread_input = 16 << 20
 // The most input that Linux holds for a socket by default.
 const max_system_input = 32 << 20
 
-// TCP can keep a client's small write back until its last one is acknowledged. If that one had no
-// answer, Linux only acknowledges it after about 40 ms.
+// TCP can keep a client's small write back until its last one is acknowledged. Unless an answer
+// leaves, Linux only acknowledges that one after about 40 ms.
 const max_ack_delay = 100ms
+
+// An answer up to this size isn't worth a second packet.
+const small_answer_size = 4 << 10
+
+// When a message was read, and how many bytes had been written to its client by then.
+data Arrival { time: MonotonicTime, written: Int }
 
 // If a panic or a limit ends the connection, a call may have been lost, so the run mustn't pass.
 unique type Client {
   id: Id,
   session: Id,
   calls: Calls = Calls.new(),
-  // When the latest message was read, if nothing has been written since.
-  unanswered_since: MonotonicTime? = none,
+  latest_message: Arrival? = none,
+  // How much output was ahead of the latest answer when `finish` first looked. It's kept, or a
+  // client that always has answers on their way would never be seen to catch up.
+  output_ahead: Int? = none,
   // What was left to write when a close or the session's end interrupted a line.
   rest_of_line: List<u8> = [],
 } cleanup abandon(id)
@@ -106,7 +114,11 @@ fn Client.converse(edit self, edit connection: listener.Connection) {
     if @send_due_replies(edit connection) is some(index) { return @hang_up(edit connection, index) }
     connection.mark_idle()
     line = @next_line(edit connection) else continue
-    @unanswered_since = Clock.monotonic()
+    @latest_message = Arrival {
+      time: Clock.monotonic(),
+      written: Net.bytes_written(connection.socket),
+    }
+
     if @take_message(line) is some(answer) { @send(edit connection, answer) }
   }
 }
@@ -132,10 +144,10 @@ fn Client.take_last_messages(edit self, connection: listener.Connection) -> Bool
 }
 
 // Returns none if there may be something else to do first.
-fn Client.next_line(self, edit connection: listener.Connection) -> List<u8>? {
+fn Client.next_line(edit self, edit connection: listener.Connection) -> List<u8>? {
   // A client only counts as read once its socket has been found empty.
   claim before Session.mark_read(_, client) {
-    client == @id and last net.read_would_block returned true
+    client == old @id and last net.read_would_block returned true
   }
 
   // By the time that there's a line to take or a reply to send, `finish` waits for it again.
@@ -146,7 +158,9 @@ fn Client.next_line(self, edit connection: listener.Connection) -> List<u8>? {
   is_finishing = @is_finishing()
   was_read = is_finishing and state.read(@session, session => not session.unread_clients.has(@id))
   if was_read { state.change(@session, session => session.mark_busy(@id)) }  // It isn't stuck now.
-  if is_finishing and (was_read or @is_done_sending(edit connection)) and has_no_input(connection) {
+  if is_finishing
+      and has_no_input(connection)
+      and (was_read or @has_kept_nothing_back(edit connection)) {
     state.change(@session, session => session.mark_read(@id))
     _ = connection.wait_for_input_or(state.news_for(@id), forever, () => @has_news())
     state.change(@session, session => session.mark_busy(@id))
@@ -167,10 +181,20 @@ fn Client.is_finishing(self) -> Bool {
 }
 
 // Waits for what the client's TCP may be keeping back. Returns false if input or news comes first.
-fn Client.is_done_sending(self, edit connection: listener.Connection) -> Bool {
-  since = @unanswered_since else return true
-  timeout = max(max_ack_delay - (Clock.monotonic() - since), 0s)
+fn Client.has_kept_nothing_back(edit self, edit connection: listener.Connection) -> Bool {
+  latest = @latest_message else return true
+  ahead = @output_ahead else latest.written
+  @output_ahead = ahead
+
+  // An answer can't leave until the client has received what's ahead of it.
+  written = Net.bytes_written(connection.socket)
+  if written > latest.written and written - Net.unacked_bytes(connection.socket) >= ahead {
+    return true
+  }
+
+  timeout = max(max_ack_delay - (Clock.monotonic() - latest.time), 0s)
   connection.wait_for_input_or(state.news_for(@id), timeout, () => @has_news()) is :timed_out
+    and has_no_input(connection)
 }
 
 fn has_no_input(connection: listener.Connection) -> Bool {
@@ -295,6 +319,13 @@ fn Client.send(edit self, edit connection: listener.Connection, output: Output) 
 
   line = output.line()
   var rest = line.bytes
+
+  // TCP holds a whole packet back if the client has room for only part of it, and `finish` can't
+  // tell that from one that has been read. A byte by itself fits, and carries the acknowledgment.
+  if rest.size > small_answer_size and connection.buffered_size() == 0 {
+    if Net.write_some(connection.socket, rest[..1]) is :sent(size) { rest = rest[size..] }
+  }
+
   loop {
     :sent(size) = Net.write_some(connection.socket, rest) else fail listener.EndReason.closed
     rest = rest[size..]
@@ -304,8 +335,6 @@ fn Client.send(edit self, edit connection: listener.Connection, output: Output) 
       fail e
     }
   }
-
-  @unanswered_since = none
 }
 
 // Returns when a write is worth another try. It buffers input meanwhile, since a client may not
