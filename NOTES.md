@@ -3,8 +3,7 @@
 ## Open questions about the spec
 These are the readings that the program takes, and the owner may want others.
 
-- **Do the messages that are still unread behind a hang-up count?** Those that had arrived when its turn came do, as they do ahead of a client's own close, or a surprise among them would pass unseen (rule 5). They count before its `replied` and get no answer, not even a result that they make due. So a call that's sent right behind one that's hung up on may or may not be taken, and its expectation needs `times` to allow for a retry.
-- **And if one of those would be refused?** It is, as at any other time. The client is told, it's a fault, and the hang-up didn't leave.
+- **Should `finish` wait for every last answer to be acknowledged?** It doesn't, since it has to stay quick for a client that reads each answer, and that would add about 40 ms. The cost is one gap. If a client's unread replies have just filled its window, so that all of them arrived but a last answer of up to 4 KB doesn't fit, the server can't tell it from one that has read everything. A surprise that its TCP keeps back behind that call isn't counted.
 
 ## Rules that must always hold
 1. A call is taken by at most one expectation. No expectation takes more calls than its `max`, or any call before its `after` is met.
@@ -14,7 +13,7 @@ These are the readings that the program takes, and the owner may want others.
 5. A report never passes a run that had a surprise, or in which an expectation got fewer than `min` calls or, if it has a reply, sent fewer than `min`. That includes a surprise that's still unread when the test sends `finish`.
 6. One test's calls never touch another test's script.
 7. A client that calls after reading a reply is never too early for that reply, on any connection.
-8. Calls don't get slower as they pile up, answered or held.
+8. Calls don't get slower as they pile up, answered or held, except as they pass thousands of counts that a script names.
 9. A hang-up closes only its caller's connection, and nothing is written there afterward.
 10. A client that calls after seeing a hang-up's close is never too early for that `replied`, or for the `disconnected` of the call that was hung up on.
 11. Every reply that counts as sent reaches a client that isn't a fault, stays connected, and reads it within 60 seconds of a hang-up or of the session's end.
@@ -39,6 +38,8 @@ The owner has confirmed these.
 - A script that needs more than 100,000 calls loads if each `min` is within the limit, and can never pass.
 - A reply of `"hang_up"` closes its caller's connection with no message, and isn't a fault. It meets `replied`, and then each call on that connection is `disconnected`. If the client is seen to have closed first, it didn't leave.
 - Any result or error that's due on a connection leaves before a hang-up there. Of two hang-ups that are due there together, only the first in the script leaves.
+- The messages that had arrived when a hang-up's turn came count, before its `replied`. They get no answer, not even a result that they make due. So a call that's sent right behind one that's hung up on may or may not be taken, and its expectation needs `times` to allow for a retry.
+- If one of those messages would be refused, it is, as at any other time. The client is told, it's a fault, and the hang-up didn't leave.
 
 The rest are the program's own.
 

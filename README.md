@@ -41,7 +41,9 @@ A connection begins with `load`, which makes it a test's, or `join`, which makes
 
 Anything that the server won't do gets `refused`, with a `code` and a `message`, and closes the connection. The codes are `bad_message`, `bad_script`, `circle`, `name_taken`, `no_such_session` and `full`.
 
-`finish` first reads all that the session's clients have sent, and writes the replies that are due. If a client's last message had no answer, as a cancel doesn't, it also waits until that client has been silent for 100 ms, since TCP may be keeping its next one back. A client that isn't read to its end in two seconds is a fault.
+`finish` first reads all that the session's clients have sent, and writes the replies that are due. If a client's last message had no answer, as a cancel doesn't, or its answer is behind others that the client hasn't received, `finish` also waits until that client has been silent for 100 ms, since TCP may be keeping its next one back. A client that isn't read to its end in two seconds is a fault, and so is one whose reply can't be written. Once a client has been read to its end, it may carry on, and what's read from it before the report still counts.
+
+While its session lasts, a client stays connected however slowly it reads, or if it never does. Closing just its sending side is a disconnect. After a hang-up or the session's end, it has 60 seconds to read all that was written to it, whatever it sends meanwhile. The report doesn't wait for that.
 
 The server can't know in which order messages on different connections were sent. They count in the order that it reads them. A client that calls after reading a reply is never too early for that reply, on any connection.
 
@@ -110,12 +112,18 @@ The messages that have arrived when its turn comes still count, but get no answe
 - `missing`: expectations with fewer than `min` calls.
 - `unsent`: expectations with a reply that never left, if fewer than `min` did. Each has what it was `waiting_for`, and whether the client of any such reply `disconnected`.
 - `surprises`: calls that no expectation took. The `reason` is `unknown_method`, `bad_arguments`, `no_match` or `too_early`. `closest` is the expectation with the nearest method name and then the fewest `differences`, and `used` says whether it's used up. It's left out if the script has no expectations. A call is `too_early` if only an `after` kept it from an expectation, which is then its `closest`, with the conditions that it was `waiting_for`. A difference between long values shows 100 bytes around the first place where they part.
-- `faults`: why clients were cut off, such as for a line that wasn't a message, or for not being read to their end.
+- `faults`: why clients were cut off, such as for a line that wasn't a message, for not being read to their end, or for having no room for a reply at `finish`.
 
 `counts` has the `name`, `calls` and `replies` of each expectation with `times`, and is left out if there's none. `timeline` lists the first of each event and each higher count that the script names, in order.
 
 ## Limits
 A line has at most 1 MiB and 32 levels of nesting, a name 128 bytes, a number 400 characters, and a record 256 fields. A script has at most 1,000 expectations and 1,000 signals, and a `min`, `max` or `count` is at most 100,000. A session's expectations take 100,000 calls in all. The next call that one would take is refused as `full`, which is a fault. A report counts everything, but lists at most 1,000 surprises (8 MiB in all, and fewer if memory is short), 10 differences for each, and 100 faults. Each listed surprise is compared with the whole script, which can take half a minute at these limits.
+
+- The server may drop a client 60 seconds after a hang-up or its session's end, with whatever it hasn't received. One whose system has received everything is let go within seconds, and Linux keeps that for it to read.
+- A result that falls due once a hang-up's turn has come isn't sent, whatever made it due.
+- Over 16 MiB unread at a client's close doesn't count, and is a fault.
+- Calls slow down as they pass thousands of counts that a script names.
+- A server that's being stopped may close a client, which counts as its disconnect.
 
 ## What's proved and what's tested
 Each proof below covers one step, such as matching a call or building the report. Reading and writing JSON are only tested. So is the code that joins the steps: that each call, cancel and signal reaches its session, and that the session is told when a client leaves, and with what fault. The proofs don't rule out a panic, but one that ends a client's connection is a fault.
@@ -126,17 +134,19 @@ Each proof below covers one step, such as matching a call or building the report
 | Types | A call, a pattern or a result is accepted just if it's of its declared type. | Which numbers are an `int` or a `number` |
 | Matching | A call is taken by one expectation, counted as a surprise or refused as `full`. No expectation takes more calls than its `max`, or any before its `after` is met. A well-typed call gets the match that pins the most values, of those that can take it, with ties broken as above. So a pattern never takes a call from a narrower version of itself that could take it. A well-typed call is a surprise only if no expectation can take it, and is `too_early` just if one could without its `after`. It's `full` just if it would be a session's 100,001st. | Whether two numbers are equal, and that `full` is a fault |
 | Holding | A run begins with no condition met. A reply is chosen only for a client with an unanswered call of it, and only once all of its conditions are met. A client that has left is owed nothing. Of a client's replies that are due, the first result or error in the script is chosen, or else the first hang-up. When a reply is released, each connection that's owed it is alerted. A second cancel of a call isn't counted. | That a reply which is due does get written, that one expectation's replies leave in call order, and which call an id or which signal a name stands for |
-| Writing | The server checks that the client hasn't closed before it writes each result or error. It counts the reply as sent only after the step that writes it. | That the check finds a close, that what's written is the reply that was chosen, and that a client which has read a reply is never too early for it |
-| Closing | A client's close is a fault unless the step that takes its last messages reports nothing left over. When a client leaves, each of its calls is `disconnected`. | That the step takes every message |
+| Writing | The server checks that the client hasn't closed before it writes each result or error. It counts the reply as sent only after the step that writes it. | That the check finds a close, that what's written is the reply that was chosen, that a client which has read a reply is never too early for it, and that a slow reader is never cut off |
+| Closing | A client's close is a fault unless the step that takes its last messages reports nothing left over. When a client leaves, each of its calls is `disconnected`. After the close that follows a hang-up or `ended`, the server always runs the step that waits for the client to receive the rest. | That the first step takes every message, that the last one waits long enough, and that a close is seen while a reply is stuck |
 | Hanging up | The server checks that the client hasn't closed. Then it records `replied`, then lets the client leave with no fault, and only then closes the connection. It closes only the caller's, and sends no answer or `ended` there afterward. | That the messages which had arrived are all taken, that just the replies which ask for a hang-up get one, and that no other reply leaves between `replied` and the close |
-| Finishing | `finish` alerts each connection that still counts as unread. A client is marked as read only after its socket was found empty, and is unread again before it takes another message or is sent a reply. | That a client counts as unread from when it joins, that no message is left in the server's buffer, and the waits of 100 ms and two seconds |
-| The report | It passes exactly when every expectation took `min` calls and, if it has a reply, had `min` counted as sent, no client counts as unread, and no surprise or fault was counted. `missing`, `unsent` and `counts` list just what they should, with the right `waiting_for` and `disconnected`. `timeline` has just the first of each event and the named counts that were met, in the order that they were recorded. `surprise_count` and `fault_count` include all that were counted. | Which ends of a connection are faults, what `surprises` and `faults` list, and the closest expectation |
+| Finishing | `finish` alerts each connection that still counts as unread. A client is marked as read only after its socket was found empty, and as busy before it takes another message or is sent a reply. Only joining marks a client as unread, and being busy counts no fault. Only the step that waits for room to write marks one as stuck. | That a client counts as unread from when it joins, that no message is left in the server's buffer, that `finish` waits for a busy client, when one stops being stuck, and which clients get the waits of 100 ms, 250 ms and two seconds |
+| The report | It passes exactly when every expectation took `min` calls and, if it has a reply, had `min` counted as sent, no client counts as unread or stuck, and no surprise or fault was counted. `missing`, `unsent` and `counts` list just what they should, with the right `waiting_for` and `disconnected`. `timeline` has just the first of each event and the named counts that were met, in the order that they were recorded. `surprise_count` and `fault_count` include all that were counted. | Which ends of a connection are faults, what `surprises` and `faults` list, and the closest expectation |
 | Sessions | Opening, changing or closing one leaves every other as it was. | That a session runs the script that its test loaded, and that a client is given the session that it named and is told when it ends |
 
-A hang-up is proved to come last only among the replies that are due when it's chosen. A result that falls due between then and the close is never sent. REVIEWS.md has that bug, and three others in what isn't proved.
+A hang-up is proved to come last only among the replies that are due when it's chosen.
 
 Four things are checked at run time: that a reply was due as it's recorded, that an expectation has no more cancels than calls, that an id is free as a call takes it, and that a client only counts as read after `finish`.
 
-The tests include races between clients, drawn messages just before a close or during `finish`, and generated runs that are compared with a plain model. The runs have two methods, nested arguments, hang-ups, `times`, `after`, counts and ids that are used again, and compare the replies and the report, down to the timeline and the closest expectation. They leave out a step in which one connection's reply races with another's hang-up. test/run.py tries the largest sizes on real sockets, that calls keep their pace as they pile up, a surprise or a close just before `finish`, and 1,000 retries after a hang-up.
+The tests include races between clients, drawn messages just before a close or during `finish`, drawn clients that read slowly or carry on after `finish`, and generated runs that are compared with a plain model. The runs have two methods, nested arguments, hang-ups, `times`, `after`, counts and ids that are used again, and compare the replies and the report, down to the timeline and the closest expectation. They leave out a step in which one connection's reply races with another's hang-up. test/run.py tries the largest sizes on real sockets, that calls keep their pace as they pile up, a surprise or a close just before `finish`, and 1,000 retries after a hang-up. test/endings.py tries late readers, half-closes and calls that TCP keeps back, which a simulated network can't show. The waits of a minute or more are tried on real sockets by a script that takes six minutes, and that `stet test` doesn't run:
 
-No check covers what TCP hasn't delivered. A call that the server hasn't seen by the time `finish` stops waiting isn't counted, nor is one that a client's reset discarded, or one that was still on its way at a hang-up. A reply counts as sent once it's written, even if a close or a reset keeps the client from reading it.
+    PROGRAM=tmp/main PORT=9000 slow/patience.py
+
+No check covers what TCP hasn't delivered. A call that the server hasn't seen by the time `finish` stops waiting isn't counted, nor is one that a client's reset discarded, or one that was still on its way at a hang-up. NOTES.md's open question has a case in which `finish` stops too soon. A reply counts as sent once it's written, even if a close or a reset keeps the client from reading it.

@@ -1,4 +1,5 @@
 # Reviews
+Each review describes the program as it was then. Bugs 1, 2, 5, 6 and 7 have since been fixed, and so has the surprise behind an unread result. README.md gives bugs 3, 4 and 8, and the close at a shutdown, as limits.
 
 ## 2027-01-07, at 48f7e73
 Four bugs, each seen in the built program on real sockets. None showed in a run with small replies and a few calls. The methods below are `ping`, with no params, and `pay`, with a string `key`, and both return a string.
