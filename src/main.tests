@@ -1159,6 +1159,20 @@ test "a client stays connected and gets every answer, however slowly it reads" (
   })
 }
 
+test "the time that a reply is stuck doesn't count as a stall within a line" with scenarios {
+  with_shop([page(200_000), unanswered("bye")], () => {
+    socket = join_on_a_socket()
+    _ = Net.write(socket, page_call(0))
+    wait(1s)
+    _ = Net.write(socket, call(1, "bye"))
+    wait(1h)
+    expect read_on(socket, pages(1, 200_000).size) == pages(1, 200_000)
+    wait(59s)
+    _ = Net.write(socket, "\n")
+    expect finish().at("passed").bool()
+  })
+}
+
 // Returns what comes before the end of the stream, and whether that's a close and not a reset.
 fn read_to_end(socket: net.Conn) -> (Text, Bool) {
   var bytes = List<u8>()
