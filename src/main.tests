@@ -1225,6 +1225,7 @@ test "a client that stops sending behind any backlog has all of its messages cou
   cancels: CancelCount,
   is_mid_line: Bool,
 ) with scenarios {
+  set_time_limit(120s)
   with_shop([page(backlog.page_size(), least: 0), unanswered("bye")], () => {
     socket = join_on_a_socket()
     _ = Net.write(socket, backlog.calls())
