@@ -121,6 +121,7 @@ A line has at most 1 MiB and 32 levels of nesting, a name 128 bytes, a number 40
 
 - The server may drop a client 60 seconds after a hang-up or its session's end, with whatever it hasn't received. One whose system has received everything is let go within seconds, and Linux keeps that for it to read.
 - A result that falls due once a hang-up's turn has come isn't sent, whatever made it due.
+- `finish` stays quick, so it doesn't wait for every last answer to be acknowledged. If a client's unread replies have just filled its window, so that all of them arrived but a last answer of up to 4 KB doesn't fit, the server can't tell it from a client that has read everything. A surprise that the client's TCP keeps back behind that call isn't counted, so the run can pass.
 - Over 16 MiB unread at a client's close doesn't count, and is a fault.
 - Calls slow down as they pass thousands of counts that a script names.
 - A server that's being stopped may close a client, which counts as its disconnect.
@@ -149,4 +150,4 @@ The tests include races between clients, drawn messages just before a close or d
 
     PROGRAM=tmp/main PORT=9000 slow/patience.py
 
-No check covers what TCP hasn't delivered. A call that the server hasn't seen by the time `finish` stops waiting isn't counted, nor is one that a client's reset discarded, or one that was still on its way at a hang-up. NOTES.md's open question has a case in which `finish` stops too soon. A reply counts as sent once it's written, even if a close or a reset keeps the client from reading it.
+No check covers what TCP hasn't delivered. A call that the server hasn't seen by the time `finish` stops waiting isn't counted, nor is one that a client's reset discarded, or one that was still on its way at a hang-up. A reply counts as sent once it's written, even if a close or a reset keeps the client from reading it.
