@@ -39,6 +39,7 @@ fn is_cut_off(connection: Str, line: Str, code: Str) -> Bool {
 }
 
 const loaded = `{"type":"loaded"}`
+const ended = `{"type":"ended"}`
 
 fn load(connection: Str, session: Str, expectations: [Str] = []) -> List<Text> {
   script = shop_json(expectations)
@@ -58,8 +59,8 @@ fn with_shop(expectations: [Str], scenario: fn()) {
   })
 }
 
-fn call(id: Int, sku: Str) -> Text {
-  `{"type":"call","id":` + "{id}" + `,"method":"price","args":{"sku":"` + sku + `"}}`
+fn call(id: Int, sku: Str, method: Str = "price") -> Text {
+  `{"type":"call","id":` + "{id}" + `,"method":"` + method + `","args":{"sku":"` + sku + `"}}`
 }
 
 fn cancel(id: Int) -> Text { `{"type":"cancel","id":` + "{id}}" }
@@ -163,7 +164,7 @@ test "a client only reaches the session that it joined, and ends with it" with s
 
     close("test")
     goodbye = write_bytes("client", "", 1s)
-    expect lines_of(goodbye) == [`{"type":"ended"}`] and goodbye.is_closed()
+    expect lines_of(goodbye) == [ended] and goodbye.is_closed()
     expect send("other-client", call(1, "fig")) == [answer(1, 7)]
   })
 }
@@ -233,13 +234,11 @@ test "a disconnect is neither a cancel nor a reply" with scenarios {
 // Its own socket lets a test close without any time passing.
 fn join_on_a_socket() -> net.Conn {
   :ok(socket) = Net.connect("127.0.0.1", 8090) else panic("the server isn't listening")
-  _ = Net.write(socket, `{"type":"join","session":"shop"}` + "\n")
-  var joined = List<u8>()
-  expect Net.read(socket, edit joined, 100) is :ok(_)
+  expect ask_on(socket, `{"type":"join","session":"shop"}`).json() == `{"type":"joined"}`
   socket
 }
 
-test "a client that hangs up behind its messages is sent no reply, and they still count"
+test "a client that closes behind its messages is sent no reply, and they still count"
     with scenarios {
   with_shop([held("a", `{"canceled":"a"}`), held("b", `{"replied":"a"}`), unanswered("c")], () => {
     expect send("client", call(1, "b")) == []
@@ -261,29 +260,22 @@ test "a client that hangs up behind its messages is sent no reply, and they stil
   })
 }
 
-// Its reply can't be written until its client reads.
-fn large_stock() -> Text {
-  `{"name":"b","method":"stock","reply":{"error":{"code":"x","message":"`
-    + "x".repeat(500_000)
-    + `"}},"hold_until":[{"signal":"go"}]}`
-}
-
 test "a reply that's stuck delays no other that's due with it, and fails the run" with scenarios {
-  with_shop([large_stock(), held("a", `{"signal":"go"}`)], () => {
+  with_shop([held_page(), held("a", `{"signal":"go"}`)], () => {
     join("slow")
-    expect send("slow", `{"type":"call","id":1,"method":"stock","args":{"sku":"b"}}`) == []
+    expect send("slow", page_call(1)) == []
     expect send("client", call(1, "a")) == []
     give_signal("go")
     expect receive("client") == [answer(1, 0)]
-    expect finish().at("unsent").json() == `[{"name":"b","waiting_for":[],"disconnected":false}]`
+    expect finish().at("unsent").json() == `[{"name":"page","waiting_for":[],"disconnected":false}]`
   })
 }
 
 test "a reply doesn't overtake one that's stuck on another connection" with scenarios {
-  with_shop([held("a", `{"replied":"b"}`), large_stock()], () => {
+  with_shop([held("a", `{"replied":"page"}`), held_page()], () => {
     join("slow")
     expect send("client", call(1, "a")) == []
-    expect send("slow", `{"type":"call","id":1,"method":"stock","args":{"sku":"b"}}`) == []
+    expect send("slow", page_call(1)) == []
     give_signal("go")
     expect receive("client") == []
 
@@ -292,18 +284,18 @@ test "a reply doesn't overtake one that's stuck on another connection" with scen
   })
 }
 
-test "a cancel counts if its client hangs up on a reply that's stuck" with scenarios {
-  with_shop([large_stock(), held("a", `{"canceled":"b"}`)], () => {
+test "a cancel counts if its client closes behind a reply that's stuck" with scenarios {
+  with_shop([held_page(), held("a", `{"canceled":"page"}`)], () => {
     join("slow")
     expect send("client", call(1, "a")) == []
-    expect send("slow", `{"type":"call","id":1,"method":"stock","args":{"sku":"b"}}`) == []
+    expect send("slow", page_call(1)) == []
     give_signal("go")
     write_only("slow", cancel(1) + "\n")
     close("slow")
     expect receive("client") == [answer(1, 0)]
 
     report = finish()
-    expect report.at("unsent").json() == `[{"name":"b","waiting_for":[],"disconnected":true}]`
+    expect report.at("unsent").json() == `[{"name":"page","waiting_for":[],"disconnected":true}]`
     expect report.at("faults").json() == "[]"
   })
 }
@@ -314,6 +306,8 @@ test "a signal that the script doesn't have is refused" with scenarios {
   })
 }
 
+fn waited(waiting_for: Str = "") -> Text { `{"type":"waited","waiting_for":[` + waiting_for + "]}" }
+
 fn wait_until(events: Str, timeout_ms: Int) -> List<Text> {
   send("test", `{"type":"wait","until":[` + events + `],"timeout_ms":` + "{timeout_ms}}")
 }
@@ -322,19 +316,19 @@ test "a test can wait for events, and is told which didn't come in time" with sc
   with_shop([unanswered("a")], () => {
     expect wait_until(`{"called":"a"}`, Int.max_value()) == []
     expect send("client", call(1, "a")) == []
-    expect receive("test") == [`{"type":"waited","waiting_for":[]}`]
+    expect receive("test") == [waited()]
 
     expect wait_until(`{"called":"a"},{"canceled":"a"}`, each(0, 500))
-      == [`{"type":"waited","waiting_for":[{"canceled":"a"}]}`]
+      == [waited(`{"canceled":"a"}`)]
     expect is_refusal(wait_until(`{"called":"b"}`, 0), "bad_message")
   })
 }
 
-test "a test that hangs up while it waits ends its session" with scenarios {
+test "a test that disconnects while it waits ends its session" with scenarios {
   with_shop([unanswered("a")], () => {
     expect wait_until(`{"called":"a"}`, 600_000) == []
     close("test")
-    expect receive("client") == [`{"type":"ended"}`]
+    expect receive("client") == [ended]
   })
 }
 
@@ -350,7 +344,7 @@ test "a run that follows its script passes, and its session ends" with scenarios
         "timeline": [{"called": "a"}, {"called": "b"}, {"canceled": "b"}, {"replied": "a"}]
       }
       `)
-    expect receive("client") == [`{"type":"ended"}`]
+    expect receive("client") == [ended]
     expect load("next", "shop") == [loaded]
   })
 }
@@ -444,7 +438,7 @@ test "`finish` waits for the rest of a line, and sends what that releases" with 
     expect send("other", call(1, "a")) == []
     expect exchange("client", call(2, "b") + "\n" + `{"type":"cancel",`) == []
     expect finish_before(`"id":2}` + "\n", 1500ms).at("passed").bool()
-    expect receive("other") == [answer(1, 0), `{"type":"ended"}`]
+    expect receive("other") == [answer(1, 0), ended]
   })
 }
 
@@ -632,11 +626,11 @@ test "a test can wait for a count of calls, up to their `max`" with scenarios {
   with_shop([batch()], () => {
     for id in [7, 5] { expect send("client", call(id, "batch")) == [] }
     expect wait_until(`{"count":1,"canceled":"batch"},{"canceled":"batch"}`, 0)
-      == [`{"type":"waited","waiting_for":[{"canceled":"batch"}]}`]
+      == [waited(`{"canceled":"batch"}`)]
 
     expect wait_until(`{"disconnected":"batch","count":2}`, 600_000) == []
     close("client")
-    expect receive("test") == [`{"type":"waited","waiting_for":[]}`]
+    expect receive("test") == [waited()]
     expect is_refusal(wait_until(`{"called":"batch","count":` + "{each(0, 4)}}", 0), "bad_message")
   })
 }
@@ -656,24 +650,27 @@ test "a condition is one event, and a signal has no count" with scenarios {
   })
 }
 
-// The first attempt at a payment fails, and a retry has to wait for that.
-fn payment(hold_until: Str) -> List<Text> {
-  same = `"method":"price","args":{"sku":"k"},`
-  [
-    `{"name":"first",`
-      + same
-      + `"reply":{"error":{"code":"busy"}},"hold_until":[`
-      + hold_until
-      + "]}",
-    `{"name":"retry",` + same + `"reply":{"result":1},"after":[{"replied":"first"}]}`,
-  ]
+// A payment is a call for the price of "k". Its first attempt gets this reply.
+fn first_payment(reply: Str, hold_until: Str = "") -> Text {
+  payment("first", `"reply":` + reply + `,"hold_until":[` + hold_until + "]")
 }
+
+// The second attempt has to wait for these conditions.
+fn retry_after(conditions: Str) -> Text {
+  payment("retry", `"reply":{"result":1},"after":[` + conditions + "]")
+}
+
+fn payment(name: Str, members: Str) -> Text {
+  `{"name":"` + name + `","method":"price","args":{"sku":"k"},` + members + "}"
+}
+
+fn busy_with(message: Str) -> Text { `{"error":{"code":"busy","message":"` + message + `"}}` }
 
 const busy = `{"type":"error","id":1,"code":"busy","message":""}`
 
 test "a retry that doesn't wait for the first reply is too early, and uses nothing" with scenarios {
-  script = payment(`{"signal":"go"}`)
-  with_shop([script[0], script[1]], () => {
+  first = first_payment(`{"error":{"code":"busy"}}`, hold_until: `{"signal":"go"}`)
+  with_shop([first, retry_after(`{"replied":"first"}`)], () => {
     expect send("client", call(1, "k")) == []
     expect is_surprise(send("client", call(2, "k")), "too_early")
     give_signal("go")
@@ -696,20 +693,40 @@ test "a retry that doesn't wait for the first reply is too early, and uses nothi
   })
 }
 
-// Returns the moment that a whole line has come.
+// How much to read: up to the end of a line, this many bytes, or all until the server closes.
+type Extent = line | bytes(Int) | rest
+
+// Returns the moment that this much has come. It's none if the stream ends too soon, or is reset.
+fn read_on(socket: net.Conn, extent: Extent) -> Text? {
+  var input = List<u8>()
+  loop {
+    room = match extent {
+      :line => if input.ends_with("\n") { 0 } else { 1 << 20 }
+      :bytes(size) => size - input.size
+      :rest => 1 << 20
+    }
+
+    if room == 0 { break }
+    match Net.read(socket, edit input, room) {
+      :ok(_) => {}
+      :closed if extent is :rest => break
+      else => return none
+    }
+  }
+
+  input.utf8_lossy()
+}
+
 fn ask_on(socket: net.Conn, message: Str) -> json.Tree {
   _ = Net.write(socket, message + "\n")
-  var line = List<u8>()
-  while not line.ends_with("\n") { expect Net.read(socket, edit line, 1 << 20) is :ok(_) }
-  tree(line.utf8_lossy())
+  tree(read_on(socket, :line) else panic("no answer"))
 }
 
 // The largest of these replies can't be written at once.
 test "a retry on another connection isn't too early for a reply that was read, whatever the timing"
     with scenarios {
   message = "x".repeat(each(0, 200_000))
-  script = payment("").map(each => each.replace(`"busy"`, `"busy","message":"` + message + `"`))
-  with_shop([script[0], script[1]], () => {
+  with_shop([first_payment(busy_with(message)), retry_after(`{"replied":"first"}`)], () => {
     (first, second) = (join_on_a_socket(), join_on_a_socket())
     simulate(only: [], () => {
       expect ask_on(first, call(1, "k")).at("code").text() == "busy"
@@ -724,8 +741,7 @@ test "a retry on another connection isn't too early for a reply that was read, w
 test "a reply counts once its last byte is written, wherever the connection fills" with scenarios {
   overflow = each(0..4)
   message = "x".repeat((64 << 10) + overflow - (busy + "\n").size)
-  script = payment("").map(each => each.replace(`"busy"`, `"busy","message":"` + message + `"`))
-  with_shop([script[0], script[1]], () => {
+  with_shop([first_payment(busy_with(message)), retry_after(`{"replied":"first"}`)], () => {
     socket = join_on_a_socket()
     _ = Net.write(socket, call(1, "k") + "\n")
     wait(1s)
@@ -736,9 +752,9 @@ test "a reply counts once its last byte is written, wherever the connection fill
 }
 
 test "a call is too early for a reply that's only partly written" with scenarios {
-  with_shop([large_stock(), priced_with("a", `"after":[{"replied":"b"}]`)], () => {
+  with_shop([held_page(), priced_with("a", `"after":[{"replied":"page"}]`)], () => {
     join("slow")
-    expect send("slow", `{"type":"call","id":1,"method":"stock","args":{"sku":"b"}}`) == []
+    expect send("slow", page_call(1)) == []
     give_signal("go")
     expect is_surprise(send("client", call(1, "a")), "too_early")
 
@@ -793,29 +809,20 @@ fn rejoin(connection: Str) {
   join(connection)
 }
 
-// Returns the moment that the stream ends.
-fn expect_end_on(socket: net.Conn) {
-  var rest = List<u8>()
-  expect Net.read(socket, edit rest, 100) is :closed
-}
-
 // The first attempt at a payment is hung up on, and a retry has to wait for that.
-const cut_payment = `{"name":"first","method":"price","args":{"sku":"k"},"reply":"hang_up"}`
-const retried_payment = `
-  {
-    "name": "retry", "method": "price", "args": {"sku": "k"}, "reply": {"result": 1},
-    "after": [{"replied": "first"}, {"disconnected": "first"}]
-  }
-  `
+fn with_cut_payment(scenario: fn()) {
+  retry = retry_after(`{"replied":"first"},{"disconnected":"first"}`)
+  with_shop([first_payment(`"hang_up"`), retry], scenario)
+}
 
 test "a client that's hung up on can retry as soon as it sees the close, whatever the timing"
     with scenarios {
-  with_shop([cut_payment, retried_payment], () => {
+  with_cut_payment(() => {
     first = join_on_a_socket()
     var spare: net.Conn? = if each(false, true) { join_on_a_socket() } else { none }
     simulate(only: [], () => {
       _ = Net.write(first, call(1, "k") + "\n")
-      expect_end_on(first)
+      expect read_on(first, :rest) == ""
       second = spare.take() else join_on_a_socket()
       expect ask_on(second, call(1, "k")).json() == answer(1, 1)
       expect finish() == tree(`
@@ -840,7 +847,7 @@ test "a reply that waits for a hang-up doesn't overtake its close, whatever the 
       _ = Net.write(cut, call(1, "cut") + "\n")
       expect ask_on(other, call(1, "a")).json() == answer(1, 0)
       expect not net.read_would_block(cut)
-      expect_end_on(cut)
+      expect read_on(cut, :rest) == ""
     })
   })
 }
@@ -875,7 +882,7 @@ test "a hang-up that's still held at `finish` is unsent" with scenarios {
     expect not report.at("passed").bool()
     expect report.at("unsent").json()
       == `[{"name":"cut","waiting_for":[{"signal":"go"}],"disconnected":false}]`
-    expect receive("client") == [`{"type":"ended"}`]
+    expect receive("client") == [ended]
   })
 }
 
@@ -948,12 +955,11 @@ test "a result that's released as a hang-up is due leaves if it came first, what
 }
 
 test "a hang-up waits for an error that's stuck, and loses none of it" with scenarios {
-  with_shop([held_cut(), large_stock()], () => {
+  with_shop([held_cut(), held_page()], () => {
     expect send("client", call(1, "cut")) == []
-    expect send("client", `{"type":"call","id":2,"method":"stock","args":{"sku":"b"}}`) == []
+    expect send("client", page_call(2)) == []
     give_signal("go")
-    expect wait_until(`{"replied":"cut"}`, 0)
-      == [`{"type":"waited","waiting_for":[{"replied":"cut"}]}`]
+    expect wait_until(`{"replied":"cut"}`, 0) == [waited(`{"replied":"cut"}`)]
 
     reply = write_bytes("client", "", 1s)
     expect reply.is_closed() and lines_of(reply).map(line => tree(line).at("id").int()) == [2]
@@ -986,7 +992,7 @@ test "a hang-up doesn't leave if its client closed while it was held" with scena
   with_shop([held_cut()], () => {
     expect send("client", call(1, "cut")) == []
     close("client")
-    expect wait_until(`{"disconnected":"cut"}`, 1000) == [`{"type":"waited","waiting_for":[]}`]
+    expect wait_until(`{"disconnected":"cut"}`, 1000) == [waited()]
     give_signal("go")
     expect_cut_never_left(finish())
   })
@@ -1002,7 +1008,7 @@ test "a hang-up doesn't leave if its client's close is right behind the call" wi
 }
 
 test "a surprise that has arrived behind a hang-up fails the run" with scenarios {
-  with_shop([cut_payment, retried_payment], () => {
+  with_cut_payment(() => {
     (sku, reason) = each(("fig", "no_match"), ("k", "too_early"))
     cancels = (cancel(9) + "\n").repeat(each(0, 2000))
     expect is_hung_up("client", call(1, "k") + "\n" + cancels + call(2, sku) + "\n")
@@ -1034,7 +1040,7 @@ test "a line that a hang-up cuts short is discarded, and so is all that follows"
   with_shop([hung_up("cut")], () => {
     socket = join_on_a_socket()
     _ = Net.write(socket, call(1, "cut") + "\n" + call(2, "fig"))
-    expect_end_on(socket)
+    expect read_on(socket, :rest) == ""
     _ = Net.write(socket, "\n" + call(3, "fig") + "\nhello\n")
     wait(1s)
     expect finish().at("passed").bool()
@@ -1061,17 +1067,23 @@ test "a misspelled hang-up is refused" with scenarios {
   })
 }
 
-// Any call of `stock` gets an error with a message of this size.
-fn page(size: Int, least: Int = 1) -> Text {
-  `{"name":"page","method":"stock","reply":{"error":{"code":"x","message":"`
-    + "x".repeat(size)
-    + `"}},"times":{"min":`
-    + "{least}}}"
+// A call of `stock` gets an error with a message of this size.
+fn page_with(size: Int, members: Str) -> Text {
+  reply = `{"error":{"code":"x","message":"` + "x".repeat(size) + `"}}`
+  `{"name":"page","method":"stock","reply":` + reply + "," + members + "}"
 }
 
-fn page_call(id: Int) -> Text { call(id, "page").replace("price", "stock") + "\n" }
+fn page(size: Int, least: Int = 1) -> Text { page_with(size, `"times":{"min":` + "{least}}") }
 
-fn page_calls(count: Int) -> Text { List.filled_by(count, id => page_call(id)).join("") }
+// Once `go` releases it, it's stuck until its client reads.
+fn held_page() -> Text { page_with(500_000, `"hold_until":[{"signal":"go"}]`) }
+
+fn page_call(id: Int) -> Text { call(id, "page", method: "stock") }
+
+// Their ids count up from 0, and each ends its line.
+fn page_calls(count: Int, method: Str = "stock") -> Text {
+  List.filled_by(count, id => call(id, "page", method) + "\n").join("")
+}
 
 fn pages(count: Int, size: Int) -> Text {
   List
@@ -1081,18 +1093,7 @@ fn pages(count: Int, size: Int) -> Text {
     .join("")
 }
 
-fn read_on(socket: net.Conn, size: Int) -> Text {
-  var bytes = List<u8>()
-  while bytes.size < size {
-    expect Net.read(socket, edit bytes, size - bytes.size) is :ok(_)
-  }
-
-  bytes.utf8_lossy()
-}
-
-fn is_page_disconnected() -> Bool {
-  wait_until(`{"disconnected":"page"}`, 0) == [`{"type":"waited","waiting_for":[]}`]
-}
+fn is_page_disconnected() -> Bool { wait_until(`{"disconnected":"page"}`, 0) == [waited()] }
 
 test "a client that hangs doesn't pass for one that closed" with scenarios {
   with_shop([page(10_000), held("w", `{"disconnected":"page"}`)], () => {
@@ -1108,7 +1109,7 @@ test "a client that hangs doesn't pass for one that closed" with scenarios {
       expect report.at("unsent").json()
         == `[{"name":"w","waiting_for":[{"disconnected":"page"}],"disconnected":false}]`
     } else {
-      expect read_on(socket, pages(100, 10_000).size) == pages(100, 10_000)
+      expect read_on(socket, :bytes(pages(100, 10_000).size)) == pages(100, 10_000)
       Net.close(socket)
       expect receive("client") == [answer(1, 0)]
       expect finish().at("passed").bool()
@@ -1126,7 +1127,7 @@ fn Backlog.count(self) -> Int {
 }
 
 fn Backlog.calls(self) -> Text {
-  if @are_surprises { page_calls(@count()).replace("stock", "price") } else { page_calls(@count()) }
+  page_calls(@count(), if @are_surprises { "price" } else { "stock" })
 }
 
 fn Backlog.answers(self) -> Text {
@@ -1149,10 +1150,13 @@ test "a client stays connected and gets every answer, however slowly it reads" (
     for slow in reads {
       wait(1m * slow.minutes)
       if slow.cancels { _ = Net.write(socket, cancel(-2) + "\n") }
-      text.add(read_on(socket, slow.size))
+      text.add(read_on(socket, :bytes(slow.size)) else panic("it was cut off"))
     }
 
-    expect text + read_on(socket, backlog.answers().size - text.size) == backlog.answers()
+    text.add(
+      read_on(socket, :bytes(backlog.answers().size - text.size)) else panic("it was cut off")
+    )
+    expect text == backlog.answers()
     report = finish()
     expect report.at("faults").json() == "[]"
     expect not report.at("timeline").json().contains("disconnected")
@@ -1162,24 +1166,15 @@ test "a client stays connected and gets every answer, however slowly it reads" (
 test "the time that a reply is stuck doesn't count as a stall within a line" with scenarios {
   with_shop([page(200_000), unanswered("bye")], () => {
     socket = join_on_a_socket()
-    _ = Net.write(socket, page_call(0))
+    _ = Net.write(socket, page_call(0) + "\n")
     wait(1s)
     _ = Net.write(socket, call(1, "bye"))
     wait(1h)
-    expect read_on(socket, pages(1, 200_000).size) == pages(1, 200_000)
+    expect read_on(socket, :bytes(pages(1, 200_000).size)) == pages(1, 200_000)
     wait(59s)
     _ = Net.write(socket, "\n")
     expect finish().at("passed").bool()
   })
-}
-
-// Returns what comes before the end of the stream, and whether that's a close and not a reset.
-fn read_to_end(socket: net.Conn) -> (Text, Bool) {
-  var bytes = List<u8>()
-  loop {
-    outcome = Net.read(socket, edit bytes, 1 << 20)
-    if outcome is not :ok(_) { return (bytes.utf8_lossy(), outcome is :closed) }
-  }
 }
 
 test "a client that's stuck when its session ends has a minute to read the rest" with scenarios {
@@ -1193,9 +1188,8 @@ test "a client that's stuck when its session ends has a minute to read the rest"
     wait(delay)
     _ = Net.write(socket, each("", "hello\n", "x".repeat(100_000)))
     if each(false, true) { Net.shutdown(socket) }
-    (text, is_clean) = read_to_end(socket)
-    expect is_clean == (delay < 60s)
-    if is_clean { expect text == pages(1, 200_000) + `{"type":"ended"}` + "\n" }
+    rest = read_on(socket, :rest)
+    if delay < 60s { expect rest == pages(1, 200_000) + ended + "\n" } else { expect rest is none }
   })
 }
 
@@ -1203,12 +1197,12 @@ test "closing the sending side is a disconnect at once, even while a reply is st
     with scenarios {
   with_shop([page(900_000, least: 0), unanswered("bye")], () => {
     socket = join_on_a_socket()
-    _ = Net.write(socket, page_call(0))
+    _ = Net.write(socket, page_call(0) + "\n")
     wait(200ms)
     surprise_count = each(0, 1)
     _ = Net.write(socket, call(1, "bye") + "\n" + (call(2, "fig") + "\n").repeat(surprise_count))
     Net.shutdown(socket)
-    expect wait_until(`{"disconnected":"page"}`, 500) == [`{"type":"waited","waiting_for":[]}`]
+    expect wait_until(`{"disconnected":"page"}`, 500) == [waited()]
 
     report = finish()
     expect report.at("passed").bool() == (surprise_count == 0)
@@ -1233,7 +1227,7 @@ test "a client that stops sending behind any backlog has all of its messages cou
     _ = Net.write(socket, (cancel(-2) + "\n").repeat(cancels) + call(-1, "bye") + "\n")
     if is_mid_line { _ = Net.write(socket, `{"type":`) }
     Net.shutdown(socket)
-    expect wait_until(`{"disconnected":"bye"}`, 500) == [`{"type":"waited","waiting_for":[]}`]
+    expect wait_until(`{"disconnected":"bye"}`, 500) == [waited()]
 
     report = finish()
     counts = report.at("counts").item(0).tree()
@@ -1241,8 +1235,8 @@ test "a client that stops sending behind any backlog has all of its messages cou
     expect report.at("fault_count").int() == if is_mid_line { 1 } else { 0 }
 
     // It can still read the replies that count as sent, and no other.
-    (text, is_clean) = read_to_end(socket)
-    expect is_clean and backlog.answers().starts_with(text.trim_end())
+    text = read_on(socket, :rest) else panic("it was reset")
+    expect backlog.answers().starts_with(text.trim_end())
     if not backlog.are_surprises { expect text.count("\n") == counts.at("replies").int() }
   })
 }
@@ -1257,7 +1251,7 @@ test "`finish` doesn't fail clients that take turns to send" with scenarios {
     report = tasks.cancel_when(
       () => {
         _ = tasks.sleep(1s)
-        _ = Net.write(sockets[0], page_call(-1).repeat(surprise_count))
+        _ = Net.write(sockets[0], (page_call(-1) + "\n").repeat(surprise_count))
         finish()
       },
       () => {
@@ -1292,15 +1286,11 @@ fn Sender.carry_on(self, socket: net.Conn) {
       :beats => call(id, "beat") + "\n"
       :cancels => cancel(id) + "\n"
       :splits_lines => (if id == 0 { "" } else { "\n" }) + call(id, "beat")
-      :reads_pages => page_call(id)
+      :reads_pages => page_call(id) + "\n"
     })
 
     _ = tasks.sleep(1ms * @pause_ms)
-    var line = List<u8>()
-    while @habit is :reads_pages and not line.ends_with("\n") {
-      if Net.read(socket, edit line, 1 << 20) is not :ok(_) { return }
-    }
-
+    if @habit is :reads_pages and read_on(socket, :line) is none { return }
     id += 1
   }
 }
@@ -1390,9 +1380,8 @@ fn take_step(step: Step, rules: [Rule], world: Model) -> List<Answer> {
     :signal(signal) => give_signal("{signal}")
     :wait(first, second) => {
       facts = [first, second].map(fact => model.within_max(rules, fact))
-      waiting_for = model.facts_json(world.waiting_for(facts))
-      expect wait_until(facts.map(fact => fact.json()).join(","), 0)
-        == [`{"type":"waited","waiting_for":` + waiting_for + "}"]
+      waiting_for = world.waiting_for(facts).map(fact => fact.json()).join(",")
+      expect wait_until(facts.map(fact => fact.json()).join(","), 0) == [waited(waiting_for)]
     }
     :reconnect(client) => rejoin("client-{client}")
   }
