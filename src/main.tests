@@ -6,78 +6,15 @@ import tasks
 import server/scenarios { checkpoint, close, send_sigterm, wait, write_bytes }
 import ./model { Answer, Model, Request, Rule, Step }
 import ./model_calls { Args, Bit }
-import ./samples { held, hung_up, priced, priced_with, shop_json, tree, unanswered }
+import ./samples { held, hung_up, priced, priced_with, tree, unanswered }
 import ./script { Times }
-
-fn with_server(scenario: fn()) {
-  scenarios.run(main, settings: ["--listen", "127.0.0.1:8090"], scenario)
+import ./scenes/fixtures {
+  Backlog, batch, first_payment, held_page, page, page_call, page_calls, pages, retry_after,
 }
-
-// Sends a message on the named connection, and returns the lines that arrive within a second.
-fn send(connection: Str, message: Str) -> List<Text> {
-  exchange(connection, message.replace("\n", " ") + "\n")
-}
-
-fn receive(connection: Str) -> List<Text> { exchange(connection, "") }
-
-fn exchange(connection: Str, text: Str) -> List<Text> {
-  lines_of(write_bytes(connection, text, 1s))
-}
-
-fn lines_of(reply: scenarios.Reply) -> List<Text> {
-  reply.bytes().utf8_lossy().lines().map(line => copy line)
-}
-
-fn is_refusal(lines: [Text], code: Str) -> Bool {
-  lines is [line] and line.starts_with(`{"type":"refused","code":"` + code + `"`)
-}
-
-// Sends a line, and returns whether the server refuses it and closes the connection.
-fn is_cut_off(connection: Str, line: Str, code: Str) -> Bool {
-  reply = write_bytes(connection, line + "\n", 1s)
-  is_refusal(lines_of(reply), code) and reply.is_closed()
-}
-
-const loaded = `{"type":"loaded"}`
-const ended = `{"type":"ended"}`
-
-fn load(connection: Str, session: Str, expectations: [Str] = []) -> List<Text> {
-  script = shop_json(expectations)
-  send(connection, `{"type":"load","session":"` + session + `","script":` + script + "}")
-}
-
-fn join(connection: Str, session: Str = "shop") {
-  expect send(connection, `{"type":"join","session":"` + session + `"}`) == [`{"type":"joined"}`]
-}
-
-// Loads a script on the connection "test", and joins it on "client".
-fn with_shop(expectations: [Str], scenario: fn()) {
-  with_server(() => {
-    expect load("test", "shop", expectations) == [loaded]
-    join("client")
-    scenario()
-  })
-}
-
-fn call(id: Int, sku: Str, method: Str = "price") -> Text {
-  `{"type":"call","id":` + "{id}" + `,"method":"` + method + `","args":{"sku":"` + sku + `"}}`
-}
-
-fn cancel(id: Int) -> Text { `{"type":"cancel","id":` + "{id}}" }
-
-fn give_signal(name: Str) {
-  expect send("test", `{"type":"signal","name":"` + name + `"}`) == [`{"type":"signaled"}`]
-}
-
-fn finish() -> json.Tree {
-  [line] = lines_of(write_bytes("test", `{"type":"finish"}` + "\n", 5s)) else panic("no report")
-  tree(line)
-}
-
-fn answer(id: Int, price: Int) -> Text { `{"type":"result","id":` + "{id},\"value\":{price}}" }
-
-fn is_surprise(lines: [Text], reason: Str) -> Bool {
-  lines is [line] and tree(line).at("reason").as_text() == reason
+import ./scenes/harness {
+  answer, ask_on, call, cancel, ended, exchange, finish, give_signal, is_cut_off, is_hung_up,
+  is_refusal, is_surprise, items_of, join, join_on_a_socket, lines_of, load, loaded, read_on,
+  receive, rejoin, send, wait_until, waited, with_server, with_shop, write_only,
 }
 
 test "a session's name is taken until its test disconnects" with scenarios {
@@ -231,13 +168,6 @@ test "a disconnect is neither a cancel nor a reply" with scenarios {
   })
 }
 
-// Its own socket lets a test close without any time passing.
-fn join_on_a_socket() -> net.Conn {
-  :ok(socket) = Net.connect("127.0.0.1", 8090) else panic("the server isn't listening")
-  expect ask_on(socket, `{"type":"join","session":"shop"}`).json() == `{"type":"joined"}`
-  socket
-}
-
 test "a client that closes behind its messages is sent no reply, and they still count"
     with scenarios {
   with_shop([held("a", `{"canceled":"a"}`), held("b", `{"replied":"a"}`), unanswered("c")], () => {
@@ -304,12 +234,6 @@ test "a signal that the script doesn't have is refused" with scenarios {
   with_shop([], () => {
     expect is_cut_off("test", `{"type":"signal","name":"stop"}`, "bad_message")
   })
-}
-
-fn waited(waiting_for: Str = "") -> Text { `{"type":"waited","waiting_for":[` + waiting_for + "]}" }
-
-fn wait_until(events: Str, timeout_ms: Int) -> List<Text> {
-  send("test", `{"type":"wait","until":[` + events + `],"timeout_ms":` + "{timeout_ms}}")
 }
 
 test "a test can wait for events, and is told which didn't come in time" with scenarios {
@@ -398,11 +322,6 @@ test "a reply that a client has seen is in the report, whatever the timing" with
   })
 }
 
-// Unlike `exchange`, this lets no time pass.
-fn write_only(connection: Str, text: Str) {
-  _ = scenarios.write_bytes_until(connection, text, 0s, _ => true)
-}
-
 // Finishes the run, and has the client write `text` that long after the test's `finish`.
 fn finish_before(text: Str, delay: Duration) -> json.Tree {
   tasks.all(finish, () => {
@@ -474,6 +393,7 @@ test "a surprise that begins while `finish` waits for another client fails the r
 data SlowCall { start: Int where 0 <= it <= 4, length: Int where 0 <= it <= 3 }
 
 fn SlowCall.begins(self) -> Duration { 200ms * @start + 100ms }
+
 fn SlowCall.ends(self) -> Duration { @begins() + 200ms * @length + 100ms }
 
 test "`finish` counts each call that begins while it's waiting for any other" (calls: [SlowCall; 3])
@@ -596,10 +516,6 @@ test "replies that are due together leave in script order, and then in call orde
   })
 }
 
-fn batch() -> Text {
-  priced_with("batch", `"times":{"min":3,"max":3},"hold_until":[{"called":"batch","count":3}]`)
-}
-
 test "a batch is held until its last call, and the timeline has the count" with scenarios {
   with_shop([batch()], () => {
     for id in [7, 5] { expect send("client", call(id, "batch")) == [] }
@@ -650,20 +566,6 @@ test "a condition is one event, and a signal has no count" with scenarios {
   })
 }
 
-// A payment is a call for the price of "k". Its first attempt gets this reply.
-fn first_payment(reply: Str, hold_until: Str = "") -> Text {
-  payment("first", `"reply":` + reply + `,"hold_until":[` + hold_until + "]")
-}
-
-// The second attempt has to wait for these conditions.
-fn retry_after(conditions: Str) -> Text {
-  payment("retry", `"reply":{"result":1},"after":[` + conditions + "]")
-}
-
-fn payment(name: Str, members: Str) -> Text {
-  `{"name":"` + name + `","method":"price","args":{"sku":"k"},` + members + "}"
-}
-
 fn busy_with(message: Str) -> Text { `{"error":{"code":"busy","message":"` + message + `"}}` }
 
 const busy = `{"type":"error","id":1,"code":"busy","message":""}`
@@ -691,35 +593,6 @@ test "a retry that doesn't wait for the first reply is too early, and uses nothi
       }]
       `)
   })
-}
-
-// How much to read: up to the end of a line, this many bytes, or all until the server closes.
-type Extent = line | bytes(Int) | rest
-
-// Returns the moment that this much has come. It's none if the stream ends too soon, or is reset.
-fn read_on(socket: net.Conn, extent: Extent) -> Text? {
-  var input = List<u8>()
-  loop {
-    room = match extent {
-      :line => if input.ends_with("\n") { 0 } else { 1 << 20 }
-      :bytes(size) => size - input.size
-      :rest => 1 << 20
-    }
-
-    if room == 0 { break }
-    match Net.read(socket, edit input, room) {
-      :ok(_) => {}
-      :closed if extent is :rest => break
-      else => return none
-    }
-  }
-
-  input.utf8_lossy()
-}
-
-fn ask_on(socket: net.Conn, message: Str) -> json.Tree {
-  _ = Net.write(socket, message + "\n")
-  tree(read_on(socket, :line) else panic("no answer"))
 }
 
 // The largest of these replies can't be written at once.
@@ -796,17 +669,6 @@ test "long polls that are canceled count once each, and needn't be answered" wit
       expect report.at("missing").items().map(each => each.at("name").text()) == ["bye"]
     }
   })
-}
-
-// Sends any text, and returns whether the server closes the connection with no message.
-fn is_hung_up(connection: Str, text: Str = "") -> Bool {
-  reply = write_bytes(connection, text, 1s)
-  reply.bytes().is_empty() and reply.is_closed()
-}
-
-fn rejoin(connection: Str) {
-  close(connection)
-  join(connection)
 }
 
 // The first attempt at a payment is hung up on, and a retry has to wait for that.
@@ -1067,32 +929,6 @@ test "a misspelled hang-up is refused" with scenarios {
   })
 }
 
-// A call of `stock` gets an error with a message of this size.
-fn page_with(size: Int, members: Str) -> Text {
-  reply = `{"error":{"code":"x","message":"` + "x".repeat(size) + `"}}`
-  `{"name":"page","method":"stock","reply":` + reply + "," + members + "}"
-}
-
-fn page(size: Int, least: Int = 1) -> Text { page_with(size, `"times":{"min":` + "{least}}") }
-
-// Once `go` releases it, it's stuck until its client reads.
-fn held_page() -> Text { page_with(500_000, `"hold_until":[{"signal":"go"}]`) }
-
-fn page_call(id: Int) -> Text { call(id, "page", method: "stock") }
-
-// Their ids count up from 0, and each ends its line.
-fn page_calls(count: Int, method: Str = "stock") -> Text {
-  List.filled_by(count, id => call(id, "page", method) + "\n").join("")
-}
-
-fn pages(count: Int, size: Int) -> Text {
-  List
-    .filled_by(count, id => {
-      `{"type":"error","id":` + "{id}" + `,"code":"x","message":"` + "x".repeat(size) + `"}` + "\n"
-    })
-    .join("")
-}
-
 fn is_page_disconnected() -> Bool { wait_until(`{"disconnected":"page"}`, 0) == [waited()] }
 
 test "a client that hangs doesn't pass for one that closed" with scenarios {
@@ -1117,26 +953,8 @@ test "a client that hangs doesn't pass for one that closed" with scenarios {
   })
 }
 
-// More calls than a connection has room for the answers to, which are pages or else surprises.
-data Backlog { are_surprises: Bool, size: Int where 0 <= it <= 3 }
-
-fn Backlog.page_size(self) -> Int { [700, 10_000, 65_500, 300_000][@size] }
-
-fn Backlog.count(self) -> Int {
-  if @are_surprises { 700 } else { 70_000 / @page_size() + 1 }
-}
-
-fn Backlog.calls(self) -> Text {
-  page_calls(@count(), if @are_surprises { "price" } else { "stock" })
-}
-
-fn Backlog.answers(self) -> Text {
-  if not @are_surprises { return pages(@count(), @page_size()) }
-  rest = `,"reason":"no_match","message":"no unused expectation matches the call"}`
-  List.filled_by(@count(), id => `{"type":"surprise","id":` + "{id}{rest}\n").join("")
-}
-
 data SlowRead { minutes: Int where 0 <= it <= 600, cancels: Bool, size: Int where 0 <= it <= 5000 }
+
 type SlowReads = List<SlowRead> where it.size <= 4
 
 test "a client stays connected and gets every answer, however slowly it reads" (
@@ -1412,8 +1230,6 @@ fn heard(line: Str) -> model.Message {
     }
   }
 }
-
-fn items_of(list: json.Node) -> List<Text> { list.items().map(item => item.json()) }
 
 // `races` are the parts of the timeline in which several connections were sent replies. Those may
 // be in any order that keeps each reply behind its conditions.
