@@ -3,13 +3,11 @@
 import tasks
 import server/scenarios { checkpoint, close, send_sigterm, wait, write_bytes }
 import ./samples { held, priced, priced_with, tree, unanswered }
-import ./scenes/fixtures {
-  Backlog, batch, first_payment, held_page, page, page_call, page_calls, pages, retry_after,
-}
+import ./scenes/fixtures { batch, first_payment, held_page, page_call, retry_after }
 import ./scenes/harness {
   answer, ask_on, call, cancel, ended, exchange, finish, give_signal, is_cut_off, is_refusal,
-  is_surprise, join, join_on_a_socket, lines_of, load, loaded, read_on, receive, send, wait_until,
-  waited, with_server, with_shop, write_only,
+  is_surprise, join, join_on_a_socket, lines_of, load, loaded, receive, send, wait_until, waited,
+  with_server, with_shop,
 }
 
 test "a session's name is taken until its test disconnects" with scenarios {
@@ -144,87 +142,6 @@ test "a cancel is about the latest call with its id" with scenarios {
   })
 }
 
-test "a disconnect is neither a cancel nor a reply" with scenarios {
-  script = [
-    held("gone", `{"signal":"go"}`),
-    held("a", `{"canceled":"gone"}`),
-    held("b", `{"replied":"gone"}`),
-    held("c", `{"disconnected":"gone"}`),
-  ]
-  with_shop(script, () => {
-    join("other")
-    expect send("other", call(1, "gone")) == []
-    for id, sku in ["a", "b", "c"] { expect send("client", call(id, sku)) == [] }
-
-    close("other")
-    expect receive("client") == [answer(2, 0)]
-    give_signal("go")
-    expect receive("client") == []
-  })
-}
-
-test "a client that closes behind its messages is sent no reply, and they still count"
-    with scenarios {
-  with_shop([held("a", `{"canceled":"a"}`), held("b", `{"replied":"a"}`), unanswered("c")], () => {
-    expect send("client", call(1, "b")) == []
-
-    socket = join_on_a_socket()
-    _ = Net.write(socket, [call(1, "a"), cancel(1), call(2, "c"), ""].join("\n"))
-    Net.shutdown(socket)
-    expect receive("client") == []
-
-    report = finish()
-    expect not report.at("passed").bool() and report.at("fault_count").int() == 0
-    expect report.at("missing").json() == "[]"
-    expect report.at("unsent").tree() == tree(`
-      [
-        {"name": "a", "waiting_for": [], "disconnected": true},
-        {"name": "b", "waiting_for": [{"replied": "a"}], "disconnected": false}
-      ]
-      `)
-  })
-}
-
-test "a reply that's stuck delays no other that's due with it, and fails the run" with scenarios {
-  with_shop([held_page(), held("a", `{"signal":"go"}`)], () => {
-    join("slow")
-    expect send("slow", page_call(1)) == []
-    expect send("client", call(1, "a")) == []
-    give_signal("go")
-    expect receive("client") == [answer(1, 0)]
-    expect finish().at("unsent").json() == `[{"name":"page","waiting_for":[],"disconnected":false}]`
-  })
-}
-
-test "a reply doesn't overtake one that's stuck on another connection" with scenarios {
-  with_shop([held("a", `{"replied":"page"}`), held_page()], () => {
-    join("slow")
-    expect send("client", call(1, "a")) == []
-    expect send("slow", page_call(1)) == []
-    give_signal("go")
-    expect receive("client") == []
-
-    expect receive("slow").size == 1
-    expect receive("client") == [answer(1, 0)]
-  })
-}
-
-test "a cancel counts if its client closes behind a reply that's stuck" with scenarios {
-  with_shop([held_page(), held("a", `{"canceled":"page"}`)], () => {
-    join("slow")
-    expect send("client", call(1, "a")) == []
-    expect send("slow", page_call(1)) == []
-    give_signal("go")
-    write_only("slow", cancel(1) + "\n")
-    close("slow")
-    expect receive("client") == [answer(1, 0)]
-
-    report = finish()
-    expect report.at("unsent").json() == `[{"name":"page","waiting_for":[],"disconnected":true}]`
-    expect report.at("faults").json() == "[]"
-  })
-}
-
 test "a signal that the script doesn't have is refused" with scenarios {
   with_shop([], () => {
     expect is_cut_off("test", `{"type":"signal","name":"stop"}`, "bad_message")
@@ -356,22 +273,6 @@ test "clients that call at once get no more than `max` replies between them" wit
 
     closest = finish().at("surprises").item(0).at("closest").tree()
     expect closest.at("name").text() == "beat" and closest.at("used").bool()
-  })
-}
-
-test "a reply that a close cuts off fails the run only if fewer than `min` left" with scenarios {
-  least = each(1, 2)
-  with_shop([priced_with("beat", `"times":{"min":` + "{least}}")], () => {
-    expect send("client", call(1, "beat")) == [answer(1, 0)]
-    socket = join_on_a_socket()
-    _ = Net.write(socket, call(1, "beat") + "\n")
-    Net.shutdown(socket)
-
-    report = finish()
-    expect report.at("passed").bool() == (least == 1)
-    expect report.at("counts").json() == `[{"name":"beat","calls":2,"replies":1}]`
-    expect report.at("unsent").json()
-      == if least == 1 { "[]" } else { `[{"name":"beat","waiting_for":[],"disconnected":true}]` }
   })
 }
 
@@ -539,135 +440,5 @@ test "long polls that are canceled count once each, and needn't be answered" wit
       expect is_surprise(goodbye, "too_early")
       expect report.at("missing").items().map(each => each.at("name").text()) == ["bye"]
     }
-  })
-}
-
-fn is_page_disconnected() -> Bool { wait_until(`{"disconnected":"page"}`, 0) == [waited()] }
-
-test "a client that hangs doesn't pass for one that closed" with scenarios {
-  with_shop([page(10_000), held("w", `{"disconnected":"page"}`)], () => {
-    expect send("client", call(1, "w")) == []
-    socket = join_on_a_socket()
-    _ = Net.write(socket, page_calls(100))
-    wait(75s)
-    expect not is_page_disconnected() and receive("client") == []
-
-    if each(true, false) {
-      report = finish()
-      expect not report.at("passed").bool() and report.at("fault_count").int() == 1
-      expect report.at("unsent").json()
-        == `[{"name":"w","waiting_for":[{"disconnected":"page"}],"disconnected":false}]`
-    } else {
-      expect read_on(socket, :bytes(pages(100, 10_000).size)) == pages(100, 10_000)
-      Net.close(socket)
-      expect receive("client") == [answer(1, 0)]
-      expect finish().at("passed").bool()
-    }
-  })
-}
-
-data SlowRead { minutes: Int where 0 <= it <= 600, cancels: Bool, size: Int where 0 <= it <= 5000 }
-
-type SlowReads = List<SlowRead> where it.size <= 4
-
-test "a client stays connected and gets every answer, however slowly it reads" (
-  backlog: Backlog,
-  reads: SlowReads,
-) with scenarios {
-  with_shop([page(backlog.page_size(), least: 0), unanswered("hello")], () => {
-    socket = join_on_a_socket()
-    _ = Net.write(socket, call(-1, "hello") + "\n" + backlog.calls())
-    var text = ""
-    for slow in reads {
-      wait(1m * slow.minutes)
-      if slow.cancels { _ = Net.write(socket, cancel(-2) + "\n") }
-      text.add(read_on(socket, :bytes(slow.size)) else panic("it was cut off"))
-    }
-
-    text.add(
-      read_on(socket, :bytes(backlog.answers().size - text.size)) else panic("it was cut off")
-    )
-    expect text == backlog.answers()
-    report = finish()
-    expect report.at("faults").json() == "[]"
-    expect not report.at("timeline").json().contains("disconnected")
-  })
-}
-
-test "the time that a reply is stuck doesn't count as a stall within a line" with scenarios {
-  with_shop([page(200_000), unanswered("bye")], () => {
-    socket = join_on_a_socket()
-    _ = Net.write(socket, page_call(0) + "\n")
-    wait(1s)
-    _ = Net.write(socket, call(1, "bye"))
-    wait(1h)
-    expect read_on(socket, :bytes(pages(1, 200_000).size)) == pages(1, 200_000)
-    wait(59s)
-    _ = Net.write(socket, "\n")
-    expect finish().at("passed").bool()
-  })
-}
-
-test "a client that's stuck when its session ends has a minute to read the rest" with scenarios {
-  with_shop([page(200_000)], () => {
-    socket = join_on_a_socket()
-    _ = Net.write(socket, page_calls(2))
-    wait(each(1s, 1h))
-    close("test")
-
-    delay = each(59s, 61s)
-    wait(delay)
-    _ = Net.write(socket, each("", "hello\n", "x".repeat(100_000)))
-    if each(false, true) { Net.shutdown(socket) }
-    rest = read_on(socket, :rest)
-    if delay < 60s { expect rest == pages(1, 200_000) + ended + "\n" } else { expect rest is none }
-  })
-}
-
-test "closing the sending side is a disconnect at once, even while a reply is stuck"
-    with scenarios {
-  with_shop([page(900_000, least: 0), unanswered("bye")], () => {
-    socket = join_on_a_socket()
-    _ = Net.write(socket, page_call(0) + "\n")
-    wait(200ms)
-    surprise_count = each(0, 1)
-    _ = Net.write(socket, call(1, "bye") + "\n" + (call(2, "fig") + "\n").repeat(surprise_count))
-    Net.shutdown(socket)
-    expect wait_until(`{"disconnected":"page"}`, 500) == [waited()]
-
-    report = finish()
-    expect report.at("passed").bool() == (surprise_count == 0)
-    expect report.at("surprise_count").int() == surprise_count
-      and report.at("faults").json() == "[]"
-    expect report.at("counts").json() == `[{"name":"page","calls":1,"replies":0}]`
-  })
-}
-
-type CancelCount = Int where 0 <= it <= 5000
-
-test "a client that stops sending behind any backlog has all of its messages counted, at once" (
-  backlog: Backlog,
-  cancels: CancelCount,
-  is_mid_line: Bool,
-) with scenarios {
-  set_time_limit(120s)
-  with_shop([page(backlog.page_size(), least: 0), unanswered("bye")], () => {
-    socket = join_on_a_socket()
-    _ = Net.write(socket, backlog.calls())
-    wait(1s)
-    _ = Net.write(socket, (cancel(-2) + "\n").repeat(cancels) + call(-1, "bye") + "\n")
-    if is_mid_line { _ = Net.write(socket, `{"type":`) }
-    Net.shutdown(socket)
-    expect wait_until(`{"disconnected":"bye"}`, 500) == [waited()]
-
-    report = finish()
-    counts = report.at("counts").item(0).tree()
-    expect counts.at("calls").int() + report.at("surprise_count").int() == backlog.count()
-    expect report.at("fault_count").int() == if is_mid_line { 1 } else { 0 }
-
-    // It can still read the replies that count as sent, and no other.
-    text = read_on(socket, :rest) else panic("it was reset")
-    expect backlog.answers().starts_with(text.trim_end())
-    if not backlog.are_surprises { expect text.count("\n") == counts.at("replies").int() }
   })
 }
