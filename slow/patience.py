@@ -5,11 +5,9 @@ import sys
 import time
 
 sys.path.insert(0, os.path.join(os.path.dirname(__file__), "..", "test"))
-from wire import PAY, PAY_CALL, PAYMENT, PING
+from wire import GONE, PAY, PAY_CALL, PAYMENT, PING
 from wire import expect_end, expect_pages, hang_up_behind_pages, join, line, load, page, pings
 from wire import run, side_by_side
-
-GONE = {"disconnected": "page"}
 
 
 def a_minute_to_read_after_a_hang_up():

@@ -7,12 +7,11 @@ import statistics
 import threading
 import time
 
-from wire import PAY, PAY_CALL, PAYMENT, PING
+from wire import GONE, PAY, PAY_CALL, PAYMENT, PING
 from wire import expect_end, expect_pages, hang_up_behind_pages, join, line, load, page, pings
 from wire import run, side_by_side, together, wait_for
 
 ENDED = {"type": "ended"}
-GONE = {"disconnected": "page"}
 BYE = {"name": "bye", **PAYMENT, "reply": "none"}
 UNKNOWN_CALL = line("call", id=-1, method="unknown", args={})
 

@@ -7,7 +7,7 @@ import threading
 import time
 
 from wire import CUT, GO, PAY, PAY_CALL, PAYMENT, PING
-from wire import Connection, expect_end, join, line, load, pings, run
+from wire import Connection, expect_end, expect_pages, join, line, load, page, pings, run, wait_for
 
 MAX_LINE = 1 << 20
 MAX_EXPECTATIONS = 1000
@@ -204,71 +204,68 @@ def any_messages_before_a_reset():
         assert report["faults"] == [], report
 
 
-BEAT = {"name": "beat", "method": "ping", "reply": {"result": "pong"}, "times": {"min": 2}}
-
-
-def expect_pongs(client, ids):
-    for n in ids:
-        assert client.receive() == {"type": "result", "id": n, "value": "pong"}
-
-
-def wait_for_beats(test, count):
-    reply = test.ask("wait", until=[{"called": "beat", "count": count}], timeout_ms=60_000)
-    assert reply["waiting_for"] == [], reply
-
-
 def most_held_calls():
     ids = range(1, MAX_CALLS + 1)
     calls = pings(ids)
     for is_one_too_many in [False, True]:
         start = time.monotonic()
-        test = load("held", PING, [{**BEAT, "hold_until": [GO]}])
+        test = load("held", PING, [page(4, times={"min": 2}, hold_until=[GO])])
         client = join("held")
         client.socket.sendall(calls)
-        wait_for_beats(test, MAX_CALLS)
+        wait_for(test, {"called": "page", "count": MAX_CALLS})
         test.ask("signal", name="go")
-        expect_pongs(client, ids)
+        expect_pages(client, 4, ids)
         if is_one_too_many:
             assert client.ask("call", id=0, method="ping", args={})["code"] == "full"
 
         report = test.ask("finish")
         assert (report["passed"], report["fault_count"]) == (not is_one_too_many, is_one_too_many)
-        assert report["counts"] == [{"name": "beat", "calls": MAX_CALLS, "replies": MAX_CALLS}]
+        assert report["counts"] == [{"name": "page", "calls": MAX_CALLS, "replies": MAX_CALLS}]
         assert time.monotonic() - start < 10
 
 
-def calls_keep_their_pace():
-    """They're answered, or held, or held for as many counts as a script can name."""
-    counts = [{"called": "beat", "count": n} for n in range(2, 30_000)]
-    for hold_until in [[], [GO], counts + [GO]]:
-        test = load("pace", PING, [{**BEAT, "hold_until": hold_until}])
-        client = join("pace")
-        delays = []
-        for first in range(0, MAX_CALLS, 1000):
-            ids = range(first, first + 1000)
-            start = time.monotonic()
-            client.socket.sendall(pings(ids))
-            wait_for_beats(test, ids.stop)
-            if not hold_until:
-                expect_pongs(client, ids)
-            delays.append(time.monotonic() - start)
+def expect_last_calls_as_quick_as_first(hold_until):
+    """Of 100 batches, this compares the last ten with the first five, and none in between."""
+    test = load("pace", PING, [page(4, times={"min": 2}, hold_until=hold_until)])
+    client = join("pace")
+    delays = []
+    for first in range(0, MAX_CALLS, 1000):
+        ids = range(first, first + 1000)
+        start = time.monotonic()
+        client.socket.sendall(pings(ids))
+        wait_for(test, {"called": "page", "count": ids.stop})
+        if not hold_until:
+            expect_pages(client, 4, ids)
+        delays.append(time.monotonic() - start)
 
-        assert min(delays[-10:]) < 4 * statistics.median(delays[:5]), delays
-        client.close()
-        assert test.ask("finish")["passed"] == (not hold_until)
+    assert min(delays[-10:]) < 4 * statistics.median(delays[:5]), delays
+    client.close()
+    assert test.ask("finish")["passed"] == (not hold_until)
+
+
+def calls_keep_their_pace():
+    """They're answered, or they're held."""
+    for hold_until in [[], [GO]]:
+        expect_last_calls_as_quick_as_first(hold_until)
+
+
+def calls_regain_their_pace_after_named_counts():
+    """They do slow down while they pass the counts, which README.md gives as a limit."""
+    counts = [{"called": "page", "count": n} for n in range(2, 30_000)]
+    expect_last_calls_as_quick_as_first(counts + [GO])
 
 
 def most_held_clients():
     """One signal releases the replies of 400 connections."""
-    test = load("crowd", PING, [{**BEAT, "hold_until": [GO]}])
+    test = load("crowd", PING, [page(4, times={"min": 2}, hold_until=[GO])])
     clients = [join("crowd") for _ in range(400)]
     ids = range(MAX_CALLS // len(clients))
     for client in clients:
         client.socket.sendall(pings(ids))
-    wait_for_beats(test, MAX_CALLS)
+    wait_for(test, {"called": "page", "count": MAX_CALLS})
     test.ask("signal", name="go")
     for client in clients:
-        expect_pongs(client, ids)
+        expect_pages(client, 4, ids)
     assert test.ask("finish")["passed"]
 
 
@@ -321,27 +318,27 @@ def surprise_behind_a_hang_up():
 def most_replies_before_a_hang_up():
     """The client writes again after the close, which mustn't reset the replies it hasn't read."""
     ids = range(2, MAX_CALLS + 1)
-    test = load("last", PAY, [{**CUT, "hold_until": [GO]}, {**BEAT, "hold_until": [GO]}])
+    test = load("last", PAY, [{**CUT, "hold_until": [GO]}, page(4, times={"min": 2}, hold_until=[GO])])
     client = join("last")
     client.socket.sendall(PAY_CALL + pings(ids))
-    wait_for_beats(test, len(ids))
+    wait_for(test, {"called": "page", "count": len(ids)})
     test.ask("signal", name="go")
-    expect_pongs(client, ids[:-1000])
-    until = [{"disconnected": "beat", "count": len(ids)}]
+    expect_pages(client, 4, ids[:-1000])
+    until = [{"disconnected": "page", "count": len(ids)}]
     assert test.ask("wait", until=until, timeout_ms=60_000)["waiting_for"] == []
     client.socket.sendall(b"hello\n")
-    expect_pongs(client, ids[-1000:])
+    expect_pages(client, 4, ids[-1000:])
     expect_end(client)
     assert test.ask("finish")["passed"]
 
 
 def most_input_behind_a_hang_up():
     """It piles up while replies are stuck, and ends with a surprise."""
-    large = {**BEAT, "reply": {"result": "x" * 900_000}, "hold_until": [GO]}
+    large = page(900_000, times={"min": 2}, hold_until=[GO])
     test = load("piled", PAY, [{**CUT, "hold_until": [GO]}, large])
     client = join("piled")
     client.socket.sendall(PAY_CALL + pings(range(2, 52)))
-    wait_for_beats(test, 50)
+    wait_for(test, {"called": "page", "count": 50})
     test.ask("signal", name="go")
     client.socket.recv(1, socket.MSG_PEEK)
     cancel = line("cancel", id=0)
@@ -389,6 +386,7 @@ CHECKS = [
     any_messages_before_a_reset,
     most_held_calls,
     calls_keep_their_pace,
+    calls_regain_their_pace_after_named_counts,
     most_held_clients,
     retries_on_another_connection,
     retries_after_a_hang_up,

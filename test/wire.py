@@ -66,6 +66,7 @@ PAYMENT = {"method": "pay", "args": {"key": "k"}}
 CUT = {"name": "first", **PAYMENT, "reply": "hang_up"}
 PAY_CALL = line("call", id=1, **PAYMENT)
 GO = {"signal": "go"}
+GONE = {"disconnected": "page"}
 
 
 def pings(ids):
@@ -108,10 +109,13 @@ def side_by_side(check, cases):
 
 
 def together(*checks):
-    def checks_that_mostly_sleep():
+    """Makes one check of several that mostly sleep, and names it after them."""
+
+    def group():
         side_by_side(lambda _, check: check(), [(check,) for check in checks])
 
-    return checks_that_mostly_sleep
+    group.__name__ = " and ".join(check.__name__ for check in checks)
+    return group
 
 
 def expect_end(client):
