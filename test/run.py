@@ -1,29 +1,15 @@
 #!/usr/bin/env python3
 """Runs the built server on real sockets, for what a simulation can't show: sizes, speed and TCP."""
-import random
 import socket
 import statistics
 import threading
 import time
 
-from wire import CUT, GO, PAY, PAY_CALL, PAYMENT, PING
-from wire import Connection, expect_end, expect_pages, join, line, load, page, pings, run, wait_for
+from wire import CUT, ECHO, GO, MAX_CALLS, MAX_LINE, PAY, PAYMENT, PAY_CALL, PING
+from wire import Connection, echo, expect_end, expect_pages, join, line, load, page, pings, run
+from wire import wait_for
 
-MAX_LINE = 1 << 20
 MAX_EXPECTATIONS = 1000
-MAX_CALLS = 100_000
-
-ECHO = {"echo": {"params": {"n": "int"}, "result": "int"}}
-
-
-def echo(n, waits_for=()):
-    return {
-        "name": str(n),
-        "method": "echo",
-        "args": {"n": n},
-        "reply": {"result": n},
-        "hold_until": [{"replied": str(other)} for other in waits_for],
-    }
 
 
 def many_sessions():
@@ -121,87 +107,6 @@ def joins_after_a_slow_report():
         delays.append(time.monotonic() - start)
     assert statistics.median(delays) < 0.01, statistics.median(delays)
     assert test.ask("finish")["passed"]
-
-
-def surprise_just_before_finish():
-    """It's still behind a burst of cancels, or TCP has kept it back behind a single one."""
-    cancel = line("cancel", id=1)
-    surprise = line("call", id=2, method="echo", args={"n": 2})
-    for writes in [[cancel * 100 + surprise], [cancel * 1000 + surprise], [cancel, surprise]]:
-        for _ in range(50):
-            test = load("late", ECHO, [echo(1)])
-            client = join("late")
-            assert client.ask("call", id=1, method="echo", args={"n": 1})["type"] == "result"
-            for piece in writes:
-                client.socket.sendall(piece)
-
-            report = test.ask("finish")
-            assert not report["passed"] and report["surprise_count"] == 1, report
-
-
-def surprise_just_before_a_reset():
-    """Closing with a reply unread resets the connection, which mustn't hide the last call."""
-    for _ in range(50):
-        test = load("reset", ECHO, [echo(1)])
-        client = join("reset")
-        client.send("call", id=1, method="echo", args={"n": 1})
-        client.socket.recv(1, socket.MSG_PEEK)
-        client.send("call", id=2, method="echo", args={"n": 2})
-        client.close()
-
-        report = test.ask("finish")
-        assert not report["passed"] and report["surprise_count"] == 1, report
-
-
-def close_behind_a_cancel():
-    """MSG_MORE keeps the lines back until the close, so the server can't reply between them."""
-    messages = line("call", id=1, method="echo", args={"n": 1}) + line("cancel", id=1)
-    for _ in range(200):
-        test = load("closed", ECHO, [{**echo(1), "hold_until": [{"canceled": "1"}]}])
-        client = join("closed")
-        client.socket.sendall(messages, socket.MSG_MORE)
-        client.close()
-
-        report = test.ask("finish")
-        assert not report["passed"] and report["faults"] == [], report
-        assert report["unsent"] == [{"name": "1", "waiting_for": [], "disconnected": True}]
-
-
-def close_behind_surprises():
-    """The answer to the first surprise resets the connection, so the next can't be written."""
-    calls = b"".join(line("call", id=n, method="echo", args={"n": n}) for n in [7, 8, 9, 1])
-    for _ in range(50):
-        test = load("behind", ECHO, [{**echo(1), "reply": "none"}])
-        client = join("behind")
-        client.socket.sendall(calls, socket.MSG_MORE)
-        client.close()
-
-        report = test.ask("finish")
-        assert (report["surprise_count"], report["missing"], report["faults"]) == (3, [], []), report
-
-
-def any_messages_before_a_reset():
-    """Even expectations have a reply and odd ones have none. Calls from 10 up are surprises."""
-    draw = random.Random(1)
-    expectations = [{**echo(n), "reply": "none"} if n % 2 else echo(n) for n in range(10)]
-    for _ in range(200):
-        test = load("any", ECHO, expectations)
-        client = join("any")
-        calls = draw.sample(range(15), draw.randrange(15))
-        messages, events = b"", []
-        for n in calls:
-            # These cancels make the rest more than the server reads at once.
-            cancels = draw.choice([0, 1, 100])
-            messages += line("call", id=n, method="echo", args={"n": n}) + line("cancel", id=n) * cancels
-            if n < 10:
-                events += [{"called": str(n)}] + [{"canceled": str(n)}] * min(cancels, 1)
-        client.socket.sendall(messages)
-        client.reset()
-
-        report = test.ask("finish")
-        assert [each for each in report["timeline"] if each.keys() & {"called", "canceled"}] == events
-        assert [each["id"] for each in report["surprises"]] == [n for n in calls if n >= 10]
-        assert report["faults"] == [], report
 
 
 def most_held_calls():
@@ -372,18 +277,13 @@ def hang_up_on_a_client_that_never_pauses():
         assert test.ask("finish")["passed"]
 
 
-CHECKS = [
+run([
     many_sessions,
     longest_chain,
     largest_circle,
     largest_messages,
     most_surprises,
     joins_after_a_slow_report,
-    surprise_just_before_finish,
-    surprise_just_before_a_reset,
-    close_behind_a_cancel,
-    close_behind_surprises,
-    any_messages_before_a_reset,
     most_held_calls,
     calls_keep_their_pace,
     calls_regain_their_pace_after_named_counts,
@@ -394,6 +294,4 @@ CHECKS = [
     most_replies_before_a_hang_up,
     most_input_behind_a_hang_up,
     hang_up_on_a_client_that_never_pauses,
-]
-
-run(CHECKS)
+])

@@ -9,6 +9,8 @@ import time
 from concurrent.futures import ThreadPoolExecutor
 
 PORT = int(os.environ["PORT"])
+MAX_LINE = 1 << 20
+MAX_CALLS = 100_000
 SIOCOUTQNSD = 0x894B  # asks Linux how many bytes a socket hasn't sent yet
 
 
@@ -60,13 +62,26 @@ def join(session):
     return client
 
 
+ECHO = {"echo": {"params": {"n": "int"}, "result": "int"}}
 PING = {"ping": {"params": {}, "result": "string"}}
 PAY = {"pay": {"params": {"key": "string"}, "result": "string"}, **PING}
 PAYMENT = {"method": "pay", "args": {"key": "k"}}
 CUT = {"name": "first", **PAYMENT, "reply": "hang_up"}
 PAY_CALL = line("call", id=1, **PAYMENT)
+UNKNOWN_CALL = line("call", id=-1, method="unknown", args={})
+ENDED = {"type": "ended"}
 GO = {"signal": "go"}
 GONE = {"disconnected": "page"}
+
+
+def echo(n, waits_for=()):
+    return {
+        "name": str(n),
+        "method": "echo",
+        "args": {"n": n},
+        "reply": {"result": n},
+        "hold_until": [{"replied": str(other)} for other in waits_for],
+    }
 
 
 def pings(ids):

@@ -41,7 +41,7 @@ test "a client that does all that its script asks fares as in the model" (
 }
 
 // Each is a call, and whether it's canceled. The server reads this many at once. A simulated reset
-// discards whatever is behind them, as Linux doesn't, so test/run.py tries longer ones.
+// discards whatever is behind them, as Linux doesn't, so test/closes.py tries longer ones.
 type Burst = List<(Request, Bool)> where it.size <= 16
 
 test "all that a client sent before it closed counts" (
