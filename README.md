@@ -146,7 +146,7 @@ A hang-up is proved to come last only among the replies that are due when it's c
 
 Four things are checked at run time: that a reply was due as it's recorded, that an expectation has no more cancels than calls, that an id is free as a call takes it, and that a client only counts as read after `finish`.
 
-The tests include races between clients, drawn messages just before a close or during `finish`, drawn clients that read slowly or carry on after `finish`, and generated runs that are compared with a plain model. The runs have two methods, nested arguments, hang-ups, `times`, `after`, counts and ids that are used again, and compare the replies and the report, down to the timeline and the closest expectation. They leave out a step in which one connection's reply races with another's hang-up. test/run.py tries the largest sizes on real sockets, that calls keep their pace as they pile up, a surprise or a close just before `finish`, and 1,000 retries after a hang-up. test/endings.py tries late readers, half-closes and calls that TCP keeps back, which a simulated network can't show. The waits of a minute or more are tried on real sockets by a script that takes six minutes, and that `stet test` doesn't run:
+The tests include races between clients, drawn messages just before a close or during `finish`, drawn clients that read slowly or carry on after `finish`, and generated runs that are compared with a plain model. The runs have two methods, nested arguments, hang-ups, `times`, `after`, counts and ids that are used again, and compare the replies and the report, down to the timeline and the closest expectation. They leave out a step in which one connection's reply races with another's hang-up. The scripts in test/ run the built server on real sockets, for what a simulated network can't show. They try the largest sizes, that calls keep their pace as they pile up, a surprise or a close just before `finish`, 1,000 retries after a hang-up, late readers, half-closes and calls that TCP keeps back. The waits of a minute or more are tried on real sockets by a script that takes six minutes, and that `stet test` doesn't run:
 
     PROGRAM=tmp/main PORT=9000 slow/patience.py
 

@@ -1,13 +1,10 @@
 #!/usr/bin/env python3
-"""Runs the built server on real sockets, for what a simulation can't show: sizes, speed and TCP."""
-import socket
+"""The largest scripts, messages and runs, and the server's pace as they pile up."""
 import statistics
-import threading
 import time
 
-from wire import CUT, ECHO, GO, MAX_CALLS, MAX_LINE, PAY, PAYMENT, PAY_CALL, PING
-from wire import Connection, echo, expect_end, expect_pages, join, line, load, page, pings, run
-from wire import wait_for
+from wire import ECHO, GO, MAX_CALLS, MAX_LINE, PING
+from wire import Connection, echo, expect_pages, join, load, page, pings, run, wait_for
 
 MAX_EXPECTATIONS = 1000
 
@@ -174,109 +171,6 @@ def most_held_clients():
     assert test.ask("finish")["passed"]
 
 
-def retries_on_another_connection():
-    """The second connection is kept busy, so that the server may turn to it at any moment."""
-    same = {"method": "echo", "args": {"n": 1}}
-    retry = {"name": "retry", **same, "reply": {"result": 1}, "after": [{"replied": "first"}]}
-    for run in range(1000):
-        message = "x" * 900_000 if run % 20 == 0 else ""
-        first = {"name": "first", **same, "reply": {"error": {"code": "busy", "message": message}}}
-        test = load("retry", ECHO, [first, retry])
-        one, other = join("retry"), join("retry")
-        other.socket.setsockopt(socket.IPPROTO_TCP, socket.TCP_NODELAY, 1)
-        other.socket.sendall(line("cancel", id=0) * (run % 100))
-        one.send("call", id=1, **same)
-        assert one.lines.readline().startswith(b'{"type":"error"')
-        assert other.ask("call", id=1, **same) == {"type": "result", "id": 1, "value": 1}
-        assert test.ask("finish")["passed"]
-
-
-def retries_after_a_hang_up():
-    events = [{"called": "first"}, {"replied": "first"}, {"disconnected": "first"}]
-    retry = {"name": "retry", **PAYMENT, "reply": {"result": "ok"}, "after": events[1:]}
-    for _ in range(1000):
-        test = load("again", PAY, [CUT, retry])
-        client = join("again")
-        client.socket.sendall(PAY_CALL)
-        expect_end(client)
-        client = join("again")
-        assert client.ask("call", id=1, **PAYMENT) == {"type": "result", "id": 1, "value": "ok"}
-
-        report = test.ask("finish")
-        assert report["passed"] and report["faults"] == [], report
-        assert report["timeline"] == events + [{"called": "retry"}, {"replied": "retry"}], report
-
-
-def surprise_behind_a_hang_up():
-    """It's sent with the call, in one packet that may be more than the server reads at once."""
-    for cancels in [0, 100, 1000]:
-        for _ in range(50):
-            test = load("unread", PAY, [CUT])
-            client = join("unread")
-            client.socket.sendall(PAY_CALL + line("cancel", id=9) * cancels + pings([2]))
-            expect_end(client)
-
-            report = test.ask("finish")
-            assert (report["passed"], report["surprise_count"], report["faults"]) == (False, 1, [])
-
-
-def most_replies_before_a_hang_up():
-    """The client writes again after the close, which mustn't reset the replies it hasn't read."""
-    ids = range(2, MAX_CALLS + 1)
-    test = load("last", PAY, [{**CUT, "hold_until": [GO]}, page(4, times={"min": 2}, hold_until=[GO])])
-    client = join("last")
-    client.socket.sendall(PAY_CALL + pings(ids))
-    wait_for(test, {"called": "page", "count": len(ids)})
-    test.ask("signal", name="go")
-    expect_pages(client, 4, ids[:-1000])
-    until = [{"disconnected": "page", "count": len(ids)}]
-    assert test.ask("wait", until=until, timeout_ms=60_000)["waiting_for"] == []
-    client.socket.sendall(b"hello\n")
-    expect_pages(client, 4, ids[-1000:])
-    expect_end(client)
-    assert test.ask("finish")["passed"]
-
-
-def most_input_behind_a_hang_up():
-    """It piles up while replies are stuck, and ends with a surprise."""
-    large = page(900_000, times={"min": 2}, hold_until=[GO])
-    test = load("piled", PAY, [{**CUT, "hold_until": [GO]}, large])
-    client = join("piled")
-    client.socket.sendall(PAY_CALL + pings(range(2, 52)))
-    wait_for(test, {"called": "page", "count": 50})
-    test.ask("signal", name="go")
-    client.socket.recv(1, socket.MSG_PEEK)
-    cancel = line("cancel", id=0)
-    client.socket.sendall(cancel * ((16 << 20) // len(cancel)) + line("call", id=0, **PAYMENT))
-    client.wait_until_sent()
-    assert len(client.lines.readlines()) == 50
-
-    report = test.ask("finish")
-    assert (report["surprise_count"], report["faults"]) == (1, []), report
-    assert {"replied": "first"} in report["timeline"]
-
-
-def hang_up_on_a_client_that_never_pauses():
-    """It may write as fast as the server can read."""
-    cancels = line("cancel", id=0) * 40_000
-
-    def flood(client, has_ended):
-        while not has_ended.is_set():
-            client.socket.sendall(cancels)
-
-    for _ in range(20):
-        test = load("flood", PAY, [{**CUT, "hold_until": [GO]}])
-        client, has_ended = join("flood"), threading.Event()
-        client.socket.sendall(PAY_CALL + cancels)
-        writer = threading.Thread(target=flood, args=(client, has_ended), daemon=True)
-        writer.start()
-        test.ask("signal", name="go")
-        assert client.lines.read() == b""
-        has_ended.set()
-        writer.join()
-        assert test.ask("finish")["passed"]
-
-
 run([
     many_sessions,
     longest_chain,
@@ -288,10 +182,4 @@ run([
     calls_keep_their_pace,
     calls_regain_their_pace_after_named_counts,
     most_held_clients,
-    retries_on_another_connection,
-    retries_after_a_hang_up,
-    surprise_behind_a_hang_up,
-    most_replies_before_a_hang_up,
-    most_input_behind_a_hang_up,
-    hang_up_on_a_client_that_never_pauses,
 ])

@@ -1,5 +1,5 @@
 #!/usr/bin/env python3
-"""How runs end for clients that read late or carry on. A simulation has no windows or ACKs."""
+"""Clients that read late, after a hang-up or their session's end. A simulation has no ACKs."""
 import contextlib
 import random
 import time
