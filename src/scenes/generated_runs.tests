@@ -7,8 +7,8 @@ import ../model_calls { Args, Bit }
 import ../samples { tree }
 import ../script { Times }
 import ./harness {
-  cancel, finish, give_signal, is_refusal, items_of, join, join_on_a_socket, lines_of, loaded,
-  rejoin, send, wait_until, waited, with_server,
+  cancel, finish, give_signal, is_refusal, items_of, join, join_on_a_socket, lines_of, load_script,
+  loaded, rejoin, send, wait_until, waited, with_server,
 }
 
 with scenarios
@@ -136,7 +136,7 @@ fn load_rules(connection: Str, session: Str, rules: [Rule]) -> List<Text> {
     .put("signals", ["0", "1"])
     .put("expectations", expectations)
     .finish()
-  send(connection, `{"type":"load","session":"` + session + `","script":` + script + "}")
+  load_script(connection, session, script)
 }
 
 fn rule_json(rules: [Rule], slot: Int) -> Text {

@@ -77,7 +77,10 @@ pub fn is_hung_up(connection: Str, text: Str = "") -> Bool {
 }
 
 pub fn load(connection: Str, session: Str, expectations: [Str] = []) -> List<Text> {
-  script = shop_json(expectations)
+  load_script(connection, session, shop_json(expectations))
+}
+
+pub fn load_script(connection: Str, session: Str, script: Str) -> List<Text> {
   send(connection, `{"type":"load","session":"` + session + `","script":` + script + "}")
 }
 

@@ -36,3 +36,7 @@ test "a signal that the script doesn't have is refused" {
     expect is_cut_off("test", `{"type":"signal","name":"stop"}`, "bad_message")
   })
 }
+
+test "a `wait` for nothing is answered at once" {
+  with_shop([], () => { expect wait_until("", 60_000) == [waited()] })
+}
