@@ -4,8 +4,8 @@ import random
 import socket
 import time
 
-from wire import ECHO, GONE, PAY, PAYMENT, PAY_CALL, UNKNOWN_CALL
-from wire import echo, expect_pages, join, line, load, page, pings, run
+from wire import ECHO, GONE, MAX_LINE, PAY, PAYMENT, PAY_CALL, UNKNOWN_CALL
+from wire import echo, expect_pages, join, line, load, padded, page, pings, run, wait_for
 
 BYE = {"name": "bye", **PAYMENT, "reply": "none"}
 
@@ -91,6 +91,28 @@ def half_closed_behind_a_stuck_reply():
         assert report["counts"] == [{"name": "page", "calls": 1, "replies": 0}]
 
 
+def last_lines_behind_a_stuck_reply():
+    """No refusal can follow the part of the reply that was written, but it's still a fault."""
+    for lines, call_count, faults in [
+        (padded(PAY_CALL, MAX_LINE, b"\r\n"), 1, []),
+        (padded(PAY_CALL, MAX_LINE + 1), 0, ["a connection ended before its last message was read"]),
+        (b"".join(line("call", id=n, **PAYMENT) for n in [2, 2, 3]), 1, ["the call with id 2 is still open"]),
+    ]:
+        test = load("last", PAY, [page(900_000, times={"min": 0}), {**BYE, "times": {"min": 0}}])
+        client = join("last")
+        client.socket.sendall(pings([0]))
+        time.sleep(0.2)
+        client.socket.sendall(lines)
+        client.socket.shutdown(socket.SHUT_WR)
+        wait_for(test, GONE)
+
+        report = test.ask("finish")
+        assert (report["passed"], report["faults"]) == (not faults, faults), report
+        assert report["counts"][1] == {"name": "bye", "calls": call_count, "replies": 0}
+        text = client.lines.read()
+        assert text.endswith(b"x ") and line("result", id=0, value="x" * 900_000).startswith(text[:-1])
+
+
 def half_closed_with_much_unread():
     """Up to 16 MiB counts. Either way the close is seen, and the replies that have left arrive."""
     call = line("call", id=-1, method="pay", args={"key": "k" * 1_000_000})
@@ -121,5 +143,6 @@ run([
     close_behind_surprises,
     any_messages_before_a_reset,
     half_closed_behind_a_stuck_reply,
+    last_lines_behind_a_stuck_reply,
     half_closed_with_much_unread,
 ])

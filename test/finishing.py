@@ -6,7 +6,8 @@ import threading
 import time
 
 from wire import ECHO, ENDED, PAY, PAYMENT, PAY_CALL, PING, UNKNOWN_CALL
-from wire import echo, join, line, load, page, pings, run, side_by_side, wait_for
+from wire import echo, expect_end, expect_pages, join, line, load, page, pings, run, side_by_side
+from wire import wait_for
 
 
 def paid(size):
@@ -61,6 +62,21 @@ def surprise_behind_anything_unread():
 
         report = test.ask("finish")
         assert (report["surprise_count"], report["faults"]) == (1, []), (count, size, last_size)
+
+
+def reply_stuck_at_finish():
+    """It counts as unsent, but its client can still read all of it."""
+    test = load("stuck", PING, [page(900_000)])
+    client = join("stuck")
+    client.socket.sendall(pings([1]))
+    wait_for(test, {"called": "page"})
+
+    report = test.ask("finish")
+    assert report["unsent"] == [{"name": "page", "waiting_for": [], "disconnected": False}]
+    assert report["faults"] == ["a connection still had messages to read when the test finished"]
+    expect_pages(client, 900_000, [1])
+    assert client.receive() == ENDED
+    expect_end(client)
 
 
 def finish_is_quick_for_a_client_that_reads():
@@ -122,6 +138,7 @@ run([
     surprise_just_before_finish,
     surprise_behind_an_unread_result,
     surprise_behind_anything_unread,
+    reply_stuck_at_finish,
     finish_is_quick_for_a_client_that_reads,
     taking_turns,
     calls_in_pairs_that_never_pause,

@@ -3,8 +3,8 @@
 import socket
 import threading
 
-from wire import CUT, GO, MAX_CALLS, PAY, PAYMENT, PAY_CALL
-from wire import expect_end, expect_pages, join, line, load, page, pings, run, wait_for
+from wire import CUT, GO, MAX_CALLS, MAX_LINE, PAY, PAYMENT, PAY_CALL
+from wire import expect_end, expect_pages, join, line, load, padded, page, pings, run, wait_for
 
 
 def surprise_behind_a_hang_up():
@@ -56,6 +56,24 @@ def most_input_behind_a_hang_up():
     assert {"replied": "first"} in report["timeline"]
 
 
+def too_long_a_line_behind_a_hang_up():
+    """It's refused as at any other time, which it can't be behind a close."""
+    test = load("long", PAY, [{**CUT, "hold_until": [GO]}, page(900_000, hold_until=[GO])])
+    client = join("long")
+    client.socket.sendall(PAY_CALL + pings([2]))
+    wait_for(test, {"called": "page"})
+    test.ask("signal", name="go")
+    client.socket.recv(1, socket.MSG_PEEK)
+    client.socket.sendall(padded(line("cancel", id=0), MAX_LINE + 1))
+    client.wait_until_sent()
+    expect_pages(client, 900_000, [2])
+    assert client.receive()["message"] == "the line is too long"
+
+    report = test.ask("finish")
+    assert report["faults"] == ["the line is too long"], report
+    assert report["unsent"] == [{"name": "first", "waiting_for": [], "disconnected": True}]
+
+
 def hang_up_on_a_client_that_never_pauses():
     """It may write as fast as the server can read."""
     cancels = line("cancel", id=0) * 40_000
@@ -81,5 +99,6 @@ run([
     surprise_behind_a_hang_up,
     most_replies_before_a_hang_up,
     most_input_behind_a_hang_up,
+    too_long_a_line_behind_a_hang_up,
     hang_up_on_a_client_that_never_pauses,
 ])

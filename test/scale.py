@@ -4,7 +4,8 @@ import statistics
 import time
 
 from wire import ECHO, GO, MAX_CALLS, MAX_LINE, PING
-from wire import Connection, echo, expect_pages, join, load, page, pings, run, wait_for
+from wire import Connection, echo, expect_end, expect_pages, join, load, padded, page, pings, run
+from wire import wait_for
 
 MAX_EXPECTATIONS = 1000
 
@@ -62,6 +63,20 @@ def largest_messages():
     assert report["surprise_count"] == 9 and len(report["surprises"]) == 8
     [difference] = report["surprises"][0]["closest"]["differences"]
     assert difference["path"] == f"args.terms[{len(terms) - 1}]"
+
+
+def longest_line():
+    test = load("longest", PING, [page(4, times={"min": 0})])
+    client = join("longest")
+    for ending in [b"\n", b"\r\n"]:
+        client.socket.sendall(padded(pings([1]), MAX_LINE, ending))
+        expect_pages(client, 4, [1])
+
+    client.socket.sendall(padded(pings([1]), MAX_LINE + 1))
+    problem = "the line is too long"
+    assert client.receive() == {"type": "refused", "code": "bad_message", "message": problem}
+    expect_end(client)
+    assert test.ask("finish")["faults"] == [problem]
 
 
 def most_surprises():
@@ -176,6 +191,7 @@ run([
     longest_chain,
     largest_circle,
     largest_messages,
+    longest_line,
     most_surprises,
     joins_after_a_slow_report,
     most_held_calls,

@@ -18,6 +18,11 @@ def line(kind, **members):
     return json.dumps({"type": kind, **members}, separators=(",", ":")).encode() + b"\n"
 
 
+def padded(message, size, ending=b"\n"):
+    """Adds spaces to a line until it has this size, apart from its ending."""
+    return message.rstrip().ljust(size) + ending
+
+
 class Connection:
     def __init__(self):
         self.socket = socket.create_connection(("127.0.0.1", PORT), timeout=120)
