@@ -1,21 +1,19 @@
 // Serves a connection from the client under test. Only this task writes to it, so each reply is
 // sent once, and a client that's slow to read delays only its own replies and messages.
 import net
-import shared_state
 import tasks
 import server/config
 import server/listener
 import ./calls { Calls }
-import ./closing
+import ./client/closing
+import ./client/membership { Membership, max_unread_input }
+import ./client/writer { Writer }
 import ./play { Play }
 import ./protocol { Call, ClientMessage, Output }
 import ./refusal { Refusal }
 import ./script { Reply }
 import ./session { Caller, Session }
-import ./state { Id, SessionEnded, Shared }
-
-// How much a client may send ahead before it reads its replies.
-const max_unread_input = 16 << 20
+import ./state { Id, SessionEnded }
 
 // The most input that Linux holds for a socket by default.
 const max_system_input = 32 << 20
@@ -24,63 +22,50 @@ const max_system_input = 32 << 20
 // leaves, Linux only acknowledges that one after about 40 ms.
 const max_ack_delay = 100ms
 
-// An answer up to this size isn't worth a second packet.
-const small_answer_size = 4 << 10
-
 // When a message was read, and how many bytes had been written to its client by then.
 data Arrival { time: MonotonicTime, written: Int }
 
 // If a panic or a limit ends the connection, a call may have been lost, so the run mustn't pass.
 unique type Client {
-  id: Id,
-  session: Id,
+  member: Membership,
   calls: Calls = Calls.new(),
   latest_message: Arrival? = none,
   // How much output was ahead of the latest answer when `finish` first looked. It's kept, or a
   // client that always has answers on their way would never be seen to catch up.
   output_ahead: Int? = none,
-  // What was left to write when a close or the session's end interrupted a line.
-  rest_of_line: List<u8> = [],
-} cleanup abandon(id)
+  writer: Writer = Writer.new(),
+} cleanup abandon(member)
 
-fn abandon(id: Id) { leave(id, "the server had to drop a connection") }
-
-fn leave(id: Id, fault: Str?) {
-  shared_state.change(Shared, (state, tx) => state.leave(edit tx, id, fault))
-}
+fn abandon(member: Membership) { member.leave("the server had to drop a connection") }
 
 pub fn serve(edit connection: listener.Connection, session_name: Str) {
   // Nothing is sent after a hang-up, not even a refusal or the end of the session.
-  claim before Client.send(_, _, _) { Net.shutdown never called }
+  claim before Writer.send(_, _, _, _) { Net.shutdown never called }
   claim before closing.end_with(_, _) { Net.shutdown never called }
   claim if fails { Net.shutdown never called }
 
   // Whenever the server is the one to end the stream, it waits for the client to receive the rest.
   claim after Net.shutdown(socket) returned _ { closing.linger(socket) called }
 
-  (id, session) = shared_state.change(Shared, (state, tx) => state.join(edit tx, session_name))
-  var client = Client { id, session }
+  var client = Client { member: membership.join(session_name) }
   connection.idle_timeout = forever  // A reply may be held for any time.
   client.converse_and_leave(edit connection) catch e {
+    if e is Refusal(refusal) { client.member.leave(refusal.message) }
     match e {
-      SessionEnded(_) =>
-        closing.end_with(connection.socket, concat([client.rest_of_line, Output.ended.line()]))
-      Refusal(refusal) => {
-        leave(id, refusal.message)
-        if client.rest_of_line.is_empty() { fail refusal }
-        closing.cut_line_short(connection.socket)  // A refusal can't follow part of a line.
-      }
-      listener.EndReason(reason) => {
-        if client.rest_of_line.is_empty() or reason is not :closed { fail reason }
+      SessionEnded(_) => client.writer.send_ended(connection.socket)
+
+      // The client may still read, but nothing can follow part of a line, not even a refusal.
+      Refusal(_) | listener.EndReason(:closed) if client.writer.is_mid_line() =>
         closing.cut_line_short(connection.socket)
-      }
+      Refusal(refusal) => fail refusal
+      listener.EndReason(reason) => fail reason
     }
   }
 }
 
 fn Client.converse_and_leave(edit self, edit connection: listener.Connection) {
   // Either side may close whenever it likes, as long as all that has arrived has been taken.
-  claim before leave(_, fault) {
+  claim before Membership.leave(_, fault) {
     fault is not none
       or Client.take_last_messages returned true
       or (Client.take_arrived_messages returned _ and Client.hang_up never failed)
@@ -98,7 +83,7 @@ fn Client.converse_and_leave(edit self, edit connection: listener.Connection) {
       :full | :stopped(_) => "the server had to drop a connection"
     }
 
-    leave(@id, fault)
+    @member.leave(fault)
     fail reason
   }
 }
@@ -109,7 +94,7 @@ fn Client.converse(edit self, edit connection: listener.Connection) {
     Client.send_due_replies.calls.size > Client.next_line.calls.size
   }
 
-  @send(edit connection, :joined)
+  @writer.send(@member, edit connection, :joined)
   loop {
     if @send_due_replies(edit connection) is some(index) { return @hang_up(edit connection, index) }
     connection.mark_idle()
@@ -119,7 +104,7 @@ fn Client.converse(edit self, edit connection: listener.Connection) {
       written: Net.bytes_written(connection.socket),
     }
 
-    if @take_message(line) is some(answer) { @send(edit connection, answer) }
+    if @take_message(line) is some(answer) { @writer.send(@member, edit connection, answer) }
   }
 }
 
@@ -147,7 +132,7 @@ fn Client.take_last_messages(edit self, connection: listener.Connection) -> Bool
 fn Client.next_line(edit self, edit connection: listener.Connection) -> List<u8>? {
   // A client only counts as read once its socket has been found empty.
   claim before Session.mark_read(_, client) {
-    client == old @id and last net.read_would_block returned true
+    client == old @member.id and last net.read_would_block returned true
   }
 
   // By the time that there's a line to take or a reply to send, `finish` waits for it again.
@@ -156,28 +141,36 @@ fn Client.next_line(edit self, edit connection: listener.Connection) -> List<u8>
   }
 
   is_finishing = @is_finishing()
-  was_read = is_finishing and state.read(@session, session => not session.unread_clients.has(@id))
-  if was_read { state.change(@session, session => session.mark_busy(@id)) }  // It isn't stuck now.
+  was_read = is_finishing
+    and state.read(@member.session, session => not session.unread_clients.has(@member.id))
+
+  // It isn't stuck now.
+  if was_read {
+    state.change(@member.session, session => session.mark_busy(@member.id))
+  }
+
   if is_finishing
       and has_no_input(connection)
       and (was_read or @has_kept_nothing_back(edit connection)) {
-    state.change(@session, session => session.mark_read(@id))
-    _ = connection.wait_for_input_or(state.news_for(@id), forever, () => @has_news())
-    state.change(@session, session => session.mark_busy(@id))
+    state.change(@member.session, session => session.mark_read(@member.id))
+    _ = connection.wait_for_input_or(state.news_for(@member.id), forever, () => @has_news())
+    state.change(@member.session, session => session.mark_busy(@member.id))
     return none
   }
 
-  connection.read_line_or(protocol.max_line_size, state.news_for(@id), () => {
+  connection.read_line_or(protocol.max_line_size, state.news_for(@member.id), () => {
     @has_news() or @is_finishing() != is_finishing
   })
 }
 
 fn Client.has_news(self) -> Bool {
-  state.read(@session, session => session.play.next_due(@id) is not none) catch _ { true }
+  state.read(@member.session, session => session.play.next_due(@member.id) is not none) catch _ {
+    true
+  }
 }
 
 fn Client.is_finishing(self) -> Bool {
-  state.read(@session, session => session.is_finishing) catch _ { false }
+  state.read(@member.session, session => session.is_finishing) catch _ { false }
 }
 
 // Waits for what the client's TCP may be keeping back. Returns false if input or news comes first.
@@ -193,7 +186,7 @@ fn Client.has_kept_nothing_back(edit self, edit connection: listener.Connection)
   }
 
   timeout = max(max_ack_delay - (Clock.monotonic() - latest.time), 0s)
-  connection.wait_for_input_or(state.news_for(@id), timeout, () => @has_news()) is :timed_out
+  connection.wait_for_input_or(state.news_for(@member.id), timeout, () => @has_news()) is :timed_out
     and has_no_input(connection)
 }
 
@@ -205,20 +198,21 @@ fn has_no_input(connection: listener.Connection) -> Bool {
 fn Client.send_due_replies(edit self, edit connection: listener.Connection) -> Int? {
   // Each reply is written only after a fresh look for a close, and recorded only once it's
   // written.
-  claim before Client.send(_, _, _) {
-    last Client.notices_close returned false
-      and after Client.send(_, _, _) returned _ { Client.notices_close called }
+  claim before Writer.send(_, _, _, _) {
+    last Membership.notices_close returned false
+      and after Writer.send(_, _, _, _) returned _ { Membership.notices_close called }
   }
 
-  claim before Play.record_reply(_, _, _) { last Client.send returned _ }
+  claim before Play.record_reply(_, _, _) { last Writer.send returned _ }
 
-  while state.read(@session, session => due_reply(session, @id)) is some((index, reply)) {
+  while state.read(@member.session, session => due_reply(session, @member.id))
+      is some((index, reply)) {
     if reply is :hang_up { return index }
-    if @notices_close(edit connection) { fail listener.EndReason.closed }
+    if @member.notices_close(edit connection) { fail listener.EndReason.closed }
 
     // Nothing may wait between these two, or a client could read the reply and be too early for it.
-    @send(edit connection, protocol.reply_to(@calls.answer(index), reply))
-    state.change(@session, session => session.play.record_reply(@id, index))
+    @writer.send(@member, edit connection, protocol.reply_to(@calls.answer(index), reply))
+    state.change(@member.session, session => session.play.record_reply(@member.id, index))
     _ = tasks.yield_now()
   }
 
@@ -228,24 +222,27 @@ fn Client.send_due_replies(edit self, edit connection: listener.Connection) -> I
 fn Client.hang_up(edit self, edit connection: listener.Connection, index: Int) {
   // It doesn't leave if the client is seen to have closed first.
   claim before Play.record_reply(_, client, replied) {
-    client == old @id and replied == index and last Client.notices_close returned false
+    client == old @member.id and replied == index and last Membership.notices_close returned false
   }
 
   // It meets `replied`, and then the client leaves with no fault.
-  claim before leave(client, fault) {
-    client == old @id and Play.record_reply returned _ and fault is none
+  claim before Membership.leave(member, fault) {
+    member == old @member and Play.record_reply returned _ and fault is none
   }
 
   // Both are recorded before the client can see the close, which is of its own connection.
-  claim before Net.shutdown(socket) { socket == old connection.socket and leave returned _ }
+  claim before Net.shutdown(socket) {
+    socket == old connection.socket and Membership.leave returned _
+  }
+
   claim if succeeds { Net.shutdown called }
 
   @take_arrived_messages(edit connection)
-  if @notices_close(edit connection) { fail listener.EndReason.closed }
+  if @member.notices_close(edit connection) { fail listener.EndReason.closed }
 
   // Nothing may wait among these, or a reply that they release could overtake the close.
-  state.change(@session, session => session.play.record_reply(@id, index))
-  leave(@id, none)
+  state.change(@member.session, session => session.play.record_reply(@member.id, index))
+  @member.leave(none)
   Net.shutdown(connection.socket)
   closing.linger(connection.socket)
 }
@@ -264,11 +261,6 @@ fn Client.take_arrived_messages(edit self, edit connection: listener.Connection)
   }
 }
 
-// A write to a closed connection can succeed, and the close may be behind unread messages.
-fn Client.notices_close(self, edit connection: listener.Connection) -> Bool {
-  connection.wait_for(state.news_for(@id), 0s, () => false) is :peer_closed
-}
-
 fn due_reply(session: Session, client: Id) -> (Int, Reply)? {
   index = try session.play.next_due(client)
   (index, session.play.script.expectations[index].reply)
@@ -281,7 +273,7 @@ fn Client.take_message(edit self, line: [u8]) -> Output? {
     :cancel(cancel) => {
       // The cancel of a surprise, or of a call that was never made, changes nothing.
       index = try @calls.cancel(cancel.id)
-      state.change(@session, session => session.play.cancel(index))
+      state.change(@member.session, session => session.play.cancel(index))
       none
     }
   }
@@ -293,65 +285,18 @@ fn Client.take_call(edit self, call: Call) -> Output? {
     fail Refusal { code: :bad_message, message: "the call with id {call.id} is still open" }
   }
 
-  caller = Caller { client: @id, id: call.id }
+  caller = Caller { client: @member.id, id: call.id }
   has_room = config.has_memory_for_growth()
   match state.change(
-    @session,
+    @member.session,
     session => session.take_call(caller, call.method, call.args, has_room),
   ) {
     :expected(index) => {
-      script = state.read(@session, session => session.play.script)
+      script = state.read(@member.session, session => session.play.script)
       @calls.add(call.id, index, script.expectations[index].reply is not :no_reply)
       none
     }
     :surprising(surprise) => protocol.surprise_reply(call.id, surprise)
     :refused(refusal) => fail refusal
   }
-}
-
-// Returns once the output has been written to the socket, however long its client takes. No other
-// task runs between the write of its last byte and the return, which the listener's writes can't
-// promise. Nor do they notice a close of the sending side, or the end of the session.
-fn Client.send(edit self, edit connection: listener.Connection, output: Output) {
-  claim if succeeds {
-    after Client.wait_for_room(_, _) returned _ { Net.write_some called }
-  }
-
-  line = output.line()
-  var rest = line.bytes
-
-  // TCP holds a whole packet back if the client has room for only part of it, and `finish` can't
-  // tell that from one that has been read. A byte by itself fits, and carries the acknowledgment.
-  if rest.size > small_answer_size and connection.buffered_size() == 0 {
-    if Net.write_some(connection.socket, rest[..1]) is :sent(size) { rest = rest[size..] }
-  }
-
-  loop {
-    :sent(size) = Net.write_some(connection.socket, rest) else fail listener.EndReason.closed
-    rest = rest[size..]
-    if rest.is_empty() { break }
-    @wait_for_room(edit connection) catch e {
-      @rest_of_line = copy rest
-      fail e
-    }
-  }
-}
-
-// Returns when a write is worth another try. It buffers input meanwhile, since a client may not
-// read until its own write has ended.
-fn Client.wait_for_room(self, edit connection: listener.Connection) {
-  // This fails if the session has ended.
-  state.change(@session, session => session.mark_stuck(@id))
-  sockets = [connection.socket]
-  is_reading = connection.buffered_size() < max_unread_input and config.has_memory_for_growth()
-  _ = tasks.cancel_on_wake(state.news_for(@id), () => {
-    if is_reading { return Net.wait_for_any(to_read: sockets, to_write: sockets) }
-
-    // A close doesn't end this wait, so it has to be looked for now and then.
-    tasks.limit_waits(100ms, () => Net.wait_for_any(to_read: [], to_write: sockets))
-  })
-
-  if tasks.is_canceled() { fail listener.EndReason.aborted }
-  if @notices_close(edit connection) { fail listener.EndReason.closed }
-  if is_reading and not net.read_would_block(connection.socket) { connection.fill_buffer() }
 }

@@ -6,7 +6,8 @@ import net
 import tasks
 import server/listener
 import ./client_side
-import ./closing
+import ./client/closing
+import ./client/writer
 import ./play
 import ./session
 import ./state { Shared }
@@ -26,7 +27,7 @@ claim never uses session.Session.mark_read except [client_side.Client.next_line]
 claim never uses session.Session.mark_unread except [state.State.join]
 
 // After that, it only counts as stuck where a write has found no room.
-claim never uses session.Session.mark_stuck except [client_side.Client.wait_for_room]
+claim never uses session.Session.mark_stuck except [writer.wait_for_room]
 
 data Options is cli.Cli {
   listen: net.Address,  // where tests and their clients connect

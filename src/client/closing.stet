@@ -28,9 +28,11 @@ pub fn end_with(socket: net.ConnId, output: [u8]) {
   })
 }
 
-// Gives up on a line that's partly written, because its client has stopped sending. Closing now
-// would reset the connection, and lose the lines before it. A write that goes through whole
-// prevents that, so this adds a space.
+// Gives up on a line that's partly written, because its client has stopped sending. The runtime
+// resets a socket that's closed while its last write is unfinished, which would lose the lines
+// before this one too. It counts a write as finished once a later one has sent all of its own
+// bytes, so this adds one byte, which can't be sent in part. A space can't make the line look
+// whole.
 pub fn cut_line_short(socket: net.ConnId) {
   tasks.limit_waits(reading_time, () => {
     while Net.write_some(socket, " ") is :sent(0) {
