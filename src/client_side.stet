@@ -2,21 +2,18 @@
 // sent once, and a client that's slow to read delays only its own replies and messages.
 import net
 import tasks
-import server/config
 import server/listener
 import ./calls { Calls }
 import ./client/closing
-import ./client/membership { Membership, max_unread_input }
+import ./client/inbox
+import ./client/membership { Membership }
 import ./client/writer { Writer }
 import ./play { Play }
-import ./protocol { Call, ClientMessage, Output }
+import ./protocol
 import ./refusal { Refusal }
 import ./script { Reply }
-import ./session { Caller, Session }
+import ./session { Session }
 import ./state { Id, SessionEnded }
-
-// The most input that Linux holds for a socket by default.
-const max_system_input = 32 << 20
 
 // TCP can keep a client's small write back until its last one is acknowledged. Unless an answer
 // leaves, Linux only acknowledges that one after about 40 ms.
@@ -67,16 +64,15 @@ fn Client.converse_and_leave(edit self, edit connection: listener.Connection) {
   // Either side may close whenever it likes, as long as all that has arrived has been taken.
   claim before Membership.leave(_, fault) {
     fault is not none
-      or Client.take_last_messages returned true
-      or (Client.take_arrived_messages returned _ and Client.hang_up never failed)
+      or inbox.salvage_after_close returned true
+      or (inbox.catch_up_for_hang_up returned _ and Client.hang_up never failed)
   }
 
   @converse(edit connection) catch listener.EndReason(reason) {
     fault: Str? = match reason {
-      :closed | :aborted | :draining => if @take_last_messages(connection) {
-        none
-      } else {
-        "a connection ended before its last message was read"
+      :closed | :aborted | :draining => {
+        is_whole = inbox.salvage_after_close(@member, edit @calls, connection)
+        if is_whole { none } else { "a connection ended before its last message was read" }
       }
       :too_long => "the line is too long"
       :idle => "a connection stalled in the middle of a line"
@@ -104,28 +100,10 @@ fn Client.converse(edit self, edit connection: listener.Connection) {
       written: Net.bytes_written(connection.socket),
     }
 
-    if @take_message(line) is some(answer) { @writer.send(@member, edit connection, answer) }
+    if inbox.take_message(@member, edit @calls, line) is some(answer) {
+      @writer.send(@member, edit connection, answer)
+    }
   }
-}
-
-// Takes the messages ahead of a close, and answers none. Returns false if any input is left over.
-fn Client.take_last_messages(edit self, connection: listener.Connection) -> Bool {
-  // A connection refuses to read once a write has failed, so this goes to its socket.
-  var input = copy connection.buffered()
-  while not net.read_would_block(connection.socket) {
-    if input.size > max_unread_input { return false }
-    if Net.read(connection.socket, edit input, protocol.max_line_size) is not :ok(_) { break }
-  }
-
-  var rest = input[..]
-  while rest.cut('\n') is (line, some(after)) {
-    if (line.strip_suffix("\r") else line).size > protocol.max_line_size { return false }
-    _ = @take_message(line)
-    _ = tasks.yield_now()
-    rest = after
-  }
-
-  rest.is_empty()
 }
 
 // Returns none if there may be something else to do first.
@@ -237,7 +215,7 @@ fn Client.hang_up(edit self, edit connection: listener.Connection, index: Int) {
 
   claim if succeeds { Net.shutdown called }
 
-  @take_arrived_messages(edit connection)
+  inbox.catch_up_for_hang_up(@member, edit @calls, edit connection)
   if @member.notices_close(edit connection) { fail listener.EndReason.closed }
 
   // Nothing may wait among these, or a reply that they release could overtake the close.
@@ -247,56 +225,7 @@ fn Client.hang_up(edit self, edit connection: listener.Connection, index: Int) {
   closing.linger(connection.socket)
 }
 
-// Takes the whole lines that have arrived by now, since one may be a surprise, and answers none.
-fn Client.take_arrived_messages(edit self, edit connection: listener.Connection) {
-  // Whatever is beyond this came later, from a client that may never pause.
-  end = connection.buffered_size() + max_system_input
-  while connection.buffered_size() < end and not net.read_would_block(connection.socket) {
-    connection.fill_buffer()
-  }
-
-  line_count = connection.buffered().count(byte => byte == '\n')
-  for _ in 0..line_count {
-    _ = @take_message(connection.read_line(protocol.max_line_size))
-  }
-}
-
 fn due_reply(session: Session, client: Id) -> (Int, Reply)? {
   index = try session.play.next_due(client)
   (index, session.play.script.expectations[index].reply)
-}
-
-// Returns what the client is to be told at once. A scripted reply is sent when it's due.
-fn Client.take_message(edit self, line: [u8]) -> Output? {
-  match protocol.parse<ClientMessage>(line) {
-    :call(call) => @take_call(call)
-    :cancel(cancel) => {
-      // The cancel of a surprise, or of a call that was never made, changes nothing.
-      index = try @calls.cancel(cancel.id)
-      state.change(@member.session, session => session.play.cancel(index))
-      none
-    }
-  }
-}
-
-fn Client.take_call(edit self, call: Call) -> Output? {
-  // An answer to this call would look like the earlier one's reply.
-  if not @calls.free(call.id) {
-    fail Refusal { code: :bad_message, message: "the call with id {call.id} is still open" }
-  }
-
-  caller = Caller { client: @member.id, id: call.id }
-  has_room = config.has_memory_for_growth()
-  match state.change(
-    @member.session,
-    session => session.take_call(caller, call.method, call.args, has_room),
-  ) {
-    :expected(index) => {
-      script = state.read(@member.session, session => session.play.script)
-      @calls.add(call.id, index, script.expectations[index].reply is not :no_reply)
-      none
-    }
-    :surprising(surprise) => protocol.surprise_reply(call.id, surprise)
-    :refused(refusal) => fail refusal
-  }
 }
