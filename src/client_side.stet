@@ -1,12 +1,13 @@
 // Serves a connection from the client under test. Only this task writes to it, so each reply is
-// sent once, and a client that's slow to read delays only its own replies and messages.
-import net
+// sent once, and a client that's slow to read delays only its own replies and messages. This is the
+// order of its steps, and client/ has the steps themselves.
 import tasks
 import server/listener
 import ./calls { Calls }
 import ./client/closing
 import ./client/inbox
 import ./client/membership { Membership }
+import ./client/reader { Reader }
 import ./client/writer { Writer }
 import ./play { Play }
 import ./protocol
@@ -15,21 +16,11 @@ import ./script { Reply }
 import ./session { Session }
 import ./state { Id, SessionEnded }
 
-// TCP can keep a client's small write back until its last one is acknowledged. Unless an answer
-// leaves, Linux only acknowledges that one after about 40 ms.
-const max_ack_delay = 100ms
-
-// When a message was read, and how many bytes had been written to its client by then.
-data Arrival { time: MonotonicTime, written: Int }
-
 // If a panic or a limit ends the connection, a call may have been lost, so the run mustn't pass.
 unique type Client {
   member: Membership,
   calls: Calls = Calls.new(),
-  latest_message: Arrival? = none,
-  // How much output was ahead of the latest answer when `finish` first looked. It's kept, or a
-  // client that always has answers on their way would never be seen to catch up.
-  output_ahead: Int? = none,
+  reader: Reader = Reader.new(),
   writer: Writer = Writer.new(),
 } cleanup abandon(member)
 
@@ -86,90 +77,19 @@ fn Client.converse_and_leave(edit self, edit connection: listener.Connection) {
 
 fn Client.converse(edit self, edit connection: listener.Connection) {
   // Nothing wakes a client for the reply to a call that isn't held, so it looks before each wait.
-  claim before Client.next_line(_, _) {
-    Client.send_due_replies.calls.size > Client.next_line.calls.size
+  claim before Reader.next_line(_, member, _) {
+    member == old @member and Client.send_due_replies.calls.size > Reader.next_line.calls.size
   }
 
   @writer.send(@member, edit connection, :joined)
   loop {
     if @send_due_replies(edit connection) is some(index) { return @hang_up(edit connection, index) }
     connection.mark_idle()
-    line = @next_line(edit connection) else continue
-    @latest_message = Arrival {
-      time: Clock.monotonic(),
-      written: Net.bytes_written(connection.socket),
-    }
-
+    line = @reader.next_line(@member, edit connection) else continue
     if inbox.take_message(@member, edit @calls, line) is some(answer) {
       @writer.send(@member, edit connection, answer)
     }
   }
-}
-
-// Returns none if there may be something else to do first.
-fn Client.next_line(edit self, edit connection: listener.Connection) -> List<u8>? {
-  // A client only counts as read once its socket has been found empty.
-  claim before Session.mark_read(_, client) {
-    client == old @member.id and last net.read_would_block returned true
-  }
-
-  // By the time that there's a line to take or a reply to send, `finish` waits for it again.
-  claim if succeeds {
-    after Session.mark_read(_, client) returned _ { Session.mark_busy(_, client) called }
-  }
-
-  is_finishing = @is_finishing()
-  was_read = is_finishing
-    and state.read(@member.session, session => not session.unread_clients.has(@member.id))
-
-  // It isn't stuck now.
-  if was_read {
-    state.change(@member.session, session => session.mark_busy(@member.id))
-  }
-
-  if is_finishing
-      and has_no_input(connection)
-      and (was_read or @has_kept_nothing_back(edit connection)) {
-    state.change(@member.session, session => session.mark_read(@member.id))
-    _ = connection.wait_for_input_or(state.news_for(@member.id), forever, () => @has_news())
-    state.change(@member.session, session => session.mark_busy(@member.id))
-    return none
-  }
-
-  connection.read_line_or(protocol.max_line_size, state.news_for(@member.id), () => {
-    @has_news() or @is_finishing() != is_finishing
-  })
-}
-
-fn Client.has_news(self) -> Bool {
-  state.read(@member.session, session => session.play.next_due(@member.id) is not none) catch _ {
-    true
-  }
-}
-
-fn Client.is_finishing(self) -> Bool {
-  state.read(@member.session, session => session.is_finishing) catch _ { false }
-}
-
-// Waits for what the client's TCP may be keeping back. Returns false if input or news comes first.
-fn Client.has_kept_nothing_back(edit self, edit connection: listener.Connection) -> Bool {
-  latest = @latest_message else return true
-  ahead = @output_ahead else latest.written
-  @output_ahead = ahead
-
-  // An answer can't leave until the client has received what's ahead of it.
-  written = Net.bytes_written(connection.socket)
-  if written > latest.written and written - Net.unacked_bytes(connection.socket) >= ahead {
-    return true
-  }
-
-  timeout = max(max_ack_delay - (Clock.monotonic() - latest.time), 0s)
-  connection.wait_for_input_or(state.news_for(@member.id), timeout, () => @has_news()) is :timed_out
-    and has_no_input(connection)
-}
-
-fn has_no_input(connection: listener.Connection) -> Bool {
-  connection.buffered_size() == 0 and net.read_would_block(connection.socket)
 }
 
 // Stops if it's a hang-up's turn, and returns its expectation.

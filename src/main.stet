@@ -7,6 +7,7 @@ import tasks
 import server/listener
 import ./client_side
 import ./client/closing
+import ./client/reader
 import ./client/writer
 import ./play
 import ./session
@@ -21,7 +22,7 @@ claim never uses play.Play.record_reply except [
 ]
 
 claim never uses Net.shutdown except [client_side.Client.hang_up, closing.end_with, listener.serve]
-claim never uses session.Session.mark_read except [client_side.Client.next_line]
+claim never uses session.Session.mark_read except [reader.Reader.next_line]
 
 // A client is unread from when it joins, and nothing that it sends later makes it so again.
 claim never uses session.Session.mark_unread except [state.State.join]
