@@ -10,6 +10,7 @@ import ./client/closing
 import ./client/reader
 import ./client/writer
 import ./play
+import ./roster
 import ./session
 import ./state { Shared }
 import ./talk
@@ -22,13 +23,17 @@ claim never uses play.Play.record_reply except [
 ]
 
 claim never uses Net.shutdown except [client_side.Client.hang_up, closing.end_with, listener.serve]
-claim never uses session.Session.mark_read except [reader.Reader.next_line]
+claim never uses roster.Roster.mark_read except [reader.Reader.next_line]
 
 // A client is unread from when it joins, and nothing that it sends later makes it so again.
-claim never uses session.Session.mark_unread except [state.State.join]
+claim never uses roster.Roster.join except [state.State.join]
 
 // After that, it only counts as stuck where a write has found no room.
-claim never uses session.Session.mark_stuck except [writer.wait_for_room]
+claim never uses roster.Roster.mark_stuck except [writer.wait_for_room]
+
+// A session forgets a client only when it leaves.
+claim never uses roster.Roster.leave except [session.Session.leave]
+claim never uses roster.Roster.new except [session.Session.new]
 
 data Options is cli.Cli {
   listen: net.Address,  // where tests and their clients connect

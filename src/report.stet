@@ -37,14 +37,14 @@ pub fn build(session: Session) -> Report {
   // was stuck, and nothing else came.
   claim result.passed
     == (is_played_out(session.play)
-      and session.unread_clients.is_empty()
-      and session.stuck_clients.is_empty()
+      and (every client: Int { session.roster.awaited.get(client) is none | some(:busy) })
       and session.surprise_count == 0
       and session.fault_count == 0)
 
   claim result.surprise_count == session.surprise_count
     and result.fault_count
-      == session.fault_count + session.unread_clients.size + session.stuck_clients.size
+      == session.fault_count
+        + session.roster.awaited.count((_, standing) => standing is :unread | :stuck)
 
   // It lists each expectation with fewer than `min` calls, and no other, in the script's order.
   spec uncalled = range_list(0, session.play.script.expectations.size)
@@ -67,7 +67,7 @@ pub fn build(session: Session) -> Report {
   unsent = unsent_replies(play)
   prove missing == uncalled
   prove unsent == unanswered
-  fault_count = session.fault_count + session.unread_clients.size + session.stuck_clients.size
+  (fault_count, faults) = session.final_faults()
   Report {
     passed: missing.is_empty()
       and unsent.is_empty()
@@ -78,7 +78,7 @@ pub fn build(session: Session) -> Report {
     surprise_count: session.surprise_count,
     surprises: session.surprises.map(call => explain(play, call.value)),
     fault_count,
-    faults: session.final_faults(),
+    faults,
     counts: counts(play),
     timeline: play.history.timeline.map(condition => play.script.names.name(condition)),
   }

@@ -4,6 +4,7 @@ import shared_state { Visitor }
 import ./history { adds_only }
 import ./play { Play }
 import ./refusal { Refusal }
+import ./roster { Roster }
 import ./script { Script }
 import ./surprise { Surprise }
 
@@ -19,23 +20,13 @@ pub data SurpriseCall { id: Int, method: Text, args: RawJson, surprise: Surprise
 pub type Session {
   pub readonly name: Text,
   pub play: Play,
+  pub roster: Roster = Roster.new(),
   pub readonly surprises: List<Frozen<SurpriseCall>> = [],
   pub readonly surprise_count: Int = 0,
   surprise_bytes: Int = 0,
   // Why connections were cut off, such as for a line that wasn't a message.
   pub readonly faults: List<Text> = [],
   pub readonly fault_count: Int where it >= 0 = 0,
-  pub readonly is_finishing: Bool = false,
-  // Whether `finish` has stopped waiting for anything but the clients that are already stuck.
-  is_out_of_time: Bool = false,
-  // The connected clients that have never been read to their end after the test's `finish`. These
-  // sets are frozen so that a call doesn't copy them.
-  pub readonly unread_clients: Frozen<Set<Int>> = Frozen.of(Set<Int>()),
-  // Of the others, those with more input or output in hand. `finish` waits for them, but they're no
-  // fault.
-  busy_clients: Frozen<Set<Int>> = Frozen.of(Set<Int>()),
-  // Of those, the ones that have no room for an answer.
-  pub readonly stuck_clients: Frozen<Set<Int>> = Frozen.of(Set<Int>()),
 }
   // A surprise or a fault is never forgotten.
   claim every method {
@@ -116,75 +107,25 @@ fn Session.record_fault(edit self, message: Str) {
   if @faults.size < max_faults { @faults.push(message.first_bytes(max_fault_size)) }
 }
 
-// The faults that a report lists, where a client that's still unread or stuck is one too.
-pub fn Session.final_faults(self) -> List<Text> {
-  unread: Text = "a connection still had messages to read when the test finished"
-  count = @unread_clients.size + @stuck_clients.size
-  @faults + List.filled(min(count, max_faults - @faults.size), unread)
-}
-
-pub fn Session.mark_unread(edit self, client: Int) {
-  claim every other: Int {
-    @unread_clients.has(other) == (other == client or (old @unread_clients).has(other))
-  }
-
-  _ = @unread_clients.edit_value(clients => clients.add(client))
-}
-
-spec fn removes_only(before: Set<Int>, after: Set<Int>, client: Int) -> Bool {
-  every other: Int { after.has(other) == (other != client and before.has(other)) }
-}
-
-fn remove(edit clients: Frozen<Set<Int>>, client: Int) {
-  claim removes_only(old clients.value, clients.value, client)
-
-  if clients.has(client) { _ = clients.edit_value(set => set.swap_remove(client)) }
+// A report's `fault_count` and `faults`. They include the clients that `finish` gave up on.
+pub fn Session.final_faults(self) -> (Int, List<Text>) {
+  unfinished = @roster.fault_count()
+  message: Text = "a connection still had messages to read when the test finished"
+  listed = @faults + List.filled(min(unfinished, max_faults - @faults.size), message)
+  (@fault_count + unfinished, listed)
 }
 
 pub fn Session.leave(edit self, client: Int, fault: Str?) {
-  claim removes_only(old @unread_clients.value, @unread_clients.value, client)
-  claim removes_only(old @stuck_clients.value, @stuck_clients.value, client)
+  claim @roster.moves_only(old @roster, client, :read)
   claim @fault_count == old @fault_count + if fault is none { 0 } else { 1 }
   claim @play.has_disconnected(old @play, client, @play.script.expectations.size)
 
   @play.disconnect(client)
-  remove(edit @unread_clients, client)
-  remove(edit @busy_clients, client)
-  remove(edit @stuck_clients, client)
+  @roster.leave(client)
   if fault is some(message) { @record_fault(message) }
 }
 
-pub fn Session.begin_finish(edit self) { @is_finishing = true }
-
-pub fn Session.mark_read(edit self, client: Int) {
-  require @is_finishing
-  claim removes_only(old @unread_clients.value, @unread_clients.value, client)
-
-  remove(edit @unread_clients, client)
-  remove(edit @busy_clients, client)
-}
-
-// For a client that has been read, and has no answer left to write.
-pub fn Session.mark_busy(edit self, client: Int) {
-  // Carrying on makes no client a fault.
-  claim identical(@unread_clients, old @unread_clients) and @fault_count == old @fault_count
-  claim removes_only(old @stuck_clients.value, @stuck_clients.value, client)
-
-  _ = @busy_clients.edit_value(clients => clients.add(client))
-  remove(edit @stuck_clients, client)
-}
-
-// A client that's still unread is a fault already.
-pub fn Session.mark_stuck(edit self, client: Int) {
-  if @unread_clients.has(client) or @is_out_of_time { return }
-  _ = @stuck_clients.edit_value(clients => clients.add(client))
-}
-
-pub fn Session.run_out_of_time(edit self) { @is_out_of_time = true }
-
 // Whether nothing is left to read or to write.
 pub fn Session.is_settled(self) -> Bool {
-  @unread_clients.is_empty()
-    and @busy_clients.is_empty()
-    and @play.clients_with_replies_due().is_empty()
+  @roster.awaited.is_empty() and @play.clients_with_replies_due().is_empty()
 }

@@ -12,7 +12,7 @@ test "surprises and faults beyond the quotas are counted but not kept" {
   for _ in 0..101 { many.record_fault("x".repeat(600)) }
   expect many.surprise_count == 1001 and many.surprises.size == 1000
   expect many.fault_count == 101 and many.faults.size == 100 and many.faults[0].size == 500
-  many.mark_unread(1)
+  many.roster.join(1)
   expect report.build(many).fault_count == 102 and report.build(many).faults.size == 100
 
   var large = Session.new("large", shop_script([]))

@@ -79,7 +79,7 @@ pub fn State.join(edit self, edit tx: Tx, name: Str) -> (Id, Id) {
   @last_id += 1
   client = @last_id
   @sessions_by_client.put(client, joined)
-  _ = @change_session(edit tx, joined, session => session.mark_unread(client))
+  _ = @change_session(edit tx, joined, session => session.roster.join(client))
   (client, joined)
 }
 
@@ -93,11 +93,13 @@ pub fn State.leave(edit self, edit tx: Tx, client: Id, fault: Str?) {
 // Asks each of a session's clients to read all that has arrived.
 pub fn State.begin_finish(edit self, edit tx: Tx, id: Id) {
   claim if @sessions.get(id) is some(finishing) {
-    every client in finishing.unread_clients.value { wake(_, client) called }
+    every client: Int {
+      if finishing.roster.awaited.has(client) { wake(_, client) called }
+    }
   }
 
-  _ = @change_session(edit tx, id, session => session.begin_finish())
-  for client in @sessions.at(id).unread_clients.value { wake(edit tx, client) }
+  _ = @change_session(edit tx, id, session => session.roster.begin_finish())
+  for client, _ in @sessions.at(id).roster.awaited.value { wake(edit tx, client) }
 }
 
 // Every change to an open session goes through here, so that no reply is left waiting unnoticed.

@@ -93,9 +93,9 @@ fn finish(edit connection: listener.Connection, id: Id) {
   _ = state.news_for(id)
     .wait_until(settle_timeout, () => state.read(id, session => session.is_settled()))
 
-  state.change(id, session => session.run_out_of_time())
+  state.change(id, session => session.roster.run_out_of_time())
   _ = state.news_for(id).wait_until(last_answer_timeout, () => {
-    state.read(id, session => session.stuck_clients.is_empty())
+    state.read(id, session => not session.roster.has_stuck_client())
   })
 
   session = close(id) else fail SessionEnded {}

@@ -2,7 +2,7 @@
 import net
 import server/listener
 import ../protocol
-import ../session { Session }
+import ../roster { Roster }
 import ../state
 import ./membership { Membership }
 
@@ -29,33 +29,25 @@ pub fn Reader.next_line(
   edit connection: listener.Connection,
 ) -> List<u8>? {
   // A client only counts as read once its socket has been found empty.
-  claim before Session.mark_read(_, client) {
+  claim before Roster.mark_read(_, client) {
     client == member.id and last net.read_would_block returned true
   }
 
   // By the time that there's a line to take or a reply to send, `finish` waits for it again.
   claim if succeeds {
-    after Session.mark_read(_, client) returned _ { Session.mark_busy(_, client) called }
+    after Roster.mark_read(_, client) returned _ { Roster.mark_busy(_, client) called }
   }
 
-  news = state.news_for(member.id)
   was_finishing = is_finishing(member)
-  was_read = was_finishing
-    and state.read(member.session, session => not session.unread_clients.has(member.id))
-  if was_read {
-    state.change(member.session, session => session.mark_busy(member.id))  // It isn't stuck now.
+  if was_finishing {
+    was_read = note_answers_written(member)
+    if has_no_input(connection) and (was_read or @has_kept_nothing_back(member, edit connection)) {
+      wait_as_read(member, edit connection)
+      return none
+    }
   }
 
-  if was_finishing
-      and has_no_input(connection)
-      and (was_read or @has_kept_nothing_back(member, edit connection)) {
-    state.change(member.session, session => session.mark_read(member.id))
-    _ = connection.wait_for_input_or(news, forever, () => has_news(member))
-    state.change(member.session, session => session.mark_busy(member.id))
-    return none
-  }
-
-  line = try connection.read_line_or(protocol.max_line_size, news, () => {
+  line = try connection.read_line_or(protocol.max_line_size, state.news_for(member.id), () => {
     has_news(member) or is_finishing(member) != was_finishing
   })
 
@@ -65,6 +57,28 @@ pub fn Reader.next_line(
   }
 
   line
+}
+
+// A client that's waiting for a line has no answer left to write, so it's no longer stuck. Returns
+// whether it has ever been read to its end.
+fn note_answers_written(member: Membership) -> Bool {
+  standing = state.read(member.session, session => session.roster.standing(member.id))
+  if standing is :stuck {
+    state.change(member.session, session => session.roster.mark_unstuck(member.id))
+  }
+
+  standing is not :unread
+}
+
+// Lets `finish` go ahead without this client, until there's input or news.
+fn wait_as_read(member: Membership, edit connection: listener.Connection) {
+  claim if succeeds {
+    after Roster.mark_read(_, client) returned _ { Roster.mark_busy(_, client) called }
+  }
+
+  state.change(member.session, session => session.roster.mark_read(member.id))
+  _ = connection.wait_for_input_or(state.news_for(member.id), forever, () => has_news(member))
+  state.change(member.session, session => session.roster.mark_busy(member.id))
 }
 
 // Waits for what the client's TCP may be keeping back. Returns false if input or news comes first.
@@ -100,5 +114,5 @@ fn has_news(member: Membership) -> Bool {
 }
 
 fn is_finishing(member: Membership) -> Bool {
-  state.read(member.session, session => session.is_finishing) catch _ { false }
+  state.read(member.session, session => session.roster.is_finishing()) catch _ { false }
 }

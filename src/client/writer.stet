@@ -62,7 +62,7 @@ pub fn Writer.send_ended(self, socket: net.ConnId) {
 // read until its own write has ended.
 fn wait_for_room(member: Membership, edit connection: listener.Connection) {
   // This fails if the session has ended.
-  state.change(member.session, session => session.mark_stuck(member.id))
+  state.change(member.session, session => session.roster.mark_stuck(member.id))
   sockets = [connection.socket]
   is_reading = connection.buffered_size() < max_unread_input and config.has_memory_for_growth()
   _ = tasks.cancel_on_wake(state.news_for(member.id), () => {
