@@ -11,8 +11,8 @@ pub type Calls {
 
 pub fn Calls.new() -> Calls { Calls {} }
 
-// Makes way for another call with this id. Returns false if the id is still in use.
-pub fn Calls.free(edit self, id: Int) -> Bool {
+// Forgets the latest call with this id, to make way for another. Returns false if it's still open.
+pub fn Calls.try_forget(edit self, id: Int) -> Bool {
   if @latest.get(id)?.is_open == true { return false }
   _ = @latest.swap_remove(id)
   true

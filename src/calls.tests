@@ -8,11 +8,11 @@ test "an id is free once its call is answered, or is canceled if it has no reply
   var calls = Calls.new()
   calls.add(1, 0, true)
   calls.add(2, 1, false)
-  expect not calls.free(1) and not calls.free(2)
+  expect not calls.try_forget(1) and not calls.try_forget(2)
 
   expect calls.cancel(1) == 0 and calls.cancel(2) == 1
-  expect not calls.free(1) and calls.free(2)
-  expect calls.answer(0) == 1 and calls.free(1)
+  expect not calls.try_forget(1) and calls.try_forget(2)
+  expect calls.answer(0) == 1 and calls.try_forget(1)
 }
 
 test "a cancel counts once for each call, even if they share an id" {
@@ -20,6 +20,6 @@ test "a cancel counts once for each call, even if they share an id" {
   for _ in 0..2 {
     calls.add(1, 0, false)
     expect calls.cancel(1) == 0 and calls.cancel(1) is none
-    expect calls.free(1) and calls.cancel(1) is none
+    expect calls.try_forget(1) and calls.cancel(1) is none
   }
 }

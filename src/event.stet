@@ -85,9 +85,9 @@ pub spec fn are_distinct(names: [Name]) -> Bool {
 }
 
 // A name or a count that the script has no place for.
-pub data NameError { problem: Text }
+pub data NameOrCountError { problem: Text }
 
-pub fn Names.new(expectations: [Name], signals: [Name]) -> Names fails NameError {
+pub fn Names.new(expectations: [Name], signals: [Name]) -> Names fails NameOrCountError {
   claim succeeds == (are_distinct(expectations) and are_distinct(signals))
   claim if succeeds {
     has_keys(result.expectations, expectations) and has_keys(result.signals, signals)
@@ -106,7 +106,10 @@ fn number(names: [Name]) -> Map<Text, Int> {
       and is_numbered(indexes)
       and are_distinct(names[..index])
 
-    if indexes.has(name) { fail NameError { problem: "the name {name} is used twice" } }
+    if indexes.has(name) {
+      fail NameOrCountError { problem: "the name {name} is used twice" }
+    }
+
     indexes[name] = index
   }
 
@@ -129,7 +132,7 @@ pub spec fn Names.are_names_of(self, named: [NamedCondition], conditions: [Condi
     and every at, condition in conditions { @is_name_of(named[at], condition) }
 }
 
-pub fn Names.resolve(self, named: NamedCondition) -> Condition fails NameError {
+pub fn Names.resolve(self, named: NamedCondition) -> Condition fails NameOrCountError {
   claim if succeeds { @is_name_of(named, result) }
 
   event: Event = match named.event {
@@ -144,11 +147,11 @@ pub fn Names.resolve(self, named: NamedCondition) -> Condition fails NameError {
 }
 
 fn Names.expectation(self, name: Str) -> Int {
-  @expectations.get(name) else fail NameError { problem: "no expectation is named {name}" }
+  @expectations.get(name) else fail NameOrCountError { problem: "no expectation is named {name}" }
 }
 
-pub fn Names.signal(self, name: Str) -> Int fails NameError {
-  @signals.get(name) else fail NameError { problem: "no signal is named {name}" }
+pub fn Names.signal(self, name: Str) -> Int fails NameOrCountError {
+  @signals.get(name) else fail NameOrCountError { problem: "no signal is named {name}" }
 }
 
 pub fn Names.name(self, condition: Condition) -> NamedCondition {

@@ -209,7 +209,8 @@ pub fn Play.best_match(self, method: Str, args: Tree, timing: Timing) -> Int? {
   best
 }
 
-// A call goes unmatched only if every expectation that accepts it is used up.
+// A call goes unmatched only if every expectation that accepts it is used up, or has the other
+// timing. For `:on_time`, that's one whose `after` isn't met.
 pub spec fn Play.has_no_match(self, method: Str, args: Tree, timing: Timing) -> Bool {
   every index in 0..@script.expectations.size { not @is_candidate(index, method, args, timing) }
 }
@@ -428,8 +429,9 @@ pub spec fn Play.has_released_for(self, client: Int, before: [Bool]) -> Bool {
   any index: Int { @owes(client, index) and before.get(index) != true }
 }
 
-// Call this only after the reply has been written. It may release a reply on another connection,
-// which would otherwise be able to overtake this one.
+// This may release a reply on another connection, which mustn't overtake this one. So record a
+// result or an error only once it's written. Record a hang-up just before its close, with no wait
+// between them, since a client that sees the close may retry at once.
 pub fn Play.record_reply(edit self, client: Int, index: Int) {
   require @is_due(index, @share(client, index))
   claim adds_only(old @history, @history, :replied(index))

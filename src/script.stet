@@ -1,7 +1,7 @@
 // A test's script: how it's written, and the checks that it has to pass to be loaded.
 import json { Json, Tree }
 import ./circle { Step }
-import ./event { Condition, NameError, NamedCondition, Names }
+import ./event { Condition, NameOrCountError, NamedCondition, Names }
 import ./name { Name }
 import ./pattern
 import ./refusal { Refusal }
@@ -140,7 +140,7 @@ pub fn load(source: Source) -> Script fails Refusal {
 }
 
 // Reads a condition of a test's `wait`.
-pub fn Script.resolve(self, named: NamedCondition) -> Condition fails NameError {
+pub fn Script.resolve(self, named: NamedCondition) -> Condition fails NameOrCountError {
   claim if succeeds { @names.is_name_of(named, result) }
 
   // Its count is one that the expectation could reach.
@@ -158,10 +158,10 @@ pub fn Script.resolve(self, named: NamedCondition) -> Condition fails NameError 
 }
 
 // A signal has no `times`.
-fn check_count(count: Int, times: Times?) fails NameError {
+fn check_count(count: Int, times: Times?) fails NameOrCountError {
   highest = (times else once).highest_count()
   if not (1 <= count <= highest) {
-    fail NameError { problem: "the count {count} must be from 1 to {highest}" }
+    fail NameOrCountError { problem: "the count {count} must be from 1 to {highest}" }
   }
 }
 
@@ -185,77 +185,78 @@ proof fn has_the_written_circles(expectations: [Expectation], source: Source, st
   }
 }
 
-fn load_expectation(source: ExpectationSource, script: Source, names: Names) -> Expectation {
-  proved require are_names_of(names, script)
-  claim if soundness.is_sound(source, script) {
+fn load_expectation(written: ExpectationSource, source: Source, names: Names) -> Expectation {
+  proved require are_names_of(names, source)
+  claim if soundness.is_sound(written, source) {
     succeeds
-      and soundness.is_loaded_from(result, source, script)
-      and is_ranked(result, script.methods)
+      and soundness.is_loaded_from(result, written, source)
+      and is_ranked(result, source.methods)
       and every condition in result.hold_until + result.after { condition.count >= 1 }
   } else {
     fails Refusal { code: :bad_script, .. }
   }
 
-  method = script.methods.get(source.method)
-    else fail invalid(source, "the method {source.method} isn't declared")
+  method = source.methods.get(written.method)
+    else fail invalid(written, "the method {written.method} isn't declared")
 
-  args = source.args else json.from_members([])
+  args = written.args else json.from_members([])
   schema.check_record(args, method.params, :pattern) catch e {
-    fail invalid(source, e.describe("args"))
+    fail invalid(written, e.describe("args"))
   }
 
-  if source.reply is :result(value) {
+  if written.reply is :result(value) {
     schema.check(value, method.result, :value) catch e {
-      fail invalid(source, e.describe("result"))
+      fail invalid(written, e.describe("result"))
     }
   }
 
-  if source.reply is :no_reply and not source.hold_until.is_empty() {
-    fail invalid(source, "there's no reply to hold")
+  if written.reply is :no_reply and not written.hold_until.is_empty() {
+    fail invalid(written, "there's no reply to hold")
   }
 
-  times = source.times else once
+  times = written.times else once
   most = times.max else max_calls
   if not (0 <= times.min <= most and 1 <= most <= max_calls) {
-    fail invalid(source, "times must have 0 <= min <= max and 1 <= max <= {max_calls}")
+    fail invalid(written, "times must have 0 <= min <= max and 1 <= max <= {max_calls}")
   }
 
   Expectation {
-    name: source.name,
-    method: source.method,
+    name: written.name,
+    method: written.method,
     args,
     specificity: pattern.specificity(args, method.params),
-    reply: source.reply,
-    hold_until: load_conditions(source.hold_until, source, script, names),
-    after: load_conditions(source.after, source, script, names),
+    reply: written.reply,
+    hold_until: load_conditions(written.hold_until, written, source, names),
+    after: load_conditions(written.after, written, source, names),
     times,
-    is_counted: source.times is not none,
+    is_counted: written.times is not none,
   }
 }
 
+// `owner` is the expectation that has them, which a refusal names.
 fn load_conditions(
-  written: [NamedCondition],
-  source: ExpectationSource,
-  script: Source,
+  named_conditions: [NamedCondition],
+  owner: ExpectationSource,
+  source: Source,
   names: Names,
 ) -> List<Condition> {
-  proved require are_names_of(names, script)
-  claim if soundness.can_all_be_met(written, script) {
-    succeeds and soundness.has_same_conditions(script, written, result)
+  proved require are_names_of(names, source)
+  claim if soundness.can_all_be_met(named_conditions, source) {
+    succeeds and soundness.has_same_conditions(source, named_conditions, result)
   } else {
     fails Refusal { code: :bad_script, .. }
   }
 
   var conditions = Set<Condition>()
-  for at, named in written {
-    invariant soundness.has_same_conditions(script, written[..at], conditions.keys())
+  for at, named in named_conditions {
+    invariant soundness.has_same_conditions(source, named_conditions[..at], conditions.keys())
 
-    condition = names.resolve(named) catch e { fail invalid(source, e.problem) }
-    prove soundness.means(script, named, condition)
-    times = condition.event.expectation().map(other => script.expectations[other].times else once)
-    check_count(named.count, times) catch e { fail invalid(source, e.problem) }
-    if condition.event is :replied(other) and script.expectations[other].reply is :no_reply {
-      fail invalid(source, "it waits for {script.expectations[other].name}, which has no reply")
+    condition = names.resolve(named) catch e { fail invalid(owner, e.problem) }
+    prove soundness.means(source, named, condition)
+    times = condition.event.expectation().map(other => source.expectations[other].times else once)
+    check_count(named.count, times) catch e { fail invalid(owner, e.problem) }
+    if condition.event is :replied(other) and source.expectations[other].reply is :no_reply {
+      fail invalid(owner, "it waits for {source.expectations[other].name}, which has no reply")
     }
 
     conditions.add(condition)
@@ -264,6 +265,6 @@ fn load_conditions(
   conditions.keys()
 }
 
-fn invalid(source: ExpectationSource, problem: Str) -> Refusal {
-  Refusal { code: :bad_script, message: "expectation {source.name}: {problem}" }
+fn invalid(written: ExpectationSource, problem: Str) -> Refusal {
+  Refusal { code: :bad_script, message: "expectation {written.name}: {problem}" }
 }

@@ -84,25 +84,30 @@ test "`after` is checked as `hold_until` is, but needs no reply" {
     and refusal == problem([held("a", condition), unanswered("b")])
 }
 
-fn after(name: Str, others: [Str]) -> Text {
+// Its reply is held until the others have been sent.
+fn held_for(name: Str, others: [Str]) -> Text {
   held(name, others.map(other => `{"replied":"` + other + `"}`).join(","))
 }
 
 test "a circle is refused, and named without what leads into it" {
-  expect problem([after("a", ["a"])]) == "circle: replies wait in a circle: a -> a"
+  expect problem([held_for("a", ["a"])]) == "circle: replies wait in a circle: a -> a"
   expect problem([
-    after("a", ["b"]),
-    after("b", ["e", "c"]),
-    after("c", ["d"]),
-    after("d", ["b"]),
-    after("e", []),
+    held_for("a", ["b"]),
+    held_for("b", ["e", "c"]),
+    held_for("c", ["d"]),
+    held_for("d", ["b"]),
+    held_for("e", []),
   ]) == "circle: replies wait in a circle: b -> c -> d -> b"
 }
 
 test "replies may wait for the same reply, or for each other's calls and cancels" {
-  expect problem([after("a", ["b", "c"]), after("b", ["d"]), after("c", ["d"]), after("d", [])])
-    == "ok"
-  expect problem([held("a", `{"called":"b"},{"canceled":"b"}`), after("b", ["a"])]) == "ok"
+  expect problem([
+    held_for("a", ["b", "c"]),
+    held_for("b", ["d"]),
+    held_for("c", ["d"]),
+    held_for("d", []),
+  ]) == "ok"
+  expect problem([held("a", `{"called":"b"},{"canceled":"b"}`), held_for("b", ["a"])]) == "ok"
 }
 
 test "of all scripts with three replies, just those that could never finish are refused" {
@@ -117,7 +122,7 @@ test "of all scripts with three replies, just those that could never finish are 
       }
     }
 
-    script = List.filled_by(3, i => after(names[i], waits[i].map(j => names[j])))
+    script = List.filled_by(3, i => held_for(names[i], waits[i].map(j => names[j])))
     verdict = problem(script.map(expectation => expectation[..]))
     expect if sent.size == 3 { verdict == "ok" } else { verdict.starts_with("circle:") }
   }

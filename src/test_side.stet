@@ -3,7 +3,7 @@ import cores
 import shared_state
 import server/config
 import server/listener
-import ./event { NameError }
+import ./event { NameOrCountError }
 import ./protocol { Load, Output, TestMessage, Wait, Waited }
 import ./refusal { Refusal }
 import ./report
@@ -42,7 +42,7 @@ pub fn serve(edit connection: listener.Connection, take load: Load) {
   connection.idle_timeout = forever  // A test is silent while its client runs.
   converse(edit connection, session.id) catch e {
     match e {
-      NameError(error) => fail Refusal { code: :bad_message, message: error.problem }
+      NameOrCountError(error) => fail Refusal { code: :bad_message, message: error.problem }
       Refusal(refusal) => fail refusal
       listener.EndReason(reason) => fail reason
       SessionEnded(_) => panic("only its test closes a session")

@@ -28,7 +28,7 @@ pub fn take_message(member: Membership, edit calls: Calls, line: [u8]) -> Output
 
 fn take_call(member: Membership, edit calls: Calls, call: Call) -> Output? {
   // An answer to this call would look like the earlier one's reply.
-  if not calls.free(call.id) {
+  if not calls.try_forget(call.id) {
     fail Refusal { code: :bad_message, message: "the call with id {call.id} is still open" }
   }
 
