@@ -19,7 +19,7 @@ pub type Roster {
 }
   claim every client: Int { @awaited.get(client) != Standing.read }
 
-  // Until `finish`, every connected client is unread.
+  // No client is busy or stuck before `finish`.
   claim if @phase is :running {
     every client: Int {
       if @awaited.has(client) { @awaited.get(client) == Standing.unread }
@@ -39,9 +39,17 @@ pub fn Roster.fault_count(self) -> Int {
   @awaited.count((_, standing) => standing is :unread | :stuck)
 }
 
-pub fn Roster.begin_finish(edit self) { @phase = :finishing }
+pub fn Roster.begin_finish(edit self) {
+  claim identical(@awaited, old @awaited)
 
-pub fn Roster.run_out_of_time(edit self) { @phase = :out_of_time }
+  @phase = :finishing
+}
+
+pub fn Roster.run_out_of_time(edit self) {
+  claim identical(@awaited, old @awaited)
+
+  @phase = :out_of_time
+}
 
 // The client now has this standing, and every other has the one that it had.
 pub spec fn Roster.moves_only(self, before: Roster, client: Int, standing: Standing) -> Bool {
