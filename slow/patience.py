@@ -7,7 +7,7 @@ import time
 sys.path.insert(0, os.path.join(os.path.dirname(__file__), "..", "test"))
 from wire import GONE, PAY, PAY_CALL, PAYMENT, PING
 from wire import expect_end, expect_pages, hang_up_behind_pages, join, line, load, page, pings
-from wire import run, side_by_side
+from wire import Connection, run, side_by_side, together
 
 
 def a_minute_to_read_after_a_hang_up():
@@ -24,6 +24,21 @@ def a_minute_to_read_after_a_hang_up():
         assert test.ask("finish")["passed"]
 
     side_by_side(check, [(30, True), (57, True), (65, False)])
+
+
+def a_minute_of_silence():
+    test = load("silence", PING, [page(4, times={"min": 0})])
+    start = time.monotonic()
+    stranger, stalled, quiet = Connection(), join("silence"), join("silence")
+    stalled.socket.sendall(b'{"type":')
+    for connection in [stranger, stalled]:
+        expect_end(connection)
+        assert 59 < time.monotonic() - start < 62
+
+    time.sleep(62 - (time.monotonic() - start))
+    quiet.socket.sendall(pings([1]))
+    expect_pages(quiet, 4, [1])
+    assert test.ask("finish")["faults"] == ["a connection stalled in the middle of a line"]
 
 
 def a_client_that_hangs():
@@ -67,7 +82,7 @@ def a_slow_reader():
 
 
 run([
-    a_minute_to_read_after_a_hang_up,
+    together(a_minute_to_read_after_a_hang_up, a_minute_of_silence),
     a_client_that_hangs,
     a_slow_reader,
 ])
