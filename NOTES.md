@@ -32,7 +32,7 @@ These are the ones that neither SPEC.md nor README.md gives.
 
 ### How a connection ends
 - **Silence.** A connection that sends no `load` or `join` in 60 seconds is closed. After that, a test or a client may be silent between lines for any time. A client that stalls in a line for 60 seconds is a fault.
-- **A client's close** isn't a cancel, and a `count` of `disconnected` counts its calls, so one close can meet a count of 3. Neither a close nor a reset is a fault, unless it's partway through a line. The messages that arrived ahead of it still count, even if it cuts an answer short. A surprise that the client's system discards at a reset is never seen, so the run can pass.
+- **A client's close** isn't a cancel, and a `count` of `disconnected` counts its calls, so one close can meet a count of 3. Neither a close nor a reset is a fault, unless it's partway through a line, or behind a line that's too long or would be refused, or behind too much unread input. The messages that arrived ahead of it still count, even if it cuts an answer short. A surprise that the client's system discards at a reset is never seen, so the run can pass.
 - **A reply that meets a close** is never sent, so it doesn't count toward `min` or meet any condition. The server looks for a close just before it writes each reply, and one that arrives later is too late. TCP also holds a close back behind more unread input than the system buffers, which is about 100 KB.
 - **An answer that's stuck** doesn't count as sent if its connection or its session ends. If the client closes just its sending side, that's a disconnect at once, and it has 60 seconds to read the lines before the stuck one, which stops short with a space, no newline and no refusal after it. If the session ends, the answer is still written whole, ahead of `ended`.
 - **The messages behind a hang-up** that had arrived by its turn count before its `replied`, and the server reads up to 32 MiB more to find them. If one would be refused, it is: the client is told, it's a fault, and the hang-up didn't leave. A line that had only partly arrived is discarded with all that follows, and isn't a fault.
@@ -40,7 +40,7 @@ These are the ones that neither SPEC.md nor README.md gives.
 
 ### `finish`
 - A run's calls are those that reach the server before `finish`, and those that it reads while `finish` is waiting, on a connection whose `join` it has read. A `join` that's read later is refused, or joins the next session with that name.
-- The two seconds include the server's own work for every session, so a correct client with a large backlog can be a fault, which a test avoids with `wait`. A client that never pauses is never read to its end, so it's always a fault.
+- The two seconds include the server's own work for every session, so a correct client with a large backlog can be a fault, which a test avoids with `wait`. A client that never pauses is never read to its end, so it's a fault.
 - A client gets the wait of 100 ms if its system hasn't acknowledged all that was written ahead of its latest answer, so one that sends several calls at once may get it too.
 - Once a client has been read, `finish` waits for a line that it has begun and for its answers, within the two seconds, but not for its silence. A line that it hasn't ended by then doesn't count, and isn't a fault.
 - A reply that can't be written in the two seconds didn't leave, and its client is a fault even if the reply was a spare. If that client had been read, it gets 250 ms more, since it may have only just called.
